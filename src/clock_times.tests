@@ -1,0 +1,45 @@
+// Returns the instants that the times mean in London, as the day and time in UTC.
+fn in_london(launch: Str, words: Str) -> Text {
+  london = zone.parse_posix("GMT0BST,M3.5.0/1,M10.5.0") else panic("a valid rule")
+  times = words.words().map(word => parse(word) else panic("a valid time"))
+  moments = resolve(times, 5m, time.parse("{launch}:00Z") else panic("a valid launch"), london)
+  moments.map(moment => zone.format("%d/%R", moment)).join(" ")
+}
+
+test in_london {
+  // A night crosses midnight, whether it's launched before it begins or partway through.
+  "2027-01-08T09:00", "23:00 00:00 05:00"                    => "08/23:00 09/00:00 09/05:00"
+  "2027-01-09T02:30", "23:00 00:00 05:00"                    => "08/23:00 09/00:00 09/05:00"
+  "2027-01-08T23:50", "00:00 01:00"                          => "09/00:00 09/01:00"
+
+  // News that has just been missed isn't taken for tomorrow's.
+  "2027-01-09T02:04", "02:00"                                => "09/02:00"
+  "2027-01-09T02:06", "02:00"                                => "10/02:00"
+
+  // The clocks go back, and go forward.
+  "2027-10-30T22:00", "00:00 01:00 01:00 02:00"              => "30/23:00 31/00:00 31/01:00 31/02:00"
+  "2027-03-27T22:00", "00:00 02:00"                          => "28/00:00 28/01:00"
+  "2027-03-28T20:00", "00:00 01:00 02:00"                    => "28/23:00 29/00:00 29/01:00"
+
+  "2027-01-08T09:00", "+90m 2027-01-20T03:00:00+01:00 04:00" => "08/10:30 20/02:00 20/04:00"
+  "2027-01-08T09:00", ""                                     => ""
+}
+
+test "times that can't be meant are refused" {
+  expect in_london("2027-03-27T22:00", "00:00 01:00 02:00") fails BadTime {
+    index: 1,
+    problem: :skipped,
+  }
+
+  expect in_london("2027-01-08T22:00", each("03:00 02:00", "02:00 02:00")) fails BadTime {
+    index: 1,
+    problem: :too_far_on,
+  }
+
+  expect in_london(
+    "2027-01-08T22:00",
+    each("+2m +1m", "+1m +1m", "9999-12-31T23:00:00Z 01:00"),
+  ) fails BadTime { index: 1, problem: :out_of_order }
+}
+
+expect parse(each("", "+", "25:00", "2am", "2027-01-08")) is none
