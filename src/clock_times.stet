@@ -25,14 +25,15 @@ pub table Problem | message: Str {
 
 pub data BadTime { index: Int, problem: Problem }
 
-// If the first time is a time of day, it falls on the earliest day for which the schedule isn't
-// over at `launch`. The schedule goes on for `tail` after its last time.
+// If the schedule begins with times of day, they fall on the earliest day for which they aren't all
+// over at `launch`. The last of them is over `tail` after it has come.
 pub fn resolve(times: [ClockTime], tail: Duration, launch: Moment, local: Zone) -> List<Moment> {
   today = local.to_local(launch).date
+  leading = times.find_where(written => written is not :of_day(_)) else times.size
   var placed = List<Placed>()
   for day in days_around(today, [-1, 0, 1]) {
     placed = place_all(times, day, launch, local)
-    if placed.last() is some(last) and last.moment + tail >= launch { break }
+    if placed[..leading].last() is some(last) and last.moment + tail >= launch { break }
   }
 
   for index, each in placed {

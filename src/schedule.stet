@@ -1,0 +1,116 @@
+// The items of a night's schedule, and the file that lists them.
+import time
+import zone { Zone }
+import ./clock_times { ClockTime }
+import ./protocol { Name }
+
+const default_window = 5s
+
+// A fixed event is aimed at `at`, and may start as late as `closes`.
+pub data Window { at: Moment, closes: Moment }
+
+// Optional items with lower numbers are dropped first.
+pub type Role = fixed(Window) | required | optional(drop_order: Int)
+
+pub data Item {
+  name: Name,
+  length: Duration,
+  role: Role = :required,
+  // The item may be faded once it has played this long. Without that permission, it's protected.
+  shorten_to: Duration? = none,
+}
+
+pub fn Item.window(self) -> Window? {
+  if @role is :fixed(window) { window } else { none }
+}
+
+pub data BadLine { number: Int, problem: Text }
+
+// Reads lines such as "news 3m at 02:00 window 2s" and "song 3m20s optional 1 shorten-to 1m".
+pub fn parse(text: Str, launch: Moment, local: Zone) -> List<Item> {
+  var lines = List<Line>()
+  for index, line in text.trim_prefix("\u{feff}").lines() {
+    words = line.words().list()
+    end = words.find_where(word => word.starts_with("#")) else words.size
+    if end > 0 { lines.push(parse_line(index + 1, words[..end])) }
+  }
+
+  fix_times(edit lines, launch, local)
+  lines.map(line => line.item)
+}
+
+// A fixed event's item gets its role once all the times have been read.
+data Line { number: Int, item: Item, at: ClockTime? = none, window: Duration = default_window }
+
+fn parse_line(number: Int, words: [Str]) -> Line {
+  [first, second, ..] = words else fail BadLine { number, problem: "expected a name and a length" }
+  name = Name.of(first) else fail BadLine {
+    number,
+    problem: "a name has at most 255 bytes, and no * or control character",
+  }
+
+  var line = Line { number, item: Item { name, length: parse_span(number, second) } }
+  var seen = List<Str>(), next = 2
+  while next < words.size {
+    keyword = words[next]
+    if seen.has(keyword) { fail BadLine { number, problem: "{keyword} is given twice" } }
+    seen.push(keyword)
+    if keyword == "protected" {
+      next += 1
+    } else {
+      line.set(keyword, words.get(next + 1) else "")
+      next += 2
+    }
+  }
+
+  if contradiction(seen, line.item) is some(problem) { fail BadLine { number, problem } }
+  line
+}
+
+fn Line.set(edit self, keyword: Str, value: Str) {
+  number = @number
+  match keyword {
+    "at" => @at = clock_times.parse(value) else fail BadLine {
+      number,
+      problem: "expected a time such as 02:00, +90s or 2027-01-09T02:00:00Z",
+    }
+    "optional" => {
+      order = value.to_int() else fail BadLine { number, problem: "optional needs a whole number" }
+      @item.role = :optional(order)
+    }
+    "window" => @window = parse_span(number, value)
+    "shorten-to" => @item.shorten_to = parse_span(number, value)
+    else => fail BadLine { number, problem: "unknown word {keyword}" }
+  }
+}
+
+fn parse_span(number: Int, word: Str) -> Duration {
+  if time.parse_duration(word) is some(span) and span > 0s { return span }
+  fail BadLine { number, problem: "expected a length of time above zero, such as 3m20s" }
+}
+
+fn contradiction(keywords: [Str], item: Item) -> Text? {
+  if keywords.has("at") and keywords.has("optional") { return "a fixed event can't be optional" }
+  if keywords.has("window") and not keywords.has("at") { return "only a fixed event has a window" }
+  shortest = try item.shorten_to
+  if keywords.has("protected") { return "a protected item can't be shortened" }
+  if shortest >= item.length { "shorten-to has to be less than the length" } else { none }
+}
+
+fn fix_times(edit lines: [Line], launch: Moment, local: Zone) {
+  last = lines.find_last_where(line => line.at is not none) else return
+  var tail = lines[last].window
+  for line in lines[last..] { tail += line.item.length }
+
+  moments = clock_times.resolve(lines.filter_map(line => line.at), tail, launch, local) catch e {
+    number = lines.filter(line => line.at is not none)[e.index].number
+    fail BadLine { number, problem: e.problem.message }
+  }
+
+  var next = 0
+  for edit line in lines {
+    if line.at is none { continue }
+    line.item.role = :fixed(Window { at: moments[next], closes: moments[next] + line.window })
+    next += 1
+  }
+}

@@ -1,0 +1,48 @@
+const midnight = Moment.epoch()
+
+fn read_items(text: Str) -> List<Item> { parse(text, midnight, Zone.new_utc()) }
+
+fn problem_with(text: Str) -> Text {
+  _ = read_items(text) catch e { return "{e.number}: {e.problem}" }
+  "none"
+}
+
+test "every kind of line is read" {
+  text = """
+    \u{feff}# The small hours
+    feature 9m protected
+
+    song#1  3m20s optional 2 shorten-to 1m  # A comment begins a word.\r
+    news    3m    at 02:00
+    show    1h    window 1m shorten-to 30m at +3h
+    """
+  two = midnight + 2h
+  three = midnight + 3h
+  expect read_items(text) == [
+    Item { name: "feature", length: 9m },
+    Item { name: "song#1", length: 200s, role: :optional(2), shorten_to: 1m },
+    Item { name: "news", length: 3m, role: :fixed(Window { at: two, closes: two + 5s }) },
+    Item {
+      name: "show",
+      length: 1h,
+      role: :fixed(Window { at: three, closes: three + 1m }),
+      shorten_to: 30m,
+    },
+  ]
+}
+
+test problem_with {
+  "\n\nsong"                       => "3: expected a name and a length"
+  "a*b 1s"                         => "1: a name has at most 255 bytes, and no * or control character"
+  "a 0s"                           => "1: expected a length of time above zero, such as 3m20s"
+  "a 1m shorten-to"                => "1: expected a length of time above zero, such as 3m20s"
+  "a 1m at two"                    => "1: expected a time such as 02:00, +90s or 2027-01-09T02:00:00Z"
+  "a 1m optional"                  => "1: optional needs a whole number"
+  "a 1m protect"                   => "1: unknown word protect"
+  "a 1m at +1s at +2s"             => "1: at is given twice"
+  "a 1m at +1s optional 1"         => "1: a fixed event can't be optional"
+  "a 1m window 1s"                 => "1: only a fixed event has a window"
+  "a 1m protected shorten-to 1s"   => "1: a protected item can't be shortened"
+  "a 1m shorten-to 1m"             => "1: shorten-to has to be less than the length"
+  "a 1s at +2m\nb 1s\nc 1s at +1m" => "3: this time isn't after the one before it"
+}
