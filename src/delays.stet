@@ -34,6 +34,8 @@ fn Estimate.learn(edit self, took: Duration) {
 
 pub fn Estimate.is_measured(self) -> Bool { not @samples.is_empty() }
 
+pub fn Estimate.spread(self) -> Duration { @slow - @typical }
+
 pub fn Estimate.at(self, pace: Pace) -> Duration {
   match pace {
     :typical => @typical

@@ -1,0 +1,115 @@
+// Works backward from the next fixed event, to find what still fits before it and when the air has
+// to be clear.
+import ./delays { Delays, Pace }
+import ./schedule { Item, Window }
+
+// The items that are waiting before a fixed event.
+pub type Block { items: [Item], event: Window, delays: read Delays }
+
+// Returns none if no fixed event is waiting, and then nothing is short of time.
+pub fn next_block(waiting: [Item], delays: Delays) -> Block? {
+  for index, item in waiting {
+    if item.role is :fixed(event) { return Block { items: waiting[..index], event, delays } }
+  }
+
+  none
+}
+
+// The least time from this item's Enter to the next one's, which is loaded while this one plays.
+fn Block.least_time(self, item: Item, pace: Pace) -> Duration {
+  load = @delays.load.at(pace)
+  whole = max(item.length, load)
+  shortened = item.shorten_to.map(shortest => max(shortest, load) + @delays.fade.at(pace))
+  @delays.start.at(pace) + min(whole, shortened else whole)
+}
+
+// The end of the allowed window of an item that has no fixed time. After a later Enter, a slow
+// player would leave the fixed event outside its own window.
+pub fn Block.last_enter(self, item: Item) -> Moment {
+  @event.closes - @delays.start.slow - @least_time(item, :slow)
+}
+
+// Says of each item whether it will be played, if the first can have its Enter at `ready`.
+// Shortening leaves no silence, so optional items are dropped only as far as that isn't enough.
+pub fn Block.kept(self, ready: Moment) -> List<Bool> {
+  var is_kept = List.filled(@items.size, false), clear = ready
+  var optional = List<(Int, Int)>()
+  for index, item in @items {
+    if item.role is :optional(drop_order) {
+      optional.push((drop_order, index))
+    } else if clear <= @last_enter(item) {
+      // Nothing is given up for a required item that would miss its window anyway.
+      is_kept[index] = true
+      clear += @least_time(item, :typical)
+    }
+  }
+
+  optional.sort()
+  for (_, index) in reverse optional {
+    clear += @least_time(@items[index], :typical)
+    if clear > @optional_deadline() { break }
+    is_kept[index] = true
+  }
+
+  is_kept
+}
+
+// Optional items mustn't make the event late. If its window is narrow they have to end sooner
+// still, or they'd push a required item past its `last_enter`.
+fn Block.optional_deadline(self) -> Moment {
+  margin = @delays.load.spread() + @delays.start.spread() + @delays.fade.spread()
+  min(@event.at - @delays.start.typical, @event.closes - @delays.start.slow - margin)
+}
+
+// When the air has to be clear, for the fixed event to be on time even with a slow player.
+pub fn Block.clear_by(self, ready: Moment) -> Moment {
+  var deadline = @event.at - @delays.start.slow
+  for index, is_kept in @kept(ready) {
+    if is_kept { deadline -= @least_time(@items[index], :slow) }
+  }
+
+  deadline
+}
+
+// Whether this item is optional, and no other before the next fixed event should be dropped first.
+// Of two with the same number, the earlier goes first.
+pub spec fn is_first_to_drop(waiting: [Item], index: Int) -> Bool {
+  is_before_event(waiting, index)
+    and waiting[index].role is :optional(order)
+    and every other in 0..waiting.size {
+      if is_before_event(waiting, other) and waiting[other].role is :optional(other_order) {
+        order < other_order or (order == other_order and index <= other)
+      }
+    }
+}
+
+spec fn is_before_event(waiting: [Item], index: Int) -> Bool {
+  0 <= index < waiting.size and every earlier in 0..index { waiting[earlier].role is not :fixed(_) }
+}
+
+pub fn first_to_drop(waiting: [Item]) -> Int? {
+  claim if result is some(index) { is_first_to_drop(waiting, index) }
+  claim if waiting.size > 0 and waiting[0].role is :optional(_) { result is not none }
+
+  var first: Int? = none, lowest = 0
+  for index, item in waiting {
+    invariant every earlier in 0..index { waiting[earlier].role is not :fixed(_) }
+    invariant if first is some(found) {
+      0 <= found < index and waiting[found].role == :optional(lowest)
+    }
+
+    invariant every earlier in 0..index {
+      if waiting[earlier].role is :optional(other) {
+        first is some(found) and (lowest < other or (lowest == other and found <= earlier))
+      }
+    }
+
+    if item.role is :fixed(_) { break }
+    if item.role is :optional(order) and (first is none or order < lowest) {
+      first = index
+      lowest = order
+    }
+  }
+
+  first
+}
