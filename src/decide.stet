@@ -1,0 +1,127 @@
+// Chooses the operator's next move, from what the player has confirmed so far.
+import ./delays { Delays }
+import ./plan
+import ./protocol { Command }
+import ./schedule { Item }
+
+// How often the plan is made again while an item runs over its stated length.
+const overrun_check = 100ms
+
+pub data OnAir { item: Item, since: Moment }
+
+pub fn OnAir.expected_end(self) -> Moment { @since + @item.length }
+
+// A command that has had its Enter, and should take effect at `planned`.
+pub data Sent { command: Command, item: Item, entered: Moment, planned: Moment }
+
+pub data Studio {
+  waiting: List<Item>,
+  delays: Delays = Delays.new(),
+  on_air: OnAir? = none,
+  // The latest load that the player confirmed, until that item is started.
+  cued: Command? = none,
+  // Only one command is out at a time, so that each reply measures one delay.
+  unanswered: Sent? = none,
+}
+
+// A wait also ends when the player says something. `skip` is about the first waiting item.
+pub type Move = wait(holding: Command?, until: Moment?) | send(Sent) | drop(index: Int) | skip
+
+pub fn Studio.next_move(self, now: Moment) -> Move {
+  if @last_fixed_enter() is some(last) and now > last { return :skip }
+  if @unanswered is not none { return @wait(@cued_start(), none) }
+  next = @waiting.first() else return @wait(none, none)
+
+  if not @has_room_for(next, now) {
+    if next.role is not :optional(_) { return :skip }
+    return :drop(plan.first_to_drop(@waiting) else panic("the next item is optional"))
+  }
+
+  start = @cued_start() else {
+    load = Command.load(next.name, next.length)
+    return :send(Sent {
+      command: load,
+      item: next,
+      entered: now,
+      planned: now + @delays.load.typical,
+    })
+  }
+
+  // However well the delay is known, the player may be quicker this time. So a start waits for the
+  // player to say that the air is clear.
+  if @on_air is some(playing) { return @clear_the_air(playing, now) }
+
+  lead = @delays.start.typical
+  if next.role is :fixed(window) and now < window.at - lead {
+    return @wait(start, window.at - lead)
+  }
+
+  :send(Sent {
+    command: start,
+    item: next,
+    entered: now,
+    planned: next.window()?.at else (now + lead),
+  })
+}
+
+fn Studio.clear_the_air(self, playing: OnAir, now: Moment) -> Move {
+  replan = max(playing.expected_end(), now) + overrun_check
+  due = @fade_enter(playing, now) else return @wait(@cued_start(), replan)
+  fade = Command.fade(playing.item.name)
+  if now < due { return @wait(fade, min(due, replan)) }
+  :send(Sent {
+    command: fade,
+    item: playing.item,
+    entered: now,
+    planned: now + @delays.fade.typical,
+  })
+}
+
+// When to press Enter on a fade of this item. It's none if the item is protected, or no fade would
+// help. Each item plays for as long as it can, so the ones nearest the event are shortened first.
+fn Studio.fade_enter(self, playing: OnAir, now: Moment) -> Moment? {
+  earliest = playing.since + (try playing.item.shorten_to)
+  block = try plan.next_block(@waiting, @delays)
+  deadline = block.clear_by(@ready_at(now))
+  due = max(earliest, deadline - @delays.fade.slow)
+
+  end = playing.expected_end()
+  ends_soon_enough = end <= max(deadline, max(due, now) + @delays.fade.typical)
+  if ends_soon_enough and now < end + overrun_check { none } else { due }
+}
+
+// A fixed event is only given up when its window has really gone, and not on a forecast.
+fn Studio.has_room_for(self, next: Item, now: Moment) -> Bool {
+  if next.role is :fixed(_) { return true }
+  block = plan.next_block(@waiting, @delays) else return true
+  ready = @ready_at(now)
+  ready <= block.last_enter(next) and block.kept(ready)[0]
+}
+
+// The soonest that the next item could have its Enter.
+fn Studio.ready_at(self, now: Moment) -> Moment {
+  loaded = if @cued_start() is none { now + @delays.load.typical } else { now }
+  playing = @on_air else return loaded
+  ended = max(loaded, playing.expected_end())
+  shortest = playing.item.shorten_to else return ended
+  min(ended, max(loaded, playing.since + shortest) + @delays.fade.typical)
+}
+
+// The command that starts the next item, once that has been loaded.
+fn Studio.cued_start(self) -> Command? {
+  next = try @waiting.first()
+  if @cued == :load(next.name, next.length) { :start(next.name) } else { none }
+}
+
+// If the next item is a fixed event, the last Enter that would typically land inside its window.
+fn Studio.last_fixed_enter(self) -> Moment? {
+  window = try @waiting.first()?.window()
+  window.closes - @delays.start.typical
+}
+
+// No wait outlasts a window, so a missed start is reported at once.
+fn Studio.wait(self, holding: Command?, until: Moment?) -> Move {
+  last = @last_fixed_enter() else return :wait(holding, until)
+  missed = last + 1ms
+  :wait(holding, min(until else missed, missed))
+}
