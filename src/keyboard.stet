@@ -9,6 +9,8 @@ pub type Keys {
   pub readonly enters: Bool = false,
 }
 
+pub fn Keys.nothing() -> Keys { Keys {} }
+
 // `erase_key` is the terminal's line-kill character, which is usually Ctrl-U.
 pub fn Keys.bytes(self, erase_key: u8) -> List<u8> {
   var bytes = List<u8>()

@@ -1,0 +1,77 @@
+// The station's log: what was planned, and what the player confirmed.
+import zone { Zone }
+import ./decide { OnAir, Sent }
+import ./protocol { Command }
+import ./schedule { Item }
+
+pub type Event =
+  | held(Command)
+  | erased(Command)
+  | confirmed(Sent)
+  | refused(Sent)
+  | ended(OnAir)
+  | cut(OnAir)
+  | dropped(Item)
+  | skipped(Item)
+
+pub data Entry { time: Moment, event: Event }
+
+// Dropping and shortening are within the schedule's terms, so they aren't faults.
+pub fn Entry.is_fault(self) -> Bool {
+  match @event {
+    :held(_) | :erased(_) | :ended(_) | :dropped(_) => false
+    :confirmed(sent) => is_late(sent, @time)
+    :refused(sent) => sent.command is not :fade(_)  // The item may have ended during its fade.
+    :cut(_) | :skipped(_) => true
+  }
+}
+
+fn is_late(sent: Sent, confirmed: Moment) -> Bool {
+  sent.command is :start(_) and sent.item.role is :fixed(window) and confirmed > window.closes
+}
+
+// A fault is in capitals.
+pub fn Entry.line(self, local: Zone) -> Text {
+  (what, subject, detail) = @columns(local)
+  label = if @is_fault() { what.upper_ascii() } else { what }
+  copy "{clock(@time, local)}  {label.pad_end(9)} {subject.pad_end(16)} {detail}".trim_end()
+}
+
+fn Entry.columns(self, local: Zone) -> (Text, Text, Text) {
+  match @event {
+    :held(command) => ("holding", command.line(), "")
+    :erased(command) => ("erased", command.line(), "")
+    :confirmed(sent) => {
+      what = if is_late(sent, @time) { "late" } else { sent.command.verb().past }
+      (
+        what,
+        sent.item.name,
+        "{@against(sent.planned, local)}, took {seconds(@time - sent.entered)}",
+      )
+    }
+    :refused(sent) => ("refused", sent.command.line(), "")
+    :ended(played) => ("ended", played.item.name, @against(played.expected_end(), local))
+    :cut(played) => ("cut", played.item.name, @against(played.expected_end(), local))
+    :dropped(item) => ("dropped", item.name, why_left_out(item, local))
+    :skipped(item) => ("skipped", item.name, why_left_out(item, local))
+  }
+}
+
+fn Entry.against(self, planned: Moment, local: Zone) -> Text {
+  "planned {clock(planned, local)} ({signed(@time - planned)})"
+}
+
+fn why_left_out(item: Item, local: Zone) -> Text {
+  match item.role {
+    :fixed(window) =>
+      "planned {clock(window.at, local)}, can't start by {clock(window.closes, local)}"
+    :required => "too late to end before the next fixed event"
+    :optional(drop_order) => "optional {drop_order}"
+  }
+}
+
+fn clock(moment: Moment, local: Zone) -> Text { local.format("%T%.3f", moment) }
+
+fn seconds(span: Duration) -> Text { "{span.float_seconds().to_fixed(3)}s" }
+
+fn signed(span: Duration) -> Text { "{if span < 0s { "-" } else { "+" }}{seconds(span.abs())}" }

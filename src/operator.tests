@@ -1,0 +1,112 @@
+import zone { Zone }
+import ./journal { Entry }
+
+const launch = Moment.epoch()
+
+// An operator whose player is played by the test.
+type Desk { operator: Operator, log: List<Text> = [] }
+
+fn Desk.new(text: Str) -> Desk {
+  Desk { operator: Operator.new(schedule.parse(text.replace(";", "\n"), launch, Zone.new_utc())) }
+}
+
+// Has the player say `line`, and returns the keys that follow. A ^ erases the line.
+fn Desk.at(edit self, elapsed: Duration, line: Str = "") -> Text {
+  time = launch + elapsed
+  var events = List<Event>(), typed = ""
+  if protocol.parse_reply(line) is some(reply) and @operator.hear(reply, time) is some(event) {
+    events.push(event)
+  }
+
+  loop {
+    step = @operator.step(time)
+    typed.add(step.keys.bytes('^').utf8_lossy())
+    events.extend(step.events)
+    if step.next is not :at_once { break }
+  }
+
+  for event in events { @log.push(Entry { time, event }.line(Zone.new_utc())) }
+  typed
+}
+
+test "the log has planned and confirmed times" {
+  var desk = Desk.new("talk 10s; news 1m at +20s")
+  expect desk.at(0s) == "load talk 10s\r"
+  expect desk.at(2s, "* loaded talk") == "start talk\r"
+  expect desk.at(3s, "* started talk") == "load news 1m0s\r"
+  expect desk.at(4s, "* loaded news") == "start news"
+  expect desk.at(14s, "* ended talk") == ""
+  expect desk.at(19s) == "\r"
+  expect desk.at(20.1s, "* started news") == ""
+  expect desk.log.join("\n") == """
+    00:00:02.000  loaded    talk             planned 00:00:01.000 (+1.000s), took 2.000s
+    00:00:03.000  started   talk             planned 00:00:02.250 (+0.750s), took 1.000s
+    00:00:04.000  loaded    news             planned 00:00:05.000 (-1.000s), took 1.000s
+    00:00:04.000  holding   start news
+    00:00:14.000  ended     talk             planned 00:00:13.000 (+1.000s)
+    00:00:20.100  started   news             planned 00:00:20.000 (+0.100s), took 1.100s
+    """
+}
+
+// Item a has been on the air since 2 s, and the news is loaded.
+fn before_the_news(first_item: Str) -> Desk {
+  var desk = Desk.new("{first_item}; news 1m at +20s; next 1s")
+  _ = desk.at(0s)
+  _ = desk.at(1s, "* loaded a")
+  _ = desk.at(2s, "* started a")
+  _ = desk.at(3s, "* loaded news")
+  desk
+}
+
+test "a start that misses its window is erased, skipped and reported" {
+  var desk = before_the_news("a 10s")
+  expect desk.at(24s) == ""
+  expect desk.at(24.001s) == "^load next 1s\r"
+  expect desk.log.last_items(2).join("\n") == """
+    00:00:24.001  SKIPPED   news             planned 00:00:20.000, can't start by 00:00:25.000
+    00:00:24.001  erased    start news
+    """
+}
+
+test "a held fade is erased when its item ends early" {
+  var desk = before_the_news("a 1m shorten-to 1s")
+  expect desk.at(9s, "* ended a") == "^start news"
+}
+
+test "the next start is typed during a fade, and held until the fade is done" {
+  var desk = before_the_news("a 1m shorten-to 1s")
+  expect desk.at(15s) == "\rstart news"
+  expect desk.at(20s) == ""
+  expect desk.at(21s, "* faded a") == "\r"
+}
+
+test "an item whose fade is refused plays on" {
+  var desk = before_the_news("a 1m shorten-to 1s")
+  _ = desk.at(15s)
+  expect desk.at(20s, "* refused") == ""
+  expect desk.at(21s, "* ended a") == "\r"
+}
+
+test "no stray reply is taken for the end of a protected item" {
+  var desk = before_the_news("a 10s")
+  stray = each("* ended b", "* cut b", "* faded a", "* started news", "* refused", "* ready")
+  expect desk.at(20s, stray) == ""
+}
+
+test "a start that's confirmed after its window is reported, and plays on" {
+  var desk = before_the_news("a 10s")
+  expect desk.at(19s, "* ended a") == "\r"
+  expect desk.at(26s, "* started news") == "load next 1s\r"
+  expect desk.log.last()
+    == "00:00:26.000  LATE      news             planned 00:00:20.000 (+6.000s), took 7.000s"
+}
+
+test "an item that won't load or start is reported and passed over" {
+  var desk = Desk.new("a 1s; b 1s; c 1s")
+  _ = desk.at(0s)
+  expect desk.at(1s, "* refused") == "load b 1s\r"
+  _ = desk.at(2s, "* loaded b")
+  expect desk.at(3s, "* refused") == "load c 1s\r"
+  expect desk.log.filter(line => line.contains("REFUSED"))
+    == ["00:00:01.000  REFUSED   load a 1s", "00:00:03.000  REFUSED   start b"]
+}
