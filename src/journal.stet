@@ -75,3 +75,40 @@ fn clock(moment: Moment, local: Zone) -> Text { local.format("%T%.3f", moment) }
 fn seconds(span: Duration) -> Text { "{span.float_seconds().to_fixed(3)}s" }
 
 fn signed(span: Duration) -> Text { "{if span < 0s { "-" } else { "+" }}{seconds(span.abs())}" }
+
+pub fn heading(launch: Moment, local: Zone) -> Text {
+  "Log of {local.format("%F, from %T %Z", launch)}"
+}
+
+pub type Tally {
+  started: Int = 0,
+  shortened: Int = 0,
+  dropped: Int = 0,
+  pub readonly faults: Int = 0,
+  // How far from its time the least punctual fixed event started.
+  worst: Duration? = none,
+}
+
+pub fn Tally.new() -> Tally { Tally {} }
+
+pub fn Tally.add(edit self, entry: Entry) {
+  if entry.is_fault() { @faults += 1 }
+  if entry.event is :dropped(_) { @dropped += 1 }
+  :confirmed(sent) = entry.event else return
+  match sent.command.verb() {
+    :load => {}
+    :fade => @shortened += 1
+    :start => {
+      @started += 1
+      error = entry.time - (sent.item.window() else return).at
+      if error.abs() >= (@worst else 0s).abs() { @worst = error }
+    }
+  }
+}
+
+pub fn Tally.line(self) -> Text {
+  faults = @faults.with_noun("fault", "faults")
+  counts = "{@started} started, {@shortened} shortened, {@dropped} dropped, {faults}."
+  worst = @worst else return counts
+  "{counts} Least punctual fixed start: {signed(worst)}."
+}

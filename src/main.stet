@@ -1,20 +1,67 @@
 import cli
 import io
+import system
+import zone { Zone }
+import ./journal { Tally }
+import ./operator { Operator }
+import ./rehearsal
+import ./schedule
 import ./stand_in { Habits }
 import ./stand_in_console
 
 // Operates a radio station's console player against the clock.
 type Ontime =
-  | stand_in(Habits)  // be the silent player, on this terminal
+  | rehearse(schedule: cli.File, Habits)  // print the log that a run would give, without waiting
+  | stand_in(Habits)                      // be the silent player, on this terminal
 
 Ontime is cli.Cli
 
-fn main() -> u8 {
-  command = cli.read<Ontime>("ontime") catch e { return cli.report(e) }
+type Failure = cannot_begin(Text) | broke_off(Text)
+
+data Night { launch: Moment, local: Zone, operating: Operator }
+
+fn prepare(file: cli.File) -> Night {
+  launch = Clock.now()
+  local = zone.local(system.time_zone()) catch e { fail Failure.cannot_begin("{e}") }
+  text = io.read_text(file.path()) catch e { fail Failure.cannot_begin("{e}") }
+  items = schedule.parse(text, launch, local) catch e {
+    fail Failure.cannot_begin("{file.text()}:{e.number}: {e.problem}")
+  }
+
+  Night { launch, local, operating: Operator.new(items) }
+}
+
+fn rehearse(take night: Night, habits: Habits) -> Tally {
+  var tally = Tally.new()
+  Console.print(journal.heading(night.launch, night.local))
+  for entry in rehearsal.run(take night.operating, habits, night.launch) {
+    tally.add(entry)
+    Console.print(entry.line(night.local))
+  }
+
+  Console.print(tally.line())
+  tally
+}
+
+// Returns the number of faults.
+fn carry_out(command: Ontime) -> Int {
   match command {
+    :rehearse(file, habits) => rehearse(prepare(file), habits).faults
     :stand_in(habits) => {
-      stand_in_console.run(habits) catch _ { return io.report(3, "ontime: the console was lost") }
+      stand_in_console.run(habits) catch _ { fail Failure.broke_off("the console was lost") }
       0
     }
   }
+}
+
+fn main() -> u8 {
+  command = cli.read<Ontime>("ontime") catch e { return cli.report(e) }
+  faults = carry_out(command) catch failure {
+    return match failure {
+      :cannot_begin(message) => io.report(2, "ontime: {system.unquoted_line(message)}")
+      :broke_off(message) => io.report(3, "ontime: {system.unquoted_line(message)}")
+    }
+  }
+
+  if faults == 0 { 0 } else { 1 }
 }

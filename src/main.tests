@@ -1,5 +1,9 @@
 // These tests run the real main on a simulated machine.
-import server/scenarios { start_command, wait }
+import server/scenarios { CommandResult, run_command, start_command, wait }
+
+fn with_schedule(text: Str, scene: fn()) {
+  scenarios.run(main, autostart: false, files: [("night", text)], scene)
+}
 
 test "the stand-in acts on a command only after its Enter and its delay" with scenarios {
   scenarios.run(main, autostart: false, () => {
@@ -18,5 +22,28 @@ test "the stand-in acts on a command only after its Enter and its delay" with sc
 
     player.close_input()
     expect player.wait_for_exit(1s) == 0
+  })
+}
+
+test "a rehearsal sums up the night, and exits with 1 if it had a fault" with scenarios {
+  with_schedule("bed 1h shorten-to 1m\nsong 2h optional 1\nnews 3m at 10:00\n", () => {
+    good = run_command("rehearse night --jitter 0")
+    expect good.exit_code == 0 and good.stdout.starts_with("Log of 2027-03-01, from 09:00:0")
+    expect good.stdout.ends_with(
+      "2 started, 1 shortened, 1 dropped, 0 faults. Least punctual fixed start: +0.000s.\n"
+    )
+
+    bad = run_command("rehearse night --jitter 0 --fade 1m --overrun 5m")
+    expect bad.exit_code == 1
+      and bad.stdout.ends_with("1 started, 1 shortened, 1 dropped, 1 fault.\n")
+  })
+}
+
+test "a schedule that can't be read exits with 2" with scenarios {
+  with_schedule("# Tonight\nnews\n", () => {
+    expect run_command("rehearse night")
+      == CommandResult { exit_code: 2, stderr: "ontime: night:2: expected a name and a length\n" }
+    expect run_command("rehearse day")
+      == CommandResult { exit_code: 2, stderr: "ontime: \"day\": no such file or folder\n" }
   })
 }

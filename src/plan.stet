@@ -63,7 +63,7 @@ fn Block.optional_deadline(self) -> Moment {
 
 // When the air has to be clear, for the fixed event to be on time even with a slow player.
 pub fn Block.clear_by(self, ready: Moment) -> Moment {
-  var deadline = @event.at - @delays.start.slow
+  var deadline = min(@event.at - @delays.start.slow, @optional_deadline())
   for index, is_kept in @kept(ready) {
     if is_kept { deadline -= @least_time(@items[index], :slow) }
   }
