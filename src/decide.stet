@@ -25,12 +25,17 @@ pub data Studio {
 }
 
 // A wait also ends when the player says something. `skip` is about the first waiting item.
-pub type Move = wait(holding: Command?, until: Moment?) | send(Sent) | drop(index: Int) | skip
+pub type Move =
+  | wait(holding: Command?, until: Moment?)
+  | send(Sent)
+  | drop(index: Int)
+  | skip
+  | finish
 
 pub fn Studio.next_move(self, now: Moment) -> Move {
   if @last_fixed_enter() is some(last) and now > last { return :skip }
   if @unanswered is not none { return @wait(@cued_start(), none) }
-  next = @waiting.first() else return @wait(none, none)
+  next = @waiting.first() else return @clear_the_air(@on_air else return :finish, now)
 
   if not @has_room_for(next, now) {
     if next.role is not :optional(_) { return :skip }
@@ -81,6 +86,8 @@ fn Studio.clear_the_air(self, playing: OnAir, now: Moment) -> Move {
 // help. Each item plays for as long as it can, so the ones nearest the event are shortened first.
 fn Studio.fade_enter(self, playing: OnAir, now: Moment) -> Moment? {
   earliest = playing.since + (try playing.item.shorten_to)
+  if playing.item.role is :probe { return earliest }
+
   block = try plan.next_block(@waiting, @delays)
   deadline = block.clear_by(@ready_at(now))
   due = max(earliest, deadline - @delays.fade.slow)
@@ -95,6 +102,7 @@ fn Studio.has_room_for(self, next: Item, now: Moment) -> Bool {
   if next.role is :fixed(_) { return true }
   block = plan.next_block(@waiting, @delays) else return true
   ready = @ready_at(now)
+  if next.role is :probe { return block.has_room_to_probe(next, ready) }
   ready <= block.last_enter(next) and block.kept(ready)[0]
 }
 

@@ -22,7 +22,8 @@ pub fn Entry.is_fault(self) -> Bool {
     :held(_) | :erased(_) | :ended(_) | :dropped(_) => false
     :confirmed(sent) => is_late(sent, @time)
     :refused(sent) => sent.command is not :fade(_)  // The item may have ended during its fade.
-    :cut(_) | :skipped(_) => true
+    :cut(_) => true
+    :skipped(item) => item.role is not :probe
   }
 }
 
@@ -67,6 +68,7 @@ fn why_left_out(item: Item, local: Zone) -> Text {
       "planned {clock(window.at, local)}, can't start by {clock(window.closes, local)}"
     :required => "too late to end before the next fixed event"
     :optional(drop_order) => "optional {drop_order}"
+    :probe => "no time to measure the player"
   }
 }
 
@@ -95,6 +97,7 @@ pub fn Tally.add(edit self, entry: Entry) {
   if entry.is_fault() { @faults += 1 }
   if entry.event is :dropped(_) { @dropped += 1 }
   :confirmed(sent) = entry.event else return
+  if sent.item.role is :probe { return }
   match sent.command.verb() {
     :load => {}
     :fade => @shortened += 1

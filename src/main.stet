@@ -9,6 +9,9 @@ import ./schedule
 import ./stand_in { Habits }
 import ./stand_in_console
 
+// Enough for a median that one stall doesn't move.
+const probes = 3
+
 // Operates a radio station's console player against the clock.
 type Ontime =
   | rehearse(schedule: cli.File, Habits)  // print the log that a run would give, without waiting
@@ -28,7 +31,8 @@ fn prepare(file: cli.File) -> Night {
     fail Failure.cannot_begin("{file.text()}:{e.number}: {e.problem}")
   }
 
-  Night { launch, local, operating: Operator.new(items) }
+  if items.is_empty() { fail Failure.cannot_begin("{file.text()} has no items") }
+  Night { launch, local, operating: Operator.new(schedule.with_probes(items, probes, launch)) }
 }
 
 fn rehearse(take night: Night, habits: Habits) -> Tally {

@@ -26,16 +26,16 @@ test "the stand-in acts on a command only after its Enter and its delay" with sc
 }
 
 test "a rehearsal sums up the night, and exits with 1 if it had a fault" with scenarios {
-  with_schedule("bed 1h shorten-to 1m\nsong 2h optional 1\nnews 3m at 10:00\n", () => {
+  with_schedule("bed 1h shorten-to 1m\ntalk 1m\nsong 2h optional 1\nnews 3m at 10:00\n", () => {
     good = run_command("rehearse night --jitter 0")
     expect good.exit_code == 0 and good.stdout.starts_with("Log of 2027-03-01, from 09:00:0")
     expect good.stdout.ends_with(
-      "2 started, 1 shortened, 1 dropped, 0 faults. Least punctual fixed start: +0.000s.\n"
+      "3 started, 1 shortened, 1 dropped, 0 faults. Least punctual fixed start: +0.000s.\n"
     )
 
-    bad = run_command("rehearse night --jitter 0 --fade 1m --overrun 5m")
+    bad = run_command("rehearse night --jitter 0 --overrun 5m")
     expect bad.exit_code == 1
-      and bad.stdout.ends_with("1 started, 1 shortened, 1 dropped, 1 fault.\n")
+      and bad.stdout.ends_with("2 started, 1 shortened, 1 dropped, 1 fault.\n")
   })
 }
 

@@ -20,15 +20,12 @@ pub data Step { keys: Keys, events: List<Event>, next: Next }
 // Makes one move. Press its keys at once, and read the clock again before the next.
 pub fn Operator.step(edit self, now: Moment) -> Step {
   match @studio.next_move(now) {
-    :wait(holding, until) => @hold(holding, if @is_idle() { :finished } else { :wait(until) })
+    :wait(holding, until) => @hold(holding, :wait(until))
     :send(sent) => @send(sent)
     :drop(index) => report(:dropped(@studio.waiting.remove(index)))
     :skip => report(:skipped(@studio.waiting.remove(0)))
+    :finish => @hold(none, :finished)
   }
-}
-
-fn Operator.is_idle(self) -> Bool {
-  @studio.waiting.is_empty() and @studio.on_air is none and @studio.unanswered is none
 }
 
 fn Operator.hold(edit self, wanted: Command?, next: Next) -> Step {

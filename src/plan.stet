@@ -37,7 +37,7 @@ pub fn Block.kept(self, ready: Moment) -> List<Bool> {
   for index, item in @items {
     if item.role is :optional(drop_order) {
       optional.push((drop_order, index))
-    } else if clear <= @last_enter(item) {
+    } else if item.role is :required and clear <= @last_enter(item) {
       // Nothing is given up for a required item that would miss its window anyway.
       is_kept[index] = true
       clear += @least_time(item, :typical)
@@ -52,6 +52,16 @@ pub fn Block.kept(self, ready: Moment) -> List<Bool> {
   }
 
   is_kept
+}
+
+// A probe may cost an optional item its place, but nothing else.
+pub fn Block.has_room_to_probe(self, probe: Item, ready: Moment) -> Bool {
+  var clear = ready + @least_time(probe, :slow)
+  for item in @items {
+    if item.role is :required { clear += @least_time(item, :slow) }
+  }
+
+  clear <= @optional_deadline()
 }
 
 // Optional items mustn't make the event late. If its window is narrow they have to end sooner

@@ -19,9 +19,10 @@ fn Track.item(self, number: Int) -> Item {
   }
 }
 
-// If `is_roomy`, each hour has time for what can't be dropped or shortened, and its delays.
+// If `is_roomy`, each hour has time for what can't be dropped or shortened, and its delays, and the
+// first has time for a probe.
 fn night(hours: [Hour], is_roomy: Bool) -> List<Item> {
-  var items = List<Item>(), at = launch + 5s, counted = 0
+  var items = List<Item>(), at = launch + if is_roomy { 15s } else { 5s }, counted = 0
   for hour in hours {
     for track in hour.tracks { items.push(track.item(items.size)) }
     for item in items[counted..] {
@@ -36,7 +37,7 @@ fn night(hours: [Hour], is_roomy: Bool) -> List<Item> {
     items.push(Item { ..hour.news.item(items.size), role })
   }
 
-  items
+  schedule.with_probes(items, 3, launch)
 }
 
 fn Player.habits(self) -> Habits {
@@ -65,7 +66,7 @@ fn check_rules(items: [Item], log: [Entry]) {
         item
       }
       :skipped(item) => {
-        expect item.role is not :optional(_) and entry.is_fault()
+        expect item.role is not :optional(_) and entry.is_fault() == (item.role is not :probe)
         item
       }
       else => {
@@ -100,19 +101,18 @@ test "with a steady player and room enough, nothing is missed and the news is ex
   log = run(Operator.new(items), player.habits(), launch)
   check_rules(items, log)
 
-  var has_measured = false
   for entry in log {
-    if has_measured { expect not entry.is_fault() }
+    expect not entry.is_fault()
     if entry.event is :confirmed(sent) and sent.command is :start(_) {
-      if has_measured and sent.item.role is :fixed(window) { expect entry.time == window.at }
-      has_measured = true
+      if sent.item.role is :fixed(window) { expect entry.time == window.at }
     }
   }
 }
 
-fn outcome(text: Str, habits: Habits) -> Text {
+fn outcome(text: Str, habits: Habits, probes: Size = 0) -> Text {
   items = schedule.parse(text.replace(";", "\n"), launch, Zone.new_utc())
-  outcomes = run(Operator.new(items), habits, launch).filter_map(entry => {
+  operating = Operator.new(schedule.with_probes(items, probes, launch))
+  outcomes = run(operating, habits, launch).filter_map(entry => {
     line = entry.line(Zone.new_utc())
     words = line.words().list()
     if words[1] is "holding" | "erased" | "loaded" | "ended" { return none }
@@ -135,4 +135,24 @@ test "nothing is dropped if shortening is enough, even for a narrow window" {
   text = "bed 9m shorten-to 1s; a 20s optional 1; news 1m at +2m window 10ms"
   expect outcome(text, Habits { load: 8s, fade: 4s, jitter: 0 })
     == "started bed, faded bed, started a, started news"
+}
+
+test "a probe finds a slow fade before it matters" {
+  text = "bed 9m shorten-to 1s; news 1m at +2m window 1s"
+  slow = Habits { fade: 7s, jitter: 0 }
+  expect outcome(text, slow) == "started bed, SKIPPED news, faded bed"
+  expect outcome(text, slow, 1)
+    == "started (silence), faded (silence), started bed, faded bed, started news"
+}
+
+test "with no time for a probe, the guesses are used" {
+  habits = Habits { load: 808ms, start: 447ms, jitter: 0 }
+  expect outcome("a 4.2s optional 0; news 1s at +5.9s", habits, 1)
+    == "skipped (silence), started a, started news"
+}
+
+test "a launch partway through the night reports what it missed, and then probes" {
+  text = "a 1m; early 1m at 23:00; b 1m; news 1m at 01:00"
+  expect outcome(text, Habits {}, 1)
+    == "SKIPPED a, SKIPPED early, started (silence), faded (silence), started b, started news"
 }

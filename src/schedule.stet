@@ -9,8 +9,9 @@ const default_window = 5s
 // A fixed event is aimed at `at`, and may start as late as `closes`.
 pub data Window { at: Moment, closes: Moment }
 
-// Optional items with lower numbers are dropped first.
-pub type Role = fixed(Window) | required | optional(drop_order: Int)
+// Optional items with lower numbers are dropped first. A probe isn't in the file: it's a moment of
+// silence that's loaded, started and faded only to time the player.
+pub type Role = fixed(Window) | required | optional(drop_order: Int) | probe
 
 pub data Item {
   name: Name,
@@ -22,6 +23,14 @@ pub data Item {
 
 pub fn Item.window(self) -> Window? {
   if @role is :fixed(window) { window } else { none }
+}
+
+// The probes go first, apart from any hours that were already over at `launch`.
+pub fn with_probes(items: [Item], count: Size, launch: Moment) -> List<Item> {
+  last_over = items.find_last_where(item => item.role is :fixed(window) and window.closes < launch)
+  split = last_over.map(index => index + 1) else 0
+  probe = Item { name: "(silence)", length: 10s, role: :probe, shorten_to: 0s }
+  items[..split] + List.filled(count, probe) + items[split..]
 }
 
 pub data BadLine { number: Int, problem: Text }
