@@ -45,6 +45,7 @@ pub fn parse(text: Str, launch: Moment, local: Zone) -> List<Item> {
   }
 
   fix_times(edit lines, launch, local)
+  check_end(lines, launch)
   lines.map(line => line.item)
 }
 
@@ -121,5 +122,16 @@ fn fix_times(edit lines: [Line], launch: Moment, local: Zone) {
     if line.at is none { continue }
     line.item.role = :fixed(Window { at: moments[next], closes: moments[next] + line.window })
     next += 1
+  }
+}
+
+// Sums of times are clamped, so an item that ended beyond the calendar would never be over.
+fn check_end(lines: [Line], launch: Moment) {
+  var end = launch
+  for line in lines {
+    end = max(end, line.item.window()?.closes else end) + line.item.length
+    if end.ms() > time.max_millis {
+      fail BadLine { number: line.number, problem: "this would end after the year 9999" }
+    }
   }
 }

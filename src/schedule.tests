@@ -44,5 +44,6 @@ test problem_with {
   "a 1m window 1s"                 => "1: only a fixed event has a window"
   "a 1m protected shorten-to 1s"   => "1: a protected item can't be shortened"
   "a 1m shorten-to 1m"             => "1: shorten-to has to be less than the length"
+  "a 1s\nb 11111111120m"           => "2: this would end after the year 9999"
   "a 1s at +2m\nb 1s\nc 1s at +1m" => "3: this time isn't after the one before it"
 }

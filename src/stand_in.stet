@@ -5,7 +5,7 @@ import cli
 import random
 import ./protocol { Command, Name, Reply }
 
-type Delay = Duration where it >= 0s, "can't be negative"
+type Delay = Duration where 0s <= it <= 24h
 type Percent = Int where 0 <= it <= 100
 
 pub data Habits {
