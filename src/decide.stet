@@ -7,6 +7,9 @@ import ./schedule { Item }
 // How often the plan is made again while an item runs over its stated length.
 const overrun_check = 100ms
 
+// A player that leaves a command unanswered for this long has hung.
+pub const patience = 1m
+
 pub data OnAir { item: Item, since: Moment }
 
 pub fn OnAir.expected_end(self) -> Moment { @since + @item.length }
@@ -30,11 +33,12 @@ pub type Move =
   | send(Sent)
   | drop(index: Int)
   | skip
+  | give_up
   | finish
 
 pub fn Studio.next_move(self, now: Moment) -> Move {
   if @last_fixed_enter() is some(last) and now > last { return :skip }
-  if @unanswered is not none { return @wait(@cued_start(), none) }
+  if @unanswered is some(sent) { return @await_reply(sent, now) }
   next = @waiting.first() else return @clear_the_air(@on_air else return :finish, now)
 
   if not @has_room_for(next, now) {
@@ -67,6 +71,12 @@ pub fn Studio.next_move(self, now: Moment) -> Move {
     entered: now,
     planned: next.window()?.at else (now + lead),
   })
+}
+
+// Giving up ends the player, so whatever it's playing is first given time to finish.
+fn Studio.await_reply(self, sent: Sent, now: Moment) -> Move {
+  limit = max(sent.entered, @on_air?.expected_end() else sent.entered) + patience
+  if now < limit { @wait(@cued_start(), limit) } else { :give_up }
 }
 
 fn Studio.clear_the_air(self, playing: OnAir, now: Moment) -> Move {

@@ -22,6 +22,7 @@ fn Studio.move_at(self, elapsed: Duration) -> Text {
     :send(sent) => "{sent.command.line()} for {sent.planned - launch}"
     :drop(index) => "drop {@waiting[index].name}"
     :skip => "skip {@waiting[0].name}"
+    :give_up => "give up"
     :finish => "finish"
   }
 }

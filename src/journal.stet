@@ -13,6 +13,9 @@ pub type Event =
   | cut(OnAir)
   | dropped(Item)
   | skipped(Item)
+  | player_lost
+  | unanswered(Sent)
+  | abandoned(Item)
 
 pub data Entry { time: Moment, event: Event }
 
@@ -22,8 +25,8 @@ pub fn Entry.is_fault(self) -> Bool {
     :held(_) | :erased(_) | :ended(_) | :dropped(_) => false
     :confirmed(sent) => is_late(sent, @time)
     :refused(sent) => sent.command is not :fade(_)  // The item may have ended during its fade.
-    :cut(_) => true
-    :skipped(item) => item.role is not :probe
+    :cut(_) | :player_lost | :unanswered(_) => true
+    :skipped(item) | :abandoned(item) => item.role is not :probe
   }
 }
 
@@ -55,6 +58,9 @@ fn Entry.columns(self, local: Zone) -> (Text, Text, Text) {
     :cut(played) => ("cut", played.item.name, @against(played.expected_end(), local))
     :dropped(item) => ("dropped", item.name, why_left_out(item, local))
     :skipped(item) => ("skipped", item.name, why_left_out(item, local))
+    :player_lost => ("lost", "the player", "it has ended or hung")
+    :unanswered(sent) => ("no reply", sent.command.line(), "planned {clock(sent.planned, local)}")
+    :abandoned(item) => ("abandoned", item.name, "")
   }
 }
 

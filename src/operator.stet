@@ -22,8 +22,9 @@ pub fn Operator.step(edit self, now: Moment) -> Step {
   match @studio.next_move(now) {
     :wait(holding, until) => @hold(holding, :wait(until))
     :send(sent) => @send(sent)
-    :drop(index) => report(:dropped(@studio.waiting.remove(index)))
-    :skip => report(:skipped(@studio.waiting.remove(0)))
+    :drop(index) => report([:dropped(@studio.waiting.remove(index))])
+    :skip => report([:skipped(@studio.waiting.remove(0))])
+    :give_up => report(@lose_player())
     :finish => @hold(none, :finished)
   }
 }
@@ -49,8 +50,8 @@ fn erasure(held: Command?, keys: Keys) -> List<Event> {
   if keys.erases and held is some(command) { [:erased(command)] } else { [] }
 }
 
-fn report(take event: Event) -> Step {
-  Step { keys: Keys.nothing(), events: [event], next: :at_once }
+fn report(take events: List<Event>) -> Step {
+  Step { keys: Keys.nothing(), events, next: :at_once }
 }
 
 // Takes in what the player said. A reply that answers nothing is ignored.
@@ -73,7 +74,7 @@ pub fn Operator.hear(edit self, reply: Reply, now: Moment) -> Event? {
     }
     :refused => {
       sent = try @studio.unanswered.take()
-      @give_up_on(sent)
+      @accept_refusal(sent)
       :refused(sent)
     }
     :ready | :ended(_) | :cut(_) => none
@@ -81,10 +82,25 @@ pub fn Operator.hear(edit self, reply: Reply, now: Moment) -> Event? {
 }
 
 // A command that was refused isn't tried again.
-fn Operator.give_up_on(edit self, sent: Sent) {
+fn Operator.accept_refusal(edit self, sent: Sent) {
   match sent.command.verb() {
     :load => if @studio.waiting.first() == sent.item { @studio.waiting.remove(0) }
     :start => {}  // The item left the list at its Enter.
     :fade => if edit @studio.on_air is some(playing) { playing.item.shorten_to = none }
   }
+}
+
+// Starts nothing more. The item that's on the air still plays to its end.
+pub fn Operator.wind_down(edit self) -> List<Event> {
+  events = @studio.waiting.map(item => Event.abandoned(item))
+  @studio.waiting.clear()
+  events
+}
+
+// Accounts for everything that was left when the player ended or hung.
+pub fn Operator.lose_player(edit self) -> List<Event> {
+  var events: List<Event> = [:player_lost]
+  if @studio.on_air.take() is some(playing) { events.push(:cut(playing)) }
+  if @studio.unanswered.take() is some(sent) { events.push(:unanswered(sent)) }
+  events + @wind_down()
 }

@@ -110,3 +110,29 @@ test "an item that won't load or start is reported and passed over" {
   expect desk.log.filter(line => line.contains("REFUSED"))
     == ["00:00:01.000  REFUSED   load a 1s", "00:00:03.000  REFUSED   start b"]
 }
+
+test "a hung player is given up only after its item should have ended" {
+  var desk = Desk.new("talk 10m; b 1s")
+  _ = desk.at(0s)
+  _ = desk.at(1s, "* loaded talk")
+  _ = desk.at(2s, "* started talk")
+  _ = desk.at(11m)
+  expect desk.log.size == 2
+
+  _ = desk.at(11m + 2s)
+  expect desk.log[2..].join("\n") == """
+    00:11:02.000  LOST      the player       it has ended or hung
+    00:11:02.000  CUT       talk             planned 00:10:02.000 (+60.000s)
+    00:11:02.000  NO REPLY  load b 1s        planned 00:00:03.000
+    00:11:02.000  ABANDONED b
+    """
+}
+
+test "winding down erases the held command, and waits for the item on the air" {
+  var desk = before_the_news("a 10s")
+  expect desk.operator.wind_down() is [:abandoned(_), :abandoned(_)]
+  expect desk.at(4s) == "^"
+  expect desk.operator.step(launch + 5s).next is :wait(_)
+  _ = desk.at(12s, "* ended a")
+  expect desk.operator.step(launch + 12s).next is :finished
+}
