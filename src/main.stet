@@ -1,9 +1,13 @@
 import cli
+import exec
 import io
 import system
+import time
 import zone { Zone }
 import ./journal { Tally }
+import ./live
 import ./operator { Operator }
+import ./player_terminal { PlayerTerminal }
 import ./rehearsal
 import ./schedule
 import ./stand_in { Habits }
@@ -14,10 +18,17 @@ const probes = 3
 
 // Operates a radio station's console player against the clock.
 type Ontime =
+  | run(schedule: cli.File, Habits)       // operate the silent stand-in through a pseudo-terminal
+  | drive(schedule: cli.File, Drive)      // operate another player in the same way
   | rehearse(schedule: cli.File, Habits)  // print the log that a run would give, without waiting
   | stand_in(Habits)                      // be the silent player, on this terminal
 
+data Drive {
+  player: cli.Setting,  // a program that takes the stand-in's commands
+}
+
 Ontime is cli.Cli
+Drive is cli.Cli { player as "--player PROGRAM" }
 
 type Failure = cannot_begin(Text) | broke_off(Text)
 
@@ -35,6 +46,27 @@ fn prepare(file: cli.File) -> Night {
   Night { launch, local, operating: Operator.new(schedule.with_probes(items, probes, launch)) }
 }
 
+fn stand_in_command(habits: Habits) -> Command {
+  load = exec.any_argument(time.format_duration(habits.load))
+  start = exec.any_argument(time.format_duration(habits.start))
+  fade = exec.any_argument(time.format_duration(habits.fade))
+  overrun = exec.any_argument(time.format_duration(habits.overrun))
+  """
+    /proc/self/exe stand-in --load {load} --start {start} --fade {fade} --overrun {overrun}
+    --jitter {habits.jitter} --seed {habits.seed}
+    """
+}
+
+fn run(take night: Night, command: Command) -> Tally {
+  var player = PlayerTerminal.start(command) catch e {
+    fail Failure.cannot_begin("can't operate the player: {e.reason}")
+  }
+
+  live.run(edit night.operating, edit player, night.local) catch e {
+    fail Failure.broke_off("the log is incomplete: {e.cause}")
+  }
+}
+
 fn rehearse(take night: Night, habits: Habits) -> Tally {
   var tally = Tally.new()
   Console.print(journal.heading(night.launch, night.local))
@@ -50,6 +82,8 @@ fn rehearse(take night: Night, habits: Habits) -> Tally {
 // Returns the number of faults.
 fn carry_out(command: Ontime) -> Int {
   match command {
+    :run(file, habits) => run(prepare(file), stand_in_command(habits)).faults
+    :drive(file, options) => run(prepare(file), "{options.player.setting()}").faults
     :rehearse(file, habits) => rehearse(prepare(file), habits).faults
     :stand_in(habits) => {
       stand_in_console.run(habits) catch _ { fail Failure.broke_off("the console was lost") }

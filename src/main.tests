@@ -1,11 +1,14 @@
 // These tests run the real main on a simulated machine.
+import exec { Script, ScriptStep }
 import server/scenarios { CommandResult, run_command, start_command, wait }
+
+with scenarios
 
 fn with_schedule(text: Str, scene: fn()) {
   scenarios.run(main, autostart: false, files: [("night", text)], scene)
 }
 
-test "the stand-in acts on a command only after its Enter and its delay" with scenarios {
+test "the stand-in acts on a command only after its Enter and its delay" {
   scenarios.run(main, autostart: false, () => {
     player = start_command("stand-in --load 1s --start 2s --jitter 0")
     player.type_text("load news 5s\nstart news")
@@ -25,7 +28,7 @@ test "the stand-in acts on a command only after its Enter and its delay" with sc
   })
 }
 
-test "a rehearsal sums up the night, and exits with 1 if it had a fault" with scenarios {
+test "a rehearsal sums up the night, and exits with 1 if it had a fault" {
   with_schedule("bed 1h shorten-to 1m\ntalk 1m\nsong 2h optional 1\nnews 3m at 10:00\n", () => {
     good = run_command("rehearse night --jitter 0")
     expect good.exit_code == 0 and good.stdout.starts_with("Log of 2027-03-01, from 09:00:0")
@@ -39,11 +42,79 @@ test "a rehearsal sums up the night, and exits with 1 if it had a fault" with sc
   })
 }
 
-test "a schedule that can't be read exits with 2" with scenarios {
+test "a schedule that can't be read exits with 2" {
   with_schedule("# Tonight\nnews\n", () => {
     expect run_command("rehearse night")
       == CommandResult { exit_code: 2, stderr: "ontime: night:2: expected a name and a length\n" }
     expect run_command("rehearse day")
       == CommandResult { exit_code: 2, stderr: "ontime: \"day\": no such file or folder\n" }
+  })
+}
+
+// A required item and then the news, with no time to spare for probes.
+const tight_night = "talk 10s\nnews 5s at +15s window 1s\n"
+
+fn answer(command: Str, delay: Duration, reply: Str) -> List<ScriptStep> {
+  [:read_until("{command}\r"), :sleep(delay), :stdout("* {reply}\r\n")]
+}
+
+// Plays tight_night, with prompts and a meter among its replies. The talk is on the air from 2 s.
+fn scripted_player(talk_lasts: Duration) -> List<ScriptStep> {
+  var steps: List<ScriptStep> = [:stdout("Player 1.0\r\n* ready\r\n> ")]
+  steps += answer("load talk 10s", 1s, "loaded talk") + answer("start talk", 1s, "started talk")
+  steps += answer("load news 5s", 1s, "loaded news")
+  steps.extend([:stdout("\r###".repeat(5000)), :stdout("* end"), :sleep(talk_lasts - 1s)])
+  steps.push(:stdout("ed talk\r\n"))
+  steps += answer("start news", 1s, "started news")
+  steps.extend([:sleep(5s), :stdout("* ended news\r\n"), :read_to_end])
+  steps
+}
+
+fn with_player(steps: [ScriptStep], scene: fn(scenarios.HostProcess)) {
+  with_schedule(tight_night, () => {
+    Exec.register("player", Script { steps: copy steps })
+    scene(start_command("drive night --player player"))
+  })
+}
+
+test "the news is typed in advance, and its Enter leads by the measured delay" {
+  with_player(scripted_player(10s), process => {
+    wait(13950ms)
+    expect Exec.stdin_of(0) == "load talk 10s\rstart talk\rload news 5s\rstart news"
+    wait(100ms)
+    expect Exec.stdin_of(0).ends_with("start news\r")
+    expect process.wait_for_exit(10s) == 0
+  })
+}
+
+test "news that a protected item runs over is erased and reported" {
+  with_player(scripted_player(20s), process => {
+    expect process.wait_for_exit(30s) == 1
+    expect Exec.stdin_of(0).ends_with("start news\u{15}")
+    expect process.stdout().contains("SKIPPED   news")
+      and process.stdout().contains("ended     talk")
+  })
+}
+
+test "a player that dies is reported, with all that it didn't play" {
+  with_player(scripted_player(10s)[..10], process => {
+    expect process.wait_for_exit(4s) == 1
+    expect process.stdout()
+      .contains(each("LOST      the player", "CUT       talk", "ABANDONED news"))
+  })
+}
+
+test "a player that's never ready is sent nothing" {
+  with_player([:sleep(each(1s, 1h))], process => {
+    expect process.wait_for_exit(2m) == 2 and Exec.stdin_of(0) == ""
+    expect process.stderr() == "ontime: can't operate the player: it didn't say that it was ready\n"
+  })
+}
+
+test "the station stays on the air when the log's reader leaves" {
+  with_player(scripted_player(10s), process => {
+    process.close_output()
+    expect process.wait_for_exit(30s) == 3
+    expect Exec.stdin_of(0).ends_with("start news\r")
   })
 }
