@@ -16,13 +16,14 @@ pub type Event =
   | player_lost
   | unanswered(Sent)
   | abandoned(Item)
+  | clock_set(by: Duration)
 
 pub data Entry { time: Moment, event: Event }
 
 // Dropping and shortening are within the schedule's terms, so they aren't faults.
 pub fn Entry.is_fault(self) -> Bool {
   match @event {
-    :held(_) | :erased(_) | :ended(_) | :dropped(_) => false
+    :held(_) | :erased(_) | :ended(_) | :dropped(_) | :clock_set(_) => false
     :confirmed(sent) => is_late(sent, @time)
     :refused(sent) => sent.command is not :fade(_)  // The item may have ended during its fade.
     :cut(_) | :player_lost | :unanswered(_) => true
@@ -61,6 +62,7 @@ fn Entry.columns(self, local: Zone) -> (Text, Text, Text) {
     :player_lost => ("lost", "the player", "it has ended or hung")
     :unanswered(sent) => ("no reply", sent.command.line(), "planned {clock(sent.planned, local)}")
     :abandoned(item) => ("abandoned", item.name, "")
+    :clock_set(jump) => ("clock", "set by {signed(jump)}", "")
   }
 }
 

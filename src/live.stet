@@ -7,8 +7,10 @@ import zone { Zone }
 import ./journal { Entry, Tally }
 import ./operator { Operator }
 import ./player_terminal { PlayerTerminal }
+import ./station_clock { StationClock }
 
-// Linux may stretch a wait by a thousandth, so a long one is taken in pieces.
+// Linux may stretch a wait by a thousandth, and the clock may be set during one, so a long one is
+// taken in pieces.
 const longest_wait = 500ms
 
 pub data LogLost { cause: io.Error }
@@ -30,8 +32,11 @@ pub fn run(edit operating: Operator, edit player: PlayerTerminal, local: Zone) -
 }
 
 fn operate(edit operating: Operator, edit player: PlayerTerminal, record: fn(take Entry)) {
+  var clock = StationClock.new()
   loop {
-    time = Clock.now()
+    jumped = clock.follow_jump()
+    time = clock.now()
+    if jumped is some(jump) { record(Entry { time, event: operating.follow_clock(jump) }) }
     while player.next_reply() is some(reply) {
       if operating.hear(reply, time) is some(event) { record(Entry { time, event }) }
     }
@@ -43,14 +48,14 @@ fn operate(edit operating: Operator, edit player: PlayerTerminal, record: fn(tak
     match step.next {
       :at_once => {}
       :wait(until) => {
-        wait = until.map(end => min(end - Clock.now(), longest_wait)) else longest_wait
+        wait = until.map(end => min(end - clock.now(), longest_wait)) else longest_wait
         is_alive = is_alive and player.listen(wait)
       }
       :finished => return player.hang_up()
     }
 
     if not is_alive {
-      for event in operating.lose_player() { record(Entry { time: Clock.now(), event }) }
+      for event in operating.lose_player() { record(Entry { time: clock.now(), event }) }
     }
   }
 }

@@ -1,6 +1,6 @@
 // These tests run the real main on a simulated machine.
 import exec { Script, ScriptStep }
-import server/scenarios { CommandResult, run_command, start_command, wait }
+import server/scenarios { CommandResult, move_clock, run_command, start_command, wait }
 
 with scenarios
 
@@ -116,5 +116,17 @@ test "the station stays on the air when the log's reader leaves" {
     process.close_output()
     expect process.wait_for_exit(30s) == 3
     expect Exec.stdin_of(0).ends_with("start news\r")
+  })
+}
+
+test "when the clock is set, the news follows it and the measured delays don't" {
+  with_player(scripted_player(10s), process => {
+    wait(1200ms)  // The talk's start is unanswered.
+    move_clock(-1h)
+    wait(1h + 12750ms)
+    expect Exec.stdin_of(0).ends_with("start news")
+    wait(100ms)
+    expect Exec.stdin_of(0).ends_with("start news\r")
+    expect process.stdout().contains("clock     set by -3600.000s")
   })
 }

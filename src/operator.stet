@@ -104,3 +104,14 @@ pub fn Operator.lose_player(edit self) -> List<Event> {
   if @studio.unanswered.take() is some(sent) { events.push(:unanswered(sent)) }
   events + @wind_down()
 }
+
+// The wall clock has jumped. Fixed events stay where they are on it, and what's being timed moves.
+pub fn Operator.follow_clock(edit self, jump: Duration) -> Event {
+  if edit @studio.on_air is some(playing) { playing.since += jump }
+  if edit @studio.unanswered is some(sent) {
+    sent.entered += jump
+    if not (sent.command is :start(_) and sent.item.role is :fixed(_)) { sent.planned += jump }
+  }
+
+  :clock_set(jump)
+}
