@@ -15,6 +15,7 @@ pub type Event =
   | skipped(Item)
   | player_lost
   | unanswered(Sent)
+  | stopping
   | abandoned(Item)
   | clock_set(by: Duration)
 
@@ -23,7 +24,7 @@ pub data Entry { time: Moment, event: Event }
 // Dropping and shortening are within the schedule's terms, so they aren't faults.
 pub fn Entry.is_fault(self) -> Bool {
   match @event {
-    :held(_) | :erased(_) | :ended(_) | :dropped(_) | :clock_set(_) => false
+    :held(_) | :erased(_) | :ended(_) | :dropped(_) | :stopping | :clock_set(_) => false
     :confirmed(sent) => is_late(sent, @time)
     :refused(sent) => sent.command is not :fade(_)  // The item may have ended during its fade.
     :cut(_) | :player_lost | :unanswered(_) => true
@@ -59,8 +60,9 @@ fn Entry.columns(self, local: Zone) -> (Text, Text, Text) {
     :cut(played) => ("cut", played.item.name, @against(played.expected_end(), local))
     :dropped(item) => ("dropped", item.name, why_left_out(item, local))
     :skipped(item) => ("skipped", item.name, why_left_out(item, local))
-    :player_lost => ("lost", "the player", "it has ended or hung")
+    :player_lost => ("lost", "the player", "it has ended, hung or been stopped")
     :unanswered(sent) => ("no reply", sent.command.line(), "planned {clock(sent.planned, local)}")
+    :stopping => ("stopping", "after this item", "a second signal cuts it off")
     :abandoned(item) => ("abandoned", item.name, "")
     :clock_set(jump) => ("clock", "set by {signed(jump)}", "")
   }

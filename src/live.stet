@@ -1,10 +1,11 @@
 // Runs the operator against a player's terminal, in real time.
 import io
 import queue
+import sockets { SignalQueue }
 import system
 import tasks
 import zone { Zone }
-import ./journal { Entry, Tally }
+import ./journal { Entry, Event, Tally }
 import ./operator { Operator }
 import ./player_terminal { PlayerTerminal }
 import ./station_clock { StationClock }
@@ -15,49 +16,70 @@ const longest_wait = 500ms
 
 pub data LogLost { cause: io.Error }
 
+type Shift {
+  operating: Operator,
+  player: PlayerTerminal,
+  clock: StationClock,
+  is_stopping: Bool = false,
+}
+
 // Prints the log from a task of its own, so that a reader who stalls or leaves can't hold up a key.
-pub fn run(edit operating: Operator, edit player: PlayerTerminal, local: Zone) -> Tally {
-  (_, (tally, lost)) = queue.Queue<Entry>.new(system.no_limit).with_handle(
-    entries => tasks.all(
-      () => {
-        operate(edit operating, edit player, entry => { _ = queue.put(entries, entry) })
-        queue.close(entries)
-      },
-      () => print_log(() => queue.pop(entries), local),
+pub fn run(take operating: Operator, take player: PlayerTerminal, local: Zone) -> Tally {
+  var shift = Shift { operating, player, clock: StationClock.new() }
+  (_, (tally, lost)) = sockets.receive_signals([:int, :term, :hup], signals => {
+    queue.Queue<Entry>.new(system.no_limit).with_handle(
+      entries => tasks.all(
+        () => {
+          shift.work(signals, entry => { _ = queue.put(entries, entry) })
+          queue.close(entries)
+        },
+        () => print_log(() => queue.pop(entries), local),
+      )
     )
-  )
+  })
 
   if lost is some(cause) { fail LogLost { cause } }
   tally
 }
 
-fn operate(edit operating: Operator, edit player: PlayerTerminal, record: fn(take Entry)) {
-  var clock = StationClock.new()
+fn Shift.work(edit self, signals: SignalQueue, record: fn(take Entry)) {
   loop {
-    jumped = clock.follow_jump()
-    time = clock.now()
-    if jumped is some(jump) { record(Entry { time, event: operating.follow_clock(jump) }) }
-    while player.next_reply() is some(reply) {
-      if operating.hear(reply, time) is some(event) { record(Entry { time, event }) }
+    jumped = @clock.follow_jump()
+    time = @clock.now()
+    if jumped is some(jump) { record(Entry { time, event: @operating.follow_clock(jump) }) }
+    while @player.next_reply() is some(reply) {
+      if @operating.hear(reply, time) is some(event) { record(Entry { time, event }) }
     }
 
-    step = operating.step(time)
-    var is_alive = player.press(step.keys)
+    step = @operating.step(time)
+    was_typed = @player.press(step.keys)
     for event in step.events { record(Entry { time, event }) }
 
-    match step.next {
-      :at_once => {}
-      :wait(until) => {
-        wait = until.map(end => min(end - clock.now(), longest_wait)) else longest_wait
-        is_alive = is_alive and player.listen(wait)
-      }
-      :finished => return player.hang_up()
+    upsets = match step.next {
+      :finished => return @player.hang_up()
+      _ if not was_typed => @operating.lose_player()
+      :at_once => continue
+      :wait(until) => @wait(until, signals)
     }
 
-    if not is_alive {
-      for event in operating.lose_player() { record(Entry { time: clock.now(), event }) }
-    }
+    for event in upsets { record(Entry { time: @clock.now(), event }) }
   }
+}
+
+// Waits for the time, the player or a signal.
+fn Shift.wait(edit self, until: Moment?, signals: SignalQueue) -> List<Event> {
+  limit = until.map(end => min(end - @clock.now(), longest_wait)) else longest_wait
+  (is_alive, signal) = tasks.race(() => @player.listen(limit), () => signals.next())
+  if not is_alive { return @operating.lose_player() }
+  if signal is none { return [] }
+
+  if not @is_stopping {
+    @is_stopping = true
+    return [Event.stopping] + @operating.wind_down()
+  }
+
+  // A closed terminal may send its signal twice, and nobody meant that to cut an item off.
+  if signal is some(:hup) { [] } else { @operating.lose_player() }
 }
 
 fn print_log(next: fn() -> tasks.Next<Entry>, local: Zone) -> (Tally, io.Error?) {

@@ -58,11 +58,11 @@ fn stand_in_command(habits: Habits) -> Command {
 }
 
 fn run(take night: Night, command: Command) -> Tally {
-  var player = PlayerTerminal.start(command) catch e {
+  player = PlayerTerminal.start(command) catch e {
     fail Failure.cannot_begin("can't operate the player: {e.reason}")
   }
 
-  live.run(edit night.operating, edit player, night.local) catch e {
+  live.run(take night.operating, player, night.local) catch e {
     fail Failure.broke_off("the log is incomplete: {e.cause}")
   }
 }

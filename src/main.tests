@@ -130,3 +130,26 @@ test "when the clock is set, the news follows it and the measured delays don't" 
     expect process.stdout().contains("clock     set by -3600.000s")
   })
 }
+
+test "a signal erases the held command, and lets the item on the air finish" {
+  with_player(scripted_player(10s), process => {
+    wait(5s)
+    process.signal(each(:int, :term, :hup))
+    wait(1s)
+    process.signal(:hup)
+    expect process.wait_for_exit(5s) is none and Exec.stdin_of(0).ends_with("start news\u{15}")
+    expect process.wait_for_exit(2s) == 1
+    expect process.stdout().contains("ABANDONED news")
+      and process.stdout().contains("ended     talk")
+  })
+}
+
+test "a second signal stops at once, and reports the cut" {
+  with_player(scripted_player(10s), process => {
+    wait(5s)
+    process.signal(:int)
+    wait(1s)
+    process.signal(:int)
+    expect process.wait_for_exit(1s) == 1 and process.stdout().contains("CUT       talk")
+  })
+}

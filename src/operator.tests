@@ -121,7 +121,7 @@ test "a hung player is given up only after its item should have ended" {
 
   _ = desk.at(11m + 2s)
   expect desk.log[2..].join("\n") == """
-    00:11:02.000  LOST      the player       it has ended or hung
+    00:11:02.000  LOST      the player       it has ended, hung or been stopped
     00:11:02.000  CUT       talk             planned 00:10:02.000 (+60.000s)
     00:11:02.000  NO REPLY  load b 1s        planned 00:00:03.000
     00:11:02.000  ABANDONED b
