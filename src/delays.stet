@@ -10,18 +10,20 @@ const wake_allowance = 20ms
 // Keys are aimed by the typical delay, and room is left for the slow one.
 pub type Pace = typical | slow
 
+pub type Elapsed = Duration where it >= 0s
+
 // `samples` has the latest measurements, oldest first.
 pub type Estimate {
-  samples: List<Duration> = [],
-  pub readonly typical: Duration,
+  samples: List<Elapsed> = [],
+  pub readonly typical: Elapsed,
   pub readonly slow: Duration,
 }
 
-fn Estimate.guess(typical: Duration) -> Estimate { Estimate { typical, slow: typical * 2 } }
+fn Estimate.guess(typical: Elapsed) -> Estimate { Estimate { typical, slow: typical * 2 } }
 
 // Both figures go by rank and not by the mean, so that one stall doesn't make every later key
 // early.
-fn Estimate.learn(edit self, took: Duration) {
+fn Estimate.learn(edit self, took: Elapsed) {
   if @samples.size == samples_kept { @samples.remove(0) }
   @samples.push(took)
 
@@ -54,7 +56,7 @@ pub fn Delays.new() -> Delays {
   Delays { load: Estimate.guess(1s), start: Estimate.guess(250ms), fade: Estimate.guess(2s) }
 }
 
-pub fn Delays.learn(edit self, verb: Verb, took: Duration) {
+pub fn Delays.learn(edit self, verb: Verb, took: Elapsed) {
   match verb {
     :load => @load.learn(took)
     :start => @start.learn(took)

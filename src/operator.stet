@@ -3,7 +3,8 @@
 import ./decide { OnAir, Sent, Studio }
 import ./journal { Event }
 import ./keyboard { Keyboard, Keys }
-import ./protocol { Command, Reply }
+import ./plan
+import ./protocol { Command, Name, Reply }
 import ./schedule { Item }
 
 pub type Operator { studio: Studio, keys: Keyboard = Keyboard.new() }
@@ -19,6 +20,73 @@ pub data Step { keys: Keys, events: List<Event>, next: Next }
 
 // Makes one move. Press its keys at once, and read the clock again before the next.
 pub fn Operator.step(edit self, now: Moment) -> Step {
+  spec found = old @studio
+  spec line = old @keys.held
+  spec sent_now = keyboard.submitted(line, result.keys)
+
+  // A command typed in advance is erased before any other is sent, and none is left at the end.
+  claim not keyboard.garbles(line, result.keys)
+  claim @keys.held == keyboard.left_on_line(line, result.keys)
+  claim if result.next is :finished { @keys.held is none }
+
+  // Nothing is started over an item, or outside its window.
+  claim if sent_now is some(:start(name)) {
+    is_silent(found) and is_next_and_in_window(found, name, now)
+  }
+
+  // A fixed event that's loaded gets its Enter as soon as it's due and the air is clear.
+  claim if found.waiting.first() is some(next)
+      and next.role is :fixed(_)
+      and found.cued == :load(next.name, next.length)
+      and is_silent(found)
+      and is_next_and_in_window(found, next.name, now) {
+    sent_now == :start(next.name)
+  }
+
+  // A protected item is never faded, and any other has had the time that it was promised.
+  claim if sent_now is some(:fade(name)) {
+    found.on_air is some(playing)
+      and playing.item.name == name
+      and playing.item.shorten_to is some(promised)
+      and now >= playing.since + promised
+  }
+
+  // A fixed event whose window has closed is skipped and reported.
+  claim if found.waiting.first() is some(next)
+      and next.role is :fixed(window)
+      and now > window.closes {
+    result.events == [:skipped(next)] and not result.keys.enters
+  }
+
+  // An item leaves the list only by being started, skipped, or dropped in its stated order.
+  claim match result.events {
+    [:dropped(item)] => any index in 0..found.waiting.size {
+      plan.is_first_to_drop(found.waiting, index)
+        and item == found.waiting[index]
+        and @studio.waiting == found.waiting[..index] + found.waiting[index + 1..]
+    }
+    [:skipped(item)] => item.role is not :optional(_) and found.waiting == [item] + @studio.waiting
+    [:player_lost, ..] => has_hung(found, now)
+    else => if sent_now is some(:start(_)) {
+      @studio.waiting == found.waiting[1..]
+    } else {
+      @studio.waiting == found.waiting
+    }
+  }
+
+  // The operator forgets neither what it has sent nor what's playing, and finishes in silence.
+  claim if result.events is not [:player_lost, ..] {
+    @studio.on_air == found.on_air and match sent_now {
+      some(command) => @studio.unanswered is some(sent)
+        and sent.command == command
+        and (command is :fade(_) or sent.item == found.waiting[0])
+      none => @studio.unanswered == found.unanswered
+    }
+  }
+
+  claim if result.keys.enters { found.unanswered is none }
+  claim if result.next is :finished { is_silent(found) and found.waiting.is_empty() }
+
   match @studio.next_move(now) {
     :wait(holding, until) => @hold(holding, :wait(until))
     :send(sent) => @send(sent)
@@ -27,6 +95,30 @@ pub fn Operator.step(edit self, now: Moment) -> Step {
     :give_up => report(@lose_player())
     :finish => @hold(none, :finished)
   }
+}
+
+spec fn is_silent(studio: Studio) -> Bool { studio.on_air is none and studio.unanswered is none }
+
+// With the typical delay, a fixed event that's entered now starts neither early nor too late.
+spec fn is_next_and_in_window(studio: Studio, name: Name, now: Moment) -> Bool {
+  lead = studio.delays.start.typical
+  studio.waiting.first() is some(next)
+    and next.name == name
+    and if next.role is :fixed(window) {
+      window.at - lead <= now <= window.closes - lead
+    } else {
+      true
+    }
+}
+
+spec fn has_hung(studio: Studio, now: Moment) -> Bool {
+  studio.unanswered is some(sent)
+    and now >= sent.entered + 1m
+    and if studio.on_air is some(playing) {
+      now >= playing.since + playing.item.length + 1m
+    } else {
+      true
+    }
 }
 
 fn Operator.hold(edit self, wanted: Command?, next: Next) -> Step {
@@ -56,6 +148,22 @@ fn report(take events: List<Event>) -> Step {
 
 // Takes in what the player said. A reply that answers nothing is ignored.
 pub fn Operator.hear(edit self, reply: Reply, now: Moment) -> Event? {
+  spec found = old @studio
+
+  // The air counts as clear only when the player has said that the item is over.
+  claim if found.on_air is some(playing) and @studio.on_air is none {
+    reply == :ended(playing.item.name)
+      or reply == :cut(playing.item.name)
+      or (reply is :done(:fade, name) and found.unanswered?.command == :fade(name))
+  }
+
+  // A start is unanswered until it's refused or its item is on the air.
+  claim if found.unanswered is some(sent) and sent.command is :start(_) {
+    @studio.unanswered == sent
+      or reply is :refused
+      or @studio.on_air == OnAir { item: sent.item, since: now }
+  }
+
   match reply {
     :ended(name) if @studio.on_air?.item.name == name => :ended(try @studio.on_air.take())
     :cut(name) if @studio.on_air?.item.name == name => :cut(try @studio.on_air.take())
