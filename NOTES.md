@@ -13,3 +13,17 @@
 5. A start that has missed its allowed window is skipped and reported.
 6. The news starts on time when the player takes as long as it usually does.
 7. No item leaves the schedule without a line in the log.
+
+## Other rules
+- Shortening comes before dropping, since it leaves no silence. The items nearest the fixed event are shortened first.
+- The drop order is strict, even where dropping only a later-numbered item would have been enough. Nothing is dropped until the next item to play has to go.
+- A start waits for the player to say that the last item is over, so items are separated by about one start delay. Spare time before a fixed event is silent.
+- A window only limits lateness. A player that's quicker than usual starts a fixed event early, by less than its typical start delay.
+- A run begins with three probes named `(silence)`, which time the player. Each lasts at most 10s, so a fade that can't finish in that isn't measured by it. A probe may cost an optional item its place, but is left out if a required item or a fixed event needs the time. Until they're measured, a load is taken to need 1s, a start 250ms and a fade 2s.
+- The typical delay is the median of the last 15. Fades and windows leave room for a slow one, which is their 90th percentile plus a quarter and 20ms.
+- Items before the first fixed event begin at launch, however far off that event is.
+- Times of day fall on the earliest day for which the schedule isn't over. A launch partway through reports the hours that it missed as dropped or skipped, and plays the current hour from its top.
+- A time of day has to come within 12 hours after the time before it. One that the clocks skip is refused, and one that they repeat means the first that's still to come.
+- A name has at most 255 bytes, and no `*`, space or control character.
+- A command that the player refuses isn't tried again. An item whose fade is refused plays on.
+- The run ends if the player exits, or leaves a command unanswered for a minute and the item on the air is a minute past its end. The player isn't restarted, and it dies if `ontime` is killed. With no command unanswered, an item that never ends is waited for until a second signal.

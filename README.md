@@ -1,3 +1,68 @@
 # Keys That Land on Time
 
-`ontime` operates a radio station's console player against the clock. SPEC.md has the brief, and NOTES.md the rules.
+`ontime` operates a radio station's console player against the clock, on Linux. It runs the player on a pseudo-terminal and measures how long loading, starting and fading take. Then it works backward from each fixed event, types each start or fade in advance, and holds the Enter until the learned delay will land it on time. When the schedule slips, it shortens the items that permit it and drops optional ones.
+
+## Running it
+
+    stet build
+
+    tmp/main run examples/half-minute.txt                   # operates the silent stand-in
+    tmp/main rehearse examples/overnight.txt                # the same on a virtual clock, at once
+    tmp/main rehearse examples/overnight.txt --overrun 90s  # a night on which everything slips
+
+A rehearsal also begins now, so during the schedule's own hours it shows a late launch. `run --help` lists the options that set the stand-in's delays. The log goes to standard output. Each line begins with the time at which it happened or was confirmed, and a fault is in capitals. This is the end of the first example:
+
+    00:51:56.210  started   music            planned 00:51:56.276 (-0.066s), took 0.238s
+    00:51:56.210  dropped   trailer          optional 1
+    00:51:56.906  loaded    ident            planned 00:51:57.204 (-0.297s), took 0.696s
+    00:51:56.906  holding   fade music
+    00:52:06.592  holding   start ident
+    00:52:07.765  faded     music            planned 00:52:08.369 (-0.605s), took 1.173s
+    00:52:08.061  started   ident            planned 00:52:08.069 (-0.008s), took 0.296s
+    00:52:09.013  loaded    news             planned 00:52:08.914 (+0.099s), took 0.952s
+    00:52:09.013  holding   start news
+    00:52:10.061  ended     ident            planned 00:52:10.061 (+0.000s)
+    00:52:11.710  started   news             planned 00:52:11.725 (-0.015s), took 0.279s
+    00:52:14.711  ended     news             planned 00:52:14.710 (+0.001s)
+    4 started, 1 shortened, 1 dropped, 0 faults. Least punctual fixed start: -0.015s.
+
+Ctrl-C, SIGTERM or SIGHUP erases the held command and lets the item on the air finish. A second Ctrl-C or SIGTERM stops at once. The exit code is 0 for a night without a fault, 1 for one with a fault, 2 if it couldn't begin, and 3 if the log couldn't be written.
+
+## The schedule
+
+Each line has a one-word name, a length such as `3m20s`, and any of these. `#` begins a comment.
+
+| Words | Meaning |
+|-|-|
+| `at 02:00` | A fixed event, at a local time. `at +90s` counts from launch, and `at 2027-01-09T02:00:00Z` is exact. Every other item follows the one before it. |
+| `window 2s` | How late a fixed event may start. The default is 5s. |
+| `optional 1` | May be dropped to make room for the next fixed event. Lower numbers go first, and on a tie the earlier line. |
+| `shorten-to 1m` | May be faded once it has played this long. |
+| `protected` | Is never cut short. That holds for any item without `shorten-to`, and this word makes it an error to add one. |
+
+## Another player
+
+`tmp/main drive SCHEDULE --player PROGRAM` operates any program that leaves its terminal in line mode and answers as `tmp/main stand-in` does. Whatever else it prints is ignored.
+
+| Typed | The player prints |
+|-|-|
+| | `* ready`, once |
+| `load NAME LENGTH` | `* loaded NAME`, or `* refused` |
+| `start NAME` | `* started NAME` and later `* ended NAME`, or `* refused`. If that stops another item, `* cut OTHER` comes first. |
+| `fade NAME` | `* faded NAME` once it's silent, or `* refused` |
+
+## What's proved
+
+These hold for every step that the operator takes, going by what it has heard from the player (src/operator.stet).
+
+- It never fades a protected item, and never starts an item while another is playing or a command is unanswered. Any other item has had its `shorten-to` time before it's faded.
+- It drops only optional items, and only the first in the stated order of those that are waiting before the next fixed event.
+- It erases a held command before it types another, and leaves none behind.
+- It presses a fixed event's Enter only if the typical delay would land it between its time and the end of its window. It does so at the first such step when the event is next and loaded, and the player is silent and idle.
+- If the next item is a fixed event whose window has closed, it skips it and reports that.
+
+## What's only tested
+
+The rest: reading the schedule and its times, learning the delays, judging what fits and when to fade, the window of an item with no fixed time, turning keys into bytes and output into replies, waking on time, printing the log, signals, and changes of the clock.
+
+That the news lands on time depends on the player, so it's tested too. On generated nights it's exact when the player is steady and there's room, and those nights also check that the log accounts for every item. The scripts in test/ use a real pseudo-terminal, one of them with an independently written player.
