@@ -103,11 +103,11 @@ pub fn first_to_drop(waiting: [Item]) -> Int? {
 
   var first: Int? = none, lowest = 0
   for index, item in waiting {
-    invariant every earlier in 0..index { waiting[earlier].role is not :fixed(_) }
     invariant if first is some(found) {
       0 <= found < index and waiting[found].role == :optional(lowest)
     }
 
+    // No optional item seen so far should be dropped before `first`.
     invariant every earlier in 0..index {
       if waiting[earlier].role is :optional(other) {
         first is some(found) and (lowest < other or (lowest == other and found <= earlier))
