@@ -1,12 +1,7 @@
 # Notes
 
-## Open questions
-- **Which items are protected?** The spec lets only "a permitted one" be shortened, so every item is protected unless the schedule gives it `shorten-to`.
-- **What if the player confirms a start only after its window has closed?** An Enter can't be taken back, and stopping the item would cut it short. So the window is judged when Enter is pressed, by the delay that has been learned. If the player then takes longer, the item plays, is reported as `LATE`, and the run exits with 1.
-- **What if an item that can't be dropped or shortened doesn't fit before the news?** It may make the news late within the news's window. If it would cost the news its window, the item is skipped and reported instead.
-
 ## Rules that must always hold
-1. A protected item is never cut short, by a fade or by another start.
+1. A protected item is never cut short, by a fade or by another start. Every item is protected unless it has `shorten-to`.
 2. An item that may be shortened still gets the time that it was promised.
 3. Optional items are dropped in their stated order, and nothing else is dropped.
 4. A command typed in advance is erased before any other is sent.
@@ -15,6 +10,8 @@
 7. No item leaves the schedule without a line in the log.
 
 ## Other rules
+- A window is judged when Enter is pressed, by the delay that has been learned. A start that's confirmed after its window plays, is reported as `LATE`, and makes the run exit with 1.
+- A required item may make the next fixed event late within that event's window. If it would cost the event its window, allowing for a slow player, the item is skipped and reported.
 - Shortening comes before dropping, since it leaves no silence. The items nearest the fixed event are shortened first.
 - The drop order is strict, even where dropping only a later-numbered item would have been enough. Nothing is dropped until the next item to play has to go.
 - A start waits for the player to say that the last item is over, so items are separated by about one start delay. Spare time before a fixed event is silent.
