@@ -42,6 +42,23 @@ test "a rehearsal sums up the night, and exits with 1 if it had a fault" {
   })
 }
 
+test "a song that the music was faded for plays, though the fade was slow" {
+  text = """
+    top   3m   at +60s
+    talk  47m
+    bed   10m  shorten-to 1m
+    song  4m   optional 1
+    news  3m   at +3660s
+    """
+  with_schedule(text, () => {
+    night = run_command("rehearse night --seed 183")
+    expect night.stdout.lines().last()
+      == "5 started, 1 shortened, 0 dropped, 0 faults. Least punctual fixed start: +0.164s."
+    expect night.stdout.contains("faded     bed") and night.stdout.contains("ended     song")
+    expect night.exit_code == 0
+  })
+}
+
 test "a schedule that can't be read exits with 2" {
   with_schedule("# Tonight\nnews\n", () => {
     expect run_command("rehearse night")
