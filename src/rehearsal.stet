@@ -6,6 +6,16 @@ import ./stand_in { Habits, StandIn }
 const erase_key: u8 = 0x15
 
 pub fn run(take operating: Operator, habits: Habits, launch: Moment) -> List<Entry> {
+  run_with_stalls(operating, habits, launch, _ => 0s)
+}
+
+// `stall` says how much longer than usual the player takes over a line.
+fn run_with_stalls(
+  take operating: Operator,
+  habits: Habits,
+  launch: Moment,
+  stall: fn(Str) -> Duration,
+) -> List<Entry> {
   origin = MonotonicTime.distant_past()
   var player = StandIn.new(habits), line = List<u8>(), log = List<Entry>(), elapsed = 0s
   loop {
@@ -19,7 +29,11 @@ pub fn run(take operating: Operator, habits: Habits, launch: Moment) -> List<Ent
 
     // This does the job of the kernel's line editor.
     for key in step.keys.bytes(erase_key) {
-      if key == '\r' { player.enter(line.utf8_lossy(), origin + elapsed) }
+      if key == '\r' {
+        command = line.utf8_lossy()
+        player.enter(command, origin + elapsed + stall(command))
+      }
+
       if key == '\r' or key == erase_key { line.clear() } else { line.push(key) }
     }
 

@@ -1,5 +1,6 @@
 // Generated nights, judged from the log and the schedule alone.
 import zone { Zone }
+import ./protocol { Verb }
 import ./schedule { Item, Window }
 
 const launch = Moment.epoch()
@@ -107,6 +108,97 @@ test "with a steady player and room enough, nothing is missed and the news is ex
       if sent.item.role is :fixed(window) { expect entry.time == window.at }
     }
   }
+}
+
+// An hour whose tracks all fit, but only once the music before them has been faded. At least the
+// song is optional.
+data FadedHour { before: List<Track>, song: Track, after: List<Track>, window: Tenths }
+
+fn FadedHour.items(self) -> List<Item> {
+  var items: List<Item> = [Item { name: "bed", length: 24h, shorten_to: 1s }], at = launch + 1m
+  for track in @before + [Track { ..@song, order: @song.order else 0 }] + @after {
+    item = track.item(items.size)
+    at += item.length + 6s
+    items.push(item)
+  }
+
+  role = schedule.Role.fixed(Window { at, closes: at + 10ms * @window })
+  items.push(Item { name: "news", length: 1m, role })
+  schedule.with_probes(items, 3, launch)
+}
+
+fn as_required(item: Item) -> Item {
+  if item.role is :optional(_) { Item { ..item, role: :required } } else { item }
+}
+
+fn starts(log: [Entry]) -> List<(Item, Moment)> {
+  log.filter_map(entry => {
+    :confirmed(sent) = entry.event else return none
+    if sent.command is :start(_) { (sent.item, entry.time) } else { none }
+  })
+}
+
+// Returns none if the news didn't start.
+fn news_lateness(log: [Entry]) -> Duration? {
+  (news, time) = try starts(log).first_where(((item, _)) => item.name == "news")
+  time - (try news.window()).at
+}
+
+fn is_complete(log: [Entry]) -> Bool {
+  log.all(entry => entry.event is not :dropped(_) | :skipped(_))
+}
+
+test "what a fade made room for survives any slip of up to 2s that required items would" (
+  hour: FadedHour,
+  player: Player,
+  slow_verb: Verb,
+  slip: Tenths,
+  overrun: Tenths?,
+) {
+  items = hour.items()
+  habits = Habits { ..player.habits(), overrun: 2ms * (overrun else 0) }
+
+  // Each of these is sent no sooner than the fade.
+  slow_line = match slow_verb {
+    :fade => "fade bed"
+    :start => "start item1"
+    :load => "load item2 "
+  }
+
+  required = run_with_slip(items.map(as_required), habits, slow_line, 6ms * slip)
+  if is_complete(required) and news_lateness(required) is some(late) and late <= 2s {
+    log = run_with_slip(items, habits, slow_line, 6ms * slip)
+    expect is_complete(log) and news_lateness(log) == late
+  }
+}
+
+test "after a slow fade, no optional item plays at the cost of a fault or of more than 2s" (
+  hour: FadedHour,
+  player: Player,
+  slip: Tenths,
+) {
+  items = hour.items()
+  habits = player.habits()
+  lost = 15ms * slip
+  log = run_with_slip(items, habits, "fade bed", lost)
+  check_rules(items, log)
+
+  for (item, _) in starts(log) {
+    if item.role is not :optional(_) { continue }
+    expect news_lateness(log) is some(late) and late <= 2s
+
+    // Dropping this item would have made up the time, so it would be to blame for a fault.
+    if (item.shorten_to else item.length) >= lost + habits.load {
+      expect not log.any(entry => entry.is_fault())
+    }
+  }
+}
+
+// The player takes `slip` longer than usual over a command that begins with `slow_line`.
+fn run_with_slip(items: [Item], habits: Habits, slow_line: Str, slip: Duration) -> List<Entry> {
+  run_with_stalls(Operator.new(items), habits, launch, line => {
+    if line.starts_with(slow_line) { slip } else { 0s }
+  })
 }
 
 fn outcome(text: Str, habits: Habits, probes: Size = 0) -> Text {
