@@ -1,19 +1,25 @@
 # Notes
 
+## Open questions
+- **Does a fade that was never measured give the 2-second allowance?** It does. If there was no time for probes, and a steady player's first fade takes longer than the guess, that counts as a slip. So the optional items play and the news may be up to 2s late, where dropping them would have kept it on time.
+- **Should the allowance leave extra room for a required item that follows?** It leaves none, since it goes by the typical delays. If an optional item takes up nearly all of a narrow window and its own start is then slow, the required item after it can be skipped and reported.
+
 ## Rules that must always hold
 1. A protected item is never cut short, by a fade or by another start. Every item is protected unless it has `shorten-to`.
 2. An item that may be shortened still gets the time that it was promised.
 3. Optional items are dropped in their stated order, and nothing else is dropped.
 4. A command typed in advance is erased before any other is sent.
 5. A start that has missed its allowed window is skipped and reported.
-6. The news starts on time when the player takes as long as it usually does.
+6. The news starts on time when the player takes as long as it usually does, as far as that has been measured.
 7. No item leaves the schedule without a line in the log.
+8. An optional item for which another was shortened isn't lost to a slip of 2 seconds or less that the next fixed event's window can take.
 
 ## Other rules
 - A window is judged when Enter is pressed, by the delay that has been learned. A start that's confirmed after its window plays, is reported as `LATE`, and makes the run exit with 1.
 - A required item may make the next fixed event late within that event's window. If it would cost the event its window, allowing for a slow player, the item is skipped and reported.
 - Shortening comes before dropping, since it leaves no silence. The items nearest the fixed event are shortened first.
 - The drop order is strict, even where dropping only a later-numbered item would have been enough. Nothing is dropped until the next item to play has to go.
+- A fade gives the allowance only once the player confirms it, and a later fade doesn't take it away. An item that has it is still dropped if, by the typical delays, it would push a later item out of its window.
 - A start waits for the player to say that the last item is over, so items are separated by about one start delay. Spare time before a fixed event is silent.
 - A window only limits lateness. A player that's quicker than usual starts a fixed event early, by less than its typical start delay.
 - A run begins with three probes named `(silence)`, which time the player. Each lasts at most 10s, so a fade that can't finish in that isn't measured by it. A probe may cost an optional item its place, but is left out if a required item or a fixed event needs the time. Until they're measured, a load is taken to need 1s, a start 250ms and a fade 2s.

@@ -40,6 +40,8 @@ Each line has a one-word name, a length such as `3m20s`, and any of these. `#` b
 | `shorten-to 1m` | May be faded once it has played this long. |
 | `protected` | Is never cut short. That holds for any item without `shorten-to`, and this word makes it an error to add one. |
 
+Optional items are dropped if they would make the next fixed event late, with one exception. Once an item has been faded to make room for them, they may make that event late by up to **2 seconds**, going by the typical delays. They're dropped only if it would be later than that, or if they would cost it its window, as that's judged for a required item. This allowance ends at that event. It doesn't cover an item that already didn't fit when the fade was sent, and a probe's fade doesn't give it. Fades still aim to put the event exactly on time.
+
 ## Another player
 
 `tmp/main drive SCHEDULE --player PROGRAM` operates any program that leaves its terminal in line mode and answers as `tmp/main stand-in` does. Whatever else it prints is ignored.
@@ -63,6 +65,6 @@ These hold for every step that the operator takes, going by what it has heard fr
 
 ## What's only tested
 
-The rest: reading the schedule and its times, learning the delays, judging what fits and when to fade, the window of an item with no fixed time, turning keys into bytes and output into replies, waking on time, printing the log, signals, and changes of the clock.
+The rest: reading the schedule and its times, learning the delays, judging what fits and when to fade, the 2-second allowance, the window of an item with no fixed time, turning keys into bytes and output into replies, waking on time, printing the log, signals, and changes of the clock.
 
-That the news lands on time depends on the player, so it's tested too. On generated nights it's exact when the player is steady and there's room, and those nights also check that the log accounts for every item. The scripts in test/ use a real pseudo-terminal, one of them with an independently written player.
+That the news lands on time depends on the player, so it's tested too. On generated nights it's exact when the player is steady and there's room, and those nights also check that the log accounts for every item. Generated hours with a slip after a fade check that optional items play whenever required ones would leave the news at most 2 seconds late. The scripts in test/ use a real pseudo-terminal, one of them with an independently written player.

@@ -15,7 +15,14 @@ pub data OnAir { item: Item, since: Moment }
 pub fn OnAir.expected_end(self) -> Moment { @since + @item.length }
 
 // A command that has had its Enter, and should take effect at `planned`.
-pub data Sent { command: Command, item: Item, entered: Moment, planned: Moment }
+pub data Sent {
+  command: Command,
+  item: Item,
+  entered: Moment,
+  planned: Moment,
+  // The optional items that a fade is for, by their positions among the waiting ones.
+  makes_room_for: List<Int> = [],
+}
 
 pub data Studio {
   waiting: List<Item>,
@@ -89,7 +96,15 @@ fn Studio.clear_the_air(self, playing: OnAir, now: Moment) -> Move {
     item: playing.item,
     entered: now,
     planned: now + @delays.fade.typical,
+    makes_room_for: @fitting_after_fade(playing, now),
   })
+}
+
+// The optional items that fit if this item is faded now. A probe is faded only to time the player.
+fn Studio.fitting_after_fade(self, playing: OnAir, now: Moment) -> List<Int> {
+  if playing.item.role is :probe { return [] }
+  block = plan.next_block(@waiting, @delays) else return []
+  block.kept_optional(@ready_at(now))
 }
 
 // When to press Enter on a fade of this item. It's none if the item is protected, or no fade would

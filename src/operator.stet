@@ -175,7 +175,10 @@ pub fn Operator.hear(edit self, reply: Reply, now: Moment) -> Event? {
       match verb {
         :load => @studio.cued = sent.command
         :start => @studio.on_air = OnAir { item: sent.item, since: now }
-        :fade => @studio.on_air = none
+        :fade => {
+          @studio.on_air = none
+          @grant_allowance(sent.makes_room_for)
+        }
       }
 
       :confirmed(sent)
@@ -187,6 +190,12 @@ pub fn Operator.hear(edit self, reply: Reply, now: Moment) -> Event? {
     }
     :ready | :ended(_) | :cut(_) => none
   }
+}
+
+// No optional item moves while a fade is unanswered, but winding down may have removed them all.
+fn Operator.grant_allowance(edit self, positions: [Int]) {
+  if @studio.waiting.is_empty() { return }
+  for index in positions { @studio.waiting[index].has_allowance = true }
 }
 
 // A command that was refused isn't tried again.

@@ -136,3 +136,30 @@ test "winding down erases the held command, and waits for the item on the air" {
   _ = desk.at(12s, "* ended a")
   expect desk.operator.step(launch + 12s).next is :finished
 }
+
+// The fade of the bed is unanswered. The song needs its Enter by 48 s for the news to be on time.
+fn fading_for_a_song() -> Desk {
+  var desk = Desk.new("bed 5m shorten-to 1s; song 10s optional 1; news 1m at +60s")
+  _ = desk.at(0s)
+  _ = desk.at(1s, "* loaded bed")
+  _ = desk.at(2s, "* started bed")
+  expect desk.at(3s, "* loaded song") == "fade bed"
+  expect desk.at(44s) == "\rstart song"
+  desk
+}
+
+test "only a fade that the player carries out gives the allowance" {
+  var faded = fading_for_a_song()
+  expect faded.at(49s, "* faded bed") == "\r"
+
+  var refused = fading_for_a_song()
+  _ = refused.at(49s, "* ended bed")
+  expect refused.at(49s, "* refused") == "^load news 1m0s\r"
+}
+
+test "winding down during a fade abandons the song that it was for" {
+  var desk = fading_for_a_song()
+  expect desk.operator.wind_down() is [:abandoned(_), :abandoned(_)]
+  expect desk.at(46s, "* faded bed") == "^"
+  expect desk.operator.step(launch + 46s).next is :finished
+}

@@ -3,6 +3,10 @@
 import ./delays { Delays, Pace }
 import ./schedule { Item, Window }
 
+// How late optional items may make a fixed event, once another item has been faded for them.
+// Dropping them then would leave silence where that item could have played.
+const allowance = 2s
+
 // The items that are waiting before a fixed event.
 pub type Block { items: [Item], event: Window, delays: read Delays }
 
@@ -46,12 +50,40 @@ pub fn Block.kept(self, ready: Moment) -> List<Bool> {
 
   optional.sort()
   for (_, index) in reverse optional {
-    clear += @least_time(@items[index], :typical)
-    if clear > @optional_deadline() { break }
+    item = @items[index]
     is_kept[index] = true
+    clear += @least_time(item, :typical)
+    fits = clear <= @optional_deadline() or (item.has_allowance and @fits_allowance(is_kept, ready))
+    if not fits {
+      is_kept[index] = false
+      break
+    }
   }
 
   is_kept
+}
+
+// Every kept item has to be inside its window, or an optional one could cost a required one its
+// place.
+fn Block.fits_allowance(self, is_kept: [Bool], ready: Moment) -> Bool {
+  var clear = ready
+  for index, item in @items {
+    if not is_kept[index] { continue }
+    if clear > @last_enter(item) { return false }
+    clear += @least_time(item, :typical)
+  }
+
+  clear + @delays.start.typical <= @event.at + allowance
+}
+
+// The positions of the optional items that will be played.
+pub fn Block.kept_optional(self, ready: Moment) -> List<Int> {
+  var positions = List<Int>()
+  for index, is_kept in @kept(ready) {
+    if is_kept and @items[index].role is :optional(_) { positions.push(index) }
+  }
+
+  positions
 }
 
 // A probe may cost an optional item its place, but nothing else.
@@ -64,8 +96,8 @@ pub fn Block.has_room_to_probe(self, probe: Item, ready: Moment) -> Bool {
   clear <= @optional_deadline()
 }
 
-// Optional items mustn't make the event late. If its window is narrow they have to end sooner
-// still, or they'd push a required item past its `last_enter`.
+// Without the allowance, optional items mustn't make the event late. If its window is narrow they
+// have to end sooner still, or they'd push a required item past its `last_enter`.
 fn Block.optional_deadline(self) -> Moment {
   margin = @delays.load.spread() + @delays.start.spread() + @delays.fade.spread()
   min(@event.at - @delays.start.typical, @event.closes - @delays.start.slow - margin)

@@ -45,12 +45,14 @@ fn Player.habits(self) -> Habits {
   Habits { load: 2ms * @load, start: 1ms * @start, fade: 3ms * @fade, jitter: 0, seed: @seed }
 }
 
+fn as_scheduled(item: Item) -> Item { Item { ..item, has_allowance: false } }
+
 fn check_rules(items: [Item], log: [Entry]) {
   var waiting = copy items, started = launch
   for entry in log {
     gone = match entry.event {
       :confirmed(sent) if sent.command is :start(_) => {
-        expect sent.item == waiting[0]
+        expect as_scheduled(sent.item) == waiting[0]
         if sent.item.role is :fixed(window) { expect sent.entered <= window.closes }
         started = entry.time
         sent.item
@@ -62,7 +64,7 @@ fn check_rules(items: [Item], log: [Entry]) {
       :dropped(item) => {
         rivals = waiting[..waiting.find_where(each => each.role is :fixed(_)) else 0]
         expect item.role is :optional(order)
-          and rivals.has(item)
+          and rivals.has(as_scheduled(item))
           and not rivals.any(rival => rival.role is :optional(other) and other < order)
         item
       }
@@ -77,7 +79,7 @@ fn check_rules(items: [Item], log: [Entry]) {
       }
     }
 
-    waiting.remove(waiting.find(gone) else panic("an item is accounted for twice"))
+    waiting.remove(waiting.find(as_scheduled(gone)) else panic("an item is accounted for twice"))
   }
 
   expect waiting.is_empty()
@@ -162,7 +164,7 @@ test "what a fade made room for survives any slip of up to 2s that required item
   slow_line = match slow_verb {
     :fade => "fade bed"
     :start => "start item1"
-    :load => "load item2 "
+    :load => "load item2"
   }
 
   required = run_with_slip(items.map(as_required), habits, slow_line, 6ms * slip)
@@ -194,10 +196,10 @@ test "after a slow fade, no optional item plays at the cost of a fault or of mor
   }
 }
 
-// The player takes `slip` longer than usual over a command that begins with `slow_line`.
+// The player takes `slip` longer than usual over the command whose verb and name are `slow_line`.
 fn run_with_slip(items: [Item], habits: Habits, slow_line: Str, slip: Duration) -> List<Entry> {
   run_with_stalls(Operator.new(items), habits, launch, line => {
-    if line.starts_with(slow_line) { slip } else { 0s }
+    if line.words().list().first_items(2).join(" ") == slow_line { slip } else { 0s }
   })
 }
 
@@ -247,4 +249,114 @@ test "a launch partway through the night reports what it missed, and then probes
   text = "a 1m; early 1m at 23:00; b 1m; news 1m at 01:00"
   expect outcome(text, Habits {}, 1)
     == "SKIPPED a, SKIPPED early, started (silence), faded (silence), started b, started news"
+}
+
+const faded_for_song =
+  "top 3m at +60s; talk 47m; bed 10m shorten-to 1m; song 4m optional 1; news 3m at +3660s"
+
+const steady = Habits { jitter: 0 }
+
+// A steady player's fade is sent 585ms sooner than it needs to be, in case the player is slow.
+const spare = 585ms
+
+fn probed(text: Str) -> List<Item> {
+  schedule.with_probes(schedule.parse(text.replace(";", "\n"), launch, Zone.new_utc()), 3, launch)
+}
+
+// What gave way, and how late the news was, if the fade of the bed took `slip` longer than usual.
+fn cost(text: Str, habits: Habits = steady, slip: Duration = 0s) -> Text {
+  log = run_with_slip(probed(text), habits, "fade bed", slip)
+  var parts = log.filter_map(entry => match entry.event {
+    :confirmed(sent) if sent.command is :fade(_) and sent.item.role is not :probe =>
+      "faded {sent.item.name}"
+    :dropped(item) => "dropped {item.name}"
+    :skipped(item) => "skipped {item.name}"
+    else => none
+  })
+
+  if news_lateness(log) is some(late) { parts.push("{late} late") }
+  parts.join(", ")
+}
+
+test "an uneven player never loses the song that the music was faded for" {
+  (text, habits) = each(
+    (faded_for_song + " window 5s", Habits { jitter: 50 }),
+    (faded_for_song + " window 1s", Habits {}),
+  )
+
+  for seed in 1..=300 {
+    log = run(Operator.new(probed(text)), Habits { ..habits, seed: u32(seed) }, launch)
+    var tally = journal.Tally.new()
+    for entry in log { tally.add(entry) }
+    expect tally.line().starts_with("5 started, 1 shortened, 0 dropped, 0 faults.")
+    expect news_lateness(log) is some(late) and late <= 2s
+  }
+}
+
+test "a fade aims at the news's time, and the song may then make it 2s late and no more" {
+  expect cost(faded_for_song, slip: each(0s, spare)) == "faded bed, 0s late"
+  expect cost(faded_for_song, slip: spare + 2s) == "faded bed, 2s late"
+  expect cost(faded_for_song, slip: spare + 2.001s) == "faded bed, dropped song, 0s late"
+}
+
+test "after a long stall in the fade, the song is dropped and its held start is erased" {
+  expect cost(faded_for_song, slip: 10s) == "faded bed, dropped song, 0s late"
+  log = run_with_slip(probed(faded_for_song), steady, "fade bed", 10s)
+  expect log.any(entry => entry.event == :erased(:start("song")))
+}
+
+test "the song may use as much of a narrow window as a required item may" {
+  optional = faded_for_song + " window 1s"
+  required = optional.replace(" optional 1", "")
+  expect cost(each(optional, required), slip: spare + 810ms) == "faded bed, 810ms late"
+  expect cost(optional, slip: spare + 811ms) == "faded bed, dropped song, 0s late"
+  expect cost(required, slip: spare + 811ms) == "faded bed, skipped song, 0s late"
+}
+
+fn with_trailer() -> Text {
+  faded_for_song.replace("optional 1", "optional 2; trailer 40s optional 1")
+}
+
+test "items that share the allowance are dropped in order, until the rest are within it" {
+  expect cost(with_trailer(), slip: 2s) == "faded bed, 1.32s late"
+  expect cost(with_trailer(), slip: 3s) == "faded bed, dropped trailer, 0s late"
+  expect cost(with_trailer(), slip: 42s) == "faded bed, dropped trailer, 1.02s late"
+  expect cost(with_trailer(), slip: 43s) == "faded bed, dropped trailer, dropped song, 0s late"
+}
+
+test "an item that didn't fit when the fade was sent has no allowance" {
+  expected = "faded bed, dropped trailer, 0s late"
+  expect cost(with_trailer(), Habits { ..steady, overrun: 20s }) == expected
+  expect cost(with_trailer().replace("talk 47m", "talk 51m18s")) == expected
+
+  // This trailer is so short that it would be within 2s even after the fade.
+  expect cost(with_trailer().replace("talk 47m", "talk 51m56.5s").replace("40s", "1s")) == expected
+}
+
+test "an item that nothing was faded for has no allowance" {
+  expect cost(faded_for_song.replace("talk 47m; bed 10m shorten-to 1m", "talk 53m"))
+    == "dropped song, 0s late"
+}
+
+test "a probe's fade gives no allowance" {
+  text = "talk 1m; song 1m optional 1; news 1m at +131s"
+  expect cost(text) == "0s late"
+  expect cost(text, Habits { ..steady, overrun: 2s }) == "dropped song, 0s late"
+}
+
+test "the allowance ends at the fixed event, even for an item of the same name" {
+  text =
+    "bed 9m shorten-to 1m; song 1m optional 1; top 1m at +5m; song 1m optional 1; news 1m at +7m"
+  expect cost(text) == "faded bed, dropped song, 0s late"
+}
+
+test "a second fade makes up what time it can, and leaves the allowance in place" {
+  text = faded_for_song.replace("; song", "; drone 5m shorten-to 1m; song")
+  expect cost(text, slip: 1s) == "faded bed, faded drone, 0s late"
+  expect cost(text, slip: 2s) == "faded bed, faded drone, 925ms late"
+}
+
+test "a fade that no probe had time to measure gives the allowance too" {
+  text = "top 1m at +3s; bed 9m shorten-to 1m; song 1m optional 1; news 1m at +5m"
+  expect cost(text, Habits { ..steady, fade: 5s }).ends_with("(silence), faded bed, 810ms late")
 }

@@ -19,6 +19,9 @@ pub data Item {
   role: Role = :required,
   // The item may be faded once it has played this long. Without that permission, it's protected.
   shorten_to: Duration? = none,
+  // Another item has been faded to make room for this optional one, so it may make the next fixed
+  // event a little late.
+  has_allowance: Bool = false,
 }
 
 pub fn Item.window(self) -> Window? {
