@@ -66,7 +66,7 @@ pub fn Operator.step(edit self, now: Moment) -> Step {
         and @studio.waiting == found.waiting[..index] + found.waiting[index + 1..]
     }
     [:skipped(item)] => item.role is not :optional(_) and found.waiting == [item] + @studio.waiting
-    [:player_lost, ..] => has_hung(found, now)
+    [:player_lost, ..] => has_hung(found, now) and reports_loss(result.events, found)
     else => if sent_now is some(:start(_)) {
       @studio.waiting == found.waiting[1..]
     } else {
@@ -209,21 +209,55 @@ fn Operator.accept_refusal(edit self, sent: Sent) {
 
 // Starts nothing more. The item that's on the air still plays to its end.
 pub fn Operator.wind_down(edit self) -> List<Event> {
+  // Each waiting item is reported, once and in order, and nothing else is forgotten.
+  claim result == abandoned(old @studio.waiting)
+  claim @studio == Studio { ..old @studio, waiting: [] } and @keys == old @keys
+
   events = @studio.waiting.map(item => Event.abandoned(item))
   @studio.waiting.clear()
   events
 }
 
+spec fn abandoned(items: [Item]) -> [Event] { items.map(item => Event.abandoned(item)) }
+
 // Accounts for everything that was left when the player ended or hung.
 pub fn Operator.lose_player(edit self) -> List<Event> {
+  claim reports_loss(result, old @studio)
+  claim is_silent(@studio) and @studio.waiting.is_empty() and @keys == old @keys
+
   var events: List<Event> = [:player_lost]
   if @studio.on_air.take() is some(playing) { events.push(:cut(playing)) }
   if @studio.unanswered.take() is some(sent) { events.push(:unanswered(sent)) }
   events + @wind_down()
 }
 
+// An item whose start is unanswered has left the list, so that command is reported for it.
+spec fn reports_loss(events: [Event], studio: Studio) -> Bool {
+  cut: [Event] = if studio.on_air is some(playing) { [:cut(playing)] } else { [] }
+  unanswered: [Event] = if studio.unanswered is some(sent) { [:unanswered(sent)] } else { [] }
+  events == [Event.player_lost] + cut + unanswered + abandoned(studio.waiting)
+}
+
 // The wall clock has jumped. Fixed events stay where they are on it, and what's being timed moves.
 pub fn Operator.follow_clock(edit self, jump: Duration) -> Event {
+  spec found = old @studio
+
+  // The jump doesn't count as time that an item has played, or that a command has taken.
+  claim match found.on_air {
+    some(playing) => @studio.on_air == OnAir { item: playing.item, since: playing.since + jump }
+    none => @studio.on_air is none
+  }
+
+  claim match found.unanswered {
+    some(sent) => @studio.unanswered is some(moved)
+      and moved == Sent { ..sent, entered: sent.entered + jump, planned: moved.planned }
+    none => @studio.unanswered is none
+  }
+
+  // Nothing else changes, and the jump is reported.
+  claim @studio == Studio { ..found, on_air: @studio.on_air, unanswered: @studio.unanswered }
+  claim @keys == old @keys and result == :clock_set(jump)
+
   if edit @studio.on_air is some(playing) { playing.since += jump }
   if edit @studio.unanswered is some(sent) {
     sent.entered += jump

@@ -163,3 +163,31 @@ test "winding down during a fade abandons the song that it was for" {
   expect desk.at(46s, "* faded bed") == "^"
   expect desk.operator.step(launch + 46s).next is :finished
 }
+
+test "an item gets the time that it was promised, though the clock is set forward" {
+  var desk = before_the_news("a 1m shorten-to 10s")
+  _ = desk.operator.follow_clock(8s)
+  expect desk.at(19.999s) == ""
+  expect desk.at(20s) == "\rstart news"
+}
+
+test "when the clock is set during a start, only a fixed event keeps its planned time" {
+  (text, planned) = each(("a 1m", "00:00:03.250"), ("a 1m at +1s", "00:00:01.000"))
+  var desk = Desk.new(text)
+  _ = desk.at(0s)
+  _ = desk.at(1s, "* loaded a")
+  _ = desk.operator.follow_clock(2s)
+  _ = desk.at(4s, "* started a")
+  expect desk.log[1].contains("planned {planned}") and desk.log[1].ends_with("took 1.000s")
+}
+
+test "an item whose start is unanswered when the player is lost has its line" {
+  var desk = Desk.new("a 1s; b 1s")
+  _ = desk.at(0s)
+  _ = desk.at(1s, "* loaded a")
+  _ = desk.at(61s)
+  expect desk.log[2..].join("\n") == """
+    00:01:01.000  NO REPLY  start a          planned 00:00:01.250
+    00:01:01.000  ABANDONED b
+    """
+}
