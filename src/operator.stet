@@ -8,6 +8,19 @@ import ./protocol { Command, Name, Reply }
 import ./schedule { Item }
 
 pub type Operator { studio: Studio, keys: Keyboard = Keyboard.new() }
+  // A fade is only for optional items before the next fixed event.
+  claim if @studio.unanswered is some(sent) and not @studio.waiting.is_empty() {
+    every index in sent.makes_room_for { plan.is_droppable(@studio.waiting, index) }
+  }
+  // Until it's answered, they stay at the positions that were noted, unless they're all abandoned.
+  claim every method {
+    if (old @studio).unanswered is some(sent)
+        and not sent.makes_room_for.is_empty()
+        and @studio.unanswered is some(still) {
+      still.makes_room_for == sent.makes_room_for
+        and (@studio.waiting == (old @studio).waiting or @studio.waiting.is_empty())
+    }
+  }
 
 pub fn Operator.new(take items: List<Item>) -> Operator {
   Operator { studio: Studio { waiting: items } }
@@ -130,6 +143,10 @@ fn Operator.hold(edit self, wanted: Command?, next: Next) -> Step {
 }
 
 fn Operator.send(edit self, sent: Sent) -> Step {
+  proved require @studio.unanswered is none
+  proved require sent.command is :fade(_) or sent.makes_room_for.is_empty()
+  proved require every index in sent.makes_room_for { plan.is_droppable(@studio.waiting, index) }
+
   before = @keys.held
   keys = @keys.send(sent.command)
   @studio.unanswered = sent
@@ -164,6 +181,42 @@ pub fn Operator.hear(edit self, reply: Reply, now: Moment) -> Event? {
       or @studio.on_air == OnAir { item: sent.item, since: now }
   }
 
+  // A reply is reported if it ends the item on the air or answers the command that's out. Any other
+  // changes nothing.
+  claim result == meaning(reply, found)
+  claim if result is none { @studio == found }
+  claim @keys == old @keys
+  claim @studio.unanswered
+    == if result is some(:confirmed(_) | :refused(_)) { none } else { found.unanswered }
+
+  // The playing item keeps its starting time and its terms, except that a refused fade protects it.
+  claim match result {
+    some(:ended(_) | :cut(_)) => @studio.on_air is none
+    some(:confirmed(sent)) if sent.command is :fade(_) => @studio.on_air is none
+    some(:confirmed(sent)) if sent.command is :start(_) => @studio.on_air
+      == OnAir { item: sent.item, since: now }
+    some(:refused(sent))
+      if sent.command is :fade(_) and found.on_air is some(playing) => @studio.on_air
+        == OnAir { ..playing, item: Item { ..playing.item, shorten_to: none } }
+    else => @studio.on_air == found.on_air
+  }
+
+  // The waiting items keep their order and their terms. Only one whose load is refused leaves, and
+  // only a confirmed fade gives the allowance.
+  claim match result {
+    some(:refused(sent)) if sent.command is :load(_, _) and found.waiting.first() == sent.item =>
+      @studio.waiting == found.waiting[1..]
+    some(:confirmed(sent)) if sent.command is :fade(_) =>
+      adds_allowance(found.waiting, @studio.waiting, sent.makes_room_for)
+    else => @studio.waiting == found.waiting
+  }
+
+  // An item counts as loaded from when the player says so.
+  claim match result {
+    some(:confirmed(sent)) if sent.command is :load(_, _) => @studio.cued == sent.command
+    else => @studio.cued == found.cued
+  }
+
   match reply {
     :ended(name) if @studio.on_air?.item.name == name => :ended(try @studio.on_air.take())
     :cut(name) if @studio.on_air?.item.name == name => :cut(try @studio.on_air.take())
@@ -177,7 +230,7 @@ pub fn Operator.hear(edit self, reply: Reply, now: Moment) -> Event? {
         :start => @studio.on_air = OnAir { item: sent.item, since: now }
         :fade => {
           @studio.on_air = none
-          @grant_allowance(sent.makes_room_for)
+          grant_allowance(edit @studio.waiting, sent.makes_room_for)
         }
       }
 
@@ -192,14 +245,45 @@ pub fn Operator.hear(edit self, reply: Reply, now: Moment) -> Event? {
   }
 }
 
-// No optional item moves while a fade is unanswered, but winding down may have removed them all.
-fn Operator.grant_allowance(edit self, positions: [Int]) {
-  if @studio.waiting.is_empty() { return }
-  for index in positions { @studio.waiting[index].has_allowance = true }
+spec fn meaning(reply: Reply, studio: Studio) -> Event? {
+  if studio.on_air is some(playing) {
+    if reply == :ended(playing.item.name) { return :ended(playing) }
+    if reply == :cut(playing.item.name) { return :cut(playing) }
+  }
+
+  sent = studio.unanswered else return none
+  if reply is :refused { return :refused(sent) }
+  is_done = match sent.command {
+    :load(name, _) => reply == :done(:load, name)
+    :start(name) => reply == :done(:start, name)
+    :fade(name) => reply == :done(:fade, name)
+  }
+
+  if is_done { :confirmed(sent) } else { none }
+}
+
+// The lists are the same, except that in `after` the items at `positions` have the allowance.
+spec fn adds_allowance(before: [Item], after: [Item], positions: [Int]) -> Bool {
+  after.size == before.size and every index, item in before {
+    after[index] == Item { ..item, has_allowance: item.has_allowance or positions.has(index) }
+  }
+}
+
+fn grant_allowance(edit waiting: [Item], positions: [Int]) {
+  claim adds_allowance(old waiting, waiting, positions)
+
+  if waiting.is_empty() { return }  // The operator wound down during the fade.
+  for done, index in positions {
+    invariant adds_allowance(old waiting, waiting, positions[..done])
+
+    waiting[index].has_allowance = true
+  }
 }
 
 // A command that was refused isn't tried again.
 fn Operator.accept_refusal(edit self, sent: Sent) {
+  proved require @studio.unanswered is none
+
   match sent.command.verb() {
     :load => if @studio.waiting.first() == sent.item { @studio.waiting.remove(0) }
     :start => {}  // The item left the list at its Enter.

@@ -191,3 +191,16 @@ test "an item whose start is unanswered when the player is lost has its line" {
     00:01:01.000  ABANDONED b
     """
 }
+
+test "a reply about another command isn't taken for the answer" {
+  var desk = fading_for_a_song()
+  expect desk.at(46s, each("* faded song", "* started bed", "* loaded bed")) == ""
+  expect desk.at(47s, "* faded bed") == "\r"
+}
+
+test "an item that the player cuts is reported, and the air is clear" {
+  var desk = before_the_news("a 10s")
+  expect desk.at(19s, "* cut a") == "\r"
+  expect desk.log.last()
+    == "00:00:19.000  CUT       a                planned 00:00:12.000 (+7.000s)"
+}

@@ -78,6 +78,10 @@ fn Block.fits_allowance(self, is_kept: [Bool], ready: Moment) -> Bool {
 
 // The positions of the optional items that will be played.
 pub fn Block.kept_optional(self, ready: Moment) -> List<Int> {
+  claim every index in result {
+    0 <= index < @items.size and @items[index].role is :optional(_)
+  }
+
   var positions = List<Int>()
   for index, is_kept in @kept(ready) {
     if is_kept and @items[index].role is :optional(_) { positions.push(index) }
@@ -123,6 +127,10 @@ pub spec fn is_first_to_drop(waiting: [Item], index: Int) -> Bool {
         order < other_order or (order == other_order and index <= other)
       }
     }
+}
+
+pub spec fn is_droppable(waiting: [Item], index: Int) -> Bool {
+  is_before_event(waiting, index) and waiting[index].role is :optional(_)
 }
 
 spec fn is_before_event(waiting: [Item], index: Int) -> Bool {
