@@ -71,6 +71,25 @@ pub fn Operator.step(edit self, now: Moment) -> Step {
     result.events == [:skipped(next)] and not result.keys.enters
   }
 
+  // It's never skipped while the typical delay would still land it inside its window.
+  claim if result.events is [:skipped(item)] and item.role is :fixed(window) {
+    now > window.closes - found.delays.start.typical
+  }
+
+  // The operator never leaves the player idle while the next item needs loading. It waits in
+  // silence only for a fixed event that isn't due, and asks to be woken for that Enter.
+  claim if result.next is :wait(until)
+      and found.unanswered is none
+      and found.waiting.first() is some(next) {
+    found.cued == :load(next.name, next.length)
+      and if is_silent(found) {
+        next.role is :fixed(window)
+          and until is some(alarm)
+          and now < alarm
+          and alarm == window.at - found.delays.start.typical
+      }
+  }
+
   // An item leaves the list only by being started, skipped, or dropped in its stated order.
   claim match result.events {
     [:dropped(item)] => any index in 0..found.waiting.size {
@@ -80,11 +99,12 @@ pub fn Operator.step(edit self, now: Moment) -> Step {
     }
     [:skipped(item)] => item.role is not :optional(_) and found.waiting == [item] + @studio.waiting
     [:player_lost, ..] => has_hung(found, now) and reports_loss(result.events, found)
-    else => if sent_now is some(:start(_)) {
-      @studio.waiting == found.waiting[1..]
-    } else {
-      @studio.waiting == found.waiting
-    }
+    else => result.events.all(event => event is :held(_) | :erased(_))
+      and if sent_now is some(:start(_)) {
+        @studio.waiting == found.waiting[1..]
+      } else {
+        @studio.waiting == found.waiting
+      }
   }
 
   // The operator forgets neither what it has sent nor what's playing, and finishes in silence.
@@ -92,11 +112,13 @@ pub fn Operator.step(edit self, now: Moment) -> Step {
     @studio.on_air == found.on_air and match sent_now {
       some(command) => @studio.unanswered is some(sent)
         and sent.command == command
+        and sent.entered == now
         and (command is :fade(_) or sent.item == found.waiting[0])
       none => @studio.unanswered == found.unanswered
     }
   }
 
+  claim @studio.delays == found.delays
   claim if result.keys.enters { found.unanswered is none }
   claim if result.next is :finished { is_silent(found) and found.waiting.is_empty() }
 

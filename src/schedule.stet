@@ -7,7 +7,7 @@ import ./protocol { Name }
 const default_window = 5s
 
 // A fixed event is aimed at `at`, and may start as late as `closes`.
-pub data Window { at: Moment, closes: Moment }
+pub data Window { at: Moment, closes: Moment } where at <= closes
 
 // Optional items with lower numbers are dropped first. A probe isn't in the file: it's a moment of
 // silence that's loaded, started and faded only to time the player.
