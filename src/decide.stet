@@ -1,5 +1,6 @@
 // Chooses the operator's next move, from what the player has confirmed so far.
 import ./delays { Delays }
+import ./forecast { Forecast, delay }
 import ./plan
 import ./protocol { Command }
 import ./schedule { Item }
@@ -32,6 +33,27 @@ pub data Studio {
   cued: Command? = none,
   // Only one command is out at a time, so that each reply measures one delay.
   unanswered: Sent? = none,
+}
+
+// It's none if no fixed event is waiting, or the times are outside the calendar.
+pub spec fn Studio.forecast(self, now: Moment) -> Forecast? {
+  count = try @waiting.find_where(item => item.role is :fixed(_))
+  :fixed(event) = @waiting[count].role else return none
+  ahead = Forecast { items: @waiting[..count], event, delays: @delays, ready: @soonest_enter(now) }
+  if ahead.is_in_calendar() { ahead } else { none }
+}
+
+// The next item has to be loaded, and the one on the air has to end or be faded.
+spec fn Studio.soonest_enter(self, now: Moment) -> Int {
+  is_loaded = @waiting.first() is some(next) and @cued == :load(next.name, next.length)
+  loaded = now.micros() + if is_loaded { 0 } else { delay(@delays.load, :typical) }
+  playing = @on_air else return loaded
+  ended = max(loaded, playing.since.micros() + playing.item.length.micros())
+  promised = playing.item.shorten_to else return ended
+  min(
+    ended,
+    max(loaded, playing.since.micros() + promised.micros()) + delay(@delays.fade, :typical),
+  )
 }
 
 // A wait also ends when the player says something. `skip` is about the first waiting item.
@@ -124,6 +146,11 @@ fn Studio.fade_enter(self, playing: OnAir, now: Moment) -> Moment? {
 
 // A fixed event is only given up when its window has really gone, and not on a forecast.
 fn Studio.has_room_for(self, next: Item, now: Moment) -> Bool {
+  proved require @waiting.first() == next
+  claim if next.role is :required and @forecast(now) is some(ahead) {
+    result == ahead.is_in_window(next, ahead.ready)
+  }
+
   if next.role is :fixed(_) { return true }
   block = plan.next_block(@waiting, @delays) else return true
   ready = @ready_at(now)
@@ -133,6 +160,8 @@ fn Studio.has_room_for(self, next: Item, now: Moment) -> Bool {
 
 // The soonest that the next item could have its Enter.
 fn Studio.ready_at(self, now: Moment) -> Moment {
+  claim result.micros() == min(@soonest_enter(now), 1 << 59)
+
   loaded = if @cued_start() is none { now + @delays.load.typical } else { now }
   playing = @on_air else return loaded
   ended = max(loaded, playing.expected_end())

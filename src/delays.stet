@@ -18,6 +18,7 @@ pub type Estimate {
   pub readonly typical: Elapsed,
   pub readonly slow: Duration,
 }
+  claim @typical <= @slow
 
 fn Estimate.guess(typical: Elapsed) -> Estimate { Estimate { typical, slow: typical * 2 } }
 

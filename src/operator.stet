@@ -76,6 +76,21 @@ pub fn Operator.step(edit self, now: Moment) -> Step {
     now > window.closes - found.delays.start.typical
   }
 
+  // A required item is skipped if and only if it would cost the next fixed event its window.
+  claim if found.waiting.first() is some(next)
+      and next.role is :required
+      and found.unanswered is none
+      and found.forecast(now) is some(ahead) {
+    (result.events == [:skipped(next)]) == not ahead.is_in_window(next, ahead.ready)
+  }
+
+  // Nothing gives way unless a fixed event is waiting, and only that event while a command is out.
+  claim if result.events is [:skipped(gone) | :dropped(gone)] {
+    found.waiting.any(item => item.role is :fixed(_))
+      and (found.unanswered is none or gone.role is :fixed(_))
+      and not result.keys.enters
+  }
+
   // The operator never leaves the player idle while the next item needs loading. It waits in
   // silence only for a fixed event that isn't due, and asks to be woken for that Enter.
   claim if result.next is :wait(until)

@@ -1,6 +1,7 @@
 // Works backward from the next fixed event, to find what still fits before it and when the air has
 // to be clear.
 import ./delays { Delays, Pace }
+import ./forecast { Forecast, needs }
 import ./schedule { Item, Window }
 
 // How late optional items may make a fixed event, once another item has been faded for them.
@@ -12,6 +13,14 @@ pub type Block { items: [Item], event: Window, delays: read Delays }
 
 // Returns none if no fixed event is waiting, and then nothing is short of time.
 pub fn next_block(waiting: [Item], delays: Delays) -> Block? {
+  claim match waiting.find_where(item => item.role is :fixed(_)) {
+    some(count) => result is some(block)
+      and block.items == waiting[..count]
+      and waiting[count].role == :fixed(block.event)
+      and block.delays == delays
+    none => result is none
+  }
+
   for index, item in waiting {
     if item.role is :fixed(event) { return Block { items: waiting[..index], event, delays } }
   }
@@ -21,6 +30,8 @@ pub fn next_block(waiting: [Item], delays: Delays) -> Block? {
 
 // The least time from this item's Enter to the next one's, which is loaded while this one plays.
 fn Block.least_time(self, item: Item, pace: Pace) -> Duration {
+  claim result.micros() == min(needs(item, @delays, pace), 1 << 60)
+
   load = @delays.load.at(pace)
   whole = max(item.length, load)
   shortened = item.shorten_to.map(shortest => max(shortest, load) + @delays.fade.at(pace))
@@ -36,20 +47,17 @@ pub fn Block.last_enter(self, item: Item) -> Moment {
 // Says of each item whether it will be played, if the first can have its Enter at `ready`.
 // Shortening leaves no silence, so optional items are dropped only as far as that isn't enough.
 pub fn Block.kept(self, ready: Moment) -> List<Bool> {
-  var is_kept = List.filled(@items.size, false), clear = ready
-  var optional = List<(Int, Int)>()
-  for index, item in @items {
-    if item.role is :optional(drop_order) {
-      optional.push((drop_order, index))
-    } else if item.role is :required and clear <= @last_enter(item) {
-      // Nothing is given up for a required item that would miss its window anyway.
-      is_kept[index] = true
-      clear += @least_time(item, :typical)
-    }
+  claim result.size == @items.size
+  claim if @items.first() is some(next) and next.role is :required {
+    result[0] == (ready <= @last_enter(next))
   }
 
-  optional.sort()
-  for (_, index) in reverse optional {
+  var (is_kept, clear) = @kept_required(ready)
+  for (_, index) in reverse drop_queue(@items) {
+    invariant if @items.first() is some(next) and next.role is :required {
+      is_kept[0] == (ready <= @last_enter(next))
+    }
+
     item = @items[index]
     is_kept[index] = true
     clear += @least_time(item, :typical)
@@ -61,6 +69,45 @@ pub fn Block.kept(self, ready: Moment) -> List<Bool> {
   }
 
   is_kept
+}
+
+// The required items that will be played, and when they'd leave the air clear. Nothing is given up
+// for one that would miss its window anyway.
+fn Block.kept_required(self, ready: Moment) -> (List<Bool>, Moment) {
+  claim result.0.size == @items.size
+  claim if @items.first() is some(next) and next.role is :required {
+    result.0[0] == (ready <= @last_enter(next))
+  }
+
+  var is_kept = List.filled(@items.size, false), clear = ready
+  for index, item in @items {
+    invariant if index == 0 { clear == ready }
+    invariant if @items.first() is some(next) and next.role is :required {
+      is_kept[0] == (index > 0 and ready <= @last_enter(next))
+    }
+
+    if item.role is :required and clear <= @last_enter(item) {
+      is_kept[index] = true
+      clear += @least_time(item, :typical)
+    }
+  }
+
+  (is_kept, clear)
+}
+
+// The number and position of each optional item, in the order in which they're dropped.
+fn drop_queue(items: [Item]) -> List<(Int, Int)> {
+  claim every (order, index) in result {
+    0 <= index < items.size and items[index].role == :optional(order)
+  }
+
+  var queue = List<(Int, Int)>()
+  for index, item in items {
+    if item.role is :optional(order) { queue.push((order, index)) }
+  }
+
+  queue.sort()
+  queue
 }
 
 // Every kept item has to be inside its window, or an optional one could cost a required one its
