@@ -1,5 +1,7 @@
 // What it means for items to fit before a fixed event. Only claims use this. It shares no helper
 // or constant with the planner that it judges, and counts in microseconds, which are never clamped.
+part proofs/forecast
+
 import ./delays { Delays, Estimate, Pace }
 import ./schedule { Item, Window }
 
@@ -19,6 +21,8 @@ pub spec fn delay(estimate: Estimate, pace: Pace) -> Int {
 // The time from this item's Enter to the next one's, if it's shortened as far as it may be. The
 // next is loaded while it plays, and a fade has to wait for that.
 pub spec fn needs(item: Item, delays: Delays, pace: Pace) -> Int {
+  claim result >= 0
+
   load = delay(delays.load, pace)
   var on_air = max(item.length.micros(), load)
   if item.shorten_to is some(promised) {
@@ -31,4 +35,108 @@ pub spec fn needs(item: Item, delays: Delays, pace: Pace) -> Int {
 // Whether the event could still follow an item that's entered then, even with a slow player.
 pub spec fn Forecast.is_in_window(self, item: Item, enter: Int) -> Bool {
   enter + needs(item, @delays, :slow) + delay(@delays.start, :slow) <= @event.closes.micros()
+}
+
+// How long the first `count` items take. A lineup says of each item whether it's played.
+pub spec fn Forecast.time_for(self, lineup: [Bool], count: Int, pace: Pace) -> Int {
+  claim result >= 0
+
+  if count <= 0 { return 0 }
+  earlier = @time_for(lineup, count - 1, pace)
+  if count <= @items.size and count <= lineup.size and lineup[count - 1] {
+    earlier + needs(@items[count - 1], @delays, pace)
+  } else {
+    earlier
+  }
+}
+
+// How late this lineup typically makes the event.
+pub spec fn Forecast.lateness(self, lineup: [Bool]) -> Int {
+  @ready
+    + @time_for(lineup, @items.size, :typical)
+    + delay(@delays.start, :typical)
+    - @event.at.micros()
+}
+
+// Whether every item of the lineup has its turn while it's still inside its window.
+pub spec fn Forecast.keeps_windows(self, lineup: [Bool]) -> Bool {
+  lineup.size == @items.size and every index in 0..@items.size {
+    if lineup[index] {
+      @is_in_window(@items[index], @ready + @time_for(lineup, index, :typical))
+    }
+  }
+}
+
+// The event is on time, and its window could also take a slow load, a slow fade and two slow
+// starts.
+pub spec fn Forecast.is_on_time(self, lineup: [Bool]) -> Bool {
+  margin = spread(@delays.load) + spread(@delays.fade) + 2 * spread(@delays.start)
+  @lateness(lineup) <= min(0, @event.closes.micros() - @event.at.micros() - margin)
+}
+
+spec fn spread(estimate: Estimate) -> Int { delay(estimate, :slow) - delay(estimate, :typical) }
+
+pub spec fn Forecast.is_within_allowance(self, lineup: [Bool]) -> Bool {
+  @lateness(lineup) <= 2_000_000 and @keeps_windows(lineup)
+}
+
+// Whether this item is required, and would be inside its window if nothing optional were played.
+pub spec fn Forecast.is_owed(self, index: Int) -> Bool {
+  0 <= index < @items.size
+    and @items[index].role is :required
+    and @is_in_window(@items[index], @ready + @time_owed(index))
+}
+
+// How long those take, among the first `count` items.
+pub spec fn Forecast.time_owed(self, count: Int) -> Int {
+  claim result >= 0
+
+  if not (0 < count <= @items.size) { return 0 }
+  earlier = @time_owed(count - 1)
+  item = @items[count - 1]
+  if item.role is :required and @is_in_window(item, @ready + earlier) {
+    earlier + needs(item, @delays, :typical)
+  } else {
+    earlier
+  }
+}
+
+// Whether both items are optional, and the stated order doesn't drop `index` before `other`.
+pub spec fn outlasts(items: [Item], index: Int, other: Int) -> Bool {
+  0 <= index < items.size
+    and 0 <= other < items.size
+    and items[index].role is :optional(order)
+    and items[other].role is :optional(other_order)
+    and (order > other_order or (order == other_order and index >= other))
+}
+
+// The least that's played if this optional item is.
+pub spec fn Forecast.lineup_with(self, optional: Int) -> [Bool] {
+  claim result.size == @items.size
+  claim every index in 0..@items.size {
+    result[index] == (@is_owed(index) or outlasts(@items, index, optional))
+  }
+
+  range_list(0, @items.size).map(index => @is_owed(index) or outlasts(@items, index, optional))
+}
+
+// Whether this item is optional, and there's no need to drop it.
+pub spec fn Forecast.fits(self, index: Int) -> Bool {
+  if not (0 <= index < @items.size and @items[index].role is :optional(_)) { return false }
+  lineup = @lineup_with(index)
+  @is_on_time(lineup) or (@items[index].has_allowance and @is_within_allowance(lineup))
+}
+
+// Otherwise an item could lose its allowance, by being dropped ahead of one that has none.
+pub spec fn is_allowance_in_order(items: [Item]) -> Bool {
+  every index in 0..items.size {
+    every other in 0..items.size {
+      if outlasts(items, index, other) and items[other].has_allowance { items[index].has_allowance }
+    }
+  }
+}
+
+// Whether the planner's answer for this forecast is claimed.
+pub spec fn Forecast.is_covered(self) -> Bool {
+  @is_in_calendar() and is_allowance_in_order(@items)
 }

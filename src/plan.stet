@@ -1,7 +1,7 @@
 // Works backward from the next fixed event, to find what still fits before it and when the air has
 // to be clear.
 import ./delays { Delays, Pace }
-import ./forecast { Forecast, needs }
+import ./forecast { Forecast, needs, outlasts }
 import ./schedule { Item, Window }
 
 // How late optional items may make a fixed event, once another item has been faded for them.
@@ -28,6 +28,13 @@ pub fn next_block(waiting: [Item], delays: Delays) -> Block? {
   none
 }
 
+pub spec fn Block.forecast(self, ready: Moment) -> Forecast {
+  Forecast { items: @items, event: @event, delays: @delays, ready: ready.micros() }
+}
+
+// A Moment that would be later than this stays at the end of its range.
+spec fn clamped(micros: Int) -> Int { min(micros, 1 << 59) }
+
 // The least time from this item's Enter to the next one's, which is loaded while this one plays.
 fn Block.least_time(self, item: Item, pace: Pace) -> Duration {
   claim result.micros() == min(needs(item, @delays, pace), 1 << 60)
@@ -47,21 +54,51 @@ pub fn Block.last_enter(self, item: Item) -> Moment {
 // Says of each item whether it will be played, if the first can have its Enter at `ready`.
 // Shortening leaves no silence, so optional items are dropped only as far as that isn't enough.
 pub fn Block.kept(self, ready: Moment) -> List<Bool> {
+  spec ahead = @forecast(ready)
   claim result.size == @items.size
-  claim if @items.first() is some(next) and next.role is :required {
-    result[0] == (ready <= @last_enter(next))
+  claim if ahead.is_covered() {
+    every index in 0..@items.size { result[index] == (ahead.is_owed(index) or ahead.fits(index)) }
   }
 
   var (is_kept, clear) = @kept_required(ready)
-  for (_, index) in reverse drop_queue(@items) {
-    invariant if @items.first() is some(next) and next.role is :required {
-      is_kept[0] == (ready <= @last_enter(next))
+  queue = drop_queue(@items)
+  for turn, (_, index) in reverse queue {
+    invariant is_kept.size == @items.size
+    invariant if ahead.is_covered() {
+      clear.micros() == clamped(ahead.ready + ahead.time_for(is_kept, @items.size, :typical))
     }
 
+    invariant if ahead.is_covered() {
+      every other in 0..@items.size {
+        is_kept[other]
+          == (ahead.is_owed(other)
+            or (turn < queue.size and outlasts(@items, other, queue[turn].1)))
+      }
+    }
+
+    invariant if ahead.is_covered() and turn < queue.size { ahead.fits(queue[turn].1) }
+
     item = @items[index]
+    prove every other in 0..@items.size {
+      outlasts(@items, other, index)
+        == (other == index
+          or (turn + 1 < queue.size and outlasts(@items, other, queue[turn + 1].1)))
+    }
+
+    prove if ahead.is_covered() { not is_kept[index] }
+    spec before = is_kept
     is_kept[index] = true
     clear += @least_time(item, :typical)
+    prove if ahead.is_covered() {
+      clear.micros() == clamped(ahead.ready + ahead.time_for(is_kept, @items.size, :typical))
+    } by {
+      forecast.time_for_one_more(ahead, before, index, @items.size)
+    }
+
+    prove if ahead.is_covered() { is_kept == ahead.lineup_with(index) }
     fits = clear <= @optional_deadline() or (item.has_allowance and @fits_allowance(is_kept, ready))
+    prove if ahead.is_covered() { (clear <= @optional_deadline()) == ahead.is_on_time(is_kept) }
+    prove if ahead.is_covered() { fits == ahead.fits(index) }
     if not fits {
       is_kept[index] = false
       break
@@ -74,19 +111,29 @@ pub fn Block.kept(self, ready: Moment) -> List<Bool> {
 // The required items that will be played, and when they'd leave the air clear. Nothing is given up
 // for one that would miss its window anyway.
 fn Block.kept_required(self, ready: Moment) -> (List<Bool>, Moment) {
+  spec ahead = @forecast(ready)
   claim result.0.size == @items.size
-  claim if @items.first() is some(next) and next.role is :required {
-    result.0[0] == (ready <= @last_enter(next))
+  claim result.1.micros() == clamped(ahead.ready + ahead.time_for(result.0, @items.size, :typical))
+  claim if ahead.is_in_calendar() {
+    every index in 0..@items.size { result.0[index] == ahead.is_owed(index) }
   }
 
   var is_kept = List.filled(@items.size, false), clear = ready
+  proof forecast.time_for_nothing(ahead, is_kept, @items.size)
   for index, item in @items {
-    invariant if index == 0 { clear == ready }
-    invariant if @items.first() is some(next) and next.role is :required {
-      is_kept[0] == (index > 0 and ready <= @last_enter(next))
+    invariant clear.micros()
+      == clamped(ahead.ready + ahead.time_for(is_kept, @items.size, :typical))
+    invariant every later in index..@items.size { not is_kept[later] }
+    invariant if ahead.is_in_calendar() {
+      clear.micros() == clamped(ahead.ready + ahead.time_owed(index))
+    }
+
+    invariant if ahead.is_in_calendar() {
+      every earlier in 0..index { is_kept[earlier] == ahead.is_owed(earlier) }
     }
 
     if item.role is :required and clear <= @last_enter(item) {
+      proof forecast.time_for_one_more(ahead, is_kept, index, @items.size)
       is_kept[index] = true
       clear += @least_time(item, :typical)
     }
@@ -101,8 +148,25 @@ fn drop_queue(items: [Item]) -> List<(Int, Int)> {
     0 <= index < items.size and items[index].role == :optional(order)
   }
 
+  claim every index, item in items {
+    if item.role is :optional(order) { result.has((order, index)) }
+  }
+
+  claim every later in 0..result.size {
+    every turn in 0..later { result[turn] < result[later] }
+  }
+
   var queue = List<(Int, Int)>()
   for index, item in items {
+    invariant every (_, earlier) in queue { earlier < index }
+    invariant every later in 0..queue.size {
+      every turn in 0..later { queue[turn] != queue[later] }
+    }
+
+    invariant every earlier in 0..index {
+      if items[earlier].role is :optional(order) { queue.has((order, earlier)) }
+    }
+
     if item.role is :optional(order) { queue.push((order, index)) }
   }
 
@@ -113,8 +177,24 @@ fn drop_queue(items: [Item]) -> List<(Int, Int)> {
 // Every kept item has to be inside its window, or an optional one could cost a required one its
 // place.
 fn Block.fits_allowance(self, is_kept: [Bool], ready: Moment) -> Bool {
+  spec ahead = @forecast(ready)
+  proved require is_kept.size == @items.size
+  claim if ahead.is_in_calendar() { result == ahead.is_within_allowance(is_kept) }
+
   var clear = ready
   for index, item in @items {
+    invariant clear.micros() == clamped(ahead.ready + ahead.time_for(is_kept, index, :typical))
+    invariant if ahead.is_in_calendar() {
+      every earlier in 0..index {
+        if is_kept[earlier] {
+          ahead.is_in_window(
+            @items[earlier],
+            ahead.ready + ahead.time_for(is_kept, earlier, :typical),
+          )
+        }
+      }
+    }
+
     if not is_kept[index] { continue }
     if clear > @last_enter(item) { return false }
     clear += @least_time(item, :typical)
