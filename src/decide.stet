@@ -66,6 +66,8 @@ pub type Move =
   | finish
 
 pub fn Studio.next_move(self, now: Moment) -> Move {
+  proved require plan.has_allowance_in_place(@waiting)
+
   if @last_fixed_enter() is some(last) and now > last { return :skip }
   if @unanswered is some(sent) { return @await_reply(sent, now) }
   next = @waiting.first() else return @clear_the_air(@on_air else return :finish, now)
@@ -124,6 +126,13 @@ fn Studio.clear_the_air(self, playing: OnAir, now: Moment) -> Move {
 
 // The optional items that fit if this item is faded now. A probe is faded only to time the player.
 fn Studio.fitting_after_fade(self, playing: OnAir, now: Moment) -> List<Int> {
+  claim plan.are_dropped_last(@waiting, result)
+  claim if plan.has_allowance_in_place(@waiting) and @forecast(now) is some(ahead) {
+    every index in 0..@waiting.size {
+      result.has(index) == (ahead.fits(index) and playing.item.role is not :probe)
+    }
+  }
+
   if playing.item.role is :probe { return [] }
   block = plan.next_block(@waiting, @delays) else return []
   block.kept_optional(@ready_at(now))
@@ -146,7 +155,8 @@ fn Studio.fade_enter(self, playing: OnAir, now: Moment) -> Moment? {
 
 // A fixed event is only given up when its window has really gone, and not on a forecast.
 fn Studio.has_room_for(self, next: Item, now: Moment) -> Bool {
-  proved require @waiting.first() == next
+  proved require @waiting.first() == next and plan.has_allowance_in_place(@waiting)
+  claim if next.role is :optional(_) and @forecast(now) is some(ahead) { result == ahead.fits(0) }
   claim if next.role is :required and @forecast(now) is some(ahead) {
     result == ahead.is_in_window(next, ahead.ready)
   }

@@ -67,11 +67,15 @@ pub spec fn Forecast.keeps_windows(self, lineup: [Bool]) -> Bool {
   }
 }
 
-// The event is on time, and its window could also take a slow load, a slow fade and two slow
-// starts.
 pub spec fn Forecast.is_on_time(self, lineup: [Bool]) -> Bool {
+  @lateness(lineup) <= min(0, @leeway())
+}
+
+// How much lateness the event's window can take, on top of a slow load, a slow fade and two slow
+// starts. It's negative if the window is too narrow even for those.
+spec fn Forecast.leeway(self) -> Int {
   margin = spread(@delays.load) + spread(@delays.fade) + 2 * spread(@delays.start)
-  @lateness(lineup) <= min(0, @event.closes.micros() - @event.at.micros() - margin)
+  @event.closes.micros() - @event.at.micros() - margin
 }
 
 spec fn spread(estimate: Estimate) -> Int { delay(estimate, :slow) - delay(estimate, :typical) }
@@ -139,4 +143,30 @@ pub spec fn is_allowance_in_order(items: [Item]) -> Bool {
 // Whether the planner's answer for this forecast is claimed.
 pub spec fn Forecast.is_covered(self) -> Bool {
   @is_in_calendar() and is_allowance_in_order(@items)
+}
+
+// An item that fitted, and has the allowance, still fits after a slip of 2 seconds or less that the
+// event's window can take.
+pub proof fn survives_a_slip(ahead: Forecast, index: Int, slip: Int) {
+  spec slipped = Forecast { ..ahead, ready: ahead.ready + slip }
+  spec lineup = ahead.lineup_with(index)
+
+  require ahead.fits(index), ahead.is_on_time(lineup), ahead.items[index].has_allowance
+  require 0 <= slip <= min(2_000_000, ahead.leeway())
+
+  claim slipped.fits(index)
+
+  prove every count in 0..=lineup.size {
+    slipped.time_for(lineup, count, :typical) == ahead.time_for(lineup, count, :typical)
+  }
+
+  leeway_keeps_windows(slipped, lineup)
+  prove every count in 0..=lineup.size {
+    slipped.time_owed(count) == ahead.time_owed(count)
+      and ahead.time_owed(count) <= slipped.time_for(lineup, count, :typical)
+  } by {
+    a_slip_owes_the_same(ahead, slipped, lineup, count)
+  }
+
+  prove slipped.lineup_with(index) == lineup
 }

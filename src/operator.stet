@@ -8,9 +8,11 @@ import ./protocol { Command, Name, Reply }
 import ./schedule { Item }
 
 pub type Operator { studio: Studio, keys: Keyboard = Keyboard.new() }
-  // A fade is only for optional items before the next fixed event.
+  // Only optional items before the next fixed event have the allowance, and they're dropped last.
+  claim plan.has_allowance_in_place(@studio.waiting)
+  // The same goes for the items that a fade is for.
   claim if @studio.unanswered is some(sent) and not @studio.waiting.is_empty() {
-    every index in sent.makes_room_for { plan.is_droppable(@studio.waiting, index) }
+    plan.are_dropped_last(@studio.waiting, sent.makes_room_for)
   }
   // Until it's answered, they stay at the positions that were noted, unless they're all abandoned.
   claim every method {
@@ -23,6 +25,8 @@ pub type Operator { studio: Studio, keys: Keyboard = Keyboard.new() }
   }
 
 pub fn Operator.new(take items: List<Item>) -> Operator {
+  require items.all(item => not item.has_allowance)
+
   Operator { studio: Studio { waiting: items } }
 }
 
@@ -64,6 +68,13 @@ pub fn Operator.step(edit self, now: Moment) -> Step {
       and now >= playing.since + promised
   }
 
+  // A fade is for just the optional items that fit when it's sent, and a probe's is for none.
+  claim if sent_now is some(:fade(_)) and found.forecast(now) is some(ahead) {
+    @studio.unanswered is some(sent) and every index in 0..found.waiting.size {
+      sent.makes_room_for.has(index) == (ahead.fits(index) and found.on_air?.item.role != :probe)
+    }
+  }
+
   // A fixed event whose window has closed is skipped and reported.
   claim if found.waiting.first() is some(next)
       and next.role is :fixed(window)
@@ -82,6 +93,33 @@ pub fn Operator.step(edit self, now: Moment) -> Step {
       and found.unanswered is none
       and found.forecast(now) is some(ahead) {
     (result.events == [:skipped(next)]) == not ahead.is_in_window(next, ahead.ready)
+  }
+
+  // An item is dropped if and only if the next one is optional and doesn't fit.
+  claim if found.unanswered is none and found.forecast(now) is some(ahead) {
+    (result.events is [:dropped(_)])
+      == (found.waiting[0].role is :optional(_) and not ahead.fits(0))
+  }
+
+  // Keeping the dropped item would have made the fixed event late, or used up a narrow window's
+  // margin. If it had the allowance, the event would have been over 2 s late, or an item outside
+  // its window.
+  claim if result.events is [:dropped(item)] and found.forecast(now) is some(ahead) {
+    every index in 0..found.waiting.size {
+      if plan.is_first_to_drop(found.waiting, index) {
+        not ahead.is_on_time(ahead.lineup_with(index))
+          and not (item.has_allowance and ahead.is_within_allowance(ahead.lineup_with(index)))
+      }
+    }
+  }
+
+  // Starting an optional item costs no other its window, and the event no more than the allowance.
+  claim if sent_now is some(:start(_))
+      and found.waiting[0].role is :optional(_)
+      and found.forecast(now) is some(ahead) {
+    ahead.keeps_windows(ahead.lineup_with(0))
+      and ahead.lateness(ahead.lineup_with(0))
+        <= if found.waiting[0].has_allowance { 2_000_000 } else { 0 }
   }
 
   // Nothing gives way unless a fixed event is waiting, and only that event while a command is out.
@@ -182,7 +220,7 @@ fn Operator.hold(edit self, wanted: Command?, next: Next) -> Step {
 fn Operator.send(edit self, sent: Sent) -> Step {
   proved require @studio.unanswered is none
   proved require sent.command is :fade(_) or sent.makes_room_for.is_empty()
-  proved require every index in sent.makes_room_for { plan.is_droppable(@studio.waiting, index) }
+  proved require plan.are_dropped_last(@studio.waiting, sent.makes_room_for)
 
   before = @keys.held
   keys = @keys.send(sent.command)

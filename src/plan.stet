@@ -56,11 +56,18 @@ pub fn Block.last_enter(self, item: Item) -> Moment {
 pub fn Block.kept(self, ready: Moment) -> List<Bool> {
   spec ahead = @forecast(ready)
   claim result.size == @items.size
+  claim every index in 0..@items.size {
+    every other in 0..@items.size {
+      if result[index] and outlasts(@items, other, index) { result[other] }
+    }
+  }
+
   claim if ahead.is_covered() {
     every index in 0..@items.size { result[index] == (ahead.is_owed(index) or ahead.fits(index)) }
   }
 
   var (is_kept, clear) = @kept_required(ready)
+  spec required = is_kept
   queue = drop_queue(@items)
   for turn, (_, index) in reverse queue {
     invariant is_kept.size == @items.size
@@ -68,12 +75,9 @@ pub fn Block.kept(self, ready: Moment) -> List<Bool> {
       clear.micros() == clamped(ahead.ready + ahead.time_for(is_kept, @items.size, :typical))
     }
 
-    invariant if ahead.is_covered() {
-      every other in 0..@items.size {
-        is_kept[other]
-          == (ahead.is_owed(other)
-            or (turn < queue.size and outlasts(@items, other, queue[turn].1)))
-      }
+    invariant every other in 0..@items.size {
+      is_kept[other]
+        == (required[other] or (turn < queue.size and outlasts(@items, other, queue[turn].1)))
     }
 
     invariant if ahead.is_covered() and turn < queue.size { ahead.fits(queue[turn].1) }
@@ -113,6 +117,10 @@ pub fn Block.kept(self, ready: Moment) -> List<Bool> {
 fn Block.kept_required(self, ready: Moment) -> (List<Bool>, Moment) {
   spec ahead = @forecast(ready)
   claim result.0.size == @items.size
+  claim every index, is_owed in result.0 {
+    if is_owed { @items[index].role is :required }
+  }
+
   claim result.1.micros() == clamped(ahead.ready + ahead.time_for(result.0, @items.size, :typical))
   claim if ahead.is_in_calendar() {
     every index in 0..@items.size { result.0[index] == ahead.is_owed(index) }
@@ -205,8 +213,10 @@ fn Block.fits_allowance(self, is_kept: [Bool], ready: Moment) -> Bool {
 
 // The positions of the optional items that will be played.
 pub fn Block.kept_optional(self, ready: Moment) -> List<Int> {
-  claim every index in result {
-    0 <= index < @items.size and @items[index].role is :optional(_)
+  spec lineup = @kept(ready)
+  claim every index: Int {
+    result.has(index)
+      == (0 <= index < @items.size and @items[index].role is :optional(_) and lineup[index])
   }
 
   var positions = List<Int>()
@@ -256,7 +266,28 @@ pub spec fn is_first_to_drop(waiting: [Item], index: Int) -> Bool {
     }
 }
 
-pub spec fn is_droppable(waiting: [Item], index: Int) -> Bool {
+pub spec fn has_allowance_in_place(waiting: [Item]) -> Bool {
+  every index in 0..waiting.size {
+    if waiting[index].has_allowance {
+      is_droppable(waiting, index) and every other in 0..waiting.size {
+        if is_droppable(waiting, other) and outlasts(waiting, other, index) {
+          waiting[other].has_allowance
+        }
+      }
+    }
+  }
+}
+
+// Whether these are optional items before the next fixed event, and any others there go first.
+pub spec fn are_dropped_last(waiting: [Item], positions: [Int]) -> Bool {
+  every index in positions {
+    is_droppable(waiting, index) and every other in 0..waiting.size {
+      if is_droppable(waiting, other) and outlasts(waiting, other, index) { positions.has(other) }
+    }
+  }
+}
+
+spec fn is_droppable(waiting: [Item], index: Int) -> Bool {
   is_before_event(waiting, index) and waiting[index].role is :optional(_)
 }
 

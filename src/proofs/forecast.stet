@@ -1,9 +1,10 @@
 part of forecast
 
-// The margin in `is_on_time` is enough to keep every item inside its window.
-pub proof fn on_time_is_within_allowance(ahead: Forecast, lineup: [Bool]) {
+pub proof fn leeway_keeps_windows(ahead: Forecast, lineup: [Bool]) {
   require lineup.size == ahead.items.size
-  claim if ahead.is_on_time(lineup) { ahead.is_within_allowance(lineup) }
+
+  about ahead.is_on_time(lineup)
+  claim if ahead.lateness(lineup) <= ahead.leeway() { ahead.keeps_windows(lineup) }
 
   prove every index in 0..lineup.size {
     if lineup[index] {
@@ -58,4 +59,20 @@ pub proof fn time_for_one_more(ahead: Forecast, lineup: [Bool], index: Int, coun
 pub proof fn time_for_nothing(ahead: Forecast, lineup: [Bool], count: Int) {
   require every is_played in lineup { not is_played }
   claim ahead.time_for(lineup, count, :typical) == 0
+}
+
+proof fn a_slip_owes_the_same(ahead: Forecast, slipped: Forecast, lineup: [Bool], count: Int) {
+  require slipped == Forecast { ..ahead, ready: slipped.ready }, slipped.ready >= ahead.ready
+  require slipped.keeps_windows(lineup), 0 <= count <= lineup.size
+  require every index in 0..lineup.size {
+    if ahead.is_owed(index) { lineup[index] }
+  }
+
+  claim slipped.time_owed(count) == ahead.time_owed(count)
+  claim ahead.time_owed(count) <= slipped.time_for(lineup, count, :typical)
+
+  if count > 0 {
+    a_slip_owes_the_same(ahead, slipped, lineup, count - 1)
+    prove slipped.is_owed(count - 1) == ahead.is_owed(count - 1)
+  }
 }
