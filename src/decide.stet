@@ -43,6 +43,19 @@ pub spec fn Studio.forecast(self, now: Moment) -> Forecast? {
   if ahead.is_in_calendar() { ahead } else { none }
 }
 
+// The Enter of a fade that, even if it's slow, clears the air in time, or as soon after that as the
+// item's promised time allows.
+pub spec fn OnAir.fade_time(self, promised: Duration, ahead: Forecast) -> Int {
+  max((@since + promised).micros(), ahead.clear_by() - delay(ahead.delays.fade, :slow))
+}
+
+// Whether the item would end too late by itself, and a fade that's entered then would end it
+// sooner.
+pub spec fn OnAir.needs_fade(self, enter: Int, ahead: Forecast) -> Bool {
+  (@since + @item.length).micros()
+    > max(ahead.clear_by(), enter + delay(ahead.delays.fade, :typical))
+}
+
 // The next item has to be loaded, and the one on the air has to end or be faded.
 spec fn Studio.soonest_enter(self, now: Moment) -> Int {
   is_loaded = @waiting.first() is some(next) and @cued == :load(next.name, next.length)

@@ -131,6 +131,17 @@ pub spec fn Forecast.fits(self, index: Int) -> Bool {
   @is_on_time(lineup) or (@items[index].has_allowance and @is_within_allowance(lineup))
 }
 
+// All that's due to be played.
+pub spec fn Forecast.lineup(self) -> [Bool] {
+  range_list(0, @items.size).map(index => @is_owed(index) or @fits(index))
+}
+
+// When the air has to be clear, for a slow player to get through that and start the event on time.
+pub spec fn Forecast.clear_by(self) -> Int {
+  lead = max(delay(@delays.start, :slow), delay(@delays.start, :typical) - @leeway())
+  @event.at.micros() - lead - @time_for(@lineup(), @items.size, :slow)
+}
+
 // Otherwise an item could lose its allowance, by being dropped ahead of one that has none.
 pub spec fn is_allowance_in_order(items: [Item]) -> Bool {
   every index in 0..items.size {

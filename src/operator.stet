@@ -68,6 +68,29 @@ pub fn Operator.step(edit self, now: Moment) -> Step {
       and now >= playing.since + promised
   }
 
+  // An item is faded only for a fixed event, no sooner than that needs, and only if the fade helps
+  // or the item has run over.
+  claim if sent_now is some(:fade(_))
+      and found.on_air is some(playing)
+      and playing.item.role is not :probe {
+    found.waiting.any(item => item.role is :fixed(_))
+      and if found.forecast(now) is some(ahead) {
+        playing.item.shorten_to is some(promised)
+          and now.micros() >= playing.fade_time(promised, ahead)
+          and (playing.needs_fade(now.micros(), ahead) or now > playing.since + playing.item.length)
+      }
+  }
+
+  // With the player idle, the operator doesn't wait past the time of a fade that's needed.
+  claim if result.next is :wait(until)
+      and found.unanswered is none
+      and found.on_air is some(playing)
+      and playing.item.shorten_to is some(promised)
+      and found.forecast(now) is some(ahead)
+      and playing.needs_fade(max(now.micros(), playing.fade_time(promised, ahead)), ahead) {
+    until is some(alarm) and now < alarm and alarm.micros() <= playing.fade_time(promised, ahead)
+  }
+
   // A fade is for just the optional items that fit when it's sent, and a probe's is for none.
   claim if sent_now is some(:fade(_)) and found.forecast(now) is some(ahead) {
     @studio.unanswered is some(sent) and every index in 0..found.waiting.size {

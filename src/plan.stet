@@ -32,8 +32,8 @@ pub spec fn Block.forecast(self, ready: Moment) -> Forecast {
   Forecast { items: @items, event: @event, delays: @delays, ready: ready.micros() }
 }
 
-// A Moment that would be later than this stays at the end of its range.
-spec fn clamped(micros: Int) -> Int { min(micros, 1 << 59) }
+// A Moment stops at each end of its range.
+spec fn clamped(micros: Int) -> Int { max(-(1 << 59), min(micros, 1 << 59)) }
 
 // The least time from this item's Enter to the next one's, which is loaded while this one plays.
 fn Block.least_time(self, item: Item, pace: Pace) -> Duration {
@@ -246,8 +246,16 @@ fn Block.optional_deadline(self) -> Moment {
 
 // When the air has to be clear, for the fixed event to be on time even with a slow player.
 pub fn Block.clear_by(self, ready: Moment) -> Moment {
+  spec ahead = @forecast(ready)
+  claim if ahead.is_covered() { result.micros() == clamped(ahead.clear_by()) }
+
   var deadline = min(@event.at - @delays.start.slow, @optional_deadline())
+  spec last = deadline.micros()
   for index, is_kept in @kept(ready) {
+    invariant if ahead.is_covered() {
+      deadline.micros() == clamped(last - ahead.time_for(ahead.lineup(), index, :slow))
+    }
+
     if is_kept { deadline -= @least_time(@items[index], :slow) }
   }
 
