@@ -169,9 +169,19 @@ fn Studio.fade_enter(self, playing: OnAir, now: Moment) -> Moment? {
 // A fixed event is only given up when its window has really gone, and not on a forecast.
 fn Studio.has_room_for(self, next: Item, now: Moment) -> Bool {
   proved require @waiting.first() == next and plan.has_allowance_in_place(@waiting)
+  claim if next.role is :probe and @forecast(now) is some(ahead) {
+    result == ahead.has_time_for(next)
+  }
+
   claim if next.role is :optional(_) and @forecast(now) is some(ahead) { result == ahead.fits(0) }
   claim if next.role is :required and @forecast(now) is some(ahead) {
     result == ahead.is_in_window(next, ahead.ready)
+  }
+
+  claim if result and next.role is not :fixed(_) and @forecast(now) is some(ahead) {
+    forecast.can_be_over_for(ahead.event, next, now)
+  } by {
+    if @forecast(now) is some(ahead) { forecast.first_takes_its_time(ahead, ahead.lineup_with(0)) }
   }
 
   if next.role is :fixed(_) { return true }

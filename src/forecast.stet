@@ -131,6 +131,19 @@ pub spec fn Forecast.fits(self, index: Int) -> Bool {
   @is_on_time(lineup) or (@items[index].has_allowance and @is_within_allowance(lineup))
 }
 
+// Whether a slow player could get through the probe and every required item, with the event on
+// time.
+pub spec fn Forecast.has_time_for(self, probe: Item) -> Bool {
+  busy = needs(probe, @delays, :slow) + slow_time_required(@items, @delays)
+  @ready + busy + delay(@delays.start, :typical) <= @event.at.micros() + min(0, @leeway())
+}
+
+pub spec fn slow_time_required(items: [Item], delays: Delays) -> Int {
+  claim result >= 0
+
+  items.sum(item => if item.role is :required { needs(item, delays, :slow) } else { 0 })
+}
+
 // All that's due to be played.
 pub spec fn Forecast.lineup(self) -> [Bool] {
   range_list(0, @items.size).map(index => @is_owed(index) or @fits(index))
@@ -154,6 +167,12 @@ pub spec fn is_allowance_in_order(items: [Item]) -> Bool {
 // Whether the planner's answer for this forecast is claimed.
 pub spec fn Forecast.is_covered(self) -> Bool {
   @is_in_calendar() and is_allowance_in_order(@items)
+}
+
+// This leaves out the delays, so that it holds even if they've been accounted for wrongly above.
+pub spec fn can_be_over_for(event: Window, item: Item, start: Moment) -> Bool {
+  over = start + min(item.length, item.shorten_to else item.length)
+  over <= event.closes and (item.role is :required or over <= event.at + 2s)
 }
 
 // An item that fitted, and has the allowance, still fits after a slip of 2 seconds or less that the

@@ -1,6 +1,7 @@
 // The operator makes each move, and keeps track of the player's replies. It's given the time and
 // returns keys, so the same code runs a real terminal and a rehearsal.
 import ./decide { OnAir, Sent, Studio }
+import ./forecast
 import ./journal { Event }
 import ./keyboard { Keyboard, Keys }
 import ./plan
@@ -118,6 +119,14 @@ pub fn Operator.step(edit self, now: Moment) -> Step {
     (result.events == [:skipped(next)]) == not ahead.is_in_window(next, ahead.ready)
   }
 
+  // A probe is left out if and only if a required item or the fixed event needs the time.
+  claim if found.waiting.first() is some(next)
+      and next.role is :probe
+      and found.unanswered is none
+      and found.forecast(now) is some(ahead) {
+    (result.events == [:skipped(next)]) == not ahead.has_time_for(next)
+  }
+
   // An item is dropped if and only if the next one is optional and doesn't fit.
   claim if found.unanswered is none and found.forecast(now) is some(ahead) {
     (result.events is [:dropped(_)])
@@ -143,6 +152,14 @@ pub fn Operator.step(edit self, now: Moment) -> Step {
     ahead.keeps_windows(ahead.lineup_with(0))
       and ahead.lateness(ahead.lineup_with(0))
         <= if found.waiting[0].has_allowance { 2_000_000 } else { 0 }
+  }
+
+  // Whatever the forecast says, nothing without a fixed time is started that has to stay on the air
+  // past the next fixed event's window, and nothing optional that has to stay 2 s past its time.
+  claim if sent_now is some(:start(_))
+      and found.waiting[0].role is not :fixed(_)
+      and found.forecast(now) is some(ahead) {
+    forecast.can_be_over_for(ahead.event, found.waiting[0], now)
   }
 
   // Nothing gives way unless a fixed event is waiting, and only that event while a command is out.

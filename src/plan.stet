@@ -229,8 +229,15 @@ pub fn Block.kept_optional(self, ready: Moment) -> List<Int> {
 
 // A probe may cost an optional item its place, but nothing else.
 pub fn Block.has_room_to_probe(self, probe: Item, ready: Moment) -> Bool {
+  spec ahead = @forecast(ready)
+  claim if ahead.is_in_calendar() { result == ahead.has_time_for(probe) }
+
   var clear = ready + @least_time(probe, :slow)
-  for item in @items {
+  spec probed = ahead.ready + needs(probe, @delays, :slow)
+  for index, item in @items {
+    invariant clear.micros()
+      == min(probed + forecast.slow_time_required(@items[..index], @delays), 1 << 59)
+
     if item.role is :required { clear += @least_time(item, :slow) }
   }
 

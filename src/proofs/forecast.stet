@@ -76,3 +76,12 @@ proof fn a_slip_owes_the_same(ahead: Forecast, slipped: Forecast, lineup: [Bool]
     prove slipped.is_owed(count - 1) == ahead.is_owed(count - 1)
   }
 }
+
+pub proof fn first_takes_its_time(ahead: Forecast, lineup: [Bool]) {
+  require lineup.size == ahead.items.size
+  claim if lineup.first() == true {
+    needs(ahead.items[0], ahead.delays, :typical) <= ahead.time_for(lineup, lineup.size, :typical)
+  }
+
+  if lineup.size > 0 { less_takes_less(ahead, lineup, 1, lineup, lineup.size) }
+}
