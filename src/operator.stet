@@ -191,7 +191,10 @@ pub fn Operator.step(edit self, now: Moment) -> Step {
         and @studio.waiting == found.waiting[..index] + found.waiting[index + 1..]
     }
     [:skipped(item)] => item.role is not :optional(_) and found.waiting == [item] + @studio.waiting
-    [:player_lost, ..] => has_hung(found, now) and reports_loss(result.events, found)
+    [:player_lost, ..] => has_hung(found, now)
+      and reports_loss(result.events, found)
+      and is_silent(@studio)
+      and @studio.waiting.is_empty()
     else => result.events.all(event => event is :held(_) | :erased(_))
       and if sent_now is some(:start(_)) {
         @studio.waiting == found.waiting[1..]
@@ -209,6 +212,22 @@ pub fn Operator.step(edit self, now: Moment) -> Step {
         and (command is :fade(_) or sent.item == found.waiting[0])
       none => @studio.unanswered == found.unanswered
     }
+  }
+
+  // The next item is loaded once, and is started only after that.
+  claim match sent_now {
+    some(:load(name, length)) => found.waiting.first() is some(next)
+      and (name, length) == (next.name, next.length)
+      and found.cued != sent_now
+      and @studio.cued is none
+    some(:start(name)) =>
+      found.cued == :load(name, found.waiting[0].length) and @studio.cued is none
+    else => @studio.cued == found.cued
+  }
+
+  // A step that asks for another at once has done something, so the operator can't spin.
+  claim if result.next is :at_once {
+    result.keys.enters or result.events is [:dropped(_) | :skipped(_) | :player_lost, ..]
   }
 
   claim @studio.delays == found.delays
