@@ -1,5 +1,6 @@
 // Generated nights, judged from the log and the schedule alone.
 import zone { Zone }
+import ./hindsight
 import ./protocol { Verb }
 import ./schedule { Item, Window }
 
@@ -83,6 +84,7 @@ fn check_rules(items: [Item], log: [Entry]) {
   }
 
   expect waiting.is_empty()
+  hindsight.check_need(items, log)
 }
 
 test "the rules hold on any night, however uneven the player" (

@@ -1,0 +1,96 @@
+// Judges from a night's log whether each drop, skip and fade was needed, without the planner's
+// help.
+import ./decide { OnAir }
+import ./journal { Entry }
+import ./protocol { Verb }
+import ./schedule { Item }
+
+// How long a player takes over each command.
+pub data Speed { load: Duration, start: Duration, fade: Duration }
+
+// What the operator leaves room for, if the player has taken this long.
+pub fn Speed.with_margin(self) -> Speed {
+  Speed { load: @load * 5 / 4 + 20ms, start: @start * 5 / 4 + 20ms, fade: @fade * 5 / 4 + 20ms }
+}
+
+// The soonest that another item can start, if its load is sent at `now`.
+fn Speed.next_start(self, playing: OnAir?, now: Moment) -> Moment {
+  loaded = now + @load
+  some(OnAir { item, since }) = playing else return loaded + @start
+  ended = max(loaded, since + item.length)
+  faded = item.shorten_to.map(promised => max(loaded, since + promised) + @fade)
+  min(ended, faded else ended) + @start
+}
+
+// The soonest that anything can follow these items, if the first starts at `first`.
+pub fn Speed.start_after(self, items: [Item], first: Moment) -> Moment {
+  var since = first
+  for item in items { since = @next_start(OnAir { item, since }, since) }
+  since
+}
+
+// The longest that each command has taken, or twice its guess if it hasn't been timed.
+fn slowest(log: [Entry]) -> Speed {
+  Speed {
+    load: longest(log, :load) else 2s,
+    start: longest(log, :start) else 500ms,
+    fade: longest(log, :fade) else 4s,
+  }
+}
+
+fn longest(log: [Entry], verb: Verb) -> Duration? {
+  times = log.filter_map(entry => {
+    :confirmed(sent) = entry.event else return none
+    if sent.command.verb() == verb { entry.time - sent.entered } else { none }
+  })
+
+  times.max()
+}
+
+// Nothing may give way if there's time for it even at the slowest that the player has been.
+pub fn check_need(items: [Item], log: [Entry]) {
+  var waiting = copy items, playing: OnAir? = none
+  for line, entry in log {
+    match entry.event {
+      :confirmed(sent) if sent.command is :start(_) => {
+        playing = OnAir { item: waiting.remove(0), since: entry.time }
+      }
+      :confirmed(sent) if sent.command is :fade(_) => playing = none
+      :ended(_) => playing = none
+      :dropped(item) | :skipped(item) => {
+        speed = slowest(log[..line]).with_margin()
+        if item.role is :fixed(window) {
+          expect entry.time + speed.start > window.closes
+        } else {
+          expect is_short_of_time(waiting, speed, speed.next_start(playing, entry.time))
+        }
+
+        waiting.remove(
+          waiting.find_where(each => each.name == item.name) else panic("it's waiting")
+        )
+      }
+      else => {}
+    }
+
+    // A fade is logged when it's confirmed, and is judged by how things stood at its Enter.
+    if fade_after(log, line) is some(entered) {
+      speed = slowest(log[..=line]).with_margin()
+      expect is_short_of_time(waiting, speed, entered + speed.fade + speed.start)
+    }
+  }
+}
+
+// If a fade of something other than a probe was entered between this line and the next, its time.
+fn fade_after(log: [Entry], line: Int) -> Moment? {
+  answer = try log[line + 1..].first_where(entry => entry.event is :confirmed(_))
+  :confirmed(sent) = answer.event else return none
+  if sent.command is not :fade(_) or sent.item.role is :probe { return none }
+  if log[line].time <= sent.entered < log[line + 1].time { sent.entered } else { none }
+}
+
+fn is_short_of_time(waiting: [Item], speed: Speed, first: Moment) -> Bool {
+  count = waiting.find_where(item => item.role is :fixed(_)) else return false
+  window = waiting[count].window() else panic("it's fixed")
+  latest = min(window.at, window.closes - speed.load - speed.start - speed.fade)
+  speed.start_after(waiting[..count], first) >= latest
+}
