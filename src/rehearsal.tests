@@ -1,6 +1,6 @@
 // Generated nights, judged from the log and the schedule alone.
 import zone { Zone }
-import ./hindsight
+import ./hindsight { Speed }
 import ./protocol { Verb }
 import ./schedule { Item, Window }
 
@@ -105,12 +105,89 @@ test "with a steady player and room enough, nothing is missed and the news is ex
   items = night(hours, true)
   log = run(Operator.new(items), player.habits(), launch)
   check_rules(items, log)
+  check_punctual(log)
+}
 
+fn check_punctual(log: [Entry]) {
   for entry in log {
     expect not entry.is_fault()
     if entry.event is :confirmed(sent) and sent.command is :start(_) {
       if sent.item.role is :fixed(window) { expect entry.time == window.at }
     }
+  }
+}
+
+// The hour is as long as its tracks need, less the first `drops` of the optional ones, and with
+// the rest whole or at their shortest.
+data TightHour { tracks: List<Track>, drops: Order, is_whole: Bool, fit: Fit }
+type Fit = exact | barely_short | spare(Tenths)
+
+// The hour's items, beginning with the fixed event at `top`, and the time at which it ends.
+fn TightHour.items(self, top: Moment, first_number: Int, speed: Speed) -> (List<Item>, Moment) {
+  var items: List<Item> = [news_at(top)]
+  for number, track in @tracks { items.push(track.item(first_number + number)) }
+
+  var fitted = items.map(item => if @is_whole { Item { ..item, shorten_to: none } } else { item })
+  for _ in 0..@drops { _ = drop_one(edit fitted) }
+  extra = match @fit {
+    :barely_short if fitted.any(item => item.role is :optional(_)) => -1us
+    :exact | :barely_short => 0s
+    :spare(tenths) => 10ms * tenths
+  }
+
+  (items, speed.start_after(fitted, top) + extra)
+}
+
+fn news_at(at: Moment) -> Item {
+  Item { name: "news{at.ms()}", length: 1s, role: :fixed(Window { at, closes: at + 5s }) }
+}
+
+fn drop_one(edit items: List<Item>) -> Item? {
+  orders = items.filter_map(item => if item.role is :optional(order) { order } else { none })
+  lowest = try orders.min()
+  items.remove(try items.find_where(item => item.role == :optional(lowest)))
+}
+
+test "a steady player drops just what doesn't fit, and fades no sooner than a slow one would need" (
+  hours: List<TightHour>,
+  player: Player,
+) {
+  habits = player.habits()
+  speed = Speed { load: habits.load, start: habits.start, fade: habits.fade }
+  var scheduled = List<Item>(), too_many = List<Item>(), top = launch + 1m
+  for hour in hours {
+    var (items, end) = hour.items(top, scheduled.size, speed)
+    scheduled.extend(items)
+    while speed.start_after(items, top) > end {
+      too_many.push(drop_one(edit items) else panic("the required items fit"))
+    }
+
+    top = end
+  }
+
+  probed_night = schedule.with_probes(scheduled + [news_at(top)], 3, launch)
+  log = run(Operator.new(probed_night), habits, launch)
+  check_rules(probed_night, log)
+  check_punctual(log)
+  check_fades(log, speed.with_margin())
+  expect too_many
+    == log.filter_map(entry => if entry.event is :dropped(item) { item } else { none })
+}
+
+// Each fade ended its item sooner, and a later one would have had a slow player miss the news.
+fn check_fades(log: [Entry], slow: Speed) {
+  var started = launch
+  for line, entry in log {
+    :confirmed(sent) = entry.event else continue
+    if sent.command is :start(_) { started = entry.time }
+    if sent.command is not :fade(_) or sent.item.role is :probe { continue }
+    expect entry.time < started + sent.item.length
+
+    later = starts(log[line..])
+    count = later.find_where(((item, _)) => item.role is :fixed(_)) else panic("the news is last")
+    played = later[..count].map(((item, _)) => item)
+    expect slow.start_after(played, sent.entered + slow.fade + slow.start) >= later[count].1
+    expect slow.start_after(played, started + sent.item.length + slow.start) > later[count].1
   }
 }
 
