@@ -204,3 +204,99 @@ test "an item that the player cuts is reported, and the air is clear" {
   expect desk.log.last()
     == "00:00:19.000  CUT       a                planned 00:00:12.000 (+7.000s)"
 }
+
+type Seconds = Int where 1 <= it <= 8
+type Jump = Int where -40 <= it <= 40
+type Upset = refuse | end | cut | stray(protocol.Verb) | set_clock(Jump)
+
+// After each upset, time passes and the player carries out the command that it has.
+data Turn { upset: Upset?, wait: Seconds }
+
+// A player that checks the rules from the keys that it gets, by a clock that's never set.
+type Witness {
+  desk: Desk,
+  elapsed: Duration = 0s,
+  clock_error: Duration = 0s,
+  line: Text = "",
+  job: Command? = none,
+  playing: (Name, Duration)? = none,
+}
+
+fn Witness.say(edit self, reply: Reply) {
+  for key in @desk.at(@elapsed + @clock_error, reply.line()).chars {
+    if key == '\r' {
+      @accept(protocol.parse_command(@line) else panic("the line is garbled"))
+    }
+
+    if key is '\r' | '^' { @line.clear() } else { @line.push_char(key) }
+  }
+}
+
+fn Witness.accept(edit self, command: Command) {
+  expect @job is none
+  match command {
+    :load(_, _) => {}
+    :start(_) => expect @playing is none
+    :fade(name) => expect name is "bed" | "drone"
+      and @playing is some((on_air, since))
+      and on_air == name
+      and @elapsed - since >= 15s
+  }
+
+  @job = command
+}
+
+fn Witness.take_turn(edit self, turn: Turn) {
+  match turn.upset {
+    some(:refuse) => if @job.take() is not none { @say(:refused) }
+    some(:end) => if @playing.take() is some((name, _)) { @say(:ended(name)) }
+    some(:cut) => if @playing.take() is some((name, _)) { @say(:cut(name)) }
+    some(:stray(verb)) => @say(:done(verb, "other"))
+    some(:set_clock(seconds)) => {
+      @clock_error += 1s * seconds
+      _ = @desk.operator.follow_clock(1s * seconds)
+    }
+    none => {}
+  }
+
+  @say(:ready)
+  @elapsed += 1s * turn.wait
+  command = @job.take() else return
+  if command is :start(name) { @playing = (name, @elapsed) }
+  if command is :fade(_) { @playing = none }
+  @say(:done(command.verb(), command.item()))
+}
+
+test "the rules hold through refusals, clock changes, winding down and the loss of the player" (
+  before: List<Turn>,
+  winding_down: List<Turn>?,
+) {
+  text = "bed 5m shorten-to 15s; song 9s optional 2; plug 9s optional 1; pips 1s at +70s;"
+    + "drone 5m shorten-to 15s optional 1; talk 9s; news 9s at +130s"
+  var witness = Witness { desk: Desk.new(text) }
+  for turn in before { witness.take_turn(turn) }
+
+  var events = List<Event>()
+  if winding_down is some(turns) {
+    events += witness.desk.operator.wind_down()
+    for turn in turns { witness.take_turn(turn) }
+  }
+
+  events += witness.desk.operator.lose_player()
+  witness.say(:ready)
+  expect witness.line == ""
+
+  lines = witness.desk.log + events.map(event => Entry { time: launch, event }.line(Zone.new_utc()))
+  for name in ["bed", "song", "plug", "pips", "drone", "talk", "news"] {
+    expect lines.any(line => settled_by(line) == name)
+  }
+}
+
+// The item whose fate this line of the log gives.
+fn settled_by(line: Str) -> Text? {
+  match line.words().list()[1..] {
+    ["started" | "LATE" | "dropped" | "SKIPPED" | "ABANDONED", name, ..] => name
+    ["REFUSED", "load" | "start", name, ..] | ["NO", "REPLY", "start", name, ..] => name
+    else => none
+  }
+}
