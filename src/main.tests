@@ -121,6 +121,27 @@ test "a player that dies is reported, with all that it didn't play" {
   })
 }
 
+test "whenever the player dies, each item has its line in the log" {
+  steps = scripted_player(10s)
+  with_player(steps[..each(1..steps.size - 1)], process => {
+    expect process.wait_for_exit(30s) == 1
+    log = process.stdout()
+    for name in ["talk", "news"] {
+      expect ["started  ", "NO REPLY  start", "ABANDONED"].count(
+        fate => log.contains("{fate} {name}")
+      ) == 1
+    }
+  })
+}
+
+test "two replies that arrive together are both heard at once" {
+  together = answer("load news 5s", 12200ms, "loaded news\r\n* ended talk")
+  with_player(scripted_player(10s)[..7] + together + [:read_to_end], _ => {
+    wait(14300ms)
+    expect Exec.stdin_of(0).ends_with("start news\r")
+  })
+}
+
 test "a player that's never ready is sent nothing" {
   with_player([:sleep(each(1s, 1h))], process => {
     expect process.wait_for_exit(2m) == 2 and Exec.stdin_of(0) == ""
@@ -145,6 +166,18 @@ test "when the clock is set, the news follows it and the measured delays don't" 
     wait(100ms)
     expect Exec.stdin_of(0).ends_with("start news\r")
     expect process.stdout().contains("clock     set by -3600.000s")
+  })
+}
+
+test "the news follows a clock that's set forward during the wait for it" {
+  with_player(scripted_player(2s), process => {
+    wait(5s)
+    move_clock(7s)
+    wait(1950ms)
+    expect Exec.stdin_of(0).ends_with("start news")
+    wait(100ms)
+    expect Exec.stdin_of(0).ends_with("start news\r")
+    expect process.wait_for_exit(10s) == 0
   })
 }
 

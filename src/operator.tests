@@ -84,6 +84,7 @@ test "an item whose fade is refused plays on" {
   var desk = before_the_news("a 1m shorten-to 1s")
   _ = desk.at(15s)
   expect desk.at(20s, "* refused") == ""
+  expect desk.log.last() == "00:00:20.000  refused   fade a"
   expect desk.at(21s, "* ended a") == "\r"
 }
 
@@ -99,6 +100,13 @@ test "a start that's confirmed after its window is reported, and plays on" {
   expect desk.at(26s, "* started news") == "load next 1s\r"
   expect desk.log.last()
     == "00:00:26.000  LATE      news             planned 00:00:20.000 (+6.000s), took 7.000s"
+}
+
+test "a start that's confirmed as its window closes isn't late" {
+  var desk = before_the_news("a 10s")
+  _ = desk.at(19s, "* ended a")
+  _ = desk.at(25s, "* started news")
+  expect desk.log.last() is some(line) and line.starts_with("00:00:25.000  started   news")
 }
 
 test "an item that won't load or start is reported and passed over" {
