@@ -1,11 +1,12 @@
 // The operator makes each move, and keeps track of the player's replies. It's given the time and
 // returns keys, so the same code runs a real terminal and a rehearsal.
 import ./decide { OnAir, Sent, Studio }
+import ./delays { Delays, Elapsed }
 import ./forecast
 import ./journal { Event }
 import ./keyboard { Keyboard, Keys }
 import ./plan
-import ./protocol { Command, Name, Reply }
+import ./protocol { Command, Name, Reply, Verb }
 import ./schedule { Item }
 
 pub type Operator { studio: Studio, keys: Keyboard = Keyboard.new() }
@@ -345,6 +346,13 @@ pub fn Operator.hear(edit self, reply: Reply, now: Moment) -> Event? {
     else => @studio.waiting == found.waiting
   }
 
+  // Each confirmed command is timed from its Enter, and nothing else changes the learned delays.
+  claim match result {
+    some(:confirmed(sent)) => now >= sent.entered
+      and @studio.delays == after_learning(found.delays, sent.command.verb(), now - sent.entered)
+    else => @studio.delays == found.delays
+  }
+
   // An item counts as loaded from when the player says so.
   claim match result {
     some(:confirmed(sent)) if sent.command is :load(_, _) => @studio.cued == sent.command
@@ -394,6 +402,12 @@ spec fn meaning(reply: Reply, studio: Studio) -> Event? {
   }
 
   if is_done { :confirmed(sent) } else { none }
+}
+
+// A claim can't call a method that edits.
+fn after_learning(take known: Delays, verb: Verb, took: Elapsed) -> Delays {
+  known.learn(verb, took)
+  known
 }
 
 // The lists are the same, except that in `after` the items at `positions` have the allowance.

@@ -215,7 +215,7 @@ test "an item that the player cuts is reported, and the air is clear" {
 
 type Seconds = Int where 1 <= it <= 8
 type Jump = Int where -40 <= it <= 40
-type Upset = refuse | end | cut | stray(protocol.Verb) | set_clock(Jump)
+type Upset = refuse | end | cut | stray(Verb) | set_clock(Jump)
 
 // After each upset, time passes and the player carries out the command that it has.
 data Turn { upset: Upset?, wait: Seconds }
