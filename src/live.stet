@@ -43,6 +43,9 @@ pub fn run(take operating: Operator, take player: PlayerTerminal, local: Zone) -
 }
 
 fn Shift.work(edit self, signals: SignalQueue, record: fn(take Entry)) {
+  // However the player is lost, the shift goes on until the operator has accounted for every item.
+  claim any Operator.step(_, _) returned step { step.next is :finished }
+
   loop {
     jumped = @clock.follow_jump()
     time = @clock.now()
