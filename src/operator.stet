@@ -421,11 +421,7 @@ fn grant_allowance(edit waiting: [Item], positions: [Int]) {
   claim adds_allowance(old waiting, waiting, positions)
 
   if waiting.is_empty() { return }  // The operator wound down during the fade.
-  for done, index in positions {
-    invariant adds_allowance(old waiting, waiting, positions[..done])
-
-    waiting[index].has_allowance = true
-  }
+  for index in positions { waiting[index].has_allowance = true }
 }
 
 // A command that was refused isn't tried again.

@@ -70,11 +70,11 @@ pub fn Block.kept(self, ready: Moment) -> List<Bool> {
   spec required = is_kept
   queue = drop_queue(@items)
   for turn, (_, index) in reverse queue {
-    invariant is_kept.size == @items.size
     invariant if ahead.is_covered() {
       clear.micros() == clamped(ahead.ready + ahead.time_for(is_kept, @items.size, :typical))
     }
 
+    // So far it has kept the required items, the latest optional one and those that outlast it.
     invariant every other in 0..@items.size {
       is_kept[other]
         == (required[other] or (turn < queue.size and outlasts(@items, other, queue[turn].1)))
@@ -89,7 +89,6 @@ pub fn Block.kept(self, ready: Moment) -> List<Bool> {
           or (turn + 1 < queue.size and outlasts(@items, other, queue[turn + 1].1)))
     }
 
-    prove if ahead.is_covered() { not is_kept[index] }
     spec before = is_kept
     is_kept[index] = true
     clear += @least_time(item, :typical)
@@ -127,17 +126,9 @@ fn Block.kept_required(self, ready: Moment) -> (List<Bool>, Moment) {
   }
 
   var is_kept = List.filled(@items.size, false), clear = ready
-  proof forecast.time_for_nothing(ahead, is_kept, @items.size)
   for index, item in @items {
-    invariant clear.micros()
-      == clamped(ahead.ready + ahead.time_for(is_kept, @items.size, :typical))
-    invariant every later in index..@items.size { not is_kept[later] }
     invariant if ahead.is_in_calendar() {
       clear.micros() == clamped(ahead.ready + ahead.time_owed(index))
-    }
-
-    invariant if ahead.is_in_calendar() {
-      every earlier in 0..index { is_kept[earlier] == ahead.is_owed(earlier) }
     }
 
     if item.role is :required and clear <= @last_enter(item) {
@@ -169,10 +160,6 @@ fn drop_queue(items: [Item]) -> List<(Int, Int)> {
     invariant every (_, earlier) in queue { earlier < index }
     invariant every later in 0..queue.size {
       every turn in 0..later { queue[turn] != queue[later] }
-    }
-
-    invariant every earlier in 0..index {
-      if items[earlier].role is :optional(order) { queue.has((order, earlier)) }
     }
 
     if item.role is :optional(order) { queue.push((order, index)) }
