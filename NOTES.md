@@ -3,6 +3,7 @@
 ## Open questions
 - **Does a fade that was never measured give the 2-second allowance?** It does. If there was no time for probes, and a steady player's first fade takes longer than the guess, that counts as a slip. So the optional items play and the news may be up to 2s late, where dropping them would have kept it on time.
 - **Should the allowance leave extra room for a required item that follows?** It leaves none, since it goes by the typical delays. If an optional item takes up nearly all of a narrow window and its own start is then slow, the required item after it can be skipped and reported.
+- **Should an item be faded for a fixed event that the fade is unlikely to save?** It is, since the player may be quicker than usual. With `top 1s at +30s`, `bed 9m shorten-to 29s` and `news 1m at +60s window 1s`, a steady player fades the bed and the news is skipped all the same.
 
 ## Rules that must always hold
 1. A protected item is never cut short, by a fade or by another start. Every item is protected unless it has `shorten-to`.
@@ -13,11 +14,13 @@
 6. The news starts on time when the player takes as long as it usually does, as far as that has been measured.
 7. No item leaves the schedule without a line in the log.
 8. An optional item for which another was shortened isn't lost to a slip of 2 seconds or less that the next fixed event's window can take.
+9. Nothing is dropped, skipped or shortened without need, going by the learned delays.
 
 ## Other rules
 - A window is judged when Enter is pressed, by the delay that has been learned. A start that's confirmed after its window plays, is reported as `LATE`, and makes the run exit with 1.
 - A required item may make the next fixed event late within that event's window. If it would cost the event its window, allowing for a slow player, the item is skipped and reported.
 - Shortening comes before dropping, since it leaves no silence. The items nearest the fixed event are shortened first.
+- If a fixed event's window is too narrow to take a slow load, a slow fade and two slow starts, the optional items before it have to end that much sooner, unless they have the allowance.
 - The drop order is strict, even where dropping only a later-numbered item would have been enough. Nothing is dropped until the next item to play has to go.
 - A fade gives the allowance only once the player confirms it, and a later fade doesn't take it away. An item that has it is still dropped if, by the typical delays, it would push a later item out of its window.
 - A start waits for the player to say that the last item is over, so items are separated by about one start delay. Spare time before a fixed event is silent.

@@ -55,16 +55,39 @@ Optional items are dropped if they would make the next fixed event late, with on
 
 ## What's proved
 
-These hold for every step that the operator takes, going by what it has heard from the player (src/operator.stet).
+These hold for every step that the operator takes, going by what it has heard from the player and the delays that it has learned. The claims are in src/operator.stet, and src/forecast.stet defines what fits. Those about what fits cover times within about 9,000 years of 1970.
 
+**What's on the air**
 - It never fades a protected item, and never starts an item while another is playing or a command is unanswered. Any other item has had its `shorten-to` time before it's faded.
-- It drops only optional items, and only the first in the stated order of those that are waiting before the next fixed event.
+- No reply changes an item's terms, except that a refused fade protects its item, and a confirmed one gives the allowance. A change of the clock, once it's noticed, doesn't count as time played.
 - It erases a held command before it types another, and leaves none behind.
-- It presses a fixed event's Enter only if the typical delay would land it between its time and the end of its window. It does so at the first such step when the event is next and loaded, and the player is silent and idle.
-- If the next item is a fixed event whose window has closed, it skips it and reports that.
+
+**Fixed events**
+- It presses a fixed event's Enter only if the typical delay would land it between its time and the end of its window. It does so at the first such step when the event is next and loaded, and the player is silent and idle. If they're ready sooner, it asks to be woken then.
+- If the next item is a fixed event whose window has closed, it skips it and reports that. It never skips one that the typical delay would still land inside its window.
+
+**What gives way**
+- It drops only optional items, and only the first in the stated order of those that are waiting before the next fixed event. With no command unanswered, it drops one if and only if the next item is optional and doesn't fit, even with all the shortening that's permitted.
+- With no command unanswered, it skips the next item, if that's required, just when it would cost the fixed event its window with a slow player. It leaves out a probe just when a required item or the event needs the time.
+- Apart from probes, it fades an item only for a fixed event, and no sooner than a slow player would need. The item has either run over, or would end too late and typically end sooner with the fade. With no command unanswered, it doesn't ask to sleep past the time of a fade of that second kind.
+
+**The allowance**
+- It's given when a fade is confirmed, to just the optional items before the next fixed event that fitted when the fade was sent. A probe's fade gives none, and a waiting item never loses it.
+- An item that has it is dropped only if the event would typically be over 2 seconds late, or an item would miss its window. So one that fitted on time still fits after a slip of up to 2 seconds that the window can take, if the learned delays stay the same.
+- An optional item is started only if, with the items that can't be dropped before it, the event would typically be on time, or at most 2 seconds late with the allowance.
+
+**The log**
+- An item leaves the waiting list only by being started, or reported as dropped, skipped, refused or abandoned. A start stays unanswered until it's reported as confirmed, refused or lost with the player.
+- Winding down and losing the player report every waiting item. A live run that isn't killed, and doesn't panic, ends only once nothing is waiting, playing or unanswered.
 
 ## What's only tested
 
-The rest: reading the schedule and its times, learning the delays, judging what fits and when to fade, the 2-second allowance, the window of an item with no fixed time, turning keys into bytes and output into replies, waking on time, printing the log, signals, and changes of the clock.
+The proofs stop at the operator's keys, events and requests to be woken. The rest is tested: reading the schedule and its times, turning measurements into typical and slow delays, turning keys into bytes and output into replies, waking on time, printing each event in the log, signals, and noticing that the clock has changed. It isn't proved that the program never panics, or that a night comes to an end. Giving up on a hung player, or a second signal, ends the player along with whatever it's playing.
 
-That the news lands on time depends on the player, so it's tested too. On generated nights it's exact when the player is steady and there's room, and those nights also check that the log accounts for every item. Generated hours with a slip after a fade check that optional items play whenever required ones would leave the news at most 2 seconds late. The scripts in test/ use a real pseudo-terminal, one of them with an independently written player.
+How a whole night turns out depends on the player, so that's tested too, on generated nights:
+- With a steady player and enough room, the news is exactly on time. In hours that only just fit, or just don't, the drops are those of a plain model, and no fade comes early.
+- With any of the stand-in's delays, the log accounts for every item, and nothing gives way that had time even at the slowest that the player has been.
+- After a fade and a slip, optional items play whenever required ones would leave the news at most 2 seconds late.
+- A player that refuses, ends and cuts items while the clock is being set checks the keys that it gets, and that each item has a line in the log.
+
+The scripts in test/ rehearse a month and use a real pseudo-terminal, once with an independently written player.
