@@ -3,7 +3,7 @@
 ## Open questions
 - **Does a fade that was never measured give the 2-second allowance?** It does. If there was no time for probes, and a steady player's first fade takes longer than the guess, that counts as a slip. So the optional items play and the news may be up to 2s late, where dropping them would have kept it on time.
 - **Should the allowance leave extra room for a required item that follows?** It leaves none, since it goes by the typical delays. If an optional item takes up nearly all of a narrow window and its own start is then slow, the required item after it can be skipped and reported.
-- **Should an item be faded for a fixed event that the fade is unlikely to save?** It is, since the player may be quicker than usual. With `top 1s at +30s`, `bed 9m shorten-to 29s` and `news 1m at +60s window 1s`, a steady player fades the bed and the news is skipped all the same.
+- **Should an item be faded for a fixed event that the fade is unlikely to save?** It is, since the player may be quicker than usual. With `show 9m at +30s shorten-to 30s` and `news 1m at +60s window 1s`, a steady player fades the show and the news is skipped all the same.
 
 ## Rules that must always hold
 1. A protected item is never cut short, by a fade or by another start. Every item is protected unless it has `shorten-to`.

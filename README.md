@@ -63,7 +63,7 @@ These hold for every step that the operator takes, going by what it has heard fr
 - It erases a held command before it types another, and leaves none behind.
 
 **Fixed events**
-- It presses a fixed event's Enter only if the typical delay would land it between its time and the end of its window. It does so at the first such step when the event is next and loaded, and the player is silent and idle. If they're ready sooner, it asks to be woken then.
+- It presses a fixed event's Enter only if the typical delay would land it between its time and the end of its window. It does so at the first such step when the event is next and loaded, and the player is silent and idle. If all is ready sooner, it asks to be woken for that Enter.
 - If the next item is a fixed event whose window has closed, it skips it and reports that. It never skips one that the typical delay would still land inside its window.
 
 **What gives way**
@@ -74,7 +74,7 @@ These hold for every step that the operator takes, going by what it has heard fr
 **The allowance**
 - It's given when a fade is confirmed, to just the optional items before the next fixed event that fitted when the fade was sent. A probe's fade gives none, and a waiting item never loses it.
 - An item that has it is dropped only if the event would typically be over 2 seconds late, or an item would miss its window. So one that fitted on time still fits after a slip of up to 2 seconds that the window can take, if the learned delays stay the same.
-- An optional item is started only if, with the items that can't be dropped before it, the event would typically be on time, or at most 2 seconds late with the allowance.
+- An optional item is started only if, with the items that can't be dropped before it, the event would typically be on time, or at most 2 seconds late with the allowance. A required item that would miss its window anyway isn't counted.
 
 **The log**
 - An item leaves the waiting list only by being started, or reported as dropped, skipped, refused or abandoned. A start stays unanswered until it's reported as confirmed, refused or lost with the player.
