@@ -439,3 +439,14 @@ test "a fade that no probe had time to measure gives the allowance too" {
   text = "top 1m at +3s; bed 9m shorten-to 1m; song 1m optional 1; news 1m at +5m"
   expect cost(text, Habits { ..steady, fade: 5s }).ends_with("(silence), faded bed, 810ms late")
 }
+
+test "an item that runs over isn't faded when the fade would outlast the news's window" {
+  text = "show 59.5s at +60s shorten-to 30s; news 1m at +120s window 1s"
+  expect cost(text, Habits { ..steady, overrun: 150ms }) == "0s late"
+}
+
+test "an item that runs over isn't faded for a song that the fade would leave no room for" {
+  text = "bed 58.5s at +60s shorten-to 30s; song 4m optional 1; news 1m at +6m"
+  expect cost(text, Habits { ..steady, overrun: 300ms }) == "0s late"
+  expect cost(text, Habits { ..steady, overrun: 1m, fade: 4s }) == "dropped song, 0s late"
+}
