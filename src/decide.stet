@@ -43,6 +43,14 @@ pub spec fn Studio.forecast(self, now: Moment) -> Forecast? {
   if ahead.is_in_calendar() { ahead } else { none }
 }
 
+// The same, if the item on the air is faded as soon as it may be. It's none for a protected one.
+pub spec fn Studio.forecast_after_fade(self, now: Moment) -> Forecast? {
+  playing = try @on_air
+  enter = max(now, playing.since + (try playing.item.shorten_to))
+  after = Forecast { ..try @forecast(now), ready: enter.micros() + delay(@delays.fade, :typical) }
+  if after.is_in_calendar() { after } else { none }
+}
+
 // The Enter of a fade that, even if it's slow, clears the air in time, or as soon after that as the
 // item's promised time allows.
 pub spec fn OnAir.fade_time(self, promised: Duration, ahead: Forecast) -> Int {

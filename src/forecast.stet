@@ -37,6 +37,11 @@ pub spec fn Forecast.is_in_window(self, item: Item, enter: Int) -> Bool {
   enter + needs(item, @delays, :slow) + delay(@delays.start, :slow) <= @event.closes.micros()
 }
 
+// Whether the event would typically start inside its window, if nothing were played before it.
+pub spec fn Forecast.is_event_open(self) -> Bool {
+  @ready + delay(@delays.start, :typical) <= @event.closes.micros()
+}
+
 // How long the first `count` items take. A lineup says of each item whether it's played.
 pub spec fn Forecast.time_for(self, lineup: [Bool], count: Int, pace: Pace) -> Int {
   claim result >= 0

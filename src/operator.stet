@@ -83,6 +83,18 @@ pub fn Operator.step(edit self, now: Moment) -> Step {
       }
   }
 
+  // The player is busy for the whole of a fade, even if the item ends first. So a fade is only for
+  // items that fit after it, and never typically outlasts a window that was open when the item
+  // should have ended.
+  claim if sent_now is some(:fade(_))
+      and found.on_air is some(playing)
+      and playing.item.role is not :probe
+      and found.forecast_after_fade(now) is some(after) {
+    @studio.unanswered is some(sent)
+      and sent.makes_room_for.all(index => after.fits(index))
+      and (after.is_event_open() or after.ready < (playing.since + playing.item.length).micros())
+  }
+
   // With the player idle, the operator doesn't wait past the time of a fade that's needed.
   claim if result.next is :wait(until)
       and found.unanswered is none

@@ -450,3 +450,32 @@ test "an item that runs over isn't faded for a song that the fade would leave no
   expect cost(text, Habits { ..steady, overrun: 300ms }) == "0s late"
   expect cost(text, Habits { ..steady, overrun: 1m, fade: 4s }) == "dropped song, 0s late"
 }
+
+test "whatever an item that runs over is faded for can still start after the fade" (
+  next: Track?,
+  slack: Tenths,
+  window: Tenths,
+  overrun: Tenths,
+  player: Player,
+) {
+  habits = Habits { ..player.habits(), overrun: 100ms + 5ms * overrun }
+  speed = Speed { load: habits.load, start: habits.start, fade: habits.fade }
+  top = launch + 1m
+  var items: List<Item> = [Item { ..news_at(top), name: "bed", length: 1m }]
+  if next is some(track) { items.push(track.item(1)) }
+  at = speed.start_after(items, top) + 5ms * slack
+  items[0].shorten_to = 1s
+  items.push(Item { ..news_at(at), role: :fixed(Window { at, closes: at + 5ms * window }) })
+
+  log = run(Operator.new(schedule.with_probes(items, 3, launch)), habits, launch)
+  for answer in log {
+    if answer.event is :confirmed(fade) | :refused(fade)
+        and fade.command == :fade("bed")
+        and fade.entered > top + 1m {
+      for entry in log.filter(entry => fade.entered < entry.time <= answer.time) {
+        if entry.event is :dropped(_) { expect fade.makes_room_for.is_empty() }
+        if entry.event is :skipped(item) { expect item.role is not :fixed(_) }
+      }
+    }
+  }
+}
