@@ -40,7 +40,7 @@ Each line has a one-word name, a length such as `3m20s`, and any of these. `#` b
 | `shorten-to 1m` | May be faded once it has played this long. |
 | `protected` | Is never cut short. That holds for any item without `shorten-to`, and this word makes it an error to add one. |
 
-Optional items are dropped if they would make the next fixed event late, with one exception. Once an item has been faded to make room for them, they may make that event late by up to **2 seconds**, going by the typical delays. They're dropped only if it would be later than that, or if they would cost it its window, as that's judged for a required item. This allowance ends at that event. It doesn't cover an item that already didn't fit when the fade was sent, and a probe's fade doesn't give it. Fades still aim to put the event exactly on time.
+Optional items are dropped if they would make the next fixed event late, with one exception. Once an item has been faded to make room for them, they may make that event late by up to **2 seconds**, going by the typical delays. They're dropped only if it would be later than that, or if they would cost it its window, as that's judged for a required item. This allowance ends at that event. It doesn't cover an item that already didn't fit when the fade was sent, counting the time that the fade takes, and a probe's fade doesn't give it. Fades still aim to put the event exactly on time.
 
 ## Another player
 
@@ -69,10 +69,10 @@ These hold for every step that the operator takes, going by what it has heard fr
 **What gives way**
 - It drops only optional items, and only the first in the stated order of those that are waiting before the next fixed event. With no command unanswered, it drops one if and only if the next item is optional and doesn't fit, even with all the shortening that's permitted.
 - With no command unanswered, it skips the next item, if that's required, just when it would cost the fixed event its window with a slow player. It leaves out a probe just when a required item or the event needs the time.
-- Apart from probes, it fades an item only for a fixed event, and no sooner than a slow player would need. The item has either run over, or would end too late and typically end sooner with the fade. With no command unanswered, it doesn't ask to sleep past the time of a fade of that second kind.
+- Apart from probes, it fades an item only for a fixed event, and no sooner than a slow player would need. Either the item would end too late, and typically ends sooner with the fade, or it has run over, and a typical fade still leaves the event its window. With no command unanswered, it doesn't ask to sleep past the time of such a fade. That counts an item as having run over after 100ms.
 
 **The allowance**
-- It's given when a fade is confirmed, to just the optional items before the next fixed event that fitted when the fade was sent. A probe's fade gives none, and a waiting item never loses it.
+- It's given when a fade is confirmed, to just the optional items before the next fixed event that, when the fade was sent, would typically fit after it. A probe's fade gives none, and a waiting item never loses it.
 - An item that has it is dropped only if the event would typically be over 2 seconds late, or an item would miss its window. So one that fitted on time still fits after a slip of up to 2 seconds that the window can take, if the learned delays stay the same.
 - An optional item is started only if, with the items that can't be dropped before it, the event would typically be on time, or at most 2 seconds late with the allowance. A required item that would miss its window anyway isn't counted.
 

@@ -132,6 +132,8 @@ fn Studio.await_reply(self, sent: Sent, now: Moment) -> Move {
 }
 
 fn Studio.clear_the_air(self, playing: OnAir, now: Moment) -> Move {
+  proved require @on_air == playing
+
   replan = max(playing.expected_end(), now) + overrun_check
   due = @fade_enter(playing, now) else return @wait(@cued_start(), replan)
   fade = Command.fade(playing.item.name)
@@ -147,16 +149,18 @@ fn Studio.clear_the_air(self, playing: OnAir, now: Moment) -> Move {
 
 // The optional items that fit if this item is faded now. A probe is faded only to time the player.
 fn Studio.fitting_after_fade(self, playing: OnAir, now: Moment) -> List<Int> {
+  proved require @on_air == playing
+  proved require playing.item.shorten_to is some(promised) and now >= playing.since + promised
   claim plan.are_dropped_last(@waiting, result)
-  claim if plan.has_allowance_in_place(@waiting) and @forecast(now) is some(ahead) {
+  claim if plan.has_allowance_in_place(@waiting) and @forecast_after_fade(now) is some(after) {
     every index in 0..@waiting.size {
-      result.has(index) == (ahead.fits(index) and playing.item.role is not :probe)
+      result.has(index) == (after.fits(index) and playing.item.role is not :probe)
     }
   }
 
   if playing.item.role is :probe { return [] }
   block = plan.next_block(@waiting, @delays) else return []
-  block.kept_optional(@ready_at(now))
+  block.kept_optional(now + @delays.fade.typical)
 }
 
 // When to press Enter on a fade of this item. It's none if the item is protected, or no fade would
@@ -165,13 +169,22 @@ fn Studio.fade_enter(self, playing: OnAir, now: Moment) -> Moment? {
   earliest = playing.since + (try playing.item.shorten_to)
   if playing.item.role is :probe { return earliest }
 
+  // The player is busy until `faded`, even if the item ends sooner.
   block = try plan.next_block(@waiting, @delays)
-  deadline = block.clear_by(@ready_at(now))
+  faded = max(earliest, now) + @delays.fade.typical
+  deadline = block.clear_by(faded)
   due = max(earliest, deadline - @delays.fade.slow)
 
+  // An item that has run over may end at any moment, which is the event's only chance once a fade
+  // would outlast its window.
   end = playing.expected_end()
-  ends_soon_enough = end <= max(deadline, max(due, now) + @delays.fade.typical)
-  if ends_soon_enough and now < end + overrun_check { none } else { due }
+  helps = if now >= end + overrun_check {
+    faded <= block.last_event_enter()
+  } else {
+    end > max(deadline, max(due, now) + @delays.fade.typical)
+  }
+
+  if helps { due } else { none }
 }
 
 // A fixed event is only given up when its window has really gone, and not on a forecast.

@@ -76,23 +76,20 @@ pub fn Operator.step(edit self, now: Moment) -> Step {
       and found.on_air is some(playing)
       and playing.item.role is not :probe {
     found.waiting.any(item => item.role is :fixed(_))
-      and if found.forecast(now) is some(ahead) {
+      and if found.forecast_after_fade(now) is some(after) {
         playing.item.shorten_to is some(promised)
-          and now.micros() >= playing.fade_time(promised, ahead)
-          and (playing.needs_fade(now.micros(), ahead) or now > playing.since + playing.item.length)
+          and now.micros() >= playing.fade_time(promised, after)
+          and (playing.needs_fade(now.micros(), after) or now > playing.since + playing.item.length)
       }
   }
 
-  // The player is busy for the whole of a fade, even if the item ends first. So a fade is only for
-  // items that fit after it, and never typically outlasts a window that was open when the item
-  // should have ended.
+  // The player is busy for the whole of a fade, even if the item ends first. So a fade that would
+  // typically outlast the item never outlasts the event's window too.
   claim if sent_now is some(:fade(_))
       and found.on_air is some(playing)
       and playing.item.role is not :probe
       and found.forecast_after_fade(now) is some(after) {
-    @studio.unanswered is some(sent)
-      and sent.makes_room_for.all(index => after.fits(index))
-      and (after.is_event_open() or after.ready < (playing.since + playing.item.length).micros())
+    after.is_event_open() or after.ready < (playing.since + playing.item.length).micros()
   }
 
   // With the player idle, the operator doesn't wait past the time of a fade that's needed.
@@ -105,10 +102,21 @@ pub fn Operator.step(edit self, now: Moment) -> Step {
     until is some(alarm) and now < alarm and alarm.micros() <= playing.fade_time(promised, ahead)
   }
 
-  // A fade is for just the optional items that fit when it's sent, and a probe's is for none.
-  claim if sent_now is some(:fade(_)) and found.forecast(now) is some(ahead) {
+  // Nor does it for an item that has run 100ms over, while a fade can still save the event.
+  claim if result.next is :wait(until)
+      and found.unanswered is none
+      and found.on_air is some(playing)
+      and playing.item.shorten_to is some(promised)
+      and now >= playing.since + playing.item.length + 100ms
+      and found.forecast_after_fade(now) is some(after)
+      and after.is_event_open() {
+    until is some(alarm) and now < alarm and alarm.micros() <= playing.fade_time(promised, after)
+  }
+
+  // A fade is for just the optional items that will fit after it, and a probe's is for none.
+  claim if sent_now is some(:fade(_)) and found.forecast_after_fade(now) is some(after) {
     @studio.unanswered is some(sent) and every index in 0..found.waiting.size {
-      sent.makes_room_for.has(index) == (ahead.fits(index) and found.on_air?.item.role != :probe)
+      sent.makes_room_for.has(index) == (after.fits(index) and found.on_air?.item.role != :probe)
     }
   }
 

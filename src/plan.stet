@@ -51,6 +51,9 @@ pub fn Block.last_enter(self, item: Item) -> Moment {
   @event.closes - @delays.start.slow - @least_time(item, :slow)
 }
 
+// The last Enter that would typically land the fixed event inside its window.
+pub fn Block.last_event_enter(self) -> Moment { @event.closes - @delays.start.typical }
+
 // Says of each item whether it will be played, if the first can have its Enter at `ready`.
 // Shortening leaves no silence, so optional items are dropped only as far as that isn't enough.
 pub fn Block.kept(self, ready: Moment) -> List<Bool> {

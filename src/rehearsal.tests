@@ -473,8 +473,8 @@ test "whatever an item that runs over is faded for can still start after the fad
         and fade.command == :fade("bed")
         and fade.entered > top + 1m {
       for entry in log.filter(entry => fade.entered < entry.time <= answer.time) {
-        if entry.event is :dropped(_) { expect fade.makes_room_for.is_empty() }
-        if entry.event is :skipped(item) { expect item.role is not :fixed(_) }
+        expect entry.event is not :dropped(_) or fade.makes_room_for.is_empty()
+        expect not (entry.event is :skipped(item) and item.role is :fixed(_))
       }
     }
   }
