@@ -479,3 +479,8 @@ test "whatever an item that runs over is faded for can still start after the fad
     }
   }
 }
+
+test "a probe that couldn't be faded isn't followed by one that costs the news its window" {
+  expect cost("news 1m at +21s", Habits { ..steady, fade: 12s })
+    == "skipped (silence), skipped (silence), 0s late"
+}
