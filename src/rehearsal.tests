@@ -484,3 +484,19 @@ test "a probe that couldn't be faded isn't followed by one that costs the news i
   expect cost("news 1m at +21s", Habits { ..steady, fade: 12s })
     == "skipped (silence), skipped (silence), 0s late"
 }
+
+// Only the first probe has to go by guesses.
+test "however slowly a steady player fades, no later probe makes anything late" (
+  talk: Tenths?,
+  lead: Tenths,
+  fade: Tenths,
+  player: Player,
+) {
+  var items = List<Item>()
+  if talk is some(tenths) { items.push(Item { name: "talk", length: 100ms * tenths }) }
+  items.push(news_at(launch + 100ms * (lead + (talk else 0))))
+
+  habits = Habits { ..player.habits(), fade: 50ms * fade }
+  log = run(Operator.new(schedule.with_probes(items, 3, launch)), habits, launch)
+  if starts(log).count(((item, _)) => item.role is :probe) > 1 { check_punctual(log) }
+}
