@@ -26,7 +26,7 @@
 - A fade gives the allowance only once the player confirms it, and a later fade doesn't take it away. An item that has it is still dropped if, by the typical delays, it would push a later item out of its window.
 - A start waits for the player to say that the last item is over, so items are separated by about one start delay. Spare time before a fixed event is silent.
 - A window only limits lateness. A player that's quicker than usual starts a fixed event early, by less than its typical start delay.
-- A run begins with three probes named `(silence)`, which time the player. Each lasts at most 10s, so a fade that can't finish in that isn't measured by it. A probe may cost an optional item its place, but is left out if a required item or a fixed event needs the time. Until they're measured, a load is taken to need 1s, a start 250ms and a fade 2s.
+- A run begins with three probes named `(silence)`, which time the player. Each lasts at most 10s, so a fade that can't finish in that isn't measured by it. Once a probe's fade is refused, the others play for their whole 10s. A probe may cost an optional item its place, but is left out if a required item or a fixed event needs the time. Until they're measured, a load is taken to need 1s, a start 250ms and a fade 2s.
 - The typical delay is the median of the last 15. Fades and windows leave room for a slow one, which is their 90th percentile plus a quarter and 20ms.
 - Items before the first fixed event begin at launch, however far off that event is.
 - Times of day fall on the earliest day for which the schedule isn't over. A launch partway through reports the hours that it missed as dropped or skipped, and plays the current hour from its top.

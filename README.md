@@ -59,7 +59,7 @@ These hold for every step that the operator takes, going by what it has heard fr
 
 **What's on the air**
 - It never fades a protected item, and never starts an item while another is playing or a command is unanswered. Any other item has had its `shorten-to` time before it's faded.
-- No reply changes an item's terms, except that a refused fade protects its item, and a confirmed one gives the allowance. A change of the clock, once it's noticed, doesn't count as time played.
+- No reply changes an item's terms, except that a refused fade protects its item (for a probe, all the probes), and a confirmed one gives the allowance. A change of the clock, once it's noticed, doesn't count as time played.
 - It erases a held command before it types another, and leaves none behind.
 
 **Fixed events**

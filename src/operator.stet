@@ -356,13 +356,15 @@ pub fn Operator.hear(edit self, reply: Reply, now: Moment) -> Event? {
     else => @studio.on_air == found.on_air
   }
 
-  // The waiting items keep their order and their terms. Only one whose load is refused leaves, and
-  // only a confirmed fade gives the allowance.
+  // The waiting items keep their order and their terms. Only one whose load is refused leaves,
+  // only a confirmed fade gives the allowance, and only a probe's refused fade protects the probes.
   claim match result {
     some(:refused(sent)) if sent.command is :load(_, _) and found.waiting.first() == sent.item =>
       @studio.waiting == found.waiting[1..]
     some(:confirmed(sent)) if sent.command is :fade(_) =>
       adds_allowance(found.waiting, @studio.waiting, sent.makes_room_for)
+    some(:refused(sent)) if sent.command is :fade(_) and sent.item.role is :probe =>
+      protects_probes(found.waiting, @studio.waiting)
     else => @studio.waiting == found.waiting
   }
 
@@ -451,7 +453,25 @@ fn Operator.accept_refusal(edit self, sent: Sent) {
   match sent.command.verb() {
     :load => if @studio.waiting.first() == sent.item { @studio.waiting.remove(0) }
     :start => {}  // The item left the list at its Enter.
-    :fade => if edit @studio.on_air is some(playing) { playing.item.shorten_to = none }
+    :fade => {
+      if edit @studio.on_air is some(playing) { playing.item.shorten_to = none }
+      if sent.item.role is :probe { protect_probes(edit @studio.waiting) }
+    }
+  }
+}
+
+spec fn protects_probes(before: [Item], after: [Item]) -> Bool {
+  after.size == before.size and every index, item in before {
+    after[index] == if item.role is :probe { Item { ..item, shorten_to: none } } else { item }
+  }
+}
+
+// The probes are all alike, so if one can't be faded, the others need room to play to their end.
+fn protect_probes(edit waiting: [Item]) {
+  claim protects_probes(old waiting, waiting)
+
+  for edit item in waiting {
+    if item.role is :probe { item.shorten_to = none }
   }
 }
 
