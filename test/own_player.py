@@ -12,7 +12,7 @@ import subprocess
 import time
 
 PLAYER = r'''#!/usr/bin/env python3
-import json, os, sys, termios, threading, time
+import json, os, subprocess, sys, termios, threading, time
 
 modes = termios.tcgetattr(0)
 modes[3] |= termios.ECHO
@@ -31,6 +31,9 @@ for line in sys.stdin:
     with open("heard", "a") as heard:
         print(json.dumps([line.strip(), time.time()]), file=heard)
     say({"load": "loaded", "start": "started", "fade": "faded"}[verb] + " " + name)
+    if name == "crash":
+        subprocess.Popen(["sleep", "30"], start_new_session=True)
+        os._exit(1)
     if verb == "start" and name != "(silence)":
         # The talk runs far over its stated length.
         threading.Timer(7 if name == "talk" else 0.2, say, [f"ended {name}"]).start()
@@ -72,10 +75,17 @@ def a_signal_lets_the_item_finish():
     assert run.wait() == 1 and "ABANDONED pips" in log and "ended     talk" in log, log
 
 
+def a_crash_is_noticed_though_a_helper_keeps_the_terminal_open():
+    run = drive("talk 1s\ncrash 1s\n")
+    log = run.communicate(timeout=20)[0]
+    assert run.returncode == 1 and "loaded    crash" in log and "LOST      the player" in log, log
+
+
 def a_player_with_no_line_editor_is_refused():
     assert drive("talk 1s\n", RAW="1").wait(timeout=60) == 2 and heard() == []
 
 
 a_missed_start_is_erased_and_the_next_is_on_time()
 a_signal_lets_the_item_finish()
+a_crash_is_noticed_though_a_helper_keeps_the_terminal_open()
 a_player_with_no_line_editor_is_refused()
