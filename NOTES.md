@@ -33,4 +33,4 @@
 - A time of day has to come within 12 hours after the time before it. One that the clocks skip is refused, and one that they repeat means the first that's still to come.
 - A name has at most 255 bytes, and no `*`, space or control character.
 - A command that the player refuses isn't tried again. An item whose fade is refused plays on.
-- The run ends if the player exits, or leaves a command unanswered for a minute and the item on the air is a minute past its end. The player isn't restarted, and it dies if `ontime` is killed. With no command unanswered, an item that never ends is waited for until a second signal.
+- The run ends if the player exits, or leaves a command unanswered for a minute and the item on the air is a minute past its end. The player isn't restarted, and it dies if `ontime` is killed. Any process that it started is killed when it ends. With no command unanswered, an item that never ends is waited for until a second signal.

@@ -29,6 +29,7 @@ pub fn PlayerTerminal.start(command: Command) -> PlayerTerminal {
     output: :terminal,
     error: :terminal,
     terminal_modes: modes,
+    group: :tree(0s),  // A helper that outlived the player would keep its terminal from closing.
     input_permit: exec.any_input(),  // A Name is one word, with no control characters.
   }
 
