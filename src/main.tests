@@ -203,3 +203,12 @@ test "a second signal stops at once, and reports the cut" {
     expect process.wait_for_exit(1s) == 1 and process.stdout().contains("CUT       talk")
   })
 }
+
+test "a SIGTERM that comes with a SIGHUP doesn't cut the item on the air" {
+  with_player(scripted_player(10s), process => {
+    wait(5s)
+    process.signal(:hup)
+    process.signal(:term)
+    expect process.wait_for_exit(10s) == 1 and process.stdout().contains("ended     talk")
+  })
+}
