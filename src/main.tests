@@ -212,3 +212,17 @@ test "a SIGTERM that comes with a SIGHUP doesn't cut the item on the air" {
     expect process.wait_for_exit(10s) == 1 and process.stdout().contains("ended     talk")
   })
 }
+
+test "any two signals that come together are one request, and a later one still stops at once" {
+  with_player(scripted_player(10s), process => {
+    wait(5s)
+    process.signal(each(:int, :term, :hup))
+    wait(each(0s, 2ms, 199ms))
+    process.signal(each(:int, :term, :hup))
+    wait(200ms)
+    expect process.exit_code() is none and not process.stdout().contains("CUT")
+
+    process.signal(each(:int, :term))
+    expect process.wait_for_exit(1s) == 1 and process.stdout().contains("CUT       talk")
+  })
+}
