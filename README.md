@@ -26,7 +26,7 @@ A rehearsal also begins now, so during the schedule's own hours it shows a late 
     00:52:14.711  ended     news             planned 00:52:14.710 (+0.001s)
     4 started, 1 shortened, 1 dropped, 0 faults. Least punctual fixed start: -0.015s.
 
-Ctrl-C, SIGTERM or SIGHUP erases the held command and lets the item on the air finish. A second Ctrl-C or SIGTERM stops at once. The exit code is 0 for a night without a fault, 1 for one with a fault, 2 if it couldn't begin, and 3 if the log couldn't be written.
+Ctrl-C, SIGTERM or SIGHUP erases the held command and lets the item on the air finish. A second Ctrl-C or SIGTERM, 200ms or more after the first signal, stops at once. The exit code is 0 for a night without a fault, 1 for one with a fault, 2 if it couldn't begin, and 3 if the log couldn't be written.
 
 ## The schedule
 

@@ -14,13 +14,16 @@ import ./station_clock { StationClock }
 // taken in pieces.
 const longest_wait = 500ms
 
+// One request to stop may arrive as several signals, though a person can't send them this quickly.
+const same_request = 200ms
+
 pub data LogLost { cause: io.Error }
 
 type Shift {
   operating: Operator,
   player: PlayerTerminal,
   clock: StationClock,
-  is_stopping: Bool = false,
+  first_signal: MonotonicTime? = none,
 }
 
 // Prints the log from a task of its own, so that a reader who stalls or leaves can't hold up a key.
@@ -76,13 +79,14 @@ fn Shift.wait(edit self, until: Moment?, signals: SignalQueue) -> List<Event> {
   if not is_alive { return @operating.lose_player() }
   if signal is none { return [] }
 
-  if not @is_stopping {
-    @is_stopping = true
+  first = @first_signal else {
+    @first_signal = Clock.monotonic()
     return [Event.stopping] + @operating.wind_down()
   }
 
   // A closed terminal may send its signal twice, and nobody meant that to cut an item off.
-  if signal is some(:hup) { [] } else { @operating.lose_player() }
+  if signal is some(:hup) or Clock.monotonic() - first < same_request { return [] }
+  @operating.lose_player()
 }
 
 fn print_log(next: fn() -> tasks.Next<Entry>, local: Zone) -> (Tally, io.Error?) {
