@@ -35,4 +35,6 @@ def signals_stop_a_run_whose_log_is_stalled(schedule, signals):
     assert exit_code(run) == 3, (schedule, signals)
 
 
-signals_stop_a_run_whose_log_is_stalled("talk 1m", 2)
+signals_stop_a_run_whose_log_is_stalled("talk 1m", 2)  # The second signal ends the night.
+signals_stop_a_run_whose_log_is_stalled("news 1m at +1m", 2)  # The first does.
+signals_stop_a_run_whose_log_is_stalled("talk 10ms", 1)  # It's already over.
