@@ -34,3 +34,4 @@
 - A name has at most 255 bytes, and no `*`, space or control character.
 - A command that the player refuses isn't tried again. An item whose fade is refused plays on.
 - The run ends if the player exits, or leaves a command unanswered for a minute and the item on the air is a minute past its end. The player isn't restarted, and it dies if `ontime` is killed. Any process that it started is killed when it ends. With no command unanswered, an item that never ends is waited for until a second signal.
+- A log reader that stalls never holds up the player, and is waited for once the night is over. A signal then, or the second signal that ends a night, gives it one more second, and the run exits with 3.

@@ -17,6 +17,9 @@ const longest_wait = 500ms
 // One request to stop may arrive as several signals, though a person can't send them this quickly.
 const same_request = 200ms
 
+// How long the log's reader gets to catch up, once the program has been told to stop at once.
+const log_grace = 1s
+
 pub data LogLost { cause: io.Error }
 
 type Shift {
@@ -24,6 +27,7 @@ type Shift {
   player: PlayerTerminal,
   clock: StationClock,
   first_signal: MonotonicTime? = none,
+  is_cut_off: Bool = false,
 }
 
 // Prints the log from a task of its own, so that a reader who stalls or leaves can't hold up a key.
@@ -31,10 +35,11 @@ pub fn run(take operating: Operator, take player: PlayerTerminal, local: Zone) -
   var shift = Shift { operating, player, clock: StationClock.new() }
   (_, (tally, lost)) = sockets.receive_signals([:int, :term, :hup], signals => {
     queue.Queue<Entry>.new(system.no_limit).with_handle(
-      entries => tasks.all(
+      entries => tasks.race(
         () => {
           shift.work(signals, entry => { _ = queue.put(entries, entry) })
           queue.close(entries)
+          shift.wait_for_log(signals)
         },
         () => print_log(() => queue.pop(entries), local),
       )
@@ -86,7 +91,14 @@ fn Shift.wait(edit self, until: Moment?, signals: SignalQueue) -> List<Event> {
 
   // A closed terminal may send its signal twice, and nobody meant that to cut an item off.
   if signal is some(:hup) or Clock.monotonic() - first < same_request { return [] }
+  @is_cut_off = true
   @operating.lose_player()
+}
+
+// Returning gives up on the rest of the log. These waits are canceled once it has all been printed.
+fn Shift.wait_for_log(self, signals: SignalQueue) {
+  if not @is_cut_off { _ = signals.next() }
+  _ = tasks.sleep(log_grace)
 }
 
 fn print_log(next: fn() -> tasks.Next<Entry>, local: Zone) -> (Tally, io.Error?) {
