@@ -35,6 +35,14 @@ def signals_stop_a_run_whose_log_is_stalled(schedule, signals):
     assert exit_code(run) == 3, (schedule, signals)
 
 
+def a_full_disk_exits_with_3(command):
+    with open("/dev/full", "w") as log:
+        code = exit_code(start(command, "talk 10ms", log))
+    assert code == 3, (command, code)
+
+
+a_full_disk_exits_with_3("run")
+a_full_disk_exits_with_3("rehearse")
 signals_stop_a_run_whose_log_is_stalled("talk 1m", 2)  # The second signal ends the night.
 signals_stop_a_run_whose_log_is_stalled("news 1m at +1m", 2)  # The first does.
 signals_stop_a_run_whose_log_is_stalled("talk 10ms", 1)  # It's already over.
