@@ -62,22 +62,21 @@ fn run(take night: Night, command: Command) -> Tally {
     fail Failure.cannot_begin("can't operate the player: {e.reason}")
   }
 
-  live.run(take night.operating, player, night.local) catch e {
-    fail Failure.broke_off("the log is incomplete: {e.cause}")
-  }
+  live.run(take night.operating, player, night.local) catch e { fail lost_log(e.cause) }
 }
 
 fn rehearse(take night: Night, habits: Habits) -> Tally {
-  var tally = Tally.new()
-  Console.print(journal.heading(night.launch, night.local))
+  var tally = Tally.new(), log = "{journal.heading(night.launch, night.local)}\n"
   for entry in rehearsal.run(take night.operating, habits, night.launch) {
     tally.add(entry)
-    Console.print(entry.line(night.local))
+    log.add("{entry.line(night.local)}\n")
   }
 
-  Console.print(tally.line())
+  io.write_stdout("{log}{tally.line()}\n") catch e { fail lost_log(e) }
   tally
 }
+
+fn lost_log(cause: io.Error) -> Failure { :broke_off("the log is incomplete: {cause}") }
 
 // Returns the number of faults.
 fn carry_out(command: Ontime) -> Int {
