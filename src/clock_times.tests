@@ -43,3 +43,8 @@ test "times that can't be meant are refused" {
 }
 
 expect parse(each("", "+", "25:00", "2am", "2027-01-08")) is none
+
+test "a night that mixes times of day with exact ones can be launched partway through" {
+  expect in_london("2027-10-31T00:30", "23:00 00:00 2027-10-31T01:00:00Z 02:00")
+    == "30/22:00 30/23:00 31/01:00 31/02:00"
+}
