@@ -48,3 +48,26 @@ test "a night that mixes times of day with exact ones can be launched partway th
   expect in_london("2027-10-31T00:30", "23:00 00:00 2027-10-31T01:00:00Z 02:00")
     == "30/22:00 30/23:00 31/01:00 31/02:00"
 }
+
+type Minutes = Int where 0 <= it < 720
+data Mark { after_top: Minutes, is_exact: Bool }
+
+test "a night's times are the same whenever it's launched, however each is written" (
+  top: Minutes,
+  first: Mark,
+  others: List<Mark>,
+  before_last: Minutes,
+) {
+  var marks = ([first] + others).sorted_by(mark => mark.after_top)
+  marks.dedup_by(mark => mark.after_top)
+  moments = marks.map(mark => Moment.epoch() + 2m * top + 1m * mark.after_top)
+  var times = List<ClockTime>()
+  for index, moment in moments {
+    times.push(
+      if marks[index].is_exact { :exact(moment) } else { :of_day(time.time_of_day(moment)) }
+    )
+  }
+
+  launch = moments[moments.size - 1] - 1m * before_last
+  expect resolve(times, 5m, launch, Zone.new_utc()) == moments
+}
