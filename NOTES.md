@@ -29,8 +29,8 @@
 - A run begins with three probes named `(silence)`, which time the player. Each lasts at most 10s, so a fade that can't finish in that isn't measured by it. Once a probe's fade is refused, the others play for their whole 10s. A probe may cost an optional item its place, but is left out if a required item or a fixed event needs the time. Until they're measured, a load is taken to need 1s, a start 250ms and a fade 2s.
 - The typical delay is the median of the last 15. Fades and windows leave room for a slow one, which is their 90th percentile plus a quarter and 20ms.
 - Items before the first fixed event begin at launch, however far off that event is.
-- Times of day fall on the earliest day for which the schedule isn't over. A launch partway through reports the hours that it missed as dropped or skipped, and plays the current hour from its top.
-- A time of day has to come within 12 hours after the time before it. One that the clocks skip is refused, and one that they repeat means the first that's still to come.
+- A schedule that begins with times of day starts on the earliest of yesterday, today and tomorrow for which it isn't over. It counts as over after those first times, unless an exact time follows them within 12 hours. A launch partway through reports the hours that it missed as dropped or skipped, and plays the current hour from its top.
+- A time of day has to come within 12 hours after the time before it. One that the clocks skip is refused, and one that they repeat means the first after the time before it, whenever the program is launched.
 - A name has at most 255 bytes, and no `*`, space or control character.
 - A command that the player refuses isn't tried again. An item whose fade is refused plays on.
 - The run ends if the player exits, or leaves a command unanswered for a minute and the item on the air is a minute past its end. The player isn't restarted, and it dies if `ontime` is killed. Any process that it started is killed when it ends. With no command unanswered, an item that never ends is waited for until a second signal.

@@ -26,14 +26,19 @@ pub table Problem | message: Str {
 pub data BadTime { index: Int, problem: Problem }
 
 // If the schedule begins with times of day, they fall on the earliest day for which they aren't all
-// over at `launch`. The last of them is over `tail` after it has come.
+// over at `launch`, or lead up to an exact time in a night that isn't. The last time is over `tail`
+// after it has come.
 pub fn resolve(times: [ClockTime], tail: Duration, launch: Moment, local: Zone) -> List<Moment> {
   today = local.to_local(launch).date
   leading = times.find_where(written => written is not :of_day(_)) else times.size
   var placed = List<Placed>()
   for day in days_around(today, [-1, 0, 1]) {
     placed = place_all(times, day, launch, local)
-    if placed[..leading].last() is some(last) and last.moment + tail >= launch { break }
+    last_leading = placed[..leading].last() else break
+    leads_on =
+      times.get(leading) is some(:exact(next)) and next - last_leading.moment <= longest_gap
+    last = if leads_on { placed[placed.size - 1] } else { last_leading }
+    if last.moment + tail >= launch { break }
   }
 
   for index, each in placed {
