@@ -1,9 +1,13 @@
 # Notes
 
 ## Open questions
+- **Should the plan look past the next fixed event?** It doesn't, so of two that are close together, the earlier wins. With `ident 9s at +90s` and `news 1m at +100s window 1s`, an item may make the ident 4s late, and the news is then skipped. A narrow window on the ident prevents that. The alternative is to narrow it automatically, and to refuse a schedule whose fixed events overlap.
+- **Should a required item play if the fixed event after it is lost anyway?** It's skipped, as its hour is over. With `show 70m at +30s`, `interview 10m` and `news 1m at +1h`, the interview and the news are both skipped. The alternative is to play it in the next hour.
+- **May a player's other output look like a reply?** It's assumed not to. If `*** refused connection` is printed during a start, it's taken for the answer, and the next item is started over this one even if it's protected. Accepting only whole lines would prevent that, but would miss a reply that follows a prompt or a meter.
+- **Should the probes allow for a player that can't fade within about 9s?** They don't. The first is assumed to fade within 4s, so with `--fade 12s` it costs `news 1m at +8s` its window. That fade isn't measured either, so the first real one is late and can cost the news too. Longer probes that are always given room to play out would fix both, but more launches would then have no probe.
 - **Does a fade that was never measured give the 2-second allowance?** It does. If there was no time for probes, and a steady player's first fade takes longer than the guess, that counts as a slip. So the optional items play and the news may be up to 2s late, where dropping them would have kept it on time.
-- **Should the allowance leave extra room for a required item that follows?** It leaves none, since it goes by the typical delays. If an optional item takes up nearly all of a narrow window and its own start is then slow, the required item after it can be skipped and reported.
-- **Should an item be faded for a fixed event that the fade is unlikely to save?** It is, since the player may be quicker than usual. With `show 9m at +30s shorten-to 30s` and `news 1m at +60s window 1s`, a steady player fades the show and the news is skipped all the same.
+- **Should the allowance leave extra room for a required item that follows?** It leaves none, since it goes by the typical delays. If an optional item takes up nearly all of a narrow window and its own start is then slow, the required item after it can be skipped and reported. With an ident between the song and news with `window 1s`, that happened on 2 of 1,000 nights at `--jitter 50`.
+- **Should an item be faded for a fixed event that the fade is unlikely to save?** It is, if it would otherwise play on past the fade, since a player that's quicker than usual is then the event's only chance. With `show 9m at +30s shorten-to 30s` and `news 1m at +60s window 1s`, a steady player fades the show and the news is skipped all the same.
 
 ## Rules that must always hold
 1. A protected item is never cut short, by a fade or by another start. Every item is protected unless it has `shorten-to`.
@@ -27,11 +31,12 @@
 - A start waits for the player to say that the last item is over, so items are separated by about one start delay. Spare time before a fixed event is silent.
 - A window only limits lateness. A player that's quicker than usual starts a fixed event early, by less than its typical start delay.
 - A run begins with three probes named `(silence)`, which time the player. Each lasts at most 10s, so a fade that can't finish in that isn't measured by it. Once a probe's fade is refused, the others play for their whole 10s. A probe may cost an optional item its place, but is left out if a required item or a fixed event needs the time. Until they're measured, a load is taken to need 1s, a start 250ms and a fade 2s.
-- The typical delay is the median of the last 15. Fades and windows leave room for a slow one, which is their 90th percentile plus a quarter and 20ms.
+- The typical delay is the median of the last 15. Fades and windows leave room for a slow one, which is their 90th percentile plus a quarter and 20ms. Both ranks round down, so the slowest of two or more never counts.
+- A time such as `+90s` is turned into a time on the wall clock at launch, so it follows that clock if it's set.
 - Items before the first fixed event begin at launch, however far off that event is.
 - A schedule that begins with times of day starts on the earliest of yesterday, today and tomorrow for which it isn't over. It counts as over after those first times, unless an exact time follows them within 12 hours. A launch partway through reports the hours that it missed as dropped or skipped, and plays the current hour from its top.
 - A time of day has to come within 12 hours after the time before it. One that the clocks skip is refused, and one that they repeat means the first after the time before it, whenever the program is launched.
 - A name has at most 255 bytes, and no `*`, space or control character.
-- A command that the player refuses isn't tried again. An item whose fade is refused plays on.
+- A command that the player refuses isn't tried again for that item. An item whose fade is refused plays on. A refused load or start is a fault, even for a probe.
 - The run ends if the player exits, or leaves a command unanswered for a minute and the item on the air is a minute past its end. The player isn't restarted, and it dies if `ontime` is killed. Any process that it started is killed when it ends. With no command unanswered, an item that never ends is waited for until a second signal.
 - A log reader that stalls never holds up the player, and is waited for once the night is over. A signal then, or the second signal that ends a night, gives it one more second, and the run exits with 3.

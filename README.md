@@ -44,7 +44,7 @@ Optional items are dropped if they would make the next fixed event late, with on
 
 ## Another player
 
-`tmp/main drive SCHEDULE --player PROGRAM` operates any program that leaves its terminal in line mode and answers as `tmp/main stand-in` does. Whatever else it prints is ignored.
+`tmp/main drive SCHEDULE --player PROGRAM` operates any program that leaves its terminal in line mode and answers as `tmp/main stand-in` does. A reply runs from the last `*` on a line to the line's end, so it may follow a prompt, and `* refused` may be followed by a space and a reason. Other lines are ignored, but the player mustn't print one that ends like a reply.
 
 | Typed | The player prints |
 |-|-|
@@ -55,7 +55,7 @@ Optional items are dropped if they would make the next fixed event late, with on
 
 ## What's proved
 
-These hold for every step that the operator takes, going by what it has heard from the player and the delays that it has learned. The claims are in src/operator.stet, and src/forecast.stet defines what fits. Those about what fits cover times within about 9,000 years of 1970.
+These hold for every step that the operator takes, going by what it has heard from the player and the delays that it has learned, which are guesses until they're measured. The claims are in src/operator.stet, and src/forecast.stet defines what fits. Those about what fits cover times within about 9,000 years of 1970.
 
 **What's on the air**
 - It never fades a protected item, and never starts an item while another is playing or a command is unanswered. Any other item has had its `shorten-to` time before it's faded.
@@ -67,8 +67,9 @@ These hold for every step that the operator takes, going by what it has heard fr
 - If the next item is a fixed event whose window has closed, it skips it and reports that. It never skips one that the typical delay would still land inside its window.
 
 **What gives way**
+- All of these look only as far as the next fixed event. Nothing is proved about what its lateness costs the one after it.
 - It drops only optional items, and only the first in the stated order of those that are waiting before the next fixed event. With no command unanswered, it drops one if and only if the next item is optional and doesn't fit, even with all the shortening that's permitted.
-- With no command unanswered, it skips the next item, if that's required, just when it would cost the fixed event its window with a slow player. It leaves out a probe just when a required item or the event needs the time.
+- With no command unanswered, it skips the next item, if that's required, just when a slow player couldn't play it and still start the fixed event inside its window, even if that event is lost anyway. It leaves out a probe just when a required item or the event needs the time.
 - Apart from probes, it fades an item only for a fixed event, and no sooner than a slow player would need. Either the item would end too late, and typically ends sooner with the fade, or it has run over, and a typical fade still leaves the event its window. With no command unanswered, it doesn't ask to sleep past the time of such a fade. That counts an item as having run over after 100ms.
 
 **The allowance**
@@ -88,6 +89,7 @@ How a whole night turns out depends on the player, so that's tested too, on gene
 - With a steady player and enough room, the news is exactly on time. In hours that only just fit, or just don't, the drops are those of a plain model, and no fade comes early.
 - With any of the stand-in's delays, the log accounts for every item, and nothing gives way that had time even at the slowest that the player has been.
 - After a fade and a slip, optional items play whenever required ones would leave the news at most 2 seconds late.
+- With a steady player, the news or the optional item that an overrunning item is faded for isn't lost during that fade. However slowly such a player fades, no probe after the first makes anything late.
 - A player that refuses, ends and cuts items while the clock is being set checks the keys that it gets, and that each item has a line in the log.
 
-The scripts in test/ rehearse a month and use a real pseudo-terminal, once with an independently written player.
+The scripts in test/ rehearse a month and use a real pseudo-terminal, once with an independently written player. They also try a log that's stalled or on a full disk.
