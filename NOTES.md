@@ -24,7 +24,7 @@
 - A window is judged when Enter is pressed, by the delay that has been learned. A start that's confirmed after its window plays, is reported as `LATE`, and makes the run exit with 1.
 - A required item may make the next fixed event late within that event's window. If it would cost the event its window, allowing for a slow player, the item is skipped and reported.
 - Shortening comes before dropping, since it leaves no silence. The items nearest the fixed event are shortened first.
-- An item that may be shortened and runs 100ms over its length is faded only for what can still start after a typical fade. Otherwise it's left to end by itself. If it ends during a fade, the next start still waits for the player to answer the fade.
+- An item that may be shortened and runs 100ms over its length is faded only for what can still start after a typical fade. Otherwise it's left to end by itself. If it ends during a fade, the next start still waits for the player to answer the fade. That wait counts as part of the slip, so a fade that the rest of the hour needs can cost a brief item its place.
 - If a fixed event's window is too narrow to take a slow load, a slow fade and two slow starts, the optional items before it have to end that much sooner, unless they have the allowance.
 - The drop order is strict, even where dropping only a later-numbered item would have been enough. Nothing is dropped until the next item to play has to go.
 - A fade gives the allowance only once the player confirms it, and a later fade doesn't take it away. An item that has it is still dropped if, by the typical delays, it would push a later item out of its window.

@@ -88,7 +88,7 @@ The proofs stop at the operator's keys, events and requests to be woken. The res
 How a whole night turns out depends on the player, so that's tested too, on generated nights:
 - With a steady player and enough room, the news is exactly on time. In hours that only just fit, or just don't, the drops are those of a plain model, and no fade comes early.
 - With any of the stand-in's delays, the log accounts for every item, and nothing gives way that had time even at the slowest that the player has been.
-- After a fade and a slip, optional items play whenever required ones would leave the news at most 2 seconds late.
+- After a fade and a slip, optional items play whenever required ones would leave the news at most 2 seconds late, unless an item that runs over has to be faded for the rest.
 - With a steady player, the news or the optional item that an overrunning item is faded for isn't lost during that fade. However slowly such a player fades, no probe after the first makes anything late.
 - A player that refuses, ends and cuts items while the clock is being set checks the keys that it gets, and that each item has a line in the log.
 

@@ -88,7 +88,7 @@ fn fade_after(log: [Entry], line: Int) -> Moment? {
   if log[line].time <= sent.entered < log[line + 1].time { sent.entered } else { none }
 }
 
-fn is_short_of_time(waiting: [Item], speed: Speed, first: Moment) -> Bool {
+pub fn is_short_of_time(waiting: [Item], speed: Speed, first: Moment) -> Bool {
   count = waiting.find_where(item => item.role is :fixed(_)) else return false
   window = waiting[count].window() else panic("it's fixed")
   latest = min(window.at, window.closes - speed.load - speed.start - speed.fade)

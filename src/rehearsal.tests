@@ -1,5 +1,6 @@
 // Generated nights, judged from the log and the schedule alone.
 import zone { Zone }
+import ./decide { Sent }
 import ./hindsight { Speed }
 import ./protocol { Verb }
 import ./schedule { Item, Window }
@@ -249,8 +250,49 @@ test "what a fade made room for survives any slip of up to 2s that required item
   required = run_with_slip(items.map(as_required), habits, slow_line, 6ms * slip)
   if is_complete(required) and news_lateness(required) is some(late) and late <= 2s {
     log = run_with_slip(items, habits, slow_line, 6ms * slip)
-    expect is_complete(log) and news_lateness(log) == late
+    if overrun_fades(log).get(overrun_fades(required).size) is some(extra) {
+      check_gives_up_for_the_rest(extra, items, habits)
+    } else {
+      expect is_complete(log) and news_lateness(log) == late
+    }
   }
+}
+
+// The fades that were sent after their items should have ended.
+fn overrun_fades(log: [Entry]) -> List<Sent> {
+  var fades = List<Sent>(), end = launch
+  for entry in log {
+    :confirmed(sent) | :refused(sent) = entry.event else continue
+    if sent.command is :start(_) { end = entry.time + sent.item.length }
+    if sent.command is :fade(_) and sent.entered > end { fades.push(sent) }
+  }
+
+  fades
+}
+
+// Such a fade is a further slip. It may cost an optional item its place only if the others need it.
+fn check_gives_up_for_the_rest(fade: Sent, items: [Item], habits: Habits) {
+  faded = items.find(as_scheduled(fade.item)) else panic("it's in the schedule")
+  waiting = items[faded + 1..]
+  var rest = List<Item>()
+  for index, item in waiting {
+    if item.role is not :optional(_) or fade.makes_room_for.has(index) { rest.push(item) }
+  }
+
+  slow = Speed { load: habits.load, start: habits.start, fade: habits.fade }.with_margin()
+  expect rest.size < waiting.size
+    and hindsight.is_short_of_time(rest, slow, fade.entered + slow.fade + slow.start)
+}
+
+test "a fade that a required item needs isn't put off for a brief optional one" {
+  brief = Track { length: 1, order: none, keeps: 1 }
+  after: List<Track> = [Track { length: 1, order: 0, keeps: none }, brief]
+  items = FadedHour { before: [brief], song: brief, after, window: 1 }.items()
+  habits = Habits { load: 120ms, start: 576ms, fade: 447ms, overrun: 246ms, jitter: 0 }
+  log = run(Operator.new(items), habits, launch)
+  check_gives_up_for_the_rest(overrun_fades(log)[1], items, habits)
+  check_punctual(log)
+  expect log.count(entry => entry.event is :dropped(_)) == 1
 }
 
 test "after a slow fade, no optional item plays at the cost of a fault or of more than 2s" (
