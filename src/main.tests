@@ -142,6 +142,47 @@ test "two replies that arrive together are both heard at once" {
   })
 }
 
+// Runs a protected talk and a song, for a player that takes these steps once the talk is loaded.
+fn drive_talk_and_song(rest: [ScriptStep], check: fn(CommandResult)) {
+  var steps: List<ScriptStep> = [:stdout("* ready\r\n")]
+  steps += answer("load (silence) 10s", 1s, "loaded (silence)")
+  for (next, length) in [("(silence)", 10s), ("(silence)", 10s), ("talk", 6s)] {
+    steps += answer("start (silence)", 1s, "started (silence)")
+    steps += answer("load {next} {length}", 1s, "loaded {next}")
+    steps += answer("fade (silence)", 1s, "faded (silence)")
+  }
+
+  with_schedule("talk 6s protected\nsong 2s\n", () => {
+    Exec.register("player", Script { steps: steps + rest })
+    check(run_command("drive night --player player"))
+  })
+}
+
+fn play_song() -> List<ScriptStep> {
+  answer("start song", 1s, "started song") + [:sleep(2s), :stdout("* ended song\r\n"), :read_to_end]
+}
+
+test "a warning during a protected item's start isn't taken for a refusal" {
+  var steps: List<ScriptStep> = [:read_until("start talk\r"), :stdout("*** refused connection\r\n")]
+  steps.extend([:sleep(500ms), :stdout("* started talk\r\n")])
+  steps += answer("load song 2s", 1s, "loaded song") + [:sleep(5s), :stdout("* ended talk\r\n")]
+  drive_talk_and_song(steps + play_song(), night => {
+    (_, after_talk) = night.stdout.cut_text("ended     talk")
+    expect night.exit_code == 0 and after_talk is some(rest) and rest.contains("started   song")
+  })
+}
+
+test "a refusal behind a prompt is reported, and the next item plays" {
+  steps: List<ScriptStep> = [
+    :read_until("start talk\r"),
+    :stdout("player> * refused no such file\r\n"),
+  ]
+  drive_talk_and_song(steps + answer("load song 2s", 1s, "loaded song") + play_song(), night => {
+    expect night.exit_code == 1
+    expect night.stdout.contains("REFUSED   start talk") and night.stdout.contains("ended     song")
+  })
+}
+
 test "a player that's never ready is sent nothing" {
   with_player([:sleep(each(1s, 1h))], process => {
     expect process.wait_for_exit(2m) == 2 and Exec.stdin_of(0) == ""
