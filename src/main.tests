@@ -183,6 +183,31 @@ test "a refusal behind a prompt is reported, and the next item plays" {
   })
 }
 
+// The long ones reach the limit on an unfinished line, at each of their stars.
+test "a warning changes nothing, whenever it's printed and however long it is" {
+  steps = scripted_player(10s)
+  at = each(1..steps.size - 1)
+
+  // There it would be in the middle of a reply, and not a line of its own.
+  if steps[at - 1] == :stdout("* end") or steps[at] == :stdout("ed talk\r\n") { return }
+
+  warning = "*** refused connection".pad_end(each(0, 4096, 4097, 4098, 4099), '.')
+  printed: List<ScriptStep> = [:stdout(warning), :sleep(1ms), :stdout("\r\n")]
+  expect night_with(steps[..at] + printed + steps[at..])
+    == night_with(steps[..at] + [:sleep(1ms)] + steps[at..])
+}
+
+// The exit code and the log.
+fn night_with(steps: [ScriptStep]) -> Text {
+  var night = ""
+  with_player(steps, process => {
+    code = process.wait_for_exit(3m) else panic("a hung player is given up by then")
+    night = "{code}\n{process.stdout()}"
+  })
+
+  night
+}
+
 test "a player that's never ready is sent nothing" {
   with_player([:sleep(each(1s, 1h))], process => {
     expect process.wait_for_exit(2m) == 2 and Exec.stdin_of(0) == ""

@@ -7,6 +7,12 @@ test "a reply reads back, even behind a prompt and an echo" (reply: Reply, held:
   expect parse_reply("player> {held.line()}{reply.line()}\r") == reply
 }
 
+test "a row of stars begins any reply but a refusal" (reply: Reply, before: Text, stars: u8) {
+  row = "{before}{"*".repeat(Int(stars) + 1)}"
+  expect parse_reply("{row}{reply.line()}") == if reply is :refused { none } else { some(reply) }
+  expect parse_reply("{row} {reply.line()}") == reply
+}
+
 test "no command holds a key that a terminal would act on" (command: Command) {
   expect command.line().bytes.all(byte => byte >= ' ' and byte != 127)
 }
