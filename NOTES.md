@@ -3,7 +3,6 @@
 ## Open questions
 - **Should the plan look past the next fixed event?** It doesn't, so of two that are close together, the earlier wins. With `ident 9s at +90s` and `news 1m at +100s window 1s`, an item may make the ident 4s late, and the news is then skipped. A narrow window on the ident prevents that. The alternative is to narrow it automatically, and to refuse a schedule whose fixed events overlap.
 - **Should a required item play if the fixed event after it is lost anyway?** It's skipped, as its hour is over. With `show 70m at +30s`, `interview 10m` and `news 1m at +1h`, the interview and the news are both skipped. The alternative is to play it in the next hour.
-- **May a player's other output look like a reply?** It's assumed not to. If `*** refused connection` is printed during a start, it's taken for the answer, and the next item is started over this one even if it's protected. Accepting only whole lines would prevent that, but would miss a reply that follows a prompt or a meter.
 - **Should the probes allow for a player that can't fade within about 9s?** They don't. The first is assumed to fade within 4s, so with `--fade 12s` it costs `news 1m at +8s` its window. That fade isn't measured either, so the first real one is late and can cost the news too. Longer probes that are always given room to play out would fix both, but more launches would then have no probe.
 - **Does a fade that was never measured give the 2-second allowance?** It does. If there was no time for probes, and a steady player's first fade takes longer than the guess, that counts as a slip. So the optional items play and the news may be up to 2s late, where dropping them would have kept it on time.
 - **Should the allowance leave extra room for a required item that follows?** It leaves none, since it goes by the typical delays. If an optional item takes up nearly all of a narrow window and its own start is then slow, the required item after it can be skipped and reported. With an ident between the song and news with `window 1s`, that happened on 2 of 1,000 nights at `--jitter 50`.

@@ -44,7 +44,9 @@ Optional items are dropped if they would make the next fixed event late, with on
 
 ## Another player
 
-`tmp/main drive SCHEDULE --player PROGRAM` operates any program that leaves its terminal in line mode and answers as `tmp/main stand-in` does. A reply runs from the last `*` on a line to the line's end, so it may follow a prompt, and `* refused` may be followed by a space and a reason. Other lines are ignored, but the player mustn't print one that ends like a reply.
+`tmp/main drive SCHEDULE --player PROGRAM` operates any program that leaves its terminal in line mode and answers as `tmp/main stand-in` does. A reply runs from the last `*` on a line to the line's end, so it may follow a prompt, and `* refused` may be followed by a space and a reason. `refused` isn't a reply when its `*` directly follows another `*`, as in `*** refused connection`. Other lines are ignored, but the player mustn't print one that ends like a reply.
+
+A refusal doesn't name its item, so that rule can be wrong both ways. A warning such as `net: * refused connection` is taken for a refusal, and during a start that can cut a protected item. A real refusal straight after a prompt or a meter that ends in `*` is missed, and the player is then given up as hung.
 
 | Typed | The player prints |
 |-|-|

@@ -90,7 +90,15 @@ pub fn PlayerTerminal.next_reply(edit self) -> Reply? {
   }
 
   // A meter that's redrawn in place never ends its line, and only the end of a line can be a reply.
-  if @unread.size > chunk_bytes { @unread.remove_range(0, @unread.size - chunk_bytes) }
+  // A row of stars isn't cut down to one, which could turn a warning into a refusal.
+  excess = @unread.size - chunk_bytes
+  if excess > 0 {
+    @unread.remove_range(
+      0,
+      if @unread[excess - 1..].starts_with("**") { excess - 1 } else { excess },
+    )
+  }
+
   none
 }
 

@@ -72,7 +72,8 @@ pub fn parse_reply(line: [u8]) -> Reply? {
   text = try line[star + 1..].utf8()
   match text.words().list() {
     ["ready"] => :ready
-    ["refused", ..] => :refused
+    // A refusal names no item, so only its single star tells it from "*** refused connection".
+    ["refused", ..] => if line[..star].ends_with("*") { none } else { :refused }
     ["ended", name] => :ended(try Name.of(name))
     ["cut", name] => :cut(try Name.of(name))
     [past, name] => :done(try Verb.all.first_where(verb => verb.past == past), try Name.of(name))
