@@ -59,6 +59,17 @@ test "a song that the music was faded for plays, though the fade was slow" {
   })
 }
 
+test "a talk that's skipped for the news behind an ident is a fault, and one that fits isn't" {
+  (talk, exit_code) = each(("23s", 1), ("20.4s", 0))
+  with_schedule(
+    "top 10s at +60s\ntalk {talk}\nident 9s at +90s\nnews 1m at +100s window 1s",
+    () => {
+      night = run_command("rehearse night --jitter 0")
+      expect night.exit_code == exit_code and night.stdout.contains("started   news")
+    },
+  )
+}
+
 test "a schedule that can't be read exits with 2" {
   with_schedule("# Tonight\nnews\n", () => {
     expect run_command("rehearse night")

@@ -542,3 +542,53 @@ test "however slowly a steady player fades, no later probe makes anything late" 
   log = run(Operator.new(schedule.with_probes(items, 3, launch)), habits, launch)
   if starts(log).count(((item, _)) => item.role is :probe) > 1 { check_punctual(log) }
 }
+
+const ident_before_news = "top 10s at +60s; talk 23s; ident 9s at +90s; news 1m at +100s window 1s"
+
+// What became of each item after the top of the hour, with the lateness of each fixed event.
+fn fates(text: Str, habits: Habits = steady) -> Text {
+  parts = run(Operator.new(probed(text)), habits, launch).filter_map(entry => {
+    line = entry.line(Zone.new_utc())
+    [_, what, name, ..] = line.words().list() else panic("each line has a subject")
+    if what is "holding" | "erased" | "loaded" | "ended" or name is "top" | "(silence)" {
+      return none
+    }
+
+    if entry.event is :confirmed(sent)
+        and sent.command is :start(_)
+        and sent.item.role is :fixed(window) {
+      return "{what} {name} +{entry.time - window.at}"
+    }
+
+    "{what} {name}"
+  })
+
+  parts.join(", ")
+}
+
+test "a talk is skipped if it would make an ident so late that the news was lost" {
+  expect fates(ident_before_news) == "SKIPPED talk, started ident +0s, started news +0s"
+}
+
+test "it's skipped however many fixed events lead up to the news" {
+  expect fates(ident_before_news.replace("news 1m at +100s", "pips 4s at +100s; news 1m at +105s"))
+    == "SKIPPED talk, started ident +0s, started pips +0s, started news +0s"
+}
+
+test "a talk may make an ident as late as the news can take" {
+  expect fates(ident_before_news.replace("23s", "20.4s"))
+    == "started talk, started ident +1s, started news +300ms"
+  expect fates(ident_before_news.replace("+90s", "+90s shorten-to 3s"))
+    == "started talk, started ident +3.6s, faded ident, started news +0s"
+}
+
+test "nothing gives way for news that an ident would cost its window anyway" {
+  expect fates(ident_before_news.replace("ident 9s", "ident 30s"))
+    == "started talk, started ident +3.6s, SKIPPED news"
+}
+
+test "an ident whose lateness nothing could prevent goes by its written window" {
+  text = ident_before_news.replace("10s at +60s; talk 23s", "33s at +60s")
+  expect fates(text) == "started ident +3.3s, SKIPPED news"
+  expect fates(text.replace("+90s", "+90s window 1s")) == "SKIPPED ident, started news +0s"
+}
