@@ -180,6 +180,18 @@ pub spec fn can_be_over_for(event: Window, item: Item, start: Moment) -> Bool {
   over <= event.closes and (item.role is :required or over <= event.at + 2s)
 }
 
+// The fixed events that a typical player starts inside their windows, if nothing can start before
+// `soonest` and no other item is played.
+pub spec fn events_kept(items: [Item], soonest: Int, delays: Delays) -> [Item] {
+  item = items.first() else return []
+  if item.role is :fixed(window) and soonest <= window.closes.micros() {
+    next = max(soonest, window.at.micros()) + needs(item, delays, :typical)
+    [item] + events_kept(items[1..], next, delays)
+  } else {
+    events_kept(items[1..], soonest, delays)
+  }
+}
+
 // An item that fitted, and has the allowance, still fits after a slip of 2 seconds or less that the
 // event's window can take.
 pub proof fn survives_a_slip(ahead: Forecast, index: Int, slip: Int) {

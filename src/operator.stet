@@ -183,6 +183,16 @@ pub fn Operator.step(edit self, now: Moment) -> Step {
     forecast.can_be_over_for(ahead.event, found.waiting[0], now)
   }
 
+  // Starting such an item typically costs no fixed event its window, however far ahead that is.
+  claim if sent_now is some(:start(_))
+      and found.waiting[0].role is not :fixed(_)
+      and found.forecast(now) is not none {
+    start = now.micros() + forecast.delay(found.delays.start, :typical)
+    next_start = start + forecast.needs(found.waiting[0], found.delays, :typical)
+    forecast.events_kept(found.waiting, next_start, found.delays)
+      == forecast.events_kept(found.waiting, start, found.delays)
+  }
+
   // Nothing gives way unless a fixed event is waiting, and only that event while a command is out.
   claim if result.events is [:skipped(gone) | :dropped(gone)] {
     found.waiting.any(item => item.role is :fixed(_))

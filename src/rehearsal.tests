@@ -592,3 +592,36 @@ test "an ident whose lateness nothing could prevent goes by its written window" 
   expect fates(text) == "started ident +3.3s, SKIPPED news"
   expect fates(text.replace("+90s", "+90s window 1s")) == "SKIPPED ident, started news +0s"
 }
+
+// A fixed event that's due from 2s before to 4s after it could follow the one before it. That
+// counts the tracks between them only if `has_room`.
+data Junction { tracks: List<Track>, has_room: Bool, slack: Tenths, window: Tenths, event: Track }
+
+fn crowded_night(junctions: [Junction], habits: Habits) -> List<Item> {
+  speed = Speed { load: habits.load, start: habits.start, fade: habits.fade }
+  var at = launch + 1m
+  var items: List<Item> = [news_at(at)]
+  for junction in junctions {
+    last = items.size - 1
+    for track in junction.tracks { items.push(track.item(items.size)) }
+    counted = items[last..if junction.has_room { items.size } else { last + 1 }]
+    at = max(at + 1ms, speed.start_after(counted, at) - 2s + 10ms * junction.slack)
+    role = schedule.Role.fixed(Window { at, closes: at + 10ms * junction.window })
+    items.push(Item { ..junction.event.item(items.size), role })
+  }
+
+  schedule.with_probes(items, 3, launch)
+}
+
+test "a steady player starts each fixed event that it would if nothing else were scheduled" (
+  junctions: List<Junction>,
+  player: Player,
+) {
+  habits = player.habits()
+  items = crowded_night(junctions, habits)
+  log = run(Operator.new(items), habits, launch)
+  started = starts(log).map(((item, _)) => item)
+  bare = items.filter(item => item.role is :fixed(_) | :probe)
+  for (item, _) in starts(run(Operator.new(bare), habits, launch)) { expect started.has(item) }
+  check_rules(items, log)
+}
