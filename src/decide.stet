@@ -39,7 +39,16 @@ pub data Studio {
 pub spec fn Studio.forecast(self, now: Moment) -> Forecast? {
   count = try @waiting.find_where(item => item.role is :fixed(_))
   :fixed(event) = @waiting[count].role else return none
-  ahead = Forecast { items: @waiting[..count], event, delays: @delays, ready: @soonest_enter(now) }
+  at = event.at.micros()
+  closes = try forecast.latest_start(@waiting[count..], at, @delays)
+  ahead = Forecast {
+    items: @waiting[..count],
+    at,
+    closes,
+    delays: @delays,
+    ready: @soonest_enter(now),
+  }
+
   if ahead.is_in_calendar() { ahead } else { none }
 }
 
@@ -49,6 +58,23 @@ pub spec fn Studio.forecast_after_fade(self, now: Moment) -> Forecast? {
   enter = max(now, playing.since + (try playing.item.shorten_to))
   after = Forecast { ..try @forecast(now), ready: enter.micros() + delay(@delays.fade, :typical) }
   if after.is_in_calendar() { after } else { none }
+}
+
+// An item that's inside its window leaves every fixed event the window that it would have had.
+pub proof fn window_spares_events(studio: Studio, now: Moment) {
+  spec start = now.micros() + delay(studio.delays.start, :typical)
+  claim if studio.forecast(now) is some(ahead)
+      and ahead.is_in_window(studio.waiting[0], now.micros()) {
+    next_start = start + forecast.needs(studio.waiting[0], studio.delays, :typical)
+    forecast.events_kept(studio.waiting, next_start, studio.delays)
+      == forecast.events_kept(studio.waiting, start, studio.delays)
+  }
+
+  ahead = studio.forecast(now) else return
+  if not ahead.is_in_window(studio.waiting[0], now.micros()) { return }
+  time = forecast.needs(studio.waiting[0], studio.delays, :typical)
+  forecast.as_if_on_time(studio.waiting, ahead.items.size, ahead.at, start, studio.delays)
+  forecast.as_if_on_time(studio.waiting, ahead.items.size, ahead.at, start + time, studio.delays)
 }
 
 // The Enter of a fade that, even if it's slow, clears the air in time, or as soon after that as the
@@ -200,7 +226,7 @@ fn Studio.has_room_for(self, next: Item, now: Moment) -> Bool {
   }
 
   claim if result and next.role is not :fixed(_) and @forecast(now) is some(ahead) {
-    forecast.can_be_over_for(ahead.event, next, now)
+    ahead.can_be_over(next, now) and ahead.is_in_window(next, ahead.ready)
   } by {
     if @forecast(now) is some(ahead) { forecast.first_takes_its_time(ahead, ahead.lineup_with(0)) }
   }

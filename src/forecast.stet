@@ -3,15 +3,16 @@
 part proofs/forecast
 
 import ./delays { Delays, Estimate, Pace }
-import ./schedule { Item, Window }
+import ./schedule { Item }
 
-// `items` are waiting before `event`, and the first of them can have its Enter at `ready`.
-pub spec data Forecast { items: List<Item>, event: Window, delays: Delays, ready: Int }
+// `items` are waiting before a fixed event, and the first of them can have its Enter at `ready`.
+// The event is due at `at`, and they may delay it until `closes`, which is its `latest_start`.
+pub spec data Forecast { items: List<Item>, at: Int, closes: Int, delays: Delays, ready: Int }
 
 // The program's own sums of times are clamped, so a forecast only describes it well inside their
 // range. This is about 9,000 years on each side of 1970, and so covers any schedule.
 pub spec fn Forecast.is_in_calendar(self) -> Bool {
-  -(1 << 58) <= min(@ready, @event.at.micros()) and max(@ready, @event.closes.micros()) <= 1 << 58
+  -(1 << 58) <= min(@ready, @at) and max(@ready, @closes) <= 1 << 58
 }
 
 pub spec fn delay(estimate: Estimate, pace: Pace) -> Int {
@@ -32,14 +33,28 @@ pub spec fn needs(item: Item, delays: Delays, pace: Pace) -> Int {
   delay(delays.start, pace) + on_air
 }
 
+// How late the first fixed event may start, for a slow player to start each later one inside its
+// window. That's never outside its own. It leaves out any that would typically be lost even with
+// the first start at `soonest`, and is none if that's all of them.
+pub spec fn latest_start(items: [Item], soonest: Int, delays: Delays) -> Int? {
+  item = try items.first()
+  if item.role is :fixed(window) and soonest <= window.closes.micros() {
+    next = max(soonest, window.at.micros()) + needs(item, delays, :typical)
+    limit = latest_start(items[1..], next, delays) else return window.closes.micros()
+    max(window.at.micros(), min(window.closes.micros(), limit - needs(item, delays, :slow)))
+  } else {
+    latest_start(items[1..], soonest, delays)
+  }
+}
+
 // Whether the event could still follow an item that's entered then, even with a slow player.
 pub spec fn Forecast.is_in_window(self, item: Item, enter: Int) -> Bool {
-  enter + needs(item, @delays, :slow) + delay(@delays.start, :slow) <= @event.closes.micros()
+  enter + needs(item, @delays, :slow) + delay(@delays.start, :slow) <= @closes
 }
 
 // Whether the event would typically start inside its window, if nothing were played before it.
 pub spec fn Forecast.is_event_open(self) -> Bool {
-  @ready + delay(@delays.start, :typical) <= @event.closes.micros()
+  @ready + delay(@delays.start, :typical) <= @closes
 }
 
 // How long the first `count` items take. A lineup says of each item whether it's played.
@@ -57,10 +72,7 @@ pub spec fn Forecast.time_for(self, lineup: [Bool], count: Int, pace: Pace) -> I
 
 // How late this lineup typically makes the event.
 pub spec fn Forecast.lateness(self, lineup: [Bool]) -> Int {
-  @ready
-    + @time_for(lineup, @items.size, :typical)
-    + delay(@delays.start, :typical)
-    - @event.at.micros()
+  @ready + @time_for(lineup, @items.size, :typical) + delay(@delays.start, :typical) - @at
 }
 
 // Whether every item of the lineup has its turn while it's still inside its window.
@@ -80,7 +92,7 @@ pub spec fn Forecast.is_on_time(self, lineup: [Bool]) -> Bool {
 // starts. It's negative if the window is too narrow even for those.
 spec fn Forecast.leeway(self) -> Int {
   margin = spread(@delays.load) + spread(@delays.fade) + 2 * spread(@delays.start)
-  @event.closes.micros() - @event.at.micros() - margin
+  @closes - @at - margin
 }
 
 spec fn spread(estimate: Estimate) -> Int { delay(estimate, :slow) - delay(estimate, :typical) }
@@ -140,7 +152,7 @@ pub spec fn Forecast.fits(self, index: Int) -> Bool {
 // time.
 pub spec fn Forecast.has_time_for(self, probe: Item) -> Bool {
   busy = needs(probe, @delays, :slow) + slow_time_required(@items, @delays)
-  @ready + busy + delay(@delays.start, :typical) <= @event.at.micros() + min(0, @leeway())
+  @ready + busy + delay(@delays.start, :typical) <= @at + min(0, @leeway())
 }
 
 pub spec fn slow_time_required(items: [Item], delays: Delays) -> Int {
@@ -157,7 +169,7 @@ pub spec fn Forecast.lineup(self) -> [Bool] {
 // When the air has to be clear, for a slow player to get through that and start the event on time.
 pub spec fn Forecast.clear_by(self) -> Int {
   lead = max(delay(@delays.start, :slow), delay(@delays.start, :typical) - @leeway())
-  @event.at.micros() - lead - @time_for(@lineup(), @items.size, :slow)
+  @at - lead - @time_for(@lineup(), @items.size, :slow)
 }
 
 // Otherwise an item could lose its allowance, by being dropped ahead of one that has none.
@@ -175,9 +187,9 @@ pub spec fn Forecast.is_covered(self) -> Bool {
 }
 
 // This leaves out the delays, so that it holds even if they've been accounted for wrongly above.
-pub spec fn can_be_over_for(event: Window, item: Item, start: Moment) -> Bool {
-  over = start + min(item.length, item.shorten_to else item.length)
-  over <= event.closes and (item.role is :required or over <= event.at + 2s)
+pub spec fn Forecast.can_be_over(self, item: Item, start: Moment) -> Bool {
+  over = (start + min(item.length, item.shorten_to else item.length)).micros()
+  over <= @closes and (item.role is :required or over <= @at + 2_000_000)
 }
 
 // The fixed events that a typical player starts inside their windows, if nothing can start before
@@ -189,6 +201,21 @@ pub spec fn events_kept(items: [Item], soonest: Int, delays: Delays) -> [Item] {
     [item] + events_kept(items[1..], next, delays)
   } else {
     events_kept(items[1..], soonest, delays)
+  }
+}
+
+// A delay that goes no further than `latest_start` costs no fixed event its window.
+pub proof fn delay_is_harmless(items: [Item], soonest: Int, delayed: Int, delays: Delays) {
+  require soonest <= delayed <= max(soonest, latest_start(items, soonest, delays) else delayed)
+  claim events_kept(items, delayed, delays) == events_kept(items, soonest, delays)
+
+  item = items.first() else return
+  if item.role is :fixed(window) and soonest <= window.closes.micros() {
+    at = window.at.micros()
+    time = needs(item, delays, :typical)
+    delay_is_harmless(items[1..], max(soonest, at) + time, max(delayed, at) + time, delays)
+  } else {
+    delay_is_harmless(items[1..], soonest, delayed, delays)
   }
 }
 

@@ -3,7 +3,7 @@
 import ./decide { OnAir }
 import ./journal { Entry }
 import ./protocol { Verb }
-import ./schedule { Item }
+import ./schedule { Item, Window }
 
 // How long a player takes over each command.
 pub data Speed { load: Duration, start: Duration, fade: Duration }
@@ -32,19 +32,28 @@ pub fn Speed.start_after(self, items: [Item], first: Moment) -> Moment {
 // The longest that each command has taken, or twice its guess if it hasn't been timed.
 fn slowest(log: [Entry]) -> Speed {
   Speed {
-    load: longest(log, :load) else 2s,
-    start: longest(log, :start) else 500ms,
-    fade: longest(log, :fade) else 4s,
+    load: times(log, :load).max() else 2s,
+    start: times(log, :start).max() else 500ms,
+    fade: times(log, :fade).max() else 4s,
   }
 }
 
-fn longest(log: [Entry], verb: Verb) -> Duration? {
-  times = log.filter_map(entry => {
+// The median of each command's last 15 times, or its guess.
+fn usual(log: [Entry]) -> Speed {
+  Speed {
+    load: median(times(log, :load).last_items(15)) else 1s,
+    start: median(times(log, :start).last_items(15)) else 250ms,
+    fade: median(times(log, :fade).last_items(15)) else 2s,
+  }
+}
+
+fn median(spans: [Duration]) -> Duration? { spans.sorted().get((spans.size - 1) / 2) }
+
+fn times(log: [Entry], verb: Verb) -> List<Duration> {
+  log.filter_map(entry => {
     :confirmed(sent) = entry.event else return none
     if sent.command.verb() == verb { entry.time - sent.entered } else { none }
   })
-
-  times.max()
 }
 
 // Nothing may give way if there's time for it even at the slowest that the player has been.
@@ -62,7 +71,12 @@ pub fn check_need(items: [Item], log: [Entry]) {
         if item.role is :fixed(window) {
           expect entry.time + speed.start > window.closes
         } else {
-          expect is_short_of_time(waiting, speed, speed.next_start(playing, entry.time))
+          expect is_short_of_time(
+            waiting,
+            usual(log[..line]),
+            speed,
+            speed.next_start(playing, entry.time),
+          )
         }
 
         waiting.remove(
@@ -75,7 +89,12 @@ pub fn check_need(items: [Item], log: [Entry]) {
     // A fade is logged when it's confirmed, and is judged by how things stood at its Enter.
     if fade_after(log, line) is some(entered) {
       speed = slowest(log[..=line]).with_margin()
-      expect is_short_of_time(waiting, speed, entered + speed.fade + speed.start)
+      expect is_short_of_time(
+        waiting,
+        usual(log[..=line]),
+        speed,
+        entered + speed.fade + speed.start,
+      )
     }
   }
 }
@@ -88,9 +107,29 @@ fn fade_after(log: [Entry], line: Int) -> Moment? {
   if log[line].time <= sent.entered < log[line + 1].time { sent.entered } else { none }
 }
 
-pub fn is_short_of_time(waiting: [Item], speed: Speed, first: Moment) -> Bool {
+pub fn is_short_of_time(waiting: [Item], typical: Speed, slow: Speed, first: Moment) -> Bool {
   count = waiting.find_where(item => item.role is :fixed(_)) else return false
-  window = waiting[count].window() else panic("it's fixed")
-  latest = min(window.at, window.closes - speed.load - speed.start - speed.fade)
-  speed.start_after(waiting[..count], first) >= latest
+  window = narrowed(waiting[count..], typical, slow)
+  latest = min(window.at, window.closes - slow.load - slow.start - slow.fade)
+  slow.start_after(waiting[..count], first) >= latest
+}
+
+// The first item's window, if it had been written just narrow enough for the later fixed events.
+pub fn narrowed(items: [Item], typical: Speed, slow: Speed) -> Window {
+  first = items[0].window() else panic("it's fixed")
+  var savable = List<(Item, Window)>(), start = first.at
+  for item in items {
+    if item.role is :fixed(window) and start <= window.closes {
+      savable.push((item, window))
+      start = typical.start_after([item], max(start, window.at))
+    }
+  }
+
+  var (_, next) = savable.pop() else panic("the first is on time")
+  for (item, window) in reverse savable {
+    spare = next.closes - slow.start_after([item], window.at)
+    next = Window { at: window.at, closes: window.at + spare.clamp(0s, window.closes - window.at) }
+  }
+
+  next
 }

@@ -180,7 +180,7 @@ pub fn Operator.step(edit self, now: Moment) -> Step {
   claim if sent_now is some(:start(_))
       and found.waiting[0].role is not :fixed(_)
       and found.forecast(now) is some(ahead) {
-    forecast.can_be_over_for(ahead.event, found.waiting[0], now)
+    ahead.can_be_over(found.waiting[0], now)
   }
 
   // Starting such an item typically costs no fixed event its window, however far ahead that is.
@@ -191,6 +191,8 @@ pub fn Operator.step(edit self, now: Moment) -> Step {
     next_start = start + forecast.needs(found.waiting[0], found.delays, :typical)
     forecast.events_kept(found.waiting, next_start, found.delays)
       == forecast.events_kept(found.waiting, start, found.delays)
+  } by {
+    decide.window_spares_events(found, now)
   }
 
   // Nothing gives way unless a fixed event is waiting, and only that event while a command is out.

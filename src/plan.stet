@@ -1,14 +1,14 @@
 // Works backward from the next fixed event, to find what still fits before it and when the air has
 // to be clear.
 import ./delays { Delays, Pace }
-import ./forecast { Forecast, needs, outlasts }
+import ./forecast { Forecast, latest_start, needs, outlasts }
 import ./schedule { Item, Window }
 
 // How late optional items may make a fixed event, once another item has been faded for them.
 // Dropping them then would leave silence where that item could have played.
 const allowance = 2s
 
-// The items that are waiting before a fixed event.
+// The items that are waiting before a fixed event, and as much of its window as they may use.
 pub type Block { items: [Item], event: Window, delays: read Delays }
 
 // Returns none if no fixed event is waiting, and then nothing is short of time.
@@ -16,39 +16,95 @@ pub fn next_block(waiting: [Item], delays: Delays) -> Block? {
   claim match waiting.find_where(item => item.role is :fixed(_)) {
     some(count) => result is some(block)
       and block.items == waiting[..count]
-      and waiting[count].role == :fixed(block.event)
       and block.delays == delays
+      and waiting[count].role is :fixed(written)
+      and block.event.at == written.at
+      and is_narrowed(block.event, waiting[count..], delays)
     none => result is none
   }
 
   for index, item in waiting {
-    if item.role is :fixed(event) { return Block { items: waiting[..index], event, delays } }
+    :fixed(written) = item.role else continue
+    event = narrow(written, waiting[index..], delays)
+    return Block { items: waiting[..index], event, delays }
   }
 
   none
 }
 
+// Narrows the first item's window just enough for the later fixed events to keep theirs.
+fn narrow(written: Window, items: [Item], delays: Delays) -> Window {
+  proved require items.first()?.role == :fixed(written)
+  claim result.at == written.at and is_narrowed(result, items, delays)
+
+  // No event starts early, so narrowing the window to before `floor` wouldn't help the later ones.
+  var closes = written.closes, floor = written.at
+
+  // The next event can typically start `soonest` after the first one's time. A slow player needs
+  // `lead` to get through the events before it, with no gaps.
+  var soonest = 0s, lead = 0s
+  spec var exact_start = written.at.micros()
+  spec var exact_lead = 0
+  for index, item in items {
+    invariant written.at <= floor <= closes and exact_lead >= 0
+    invariant soonest.micros() == min(exact_start - written.at.micros(), 1 << 60)
+    invariant lead.micros() == min(exact_lead, 1 << 60)
+    invariant if written.at.micros() >= -(1 << 58) {
+      latest_start(items, written.at.micros(), delays)
+        == match latest_start(items[index..], exact_start, delays) {
+          some(limit) => min(closes.micros(), max(floor.micros(), limit - exact_lead))
+          none => closes.micros()
+        }
+    }
+
+    :fixed(window) = item.role else continue
+    if soonest > window.closes - written.at { continue }  // It's lost anyway.
+
+    closes = min(closes, max(floor, window.closes - lead))
+    floor = max(floor, window.at - lead)
+    if floor >= closes { break }  // This is what keeps a step from reading the whole night.
+
+    soonest = max(soonest, window.at - written.at) + least_time(item, delays, :typical)
+    lead += least_time(item, delays, :slow)
+    spec exact_start = max(exact_start, window.at.micros()) + needs(item, delays, :typical)
+    spec exact_lead += needs(item, delays, :slow)
+  }
+
+  Window { at: written.at, closes }
+}
+
+spec fn is_narrowed(event: Window, items: [Item], delays: Delays) -> Bool {
+  event.at.micros() < -(1 << 58)
+    or latest_start(items, event.at.micros(), delays) == event.closes.micros()
+}
+
 pub spec fn Block.forecast(self, ready: Moment) -> Forecast {
-  Forecast { items: @items, event: @event, delays: @delays, ready: ready.micros() }
+  Forecast {
+    items: @items,
+    at: @event.at.micros(),
+    closes: @event.closes.micros(),
+    delays: @delays,
+    ready: ready.micros(),
+  }
 }
 
 // A Moment stops at each end of its range.
 spec fn clamped(micros: Int) -> Int { max(-(1 << 59), min(micros, 1 << 59)) }
 
 // The least time from this item's Enter to the next one's, which is loaded while this one plays.
-fn Block.least_time(self, item: Item, pace: Pace) -> Duration {
-  claim result.micros() == min(needs(item, @delays, pace), 1 << 60)
+fn least_time(item: Item, delays: Delays, pace: Pace) -> Duration {
+  claim result.micros() == min(needs(item, delays, pace), 1 << 60)
 
-  load = @delays.load.at(pace)
+  load = delays.load.at(pace)
   whole = max(item.length, load)
-  shortened = item.shorten_to.map(shortest => max(shortest, load) + @delays.fade.at(pace))
-  @delays.start.at(pace) + min(whole, shortened else whole)
+  shortened = item.shorten_to.map(shortest => max(shortest, load) + delays.fade.at(pace))
+  delays.start.at(pace) + min(whole, shortened else whole)
 }
 
 // The end of the allowed window of an item that has no fixed time. After a later Enter, a slow
 // player would leave the fixed event outside its own window.
 pub fn Block.last_enter(self, item: Item) -> Moment {
-  @event.closes - @delays.start.slow - @least_time(item, :slow)
+  @event.closes - @delays.start.slow - least_time(item, @delays, :slow)
 }
 
 // The last Enter that would typically land the fixed event inside its window.
@@ -94,7 +150,7 @@ pub fn Block.kept(self, ready: Moment) -> List<Bool> {
 
     spec before = is_kept
     is_kept[index] = true
-    clear += @least_time(item, :typical)
+    clear += least_time(item, @delays, :typical)
     prove if ahead.is_covered() {
       clear.micros() == clamped(ahead.ready + ahead.time_for(is_kept, @items.size, :typical))
     } by {
@@ -137,7 +193,7 @@ fn Block.kept_required(self, ready: Moment) -> (List<Bool>, Moment) {
     if item.role is :required and clear <= @last_enter(item) {
       proof forecast.time_for_one_more(ahead, is_kept, index, @items.size)
       is_kept[index] = true
-      clear += @least_time(item, :typical)
+      clear += least_time(item, @delays, :typical)
     }
   }
 
@@ -195,7 +251,7 @@ fn Block.fits_allowance(self, is_kept: [Bool], ready: Moment) -> Bool {
 
     if not is_kept[index] { continue }
     if clear > @last_enter(item) { return false }
-    clear += @least_time(item, :typical)
+    clear += least_time(item, @delays, :typical)
   }
 
   clear + @delays.start.typical <= @event.at + allowance
@@ -222,13 +278,13 @@ pub fn Block.has_room_to_probe(self, probe: Item, ready: Moment) -> Bool {
   spec ahead = @forecast(ready)
   claim if ahead.is_in_calendar() { result == ahead.has_time_for(probe) }
 
-  var clear = ready + @least_time(probe, :slow)
+  var clear = ready + least_time(probe, @delays, :slow)
   spec probed = ahead.ready + needs(probe, @delays, :slow)
   for index, item in @items {
     invariant clear.micros()
       == min(probed + forecast.slow_time_required(@items[..index], @delays), 1 << 59)
 
-    if item.role is :required { clear += @least_time(item, :slow) }
+    if item.role is :required { clear += least_time(item, @delays, :slow) }
   }
 
   clear <= @optional_deadline()
@@ -253,7 +309,7 @@ pub fn Block.clear_by(self, ready: Moment) -> Moment {
       deadline.micros() == clamped(last - ahead.time_for(ahead.lineup(), index, :slow))
     }
 
-    if is_kept { deadline -= @least_time(@items[index], :slow) }
+    if is_kept { deadline -= least_time(@items[index], @delays, :slow) }
   }
 
   deadline

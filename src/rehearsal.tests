@@ -279,9 +279,10 @@ fn check_gives_up_for_the_rest(fade: Sent, items: [Item], habits: Habits) {
     if item.role is not :optional(_) or fade.makes_room_for.has(index) { rest.push(item) }
   }
 
-  slow = Speed { load: habits.load, start: habits.start, fade: habits.fade }.with_margin()
+  speed = Speed { load: habits.load, start: habits.start, fade: habits.fade }
+  slow = speed.with_margin()
   expect rest.size < waiting.size
-    and hindsight.is_short_of_time(rest, slow, fade.entered + slow.fade + slow.start)
+    and hindsight.is_short_of_time(rest, speed, slow, fade.entered + slow.fade + slow.start)
 }
 
 test "a fade that a required item needs isn't put off for a brief optional one" {
@@ -613,15 +614,54 @@ fn crowded_night(junctions: [Junction], habits: Habits) -> List<Item> {
   schedule.with_probes(items, 3, launch)
 }
 
-test "a steady player starts each fixed event that it would if nothing else were scheduled" (
+test "a steady player starts the same fixed events as if nothing else were scheduled" (
   junctions: List<Junction>,
   player: Player,
 ) {
   habits = player.habits()
   items = crowded_night(junctions, habits)
   log = run(Operator.new(items), habits, launch)
-  started = starts(log).map(((item, _)) => item)
-  bare = items.filter(item => item.role is :fixed(_) | :probe)
-  for (item, _) in starts(run(Operator.new(bare), habits, launch)) { expect started.has(item) }
   check_rules(items, log)
+
+  events = items.filter(item => item.role is :fixed(_) | :probe)
+  bare = run(Operator.new(events), habits, launch)
+  if events.first_where(event => skips(log, event) != skips(bare, event)) is some(event) {
+    check_lost_to_a_wasted_load(event, if skips(log, event) { log } else { bare }, habits)
+  }
+}
+
+fn skips(log: [Entry], item: Item) -> Bool { log.any(entry => entry.event == :skipped(item)) }
+
+// Nothing gives way for a fixed event that's lost anyway, though the player still has to load it.
+// Without that load, this event would have been in time, even after all the items that were played.
+fn check_lost_to_a_wasted_load(event: Item, log: [Entry], habits: Habits) {
+  speed = Speed { load: habits.load, start: habits.start, fade: habits.fade }
+  before = log[..log.find_where(entry => entry.event == :skipped(event)) else panic("it was lost")]
+  expect before.any(entry => {
+    entry.event is :confirmed(sent) and sent.item.role is :fixed(_) and skips(before, sent.item)
+  })
+
+  var soonest = launch
+  for (item, time) in starts(before) {
+    since = if item.role is :fixed(window) { max(window.at, soonest) } else { time }
+    soonest = speed.start_after([item], since)
+  }
+
+  expect event.role is :fixed(window) and soonest <= window.closes
+}
+
+// NOTES.md asks the owner about this.
+test "no room is left for loading a fixed event that's lost anyway" {
+  text = "top 10s at +60s; talk 19.8s; sting 1s at +90s; pips 1s at +90.5s window 0.7s;"
+    + "news 1m at +91.2s window 1s"
+  expect fates(text.replace("talk 19.8s;", ""))
+    == "started sting +0s, SKIPPED pips, started news +901ms"
+  expect fates(text) == "started talk, started sting +400ms, SKIPPED pips, SKIPPED news"
+
+  items = probed(text)
+  check_lost_to_a_wasted_load(
+    items[items.size - 1],
+    run(Operator.new(items), steady, launch),
+    steady,
+  )
 }

@@ -30,3 +30,17 @@ pub proof fn first_takes_its_time(ahead: Forecast, lineup: [Bool]) {
     needs(ahead.items[0], ahead.delays, :typical) <= ahead.time_for(lineup, lineup.size, :typical)
   }
 }
+
+// The same events are kept as if the first, which is at `count`, had started on time.
+pub proof fn as_if_on_time(items: [Item], count: Int, at: Int, start: Int, delays: Delays) {
+  require 0 <= count < items.size, every index in 0..count { items[index].role is not :fixed(_) }
+  require items[count].role is :fixed(window) and window.at.micros() == at
+  require latest_start(items[count..], at, delays) is some(closes) and start <= closes
+  claim events_kept(items, start, delays) == events_kept(items[count..], at, delays)
+
+  if count > 0 {
+    as_if_on_time(items[1..], count - 1, at, start, delays)
+  } else if start > at {
+    delay_is_harmless(items, at, start, delays)
+  }
+}
