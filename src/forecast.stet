@@ -219,6 +219,39 @@ pub proof fn delay_is_harmless(items: [Item], soonest: Int, delayed: Int, delays
   }
 }
 
+// If each fixed event can use its whole window without harm to a later one, even with a slow
+// player, the first one's isn't narrowed.
+pub proof fn roomy_windows_stay(items: [Item], soonest: Int, delays: Delays) {
+  require every index in 0..items.size {
+    every later in index + 1..items.size {
+      if items[index].role is :fixed(window) and items[later].role is :fixed(next) {
+        window.closes.micros() + needs(items[index], delays, :slow) <= next.closes.micros()
+      }
+    }
+  }
+
+  require every item in items {
+    if item.role is :fixed(window) { soonest <= window.closes.micros() }
+  }
+
+  claim match items.find_where(item => item.role is :fixed(_)) {
+    some(first) => items[first].role is :fixed(window)
+      and latest_start(items, soonest, delays) == window.closes.micros()
+    none => latest_start(items, soonest, delays) is none
+  }
+
+  item = items.first() else return
+  if item.role is :fixed(window) {
+    roomy_windows_stay(
+      items[1..],
+      max(soonest, window.at.micros()) + needs(item, delays, :typical),
+      delays,
+    )
+  } else {
+    roomy_windows_stay(items[1..], soonest, delays)
+  }
+}
+
 // An item that fitted, and has the allowance, still fits after a slip of 2 seconds or less that the
 // event's window can take.
 pub proof fn survives_a_slip(ahead: Forecast, index: Int, slip: Int) {

@@ -47,6 +47,10 @@ fn Player.habits(self) -> Habits {
   Habits { load: 2ms * @load, start: 1ms * @start, fade: 3ms * @fade, jitter: 0, seed: @seed }
 }
 
+fn speed_of(habits: Habits) -> Speed {
+  Speed { load: habits.load, start: habits.start, fade: habits.fade }
+}
+
 fn as_scheduled(item: Item) -> Item { Item { ..item, has_allowance: false } }
 
 fn check_rules(items: [Item], log: [Entry]) {
@@ -154,7 +158,7 @@ test "a steady player drops just what doesn't fit, and fades no sooner than a sl
   player: Player,
 ) {
   habits = player.habits()
-  speed = Speed { load: habits.load, start: habits.start, fade: habits.fade }
+  speed = speed_of(habits)
   var scheduled = List<Item>(), too_many = List<Item>(), top = launch + 1m
   for hour in hours {
     var (items, end) = hour.items(top, scheduled.size, speed)
@@ -279,7 +283,7 @@ fn check_gives_up_for_the_rest(fade: Sent, items: [Item], habits: Habits) {
     if item.role is not :optional(_) or fade.makes_room_for.has(index) { rest.push(item) }
   }
 
-  speed = Speed { load: habits.load, start: habits.start, fade: habits.fade }
+  speed = speed_of(habits)
   slow = speed.with_margin()
   expect rest.size < waiting.size
     and hindsight.is_short_of_time(rest, speed, slow, fade.entered + slow.fade + slow.start)
@@ -502,7 +506,7 @@ test "whatever an item that runs over is faded for can still start after the fad
   player: Player,
 ) {
   habits = Habits { ..player.habits(), overrun: 100ms + 5ms * overrun }
-  speed = Speed { load: habits.load, start: habits.start, fade: habits.fade }
+  speed = speed_of(habits)
   top = launch + 1m
   var items: List<Item> = [Item { ..news_at(top), name: "bed", length: 1m }]
   if next is some(track) { items.push(track.item(1)) }
@@ -599,7 +603,7 @@ test "an ident whose lateness nothing could prevent goes by its written window" 
 data Junction { tracks: List<Track>, has_room: Bool, slack: Tenths, window: Tenths, event: Track }
 
 fn crowded_night(junctions: [Junction], habits: Habits) -> List<Item> {
-  speed = Speed { load: habits.load, start: habits.start, fade: habits.fade }
+  speed = speed_of(habits)
   var at = launch + 1m
   var items: List<Item> = [news_at(at)]
   for junction in junctions {
@@ -635,7 +639,7 @@ fn skips(log: [Entry], item: Item) -> Bool { log.any(entry => entry.event == :sk
 // Nothing gives way for a fixed event that's lost anyway, though the player still has to load it.
 // Without that load, this event would have been in time, even after all the items that were played.
 fn check_lost_to_a_wasted_load(event: Item, log: [Entry], habits: Habits) {
-  speed = Speed { load: habits.load, start: habits.start, fade: habits.fade }
+  speed = speed_of(habits)
   before = log[..log.find_where(entry => entry.event == :skipped(event)) else panic("it was lost")]
   expect before.any(entry => {
     entry.event is :confirmed(sent) and sent.item.role is :fixed(_) and skips(before, sent.item)
@@ -664,4 +668,69 @@ test "no room is left for loading a fixed event that's lost anyway" {
     run(Operator.new(items), steady, launch),
     steady,
   )
+}
+
+test "a fixed event that's lost anyway takes no time from the ones after it" {
+  text = ident_before_news.replace("; news", "; pips 30s at +92s window 1s; news")
+  expect fates(text.replace("23s", "20.815s"))
+    == "started talk, started ident +1.415s, SKIPPED pips, started news +715ms"
+  expect fates(text.replace("23s", "20.816s"))
+    == "SKIPPED talk, started ident +0s, SKIPPED pips, started news +0s"
+}
+
+test "the items between two fixed events give way in their turn" {
+  expect fates(ident_before_news.replace("news 1m at +100s", "plug 4s; news 1m at +104s"))
+    == "started talk, started ident +3.6s, SKIPPED plug, started news +0s"
+}
+
+test "news that only a typical player can save narrows the window before it to 0s, and no more" {
+  text = ident_before_news.replace("ident 9s", "ident 10.7s")
+  expect fates(text.replace("23s", "19.21s")) == "started talk, started ident +0s, started news +1s"
+  expect fates(text.replace("23s", "19.211s"))
+    == "SKIPPED talk, started ident +0s, started news +1s"
+  expect fates(text.replace("10.7s", "10.701s"))
+    == "started talk, started ident +3.6s, SKIPPED news"
+}
+
+test "the allowance stops where the news behind an ident would be lost" {
+  text = faded_for_song.replace("news 3m", "ident 9s") + "; news 3m at +3669s window 1s"
+
+  // The ident's window is as if 605ms, which brings the fade 130ms forward and can take 415ms.
+  expect cost(text, slip: spare + 130ms + 415ms) == "faded bed, 715ms late"
+  expect cost(text, slip: spare + 130ms + 416ms) == "faded bed, dropped song, 300ms late"
+}
+
+test "a probe is left out as it would be if an ident's window had been written narrow" {
+  expect cost("ident 9s at +9s") == "skipped (silence), skipped (silence)"
+  expect cost("ident 9s at +9s; news 1m at +19s window 1s")
+    == "skipped (silence), skipped (silence), skipped (silence), 0s late"
+}
+
+test "an item that runs over isn't faded for an ident that would then cost the news its window" {
+  text = "show 29.4s at +60s shorten-to 9s; ident 9s at +90s; news 1m at +99.5s window 500ms"
+  expect cost(text, Habits { ..steady, overrun: 150ms }) == "0s late"
+  expect cost(text, Habits { ..steady, overrun: 20s }) == "skipped ident, faded show, 0s late"
+}
+
+test "until a fixed event's narrowed window closes, the night is as if it had been written so" (
+  first: Junction,
+  later: List<Junction>,
+  player: Player,
+  overrun: Tenths?,
+) {
+  habits = Habits { ..player.habits(), overrun: 5ms * (overrun else 0) }
+  speed = speed_of(habits)
+  items = crowded_night([first] + later, habits)
+  count = crowded_night([first], habits).size - 1
+  window = hindsight.narrowed(items[count..], speed, speed.with_margin())
+  alone = items[..count] + [Item { ..items[count], role: :fixed(window) }]
+  expect lead_up(items, habits, window) == lead_up(alone, habits, window)
+}
+
+// The log until the second fixed event has its Enter, or would miss this window.
+fn lead_up(items: [Item], habits: Habits, window: Window) -> List<Text> {
+  log = run(Operator.new(items), habits, launch)
+  start = starts(log).filter(((item, _)) => item.role is :fixed(_)).get(1)?.1
+  end = min(start else window.closes, window.closes) - habits.start
+  log.filter(entry => entry.time < end).map(entry => entry.line(Zone.new_utc()))
 }
