@@ -1,12 +1,8 @@
 # Notes
 
 ## Open questions
-- **Should the plan look past the next fixed event?** It doesn't, so of two that are close together, the earlier wins. With `ident 9s at +90s` and `news 1m at +100s window 1s`, an item may make the ident 4s late, and the news is then skipped. A narrow window on the ident prevents that. The alternative is to narrow it automatically, and to refuse a schedule whose fixed events overlap.
-- **Should a required item play if the fixed event after it is lost anyway?** It's skipped, as its hour is over. With `show 70m at +30s`, `interview 10m` and `news 1m at +1h`, the interview and the news are both skipped. The alternative is to play it in the next hour.
-- **Should the probes allow for a player that can't fade within about 9s?** They don't. The first is assumed to fade within 4s, so with `--fade 12s` it costs `news 1m at +8s` its window. That fade isn't measured either, so the first real one is late and can cost the news too. Longer probes that are always given room to play out would fix both, but more launches would then have no probe.
-- **Does a fade that was never measured give the 2-second allowance?** It does. If there was no time for probes, and a steady player's first fade takes longer than the guess, that counts as a slip. So the optional items play and the news may be up to 2s late, where dropping them would have kept it on time.
-- **Should the allowance leave extra room for a required item that follows?** It leaves none, since it goes by the typical delays. If an optional item takes up nearly all of a narrow window and its own start is then slow, the required item after it can be skipped and reported. With an ident between the song and news with `window 1s`, that happened on 2 of 1,000 nights at `--jitter 50`.
-- **Should an item be faded for a fixed event that the fade is unlikely to save?** It is, if it would otherwise play on past the fade, since a player that's quicker than usual is then the event's only chance. With `show 9m at +30s shorten-to 30s` and `news 1m at +60s window 1s`, a steady player fades the show and the news is skipped all the same.
+- **Should room be left for loading a fixed event that's lost anyway?** None is, since nothing gives way for such an event. But the player still loads it, which can hold up the next one if the event before it is faded, or is shorter than two loads. That's the one known exception to rule 10. With `top 10s at +60s`, `talk 19.8s`, `sting 1s at +90s`, `pips 1s at +90.5s window 0.7s` and `news 1m at +91.2s window 1s`, the talk plays and the news is skipped, though it would have started without the talk. Skipping a hopeless event before its window closes would prevent that.
+- **Should an item that runs over be faded for an event that could then keep only its written window?** It isn't, since fades go by the narrowed one. With `show 29.4s at +60s shorten-to 9s`, `ident 9s at +90s` and `news 1m at +99.5s window 500ms`, a brief overrun then costs nothing, and a long one costs the ident. The fade would always save the ident, and lose the news.
 
 ## Rules that must always hold
 1. A protected item is never cut short, by a fade or by another start. Every item is protected unless it has `shorten-to`.
@@ -18,18 +14,24 @@
 7. No item leaves the schedule without a line in the log.
 8. An optional item for which another was shortened isn't lost to a slip of 2 seconds or less that the next fixed event's window can take.
 9. Nothing is dropped, skipped or shortened without need, going by the learned delays.
+10. With a steady, measured player and no overruns, no item that could have been faded, dropped or skipped costs a later fixed event its window, unless an earlier fixed event would have cost it that anyway.
+11. A window isn't narrowed if every fixed event can use its whole window without harm to a later one, even with a slow player.
+12. A line such as `*** refused connection` changes nothing, whenever it's printed.
 
 ## Other rules
 - A window is judged when Enter is pressed, by the delay that has been learned. A start that's confirmed after its window plays, is reported as `LATE`, and makes the run exit with 1.
-- A required item may make the next fixed event late within that event's window. If it would cost the event its window, allowing for a slow player, the item is skipped and reported.
+- A required item may make the next fixed event late within that event's window. If it would cost the event its window, allowing for a slow player, the item is skipped and reported. That holds even if the event is lost anyway, since playing the item would spoil the next hour too.
+- An item that would otherwise play on past the fade is faded even for a fixed event that this is unlikely to save, since it sometimes does.
 - Shortening comes before dropping, since it leaves no silence. The items nearest the fixed event are shortened first.
 - An item that may be shortened and runs 100ms over its length is faded only for what can still start after a typical fade. Otherwise it's left to end by itself. If it ends during a fade, the next start still waits for the player to answer the fade. That wait counts as part of the slip, so a fade that the rest of the hour needs can cost a brief item its place.
 - If a fixed event's window is too narrow to take a slow load, a slow fade and two slow starts, the optional items before it have to end that much sooner, unless they have the allowance.
 - The drop order is strict, even where dropping only a later-numbered item would have been enough. Nothing is dropped until the next item to play has to go.
 - A fade gives the allowance only once the player confirms it, and a later fade doesn't take it away. An item that has it is still dropped if, by the typical delays, it would push a later item out of its window.
+- A fade that was never measured gives the allowance too, so the time that it takes beyond the guess counts as a slip.
+- The allowance leaves no extra room for a required item that follows, since that would lose more songs than it saved idents. So a slow start can get that item skipped and reported.
 - A start waits for the player to say that the last item is over, so items are separated by about one start delay. Spare time before a fixed event is silent.
 - A window only limits lateness. A player that's quicker than usual starts a fixed event early, by less than its typical start delay.
-- A run begins with three probes named `(silence)`, which time the player. Each lasts at most 10s, so a fade that can't finish in that isn't measured by it. Once a probe's fade is refused, the others play for their whole 10s. A probe may cost an optional item its place, but is left out if a required item or a fixed event needs the time. Until they're measured, a load is taken to need 1s, a start 250ms and a fade 2s.
+- A run begins with three probes named `(silence)`, which time the player. Each lasts at most 10s, so a fade that can't finish in that isn't measured by it, and the probes needn't allow for one. Once a probe's fade is refused, the others play for their whole 10s. A probe may cost an optional item its place, but is left out if a required item or a fixed event needs the time. Until they're measured, a load is taken to need 1s, a start 250ms and a fade 2s.
 - The typical delay is the median of the last 15. Fades and windows leave room for a slow one, which is their 90th percentile plus a quarter and 20ms. Both ranks round down, so the slowest of two or more never counts.
 - A time such as `+90s` is turned into a time on the wall clock at launch, so it follows that clock if it's set.
 - Items before the first fixed event begin at launch, however far off that event is.

@@ -42,6 +42,10 @@ Each line has a one-word name, a length such as `3m20s`, and any of these. `#` b
 
 Optional items are dropped if they would make the next fixed event late, with one exception. Once an item has been faded to make room for them, they may make that event late by up to **2 seconds**, going by the typical delays. They're dropped only if it would be later than that, or if they would cost it its window, as that's judged for a required item. This allowance ends at that event. It doesn't cover an item that already didn't fit when the fade was sent, counting the time that the fade takes, and a probe's fade doesn't give it. Fades still aim to put the event exactly on time.
 
+When fixed events are close together, such as an ident and the news, the items before the first one act as if its window had been written just narrow enough for the later ones to keep theirs. That goes for every fade, drop and skip, the allowance and the probes. It reckons with a slow player and all permitted shortening, along any number of fixed events, and doesn't count the other items between them. A window is never widened, or narrowed below 0s. Nothing gives way for a later event that would typically be lost even if the first started on time.
+
+The event itself is still started, skipped or called `LATE` by its written window. So when nothing could prevent its lateness, **the earlier event wins**, even if that loses the news. To make it give way, write it a narrow window.
+
 ## Another player
 
 `tmp/main drive SCHEDULE --player PROGRAM` operates any program that leaves its terminal in line mode and answers as `tmp/main stand-in` does. A reply runs from the last `*` on a line to the line's end, so it may follow a prompt, and `* refused` may be followed by a space and a reason. `refused` isn't a reply when its `*` directly follows another `*`, as in `*** refused connection`. Other lines are ignored, but the player mustn't print one that ends like a reply.
@@ -54,6 +58,8 @@ A refusal doesn't name its item, so that rule can be wrong both ways. A warning 
 | `load NAME LENGTH` | `* loaded NAME`, or `* refused` |
 | `start NAME` | `* started NAME` and later `* ended NAME`, or `* refused`. If that stops another item, `* cut OTHER` comes first. |
 | `fade NAME` | `* faded NAME` once it's silent, or `* refused` |
+
+The player has to fade within about 9s. The probes at launch can't measure a slower fade and don't allow for one, so the first probe, or the night's first real fade, can then cost a fixed event its window.
 
 ## What's proved
 
@@ -69,7 +75,8 @@ These hold for every step that the operator takes, going by what it has heard fr
 - If the next item is a fixed event whose window has closed, it skips it and reports that. It never skips one that the typical delay would still land inside its window.
 
 **What gives way**
-- All of these look only as far as the next fixed event. Nothing is proved about what its lateness costs the one after it.
+- Here and under the allowance, the next fixed event's window is the narrowed one. That's the written one if every waiting fixed event can use its whole window without harm to a later one, even with a slow player.
+- Starting an item that has no fixed time typically costs no fixed event its window, however far ahead that is. This supposes that everything is shortened as far as it may be, that only fixed events follow, and that one that's lost takes none of the player's time. NOTES.md has a case in which it does.
 - It drops only optional items, and only the first in the stated order of those that are waiting before the next fixed event. With no command unanswered, it drops one if and only if the next item is optional and doesn't fit, even with all the shortening that's permitted.
 - With no command unanswered, it skips the next item, if that's required, just when a slow player couldn't play it and still start the fixed event inside its window, even if that event is lost anyway. It leaves out a probe just when a required item or the event needs the time.
 - Apart from probes, it fades an item only for a fixed event, and no sooner than a slow player would need. Either the item would end too late, and typically ends sooner with the fade, or it has run over, and a typical fade still leaves the event its window. With no command unanswered, it doesn't ask to sleep past the time of such a fade. That counts an item as having run over after 100ms.
@@ -89,6 +96,7 @@ The proofs stop at the operator's keys, events and requests to be woken. The res
 
 How a whole night turns out depends on the player, so that's tested too, on generated nights:
 - With a steady player and enough room, the news is exactly on time. In hours that only just fit, or just don't, the drops are those of a plain model, and no fade comes early.
+- With a steady player and crowded fixed events, the same ones start as if nothing else were scheduled, until loading a lost one makes a difference. The lead-up to an event is the same as if its window had been written narrow.
 - With any of the stand-in's delays, the log accounts for every item, and nothing gives way that had time even at the slowest that the player has been.
 - After a fade and a slip, optional items play whenever required ones would leave the news at most 2 seconds late, unless an item that runs over has to be faded for the rest.
 - With a steady player, the news or the optional item that an overrunning item is faded for isn't lost during that fade. However slowly such a player fades, no probe after the first makes anything late.
