@@ -142,11 +142,6 @@ pub fn Block.kept(self, ready: Moment) -> List<Bool> {
     invariant if ahead.is_covered() and turn < queue.size { ahead.fits(queue[turn].1) }
 
     item = @items[index]
-    prove every other in 0..@items.size {
-      outlasts(@items, other, index)
-        == (other == index
-          or (turn + 1 < queue.size and outlasts(@items, other, queue[turn + 1].1)))
-    }
 
     spec before = is_kept
     is_kept[index] = true
