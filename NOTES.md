@@ -1,8 +1,9 @@
 # Notes
 
 ## Open questions
-- **Should room be left for loading a fixed event that's lost anyway?** None is, since nothing gives way for such an event. But the player still loads it, which can hold up the next one if the event before it is faded, or is shorter than two loads. That's the one known exception to rule 10. With `top 10s at +60s`, `talk 19.8s`, `sting 1s at +90s`, `pips 1s at +90.5s window 0.7s` and `news 1m at +91.2s window 1s`, the talk plays and the news is skipped, though it would have started without the talk. Skipping a hopeless event before its window closes would prevent that.
-- **Should an item that runs over be faded for an event that could then keep only its written window?** It isn't, since fades go by the narrowed one. With `show 29.4s at +60s shorten-to 9s`, `ident 9s at +90s` and `news 1m at +99.5s window 500ms`, a brief overrun then costs nothing, and a long one costs the ident. The fade would always save the ident, and lose the news.
+- **Should filler go by its 5s, or by the 10s of dead air, before any fade has been measured?** It goes by the 5s, since the guessed fade needs more room than a measured one. That's the known exception to rule 15. With `top 10s at +3s`, `news 10s at +24s window 1s` and `bed 1m filler`, there's no time for a probe, no filler starts, and there are 11s of dead air.
+- **Should a signal let filler finish, as it does an item?** It's faded at once, since filler plays only while a fixed event or lead-in is next, and the signal abandons those.
+- **Should lead-ins wait if a later one of them is too long to play at all?** They don't, since no moment is left at which all could play whole. With `ident 8s leads-in` and then `promo 5m leads-in` a minute before the news, the ident plays at once, the promo is skipped, and any filler comes after the ident.
 
 ## Rules that must always hold
 1. A protected item is never cut short, by a fade or by another start. Every item is protected unless it has `shorten-to`.
@@ -14,14 +15,19 @@
 7. No item leaves the schedule without a line in the log.
 8. An optional item for which another was shortened isn't lost to a slip of 2 seconds or less that the next fixed event's window can take.
 9. Nothing is dropped, skipped or shortened without need, going by the learned delays.
-10. With a steady, measured player and no overruns, no item that could have been faded, dropped or skipped costs a later fixed event its window, unless an earlier fixed event would have cost it that anyway.
+10. With a steady, measured player and no overruns, no item that could have been faded, dropped or skipped costs a later fixed event its window, unless an earlier fixed event would have cost it that anyway, or loading a lost one does.
 11. A window isn't narrowed if every fixed event can use its whole window without harm to a later one, even with a slow player.
 12. A line such as `*** refused connection` changes nothing, whenever it's printed.
+13. With a steady, measured player, filler changes nothing else, even when items or fillers run over. The same items play, for as long, and no fixed event is later.
+14. With a steady, measured player and no overruns, `leads-in` never gets an item dropped, skipped or shortened, or makes a fixed event later.
+15. With the stand-in's default delays, no jitter and no overruns, a schedule with filler has no dead air of 10s or more.
 
 ## Other rules
 - A window is judged when Enter is pressed, by the delay that has been learned. A start that's confirmed after its window plays, is reported as `LATE`, and makes the run exit with 1.
 - A required item may make the next fixed event late within that event's window. If it would cost the event its window, allowing for a slow player, the item is skipped and reported. That holds even if the event is lost anyway, since playing the item would spoil the next hour too.
 - An item that would otherwise play on past the fade is faded even for a fixed event that this is unlikely to save, since it sometimes does.
+- No room is left for loading a fixed event that's lost anyway. The player still loads it, which can hold up the next one if the event before it is faded, or is shorter than two loads. With `top 10s at +60s`, `talk 19.8s`, `sting 1s at +90s`, `pips 1s at +90.5s window 0.7s` and `news 1m at +91.2s window 1s`, the talk plays and the news is skipped, though it would have started without the talk.
+- An item that runs over is faded by the narrowed window. With `show 29.4s at +60s shorten-to 9s`, `ident 9s at +90s` and `news 1m at +99.5s window 500ms`, a brief overrun costs nothing, and a long one costs the ident and saves the news.
 - Shortening comes before dropping, since it leaves no silence. The items nearest the fixed event are shortened first.
 - An item that may be shortened and runs 100ms over its length is faded only for what can still start after a typical fade. Otherwise it's left to end by itself. If it ends during a fade, the next start still waits for the player to answer the fade. That wait counts as part of the slip, so a fade that the rest of the hour needs can cost a brief item its place.
 - If a fixed event's window is too narrow to take a slow load, a slow fade and two slow starts, the optional items before it have to end that much sooner, unless they have the allowance.
@@ -29,12 +35,17 @@
 - A fade gives the allowance only once the player confirms it, and a later fade doesn't take it away. An item that has it is still dropped if, by the typical delays, it would push a later item out of its window.
 - A fade that was never measured gives the allowance too, so the time that it takes beyond the guess counts as a slip.
 - The allowance leaves no extra room for a required item that follows, since that would lose more songs than it saved idents. So a slow start can get that item skipped and reported.
-- A start waits for the player to say that the last item is over, so items are separated by about one start delay. Spare time before a fixed event is silent.
+- A start waits for the player to say that the last item is over, so items are separated by about one start delay. Spare time that no filler takes is silent.
+- A filler's 5s are counted from a typical start, and what follows it has to be loaded in time even by a slow player. They aren't a promise, so a slow start doesn't put off the fade.
+- Nothing is faded to make room for filler, and a filler's fade gives no allowance. If a refused load or a change of the clock leaves no fixed event or lead-in to wait for, the filler on the air is faded as soon as the next item is loaded.
+- The schedule's first item stops holding back filler once it's started, dropped, skipped or refused. So a launch partway through the night may begin with filler. A schedule of nothing but filler is refused as having no items.
+- Each lead-in of a row waits for its own last moment, so what a slow player would have needed is spread between them. If the row isn't followed by a fixed event, its last line is the one that's refused.
+- The probes count as silence, and the silence before the night's first sound or after its last isn't dead air. An item that's cut has ended. Each stretch is rounded to a millisecond, so that the summary is the sum of the lines.
 - A window only limits lateness. A player that's quicker than usual starts a fixed event early, by less than its typical start delay.
 - A run begins with three probes named `(silence)`, which time the player. Each lasts at most 10s, so a fade that can't finish in that isn't measured by it, and the probes needn't allow for one. Once a probe's fade is refused, the others play for their whole 10s. A probe may cost an optional item its place, but is left out if a required item or a fixed event needs the time. Until they're measured, a load is taken to need 1s, a start 250ms and a fade 2s.
 - The typical delay is the median of the last 15. Fades and windows leave room for a slow one, which is their 90th percentile plus a quarter and 20ms. Both ranks round down, so the slowest of two or more never counts.
 - A time such as `+90s` is turned into a time on the wall clock at launch, so it follows that clock if it's set.
-- Items before the first fixed event begin at launch, however far off that event is.
+- Items before the first fixed event, other than its lead-ins, begin at launch, however far off that event is.
 - A schedule that begins with times of day starts on the earliest of yesterday, today and tomorrow for which it isn't over. It counts as over after those first times, unless an exact time follows them within 12 hours. A launch partway through reports the hours that it missed as dropped or skipped, and plays the current hour from its top.
 - A time of day has to come within 12 hours after the time before it. One that the clocks skip is refused, and one that they repeat means the first after the time before it, whenever the program is launched.
 - A name has at most 255 bytes, and no `*`, space or control character.

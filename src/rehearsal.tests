@@ -654,7 +654,6 @@ fn check_lost_to_a_wasted_load(event: Item, log: [Entry], habits: Habits) {
   expect event.role is :fixed(window) and soonest <= window.closes
 }
 
-// NOTES.md asks the owner about this.
 test "no room is left for loading a fixed event that's lost anyway" {
   text = "top 10s at +60s; talk 19.8s; sting 1s at +90s; pips 1s at +90.5s window 0.7s;"
     + "news 1m at +91.2s window 1s"
