@@ -26,6 +26,10 @@ A rehearsal also begins now, so during the schedule's own hours it shows a late 
     00:52:14.711  ended     news             planned 00:52:14.710 (+0.001s)
     4 started, 1 shortened, 1 dropped, 0 faults. Least punctual fixed start: -0.015s.
 
+Dead air runs from the confirmed end or fade of one item to the confirmed start of the next, not counting any change of the clock. Each stretch of over 3s gets a line just before that start's, and isn't a fault. If there are any, the summary ends with their sum, as in `Dead air: 59.700s.`
+
+    00:59:59.993  dead air  before news      59.700s
+
 Ctrl-C, SIGTERM or SIGHUP erases the held command and lets the item on the air finish. A second Ctrl-C or SIGTERM, 200ms or more after the first signal, stops at once. The exit code is 0 for a night without a fault, 1 for one with a fault, 2 if it couldn't begin, and 3 if the log couldn't be written.
 
 ## The schedule

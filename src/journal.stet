@@ -1,8 +1,11 @@
 // The station's log: what was planned, and what the player confirmed.
 import zone { Zone }
 import ./decide { OnAir, Sent }
-import ./protocol { Command }
+import ./protocol { Command, Name }
 import ./schedule { Item }
+
+// A longer silence between two items is logged as dead air.
+const longest_pause = 3s
 
 pub type Event =
   | held(Command)
@@ -18,6 +21,7 @@ pub type Event =
   | stopping
   | abandoned(Item)
   | clock_set(by: Duration)
+  | dead_air(before: Name, lasted: Duration)
 
 pub data Entry { time: Moment, event: Event }
 
@@ -25,6 +29,7 @@ pub data Entry { time: Moment, event: Event }
 pub fn Entry.is_fault(self) -> Bool {
   match @event {
     :held(_) | :erased(_) | :ended(_) | :dropped(_) | :stopping | :clock_set(_) => false
+    :dead_air(_, _) => false
     :confirmed(sent) => is_late(sent, @time)
     :refused(sent) => sent.command is not :fade(_)  // The item may have ended during its fade.
     :cut(_) | :player_lost | :unanswered(_) => true
@@ -65,6 +70,7 @@ fn Entry.columns(self, local: Zone) -> (Text, Text, Text) {
     :stopping => ("stopping", "after this item", "a second signal cuts it off")
     :abandoned(item) => ("abandoned", item.name, "")
     :clock_set(jump) => ("clock", "set by {signed(jump)}", "")
+    :dead_air(next, lasted) => ("dead air", "before {next}", seconds(lasted))
   }
 }
 
@@ -99,11 +105,48 @@ pub type Tally {
   pub readonly faults: Int = 0,
   // How far from its time the least punctual fixed event started.
   worst: Duration? = none,
+  dead_air: Duration = 0s,
+  // When the last item went off the air, until another starts.
+  silent_since: Moment? = none,
 }
 
 pub fn Tally.new() -> Tally { Tally {} }
 
-pub fn Tally.add(edit self, entry: Entry) {
+// Counts the entry and returns its line, after that of any dead air that it ends.
+pub fn Tally.record(edit self, entry: Entry, local: Zone) -> Text {
+  @count(entry)
+  line = "{entry.line(local)}\n"
+  silence = @follow_air(entry) else return line
+  Entry { time: entry.time, event: silence }.line(local) + "\n" + line
+}
+
+// Returns the dead air that this entry ends. A probe is silent, so it neither begins nor ends any.
+fn Tally.follow_air(edit self, entry: Entry) -> Event? {
+  match entry.event {
+    :confirmed(sent) if sent.command is :start(_) and sent.item.role is not :probe => {
+      silence = entry.time - (try @silent_since.take())
+      if silence <= longest_pause { return none }
+
+      // It's rounded as it's printed, so that the total is the sum of the lines.
+      logged = Duration.from_ms((silence + 500us).ms())
+      @dead_air += logged
+      return :dead_air(sent.item.name, logged)
+    }
+    :confirmed(sent) if sent.command is :fade(_) => @fall_silent(sent.item, entry.time)
+    :ended(played) | :cut(played) => @fall_silent(played.item, entry.time)
+    :clock_set(jump) => @silent_since = @silent_since.map(since => since + jump)
+    else => {}
+  }
+
+  none
+}
+
+// A player may confirm the fade of an item that has already ended.
+fn Tally.fall_silent(edit self, item: Item, time: Moment) {
+  if item.role is not :probe and @silent_since is none { @silent_since = time }
+}
+
+fn Tally.count(edit self, entry: Entry) {
   if entry.is_fault() { @faults += 1 }
   if entry.event is :dropped(_) { @dropped += 1 }
   :confirmed(sent) = entry.event else return
@@ -121,7 +164,8 @@ pub fn Tally.add(edit self, entry: Entry) {
 
 pub fn Tally.line(self) -> Text {
   faults = @faults.with_noun("fault", "faults")
-  counts = "{@started} started, {@shortened} shortened, {@dropped} dropped, {faults}."
-  worst = @worst else return counts
-  "{counts} Least punctual fixed start: {signed(worst)}."
+  var summary = "{@started} started, {@shortened} shortened, {@dropped} dropped, {faults}."
+  if @worst is some(worst) { summary.add(" Least punctual fixed start: {signed(worst)}.") }
+  if @dead_air > 0s { summary.add(" Dead air: {seconds(@dead_air)}.") }
+  summary
 }

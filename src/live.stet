@@ -103,16 +103,12 @@ fn Shift.wait_for_log(self, signals: SignalQueue) {
 
 fn print_log(next: fn() -> tasks.Next<Entry>, local: Zone) -> (Tally, io.Error?) {
   var tally = Tally.new(), lost: io.Error? = none
-  print_line(journal.heading(Clock.now(), local), edit lost)
-  while next() is :ok(entry) {
-    tally.add(entry)
-    print_line(entry.line(local), edit lost)
-  }
-
-  print_line(tally.line(), edit lost)
+  print("{journal.heading(Clock.now(), local)}\n", edit lost)
+  while next() is :ok(entry) { print(tally.record(entry, local), edit lost) }
+  print("{tally.line()}\n", edit lost)
   (tally, lost)
 }
 
-fn print_line(line: Str, edit lost: io.Error?) {
-  io.write_stdout("{line}\n") catch e { lost = e }
+fn print(lines: Str, edit lost: io.Error?) {
+  io.write_stdout(lines) catch e { lost = e }
 }

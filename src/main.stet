@@ -68,8 +68,7 @@ fn run(take night: Night, command: Command) -> Tally {
 fn rehearse(take night: Night, habits: Habits) -> Tally {
   var tally = Tally.new(), log = "{journal.heading(night.launch, night.local)}\n"
   for entry in rehearsal.run(take night.operating, habits, night.launch) {
-    tally.add(entry)
-    log.add("{entry.line(night.local)}\n")
+    log.add(tally.record(entry, night.local))
   }
 
   io.write_stdout("{log}{tally.line()}\n") catch e { fail lost_log(e) }

@@ -1,5 +1,6 @@
 // These tests run the real main on a simulated machine.
 import exec { Script, ScriptStep }
+import sim
 import server/scenarios { CommandResult, move_clock, run_command, start_command, wait }
 
 with scenarios
@@ -68,6 +69,21 @@ test "a talk that's skipped for the news behind an ident is a fault, and one tha
       expect night.exit_code == exit_code and night.stdout.contains("started   news")
     },
   )
+}
+
+const short_hour = "top 10s at +60s\nsong 20s\nnews 10s at +150s\n"
+
+test "the silence before the news is logged just before its start, and isn't a fault" {
+  with_schedule(short_hour, () => {
+    night = run_command("rehearse night --jitter 0")
+    [silence, start, _, summary] = night.stdout.lines().last_items(4) else panic("it's longer")
+    expect night.exit_code == 0 and night.stdout.count("dead air") == 1
+    expect silence == "{start.first_bytes(12)}  dead air  before news      59.700s"
+    expect start.contains("started   news")
+    expect summary
+      == "3 started, 0 shortened, 0 dropped, 0 faults. Least punctual fixed start: +0.000s."
+        + " Dead air: 59.700s."
+  })
 }
 
 test "a schedule that can't be read exits with 2" {
@@ -255,6 +271,16 @@ test "the news follows a clock that's set forward during the wait for it" {
     wait(100ms)
     expect Exec.stdin_of(0).ends_with("start news\r")
     expect process.wait_for_exit(10s) == 0
+  })
+}
+
+test "a live run logs dead air, and leaves out a change of the clock" {
+  sim.set_max_delay(0ms)
+  with_player(scripted_player(2s), process => {
+    wait(5s)
+    move_clock(7s)
+    expect process.wait_for_exit(20s) == 0
+    expect process.stdout().contains("dead air  before news      4.000s")
   })
 }
 

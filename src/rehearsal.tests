@@ -413,7 +413,7 @@ test "an uneven player never loses the song that the music was faded for" {
   for seed in 1..=300 {
     log = run(Operator.new(probed(text)), Habits { ..habits, seed: u32(seed) }, launch)
     var tally = journal.Tally.new()
-    for entry in log { tally.add(entry) }
+    for entry in log { _ = tally.record(entry, Zone.new_utc()) }
     expect tally.line().starts_with("5 started, 1 shortened, 0 dropped, 0 faults.")
     expect news_lateness(log) is some(late) and late <= 2s
   }
