@@ -43,12 +43,19 @@ Each line has a one-word name, a length such as `3m20s`, and any of these. `#` b
 | `optional 1` | May be dropped to make room for the next fixed event. Lower numbers go first, and on a tie the earlier line. |
 | `shorten-to 1m` | May be faded once it has played this long. |
 | `protected` | Is never cut short. That holds for any item without `shorten-to`, and this word makes it an error to add one. |
+| `leads-in` | Is held back, to end just before the fixed event after it. It can't be `optional` or have `at`. |
 
 Optional items are dropped if they would make the next fixed event late, with one exception. Once an item has been faded to make room for them, they may make that event late by up to **2 seconds**, going by the typical delays. They're dropped only if it would be later than that, or if they would cost it its window, as that's judged for a required item. This allowance ends at that event. It doesn't cover an item that already didn't fit when the fade was sent, counting the time that the fade takes, and a probe's fade doesn't give it. Fades still aim to put the event exactly on time.
 
 When fixed events are close together, such as an ident and the news, the items before the first one act as if its window had been written just narrow enough for the later ones to keep theirs. That goes for every fade, drop and skip, the allowance and the probes. It reckons with a slow player and all permitted shortening, along any number of fixed events, and doesn't count the other items between them. A window is never widened, or narrowed below 0s. Nothing gives way for a later event that would typically be lost even if the first started on time.
 
 The event itself is still started, skipped or called `LATE` by its written window. So when nothing could prevent its lateness, **the earlier event wins**, even if that loses the news. To make it give way, write it a narrow window.
+
+### Lead-ins
+
+Several lead-ins may come in a row, and the next line of the running order has to be a fixed event. Spare time goes before them: they wait until the last moment at which a slow player could play them all whole and start the event on time, with the margins that fades leave. With no time to spare, a lead-in is played, shortened or skipped like any required item.
+
+**A lead-in that runs over can delay its event or lose it,** since the spare time has already gone. `shorten-to` lets it be faded then, if the event's window can take the fade.
 
 ## Another player
 

@@ -138,17 +138,19 @@ pub fn Studio.next_move(self, now: Moment) -> Move {
   // player to say that the air is clear.
   if @on_air is some(playing) { return @clear_the_air(playing, now) }
 
-  lead = @delays.start.typical
-  if next.role is :fixed(window) and now < window.at - lead {
-    return @wait(start, window.at - lead)
-  }
-
+  if @first_enter(next) is some(due) and now < due { return @wait(start, due) }
   :send(Sent {
     command: start,
     item: next,
     entered: now,
-    planned: next.window()?.at else (now + lead),
+    planned: next.window()?.at else (now + @delays.start.typical),
   })
+}
+
+// When the next item is due to have its Enter. It's none for one that just follows the last.
+fn Studio.first_enter(self, next: Item) -> Moment? {
+  if next.role is :fixed(window) { return window.at - @delays.start.typical }
+  if next.leads_in { plan.next_block(@waiting, @delays)?.spare_until() } else { none }
 }
 
 // Giving up ends the player, so whatever it's playing is first given time to finish.

@@ -297,7 +297,7 @@ pub fn Block.clear_by(self, ready: Moment) -> Moment {
   spec ahead = @forecast(ready)
   claim if ahead.is_covered() { result.micros() == clamped(ahead.clear_by()) }
 
-  var deadline = min(@event.at - @delays.start.slow, @optional_deadline())
+  var deadline = @clear_for_event()
   spec last = deadline.micros()
   for index, is_kept in @kept(ready) {
     invariant if ahead.is_covered() {
@@ -308,6 +308,21 @@ pub fn Block.clear_by(self, ready: Moment) -> Moment {
   }
 
   deadline
+}
+
+// The same, if every item is to be played whole. Any time before that is spare.
+pub fn Block.spare_until(self) -> Moment {
+  var deadline = @clear_for_event()
+  for item in @items {
+    deadline -= @delays.start.slow + max(item.length, @delays.load.slow)
+  }
+
+  deadline
+}
+
+// When the last of the items has to be over.
+fn Block.clear_for_event(self) -> Moment {
+  min(@event.at - @delays.start.slow, @optional_deadline())
 }
 
 // Whether this item is optional, and no other before the next fixed event should be dropped first.

@@ -22,6 +22,8 @@ pub data Item {
   // Another item has been faded to make room for this optional one, so it may make the next fixed
   // event a little late.
   has_allowance: Bool = false,
+  // This required item is held back, to end just before the next fixed event.
+  leads_in: Bool = false,
 }
 
 pub fn Item.window(self) -> Window? {
@@ -47,6 +49,7 @@ pub fn parse(text: Str, launch: Moment, local: Zone) -> List<Item> {
     if end > 0 { lines.push(parse_line(index + 1, words[..end])) }
   }
 
+  check_lead_ins(lines)
   fix_times(edit lines, launch, local)
   check_end(lines, launch)
   lines.map(line => line.item)
@@ -68,11 +71,14 @@ fn parse_line(number: Int, words: [Str]) -> Line {
     keyword = words[next]
     if seen.has(keyword) { fail BadLine { number, problem: "{keyword} is given twice" } }
     seen.push(keyword)
-    if keyword == "protected" {
-      next += 1
-    } else {
-      line.set(keyword, words.get(next + 1) else "")
-      next += 2
+    next += 1
+    match keyword {
+      "protected" => {}
+      "leads-in" => line.item.leads_in = true
+      else => {
+        line.set(keyword, words.get(next) else "")
+        next += 1
+      }
     }
   }
 
@@ -105,9 +111,25 @@ fn parse_span(number: Int, word: Str) -> Duration {
 fn contradiction(keywords: [Str], item: Item) -> Text? {
   if keywords.has("at") and keywords.has("optional") { return "a fixed event can't be optional" }
   if keywords.has("window") and not keywords.has("at") { return "only a fixed event has a window" }
+  if item.leads_in and keywords.has("at") { return "a lead-in can't have a time of its own" }
+  if item.leads_in and keywords.has("optional") { return "a lead-in can't be optional" }
   shortest = try item.shorten_to
   if keywords.has("protected") { return "a protected item can't be shortened" }
   if shortest >= item.length { "shorten-to has to be less than the length" } else { none }
+}
+
+fn check_lead_ins(lines: [Line]) {
+  for index, line in lines {
+    if not line.item.leads_in { continue }
+    if lines.get(index + 1) is some(next) and (next.at is not none or next.item.leads_in) {
+      continue
+    }
+
+    fail BadLine {
+      number: line.number,
+      problem: "a lead-in has to be followed by a fixed event or another lead-in",
+    }
+  }
 }
 
 fn fix_times(edit lines: [Line], launch: Moment, local: Zone) {

@@ -13,6 +13,7 @@ test "every kind of line is read" {
     feature 9m protected
 
     song#1  3m20s optional 2 shorten-to 1m  # A comment begins a word.\r
+    ident   8s    leads-in shorten-to 3s
     news    3m    at 02:00
     show    1h    window 1m shorten-to 30m at +3h
     """
@@ -21,6 +22,7 @@ test "every kind of line is read" {
   expect read_items(text) == [
     Item { name: "feature", length: 9m },
     Item { name: "song#1", length: 200s, role: :optional(2), shorten_to: 1m },
+    Item { name: "ident", length: 8s, shorten_to: 3s, leads_in: true },
     Item { name: "news", length: 3m, role: :fixed(Window { at: two, closes: two + 5s }) },
     Item {
       name: "show",
@@ -46,4 +48,16 @@ test problem_with {
   "a 1m shorten-to 1m"             => "1: shorten-to has to be less than the length"
   "a 1s\nb 11111111120m"           => "2: this would end after the year 9999"
   "a 1s at +2m\nb 1s\nc 1s at +1m" => "3: this time isn't after the one before it"
+}
+
+test "a lead-in has no time or number, and a fixed event follows its row" {
+  expect problem_with("a 1s leads-in protected\n\nb 1s leads-in\nnews 1m at +1m") == "none"
+  expect problem_with("a 1s leads-in optional 1\nnews 1m at +1m")
+    == "1: a lead-in can't be optional"
+  expect problem_with("a 1s at +1s leads-in\nnews 1m at +1m")
+    == "1: a lead-in can't have a time of its own"
+
+  before = each("news 1m at +1s", "a 1s leads-in")
+  expect problem_with("{before}\nb 1s leads-in\n" + each("", "song 1s\nnews 1m at +1m"))
+    == "2: a lead-in has to be followed by a fixed event or another lead-in"
 }
