@@ -27,6 +27,8 @@ pub data Sent {
 
 pub data Studio {
   waiting: List<Item>,
+  // The fillers that may still be played, in the order of their turns.
+  fillers: List<Item> = [],
   delays: Delays = Delays.new(),
   on_air: OnAir? = none,
   // The latest load that the player confirmed, until that item is started.

@@ -85,6 +85,7 @@ fn why_left_out(item: Item, local: Zone) -> Text {
     :required => "too late to end before the next fixed event"
     :optional(drop_order) => "optional {drop_order}"
     :probe => "no time to measure the player"
+    :filler => panic("filler isn't in the running order")
   }
 }
 

@@ -42,7 +42,10 @@ fn prepare(file: cli.File) -> Night {
     fail Failure.cannot_begin("{file.text()}:{e.number}: {e.problem}")
   }
 
-  if items.is_empty() { fail Failure.cannot_begin("{file.text()} has no items") }
+  if items.all(item => item.role is :filler) {
+    fail Failure.cannot_begin("{file.text()} has no items")
+  }
+
   Night { launch, local, operating: Operator.new(schedule.with_probes(items, probes, launch)) }
 }
 

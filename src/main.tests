@@ -95,6 +95,28 @@ test "a schedule that can't be read exits with 2" {
   })
 }
 
+test "a filler or a lead-in that breaks its form is refused with its number" {
+  (text, number) = each(
+    (short_hour + "bed 9s filler", 4),
+    (short_hour + "bed 1m filler optional 1", 4),
+    (short_hour.replace("news", "ident 8s leads-in optional 1\nnews"), 3),
+    (short_hour.replace("song", "ident 8s leads-in\nsong"), 2),
+    (short_hour + "ident 8s leads-in\nbed 1m filler", 4),
+  )
+
+  with_schedule(text, () => {
+    night = run_command("rehearse night")
+    expect night.exit_code == 2 and night.stderr.starts_with("ontime: night:{number}: ")
+  })
+}
+
+test "a schedule of nothing but filler has no items" {
+  with_schedule("bed 1m filler\n", () => {
+    expect run_command("rehearse night")
+      == CommandResult { exit_code: 2, stderr: "ontime: night has no items\n" }
+  })
+}
+
 // A required item and then the news, with no time to spare for probes.
 const tight_night = "talk 10s\nnews 5s at +15s window 1s\n"
 

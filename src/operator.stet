@@ -26,10 +26,12 @@ pub type Operator { studio: Studio, keys: Keyboard = Keyboard.new() }
     }
   }
 
-pub fn Operator.new(take items: List<Item>) -> Operator {
+pub fn Operator.new(items: [Item]) -> Operator {
   require items.all(item => not item.has_allowance)
 
-  Operator { studio: Studio { waiting: items } }
+  waiting = items.filter(item => item.role is not :filler)
+  fillers = items.filter(item => item.role is :filler)
+  Operator { studio: Studio { waiting, fillers } }
 }
 
 // When to take the next step. A wait also ends when the player says something.

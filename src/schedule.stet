@@ -5,13 +5,15 @@ import ./clock_times { ClockTime }
 import ./protocol { Name }
 
 const default_window = 5s
+const shortest_filler = 10s
 
 // A fixed event is aimed at `at`, and may start as late as `closes`.
 pub data Window { at: Moment, closes: Moment } where at <= closes
 
 // Optional items with lower numbers are dropped first. A probe isn't in the file: it's a moment of
-// silence that's loaded, started and faded only to time the player.
-pub type Role = fixed(Window) | required | optional(drop_order: Int) | probe
+// silence that's loaded, started and faded only to time the player. Filler is music for spare time,
+// and isn't part of the running order.
+pub type Role = fixed(Window) | required | optional(drop_order: Int) | probe | filler
 
 pub data Item {
   name: Name,
@@ -41,18 +43,22 @@ pub fn with_probes(items: [Item], count: Size, launch: Moment) -> List<Item> {
 pub data BadLine { number: Int, problem: Text }
 
 // Reads lines such as "news 3m at 02:00 window 2s" and "song 3m20s optional 1 shorten-to 1m".
+// The fillers come after the running order.
 pub fn parse(text: Str, launch: Moment, local: Zone) -> List<Item> {
-  var lines = List<Line>()
+  var lines = List<Line>(), fillers = List<Line>()
   for index, line in text.trim_prefix("\u{feff}").lines() {
     words = line.words().list()
     end = words.find_where(word => word.starts_with("#")) else words.size
-    if end > 0 { lines.push(parse_line(index + 1, words[..end])) }
+    if end == 0 { continue }
+    parsed = parse_line(index + 1, words[..end])
+    if parsed.item.role is :filler { fillers.push(parsed) } else { lines.push(parsed) }
   }
 
   check_lead_ins(lines)
   fix_times(edit lines, launch, local)
   check_end(lines, launch)
-  lines.map(line => line.item)
+  for filler in fillers { check_end([filler], launch) }
+  (lines + fillers).map(line => line.item)
 }
 
 // A fixed event's item gets its role once all the times have been read.
@@ -75,6 +81,7 @@ fn parse_line(number: Int, words: [Str]) -> Line {
     match keyword {
       "protected" => {}
       "leads-in" => line.item.leads_in = true
+      "filler" => line.item = Item { ..line.item, role: :filler, shorten_to: 0s }
       else => {
         line.set(keyword, words.get(next) else "")
         next += 1
@@ -109,6 +116,11 @@ fn parse_span(number: Int, word: Str) -> Duration {
 }
 
 fn contradiction(keywords: [Str], item: Item) -> Text? {
+  if keywords.has("filler") {
+    if keywords.size > 1 { return "filler takes no other words" }
+    if item.length < shortest_filler { return "filler has to be at least {shortest_filler} long" }
+  }
+
   if keywords.has("at") and keywords.has("optional") { return "a fixed event can't be optional" }
   if keywords.has("window") and not keywords.has("at") { return "only a fixed event has a window" }
   if item.leads_in and keywords.has("at") { return "a lead-in can't have a time of its own" }

@@ -61,3 +61,22 @@ test "a lead-in has no time or number, and a fixed event follows its row" {
   expect problem_with("{before}\nb 1s leads-in\n" + each("", "song 1s\nnews 1m at +1m"))
     == "2: a lead-in has to be followed by a fixed event or another lead-in"
 }
+
+test "filler may stand anywhere, and takes no time from the running order" {
+  order = "ident 8s leads-in\nnews 1m at 23:50"
+  text = "a 10s filler\n" + order.replace("\n", "\nb 1m filler\n") + "\nc 1h filler"
+  fillers = [("a", 10s), ("b", 1m), ("c", 1h)].map(((name, length)) => {
+    Item { name, length, role: :filler, shorten_to: 0s }
+  })
+
+  expect read_items(text) == read_items(order) + fillers
+}
+
+test "filler takes no other words, and is at least 10s long" {
+  other = each("optional 1", "at +1m", "window 1s", "shorten-to 5s", "protected", "leads-in")
+  expect problem_with(each("a 1m filler {other}", "a 1m {other} filler"))
+    == "1: filler takes no other words"
+}
+
+expect problem_with("a 9.999s filler") == "1: filler has to be at least 10s long"
+expect problem_with("a 11111111120m filler") == "1: this would end after the year 9999"
