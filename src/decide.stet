@@ -8,6 +8,9 @@ import ./schedule { Item }
 // How often the plan is made again while an item runs over its stated length.
 const overrun_check = 100ms
 
+// Filler isn't started for less time on the air than this, before its fade's Enter.
+const shortest_turn = 5s
+
 // A player that leaves a command unanswered for this long has hung.
 pub const patience = 1m
 
@@ -29,6 +32,8 @@ pub data Studio {
   waiting: List<Item>,
   // The fillers that may still be played, in the order of their turns.
   fillers: List<Item> = [],
+  // How many items followed the schedule's first. No filler plays while more are waiting.
+  after_first: Int = 0,
   delays: Delays = Delays.new(),
   on_air: OnAir? = none,
   // The latest load that the player confirmed, until that item is started.
@@ -119,33 +124,34 @@ pub fn Studio.next_move(self, now: Moment) -> Move {
 
   if @last_fixed_enter() is some(last) and now > last { return :skip }
   if @unanswered is some(sent) { return @await_reply(sent, now) }
-  next = @waiting.first() else return @clear_the_air(@on_air else return :finish, now)
+  next = @waiting.first() else return @clear_the_air(@on_air else return :finish, none, now)
 
   if not @has_room_for(next, now) {
     if next.role is not :optional(_) { return :skip }
     return :drop(plan.first_to_drop(@waiting) else panic("the next item is optional"))
   }
 
-  start = @cued_start() else {
-    load = Command.load(next.name, next.length)
-    return :send(Sent {
-      command: load,
-      item: next,
-      entered: now,
-      planned: now + @delays.load.typical,
-    })
+  @play(@filler_to_play(now) else next, now)
+}
+
+// Loads this item, and starts it once the air is clear and it's due.
+fn Studio.play(self, item: Item, now: Moment) -> Move {
+  load = Command.load(item.name, item.length)
+  if @cued != load {
+    return :send(Sent { command: load, item, entered: now, planned: now + @delays.load.typical })
   }
 
   // However well the delay is known, the player may be quicker this time. So a start waits for the
   // player to say that the air is clear.
-  if @on_air is some(playing) { return @clear_the_air(playing, now) }
+  start = Command.start(item.name)
+  if @on_air is some(playing) { return @clear_the_air(playing, start, now) }
 
-  if @first_enter(next) is some(due) and now < due { return @wait(start, due) }
+  if @first_enter(item) is some(due) and now < due { return @wait(start, due) }
   :send(Sent {
     command: start,
-    item: next,
+    item,
     entered: now,
-    planned: next.window()?.at else (now + @delays.start.typical),
+    planned: item.window()?.at else (now + @delays.start.typical),
   })
 }
 
@@ -155,19 +161,43 @@ fn Studio.first_enter(self, next: Item) -> Moment? {
   if next.leads_in { plan.next_block(@waiting, @delays)?.spare_until() } else { none }
 }
 
+// The filler whose turn it is, if there's time for it after the item on the air. The player holds
+// only one loaded item, so if that one runs over, this gives up while the next can still be loaded.
+fn Studio.filler_to_play(self, now: Moment) -> Item? {
+  filler = try @fillers.first()
+  if @waiting.size > @after_first { return none }
+
+  loaded = if @cued == :load(filler.name, filler.length) { now } else { now + @delays.load.typical }
+  enter = max(loaded, @on_air?.expected_end() else loaded)
+  turn = max(@delays.start.typical + shortest_turn, @delays.start.slow + @delays.load.slow)
+  if enter + turn <= (try @filler_fade_enter()) { filler } else { none }
+}
+
+// When any filler has to have its fade entered. It's none if the next item leaves no spare time.
+fn Studio.filler_fade_enter(self) -> Moment? {
+  next = try @waiting.first()
+  if next.role is not :fixed(_) and not next.leads_in { return none }
+  (try plan.next_block(@waiting, @delays)).spare_until() - @delays.fade.slow
+}
+
 // Giving up ends the player, so whatever it's playing is first given time to finish.
 fn Studio.await_reply(self, sent: Sent, now: Moment) -> Move {
   limit = max(sent.entered, @on_air?.expected_end() else sent.entered) + patience
   if now < limit { @wait(@cued_start(), limit) } else { :give_up }
 }
 
-fn Studio.clear_the_air(self, playing: OnAir, now: Moment) -> Move {
+// `start` is the command that's to follow, if there is one.
+fn Studio.clear_the_air(self, playing: OnAir, start: Command?, now: Moment) -> Move {
   proved require @on_air == playing
 
   replan = max(playing.expected_end(), now) + overrun_check
-  due = @fade_enter(playing, now) else return @wait(@cued_start(), replan)
+  due = @fade_enter(playing, now) else return @wait(start, replan)
   fade = Command.fade(playing.item.name)
-  if now < due { return @wait(fade, min(due, replan)) }
+  if now < due {
+    will_end_first = playing.item.role is :filler and now <= playing.expected_end() <= due
+    return @wait(if will_end_first { start } else { fade }, min(due, replan))
+  }
+
   :send(Sent {
     command: fade,
     item: playing.item,
@@ -177,18 +207,19 @@ fn Studio.clear_the_air(self, playing: OnAir, now: Moment) -> Move {
   })
 }
 
-// The optional items that fit if this item is faded now. A probe is faded only to time the player.
+// The optional items that fit if this item is faded now. A probe or a filler gives up nothing for
+// them.
 fn Studio.fitting_after_fade(self, playing: OnAir, now: Moment) -> List<Int> {
   proved require @on_air == playing
   proved require playing.item.shorten_to is some(promised) and now >= playing.since + promised
   claim plan.are_dropped_last(@waiting, result)
   claim if plan.has_allowance_in_place(@waiting) and @forecast_after_fade(now) is some(after) {
     every index in 0..@waiting.size {
-      result.has(index) == (after.fits(index) and playing.item.role is not :probe)
+      result.has(index) == (after.fits(index) and playing.item.role is not :probe | :filler)
     }
   }
 
-  if playing.item.role is :probe { return [] }
+  if playing.item.role is :probe | :filler { return [] }
   block = plan.next_block(@waiting, @delays) else return []
   block.kept_optional(now + @delays.fade.typical)
 }
@@ -198,6 +229,9 @@ fn Studio.fitting_after_fade(self, playing: OnAir, now: Moment) -> List<Int> {
 fn Studio.fade_enter(self, playing: OnAir, now: Moment) -> Moment? {
   earliest = playing.since + (try playing.item.shorten_to)
   if playing.item.role is :probe { return earliest }
+
+  // Filler is faded even if it should be about to end, since it may run over.
+  if playing.item.role is :filler { return max(earliest, @filler_fade_enter() else earliest) }
 
   // The player is busy until `faded`, even if the item ends sooner.
   block = try plan.next_block(@waiting, @delays)

@@ -151,7 +151,7 @@ fn Tally.count(edit self, entry: Entry) {
   if entry.is_fault() { @faults += 1 }
   if entry.event is :dropped(_) { @dropped += 1 }
   :confirmed(sent) = entry.event else return
-  if sent.item.role is :probe { return }
+  if sent.item.role is :probe | :filler { return }
   match sent.command.verb() {
     :load => {}
     :fade => @shortened += 1

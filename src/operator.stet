@@ -31,7 +31,8 @@ pub fn Operator.new(items: [Item]) -> Operator {
 
   waiting = items.filter(item => item.role is not :filler)
   fillers = items.filter(item => item.role is :filler)
-  Operator { studio: Studio { waiting, fillers } }
+  first = waiting.find_where(item => item.role is not :probe) else waiting.size
+  Operator { studio: Studio { waiting, fillers, after_first: waiting.size - first - 1 } }
 }
 
 // When to take the next step. A wait also ends when the player says something.
@@ -320,7 +321,10 @@ fn Operator.send(edit self, sent: Sent) -> Step {
   keys = @keys.send(sent.command)
   @studio.unanswered = sent
   if sent.command is not :fade(_) { @studio.cued = none }
-  if sent.command is :start(_) { @studio.waiting.remove(0) }
+  if sent.command is :start(_) {
+    if sent.item.role is :filler { @studio.fillers.remove(0) } else { @studio.waiting.remove(0) }
+  }
+
   Step { keys, events: erasure(before, keys), next: :at_once }
 }
 
@@ -405,7 +409,10 @@ pub fn Operator.hear(edit self, reply: Reply, now: Moment) -> Event? {
       @studio.delays.learn(verb, now - sent.entered)
       match verb {
         :load => @studio.cued = sent.command
-        :start => @studio.on_air = OnAir { item: sent.item, since: now }
+        :start => {
+          @studio.on_air = OnAir { item: sent.item, since: now }
+          if sent.item.role is :filler { @studio.fillers.push(sent.item) }
+        }
         :fade => {
           @studio.on_air = none
           grant_allowance(edit @studio.waiting, sent.makes_room_for)
@@ -465,10 +472,17 @@ fn Operator.accept_refusal(edit self, sent: Sent) {
   proved require @studio.unanswered is none
 
   match sent.command.verb() {
-    :load => if @studio.waiting.first() == sent.item { @studio.waiting.remove(0) }
-    :start => {}  // The item left the list at its Enter.
+    :load => {
+      if @studio.waiting.first() == sent.item { @studio.waiting.remove(0) }
+      if @studio.fillers.first() == sent.item { @studio.fillers.remove(0) }
+    }
+    :start => {}  // The item left its list at its Enter.
     :fade => {
-      if edit @studio.on_air is some(playing) { playing.item.shorten_to = none }
+      if edit @studio.on_air is some(playing) {
+        playing.item.shorten_to = none
+        @studio.fillers.clear()  // Filler that couldn't be faded would play over the news.
+      }
+
       if sent.item.role is :probe { protect_probes(edit @studio.waiting) }
     }
   }

@@ -213,6 +213,33 @@ test "an item that the player cuts is reported, and the air is clear" {
     == "00:00:19.000  CUT       a                planned 00:00:12.000 (+7.000s)"
 }
 
+// The bed has been on the air since 4 s, and would play on past the news.
+fn filling_a_gap() -> Desk {
+  var desk = Desk.new("a 1s; news 1m at +60s; bed 5m filler")
+  _ = desk.at(0s)
+  _ = desk.at(1s, "* loaded a")
+  expect desk.at(2s, "* started a") == "load bed 5m0s\r"
+  expect desk.at(3s, "* loaded bed") == "start bed"
+  expect desk.at(3s, "* ended a") == "\r"
+  expect desk.at(4s, "* started bed") == "load news 1m0s\r"
+  expect desk.at(5s, "* loaded news") == "fade bed"
+  desk
+}
+
+test "winding down fades the filler on the air, and doesn't report it as abandoned" {
+  var desk = filling_a_gap()
+  expect desk.operator.wind_down() is [:abandoned(item)] and item.name == "news"
+  expect desk.at(6s) == "\r"
+  _ = desk.at(8s, "* faded bed")
+  expect desk.operator.step(launch + 8s).next is :finished
+}
+
+test "filler is faded at once if the clock is set past the news" {
+  var desk = filling_a_gap()
+  _ = desk.operator.follow_clock(2m)
+  expect desk.at(2m + 6s) == "\r"
+}
+
 type Seconds = Int where 1 <= it <= 8
 type Jump = Int where -40 <= it <= 40
 type Upset = refuse | end | cut | stray(Verb) | set_clock(Jump)

@@ -6,15 +6,17 @@ import ./stand_in { Habits, StandIn }
 const erase_key: u8 = 0x15
 
 pub fn run(take operating: Operator, habits: Habits, launch: Moment) -> List<Entry> {
-  run_with_stalls(operating, habits, launch, _ => 0s)
+  run_with_mishaps(operating, habits, launch, _ => :stall(0s))
 }
 
-// `stall` says how much longer than usual the player takes over a line.
-fn run_with_stalls(
+// The player takes longer than usual over a line, or refuses it.
+type Mishap = stall(Duration) | refusal
+
+fn run_with_mishaps(
   take operating: Operator,
   habits: Habits,
   launch: Moment,
-  stall: fn(Str) -> Duration,
+  mishap: fn(Str) -> Mishap,
 ) -> List<Entry> {
   origin = MonotonicTime.distant_past()
   var player = StandIn.new(habits), line = List<u8>(), log = List<Entry>(), elapsed = 0s
@@ -31,7 +33,10 @@ fn run_with_stalls(
     for key in step.keys.bytes(erase_key) {
       if key == '\r' {
         command = line.utf8_lossy()
-        player.enter(command, origin + elapsed + stall(command))
+        match mishap(command) {
+          :stall(extra) => player.enter(command, origin + elapsed + extra)
+          :refusal => player.enter("", origin + elapsed)
+        }
       }
 
       if key == '\r' or key == erase_key { line.clear() } else { line.push(key) }

@@ -324,8 +324,8 @@ test "after a slow fade, no optional item plays at the cost of a fault or of mor
 
 // The player takes `slip` longer than usual over the command whose verb and name are `slow_line`.
 fn run_with_slip(items: [Item], habits: Habits, slow_line: Str, slip: Duration) -> List<Entry> {
-  run_with_stalls(Operator.new(items), habits, launch, line => {
-    if line.words().list().first_items(2).join(" ") == slow_line { slip } else { 0s }
+  run_with_mishaps(Operator.new(items), habits, launch, line => {
+    :stall(if line.words().list().first_items(2).join(" ") == slow_line { slip } else { 0s })
   })
 }
 
@@ -739,8 +739,13 @@ const short_hour = "top 10s at +60s; song 20s; news 10s at +150s"
 fn with_lead_ins(text: Str, lead_ins: Str) -> Text { text.replace("; news", "; {lead_ins}; news") }
 
 // What was heard after the top of the hour, and what gave way, in seconds after launch.
-fn timeline(text: Str, habits: Habits = steady) -> Text {
-  parts = run(Operator.new(probed(text)), habits, launch).filter_map(entry => {
+// The player refuses any line that begins with `refused`.
+fn timeline(text: Str, habits: Habits = steady, refused: Str? = none) -> Text {
+  log = run_with_mishaps(Operator.new(probed(text)), habits, launch, line => {
+    if refused is some(prefix) and line.starts_with(prefix) { :refusal } else { :stall(0s) }
+  })
+
+  parts = log.filter_map(entry => {
     line = entry.line(Zone.new_utc())
     [_, what, name, ..] = line.words().list() else panic("each line has a subject")
     if what is "holding" | "erased" | "loaded" or name is "top" | "(silence)" { return none }
@@ -789,4 +794,94 @@ test "a lead-in that runs over can delay the news, or lose it" {
   text = with_lead_ins(short_hour, "ident 8s leads-in")
   expect timeline(text, Habits { ..steady, overrun: 2s }).contains("started news 151.81")
   expect timeline(text, Habits { ..steady, overrun: 6s }).contains("SKIPPED news")
+}
+
+const filled_hour = short_hour + "; bed-a 25s filler; bed-b 2m filler"
+
+const filled_until_the_news = "started song 70.3, ended song 90.3, started bed-a 90.6, "
+  + "ended bed-a 115.6, started bed-b 115.9, faded bed-b 149.21, started news 150, ended news 160"
+
+test "filler takes the time before the news, but none before the first item or after the last" {
+  expect timeline(filled_hour) == filled_until_the_news
+}
+
+test "fillers take turns from one gap to the next" {
+  expect timeline(filled_hour + "; bed-c 20s filler; close 10s at +200s")
+    == filled_until_the_news
+      + ", started bed-c 160.3, ended bed-c 180.3, started bed-a 180.6, faded bed-a 199.21, "
+      + "started close 200, ended close 210"
+}
+
+test "filler is started only if it would get 5s on the air" {
+  expect timeline(filled_hour.replace("song 20s", "song 72s"))
+    .contains("started bed-a 142.6, faded bed-a 149.21, started news 150")
+  expect timeline(filled_hour.replace("song 20s", "song 72.11s")).contains("started bed-a 142.71")
+
+  song = each("song 72.111s", "song 73s")
+  expect timeline(filled_hour.replace("song 20s", song))
+    == timeline(short_hour.replace("song 20s", song))
+}
+
+test "filler is started only if even a slow load would be over before its fade" {
+  habits = Habits { ..steady, load: 8s }
+  expect timeline(filled_hour.replace("song 20s", "song 66.995s"), habits).contains("started bed-a")
+  expect not timeline(filled_hour.replace("song 20s", "song 66.996s"), habits).contains("bed-a")
+}
+
+test "filler that ends in time isn't faded" {
+  expect timeline(filled_hour.replace("2m", "30s")).contains("ended bed-b 145.9, started news 150")
+}
+
+test "filler goes before a lead-in, unless there's no time to spare" {
+  ident = each("ident 8s leads-in", "ident 8s leads-in shorten-to 3s")
+  expect timeline(with_lead_ins(filled_hour, ident))
+    .contains("faded bed-b 140.815, started ident 141.51, ended ident 149.51, started news 150")
+  expect timeline(with_lead_ins(filled_hour.replace("song 20s", "song 75s"), "ident 8s leads-in"))
+    == timeline(with_lead_ins(short_hour.replace("song 20s", "song 75s"), "ident 8s"))
+}
+
+test "a filler that's loaded gives way when the song runs over, and keeps its turn" {
+  text = filled_hour.replace("song 20s", "song 66s")
+  late = Habits { ..steady, overrun: 6s }
+  expect timeline(text, late)
+    == "started song 76.3, ended song 148.3, started news 150, ended news 166"
+  expect timeline(text + "; close 1s at +200s", late).contains("news 166, started bed-a 166.3")
+}
+
+test "filler is faded even if it should be about to end" {
+  expect timeline(filled_hour.replace("2m", "30s"), Habits { ..steady, overrun: 1s })
+    .contains("started bed-b 118.9, faded bed-b 149.21, started news 150")
+}
+
+test "filler that ends during its fade doesn't stop the next from playing" {
+  expect timeline(filled_hour.replace("2m", "33s") + "; close 1s at +200s").contains(
+    "ended bed-b 148.9, refused fade 149.21, started news 150, ended news 160, started bed-a 160.3"
+  )
+}
+
+test "no filler plays while the first item waits, even if that's a lead-in" {
+  expect timeline("bed 1m filler; ident 8s leads-in; news 10s at +150s")
+    .starts_with("started ident 141.51")
+  expect timeline("bed 1m filler; old 1m at 23:50; news 10s at 00:01")
+    .starts_with("SKIPPED old 0, started bed")
+}
+
+test "a filler that won't load or start is reported once, and the others fill the gap" {
+  verb = each("load", "start")
+  night = timeline(filled_hour + "; close 10s at +400s", refused: "{verb} bed-a")
+  expect night.count("REFUSED {verb}") == 1 and not night.contains("bed-a")
+  expect night.contains("faded bed-b 149.21, started news 150")
+    and night.contains("faded bed-b 399.21, started close 400")
+}
+
+test "no filler starts once the player has refused to fade something that's playing" {
+  expect timeline(filled_hour, refused: "fade") == timeline(short_hour, refused: "fade")
+  expect timeline(filled_hour, refused: "fade").contains("started news 150")
+  expect timeline(filled_hour.replace("2m", "33s") + "; close 1s at +200s", refused: "fade bed")
+    .ends_with("started news 150, ended news 160, started close 200, ended close 201")
+}
+
+test "filler is faded at once for the item after a fixed event that won't load" {
+  expect timeline(filled_hour + "; talk 1m", refused: "load news")
+    .contains("started bed-b 115.9, REFUSED load 115.9, faded bed-b 118.3, started talk 118.6")
 }
