@@ -26,11 +26,11 @@ A rehearsal also begins now, so during the schedule's own hours it shows a late 
     00:52:14.711  ended     news             planned 00:52:14.710 (+0.001s)
     4 started, 1 shortened, 1 dropped, 0 faults. Least punctual fixed start: -0.015s.
 
-Dead air runs from the confirmed end or fade of one item to the confirmed start of the next, not counting any change of the clock. Each stretch of over 3s gets a line just before that start's, and isn't a fault. If there are any, the summary ends with their sum, as in `Dead air: 59.700s.`
+Dead air runs from the confirmed end or fade of one item or filler to the confirmed start of the next, not counting any change of the clock. Each stretch of over 3s gets a line just before that start's, and isn't a fault. The summary's counts of started and shortened leave filler out. It ends with the time for which filler played and the sum of the dead air, each if it's above zero, as in `Filler: 55.000s. Dead air: 4.100s.`
 
     00:59:59.993  dead air  before news      59.700s
 
-Ctrl-C, SIGTERM or SIGHUP erases the held command and lets the item on the air finish. A second Ctrl-C or SIGTERM, 200ms or more after the first signal, stops at once. The exit code is 0 for a night without a fault, 1 for one with a fault, 2 if it couldn't begin, and 3 if the log couldn't be written.
+Ctrl-C, SIGTERM or SIGHUP erases the held command and lets the item on the air finish, though filler is faded. A second Ctrl-C or SIGTERM, 200ms or more after the first signal, stops at once. The exit code is 0 for a night without a fault, 1 for one with a fault, 2 if it couldn't begin, and 3 if the log couldn't be written.
 
 ## The schedule
 
@@ -44,6 +44,7 @@ Each line has a one-word name, a length such as `3m20s`, and any of these. `#` b
 | `shorten-to 1m` | May be faded once it has played this long. |
 | `protected` | Is never cut short. That holds for any item without `shorten-to`, and this word makes it an error to add one. |
 | `leads-in` | Is held back, to end just before the fixed event after it. It can't be `optional` or have `at`. |
+| `filler` | Music for spare time. The line may stand anywhere, and isn't part of the running order. It takes no other words, and is at least 10s long. |
 
 Optional items are dropped if they would make the next fixed event late, with one exception. Once an item has been faded to make room for them, they may make that event late by up to **2 seconds**, going by the typical delays. They're dropped only if it would be later than that, or if they would cost it its window, as that's judged for a required item. This allowance ends at that event. It doesn't cover an item that already didn't fit when the fade was sent, counting the time that the fade takes, and a probe's fade doesn't give it. Fades still aim to put the event exactly on time.
 
@@ -51,9 +52,15 @@ When fixed events are close together, such as an ident and the news, the items b
 
 The event itself is still started, skipped or called `LATE` by its written window. So when nothing could prevent its lateness, **the earlier event wins**, even if that loses the news. To make it give way, write it a narrow window.
 
+### Filler
+
+Filler plays only while the next item is a fixed event or lead-in that isn't due, and never while the schedule's first item is still waiting. Fillers take turns in the order of their lines, round and round, from one gap to the next. One is started only if it would get 5s on the air before its fade has to be entered, with what follows loaded by then. That fade is timed as a shortenable item's is, but is sent even if the filler should be about to end by itself.
+
+A filler is logged like any item, but never as dropped, skipped or abandoned. A refused load or start is a fault, and takes it out of the rotation. Once the player refuses to fade anything that's still playing, no more filler is started.
+
 ### Lead-ins
 
-Several lead-ins may come in a row, and the next line of the running order has to be a fixed event. Spare time goes before them: they wait until the last moment at which a slow player could play them all whole and start the event on time, with the margins that fades leave. With no time to spare, a lead-in is played, shortened or skipped like any required item.
+Several lead-ins may come in a row, and the next line of the running order has to be a fixed event. Spare time, and so any filler, goes before them: they wait until the last moment at which a slow player could play them all whole and start the event on time, with the margins that fades leave. With no time to spare, a lead-in is played, shortened or skipped like any required item.
 
 **A lead-in that runs over can delay its event or lose it,** since the spare time has already gone. `shorten-to` lets it be faded then, if the event's window can take the fade.
 

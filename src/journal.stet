@@ -106,7 +106,10 @@ pub type Tally {
   pub readonly faults: Int = 0,
   // How far from its time the least punctual fixed event started.
   worst: Duration? = none,
+  filler: Duration = 0s,
   dead_air: Duration = 0s,
+  // When the filler on the air started.
+  filler_since: Moment? = none,
   // When the last item went off the air, until another starts.
   silent_since: Moment? = none,
 }
@@ -125,6 +128,7 @@ pub fn Tally.record(edit self, entry: Entry, local: Zone) -> Text {
 fn Tally.follow_air(edit self, entry: Entry) -> Event? {
   match entry.event {
     :confirmed(sent) if sent.command is :start(_) and sent.item.role is not :probe => {
+      if sent.item.role is :filler { @filler_since = entry.time }
       silence = entry.time - (try @silent_since.take())
       if silence <= longest_pause { return none }
 
@@ -135,7 +139,10 @@ fn Tally.follow_air(edit self, entry: Entry) -> Event? {
     }
     :confirmed(sent) if sent.command is :fade(_) => @fall_silent(sent.item, entry.time)
     :ended(played) | :cut(played) => @fall_silent(played.item, entry.time)
-    :clock_set(jump) => @silent_since = @silent_since.map(since => since + jump)
+    :clock_set(jump) => {
+      @filler_since = @filler_since.map(since => since + jump)
+      @silent_since = @silent_since.map(since => since + jump)
+    }
     else => {}
   }
 
@@ -144,6 +151,7 @@ fn Tally.follow_air(edit self, entry: Entry) -> Event? {
 
 // A player may confirm the fade of an item that has already ended.
 fn Tally.fall_silent(edit self, item: Item, time: Moment) {
+  if @filler_since.take() is some(since) { @filler += time - since }
   if item.role is not :probe and @silent_since is none { @silent_since = time }
 }
 
@@ -167,6 +175,7 @@ pub fn Tally.line(self) -> Text {
   faults = @faults.with_noun("fault", "faults")
   var summary = "{@started} started, {@shortened} shortened, {@dropped} dropped, {faults}."
   if @worst is some(worst) { summary.add(" Least punctual fixed start: {signed(worst)}.") }
+  if @filler > 0s { summary.add(" Filler: {seconds(@filler)}.") }
   if @dead_air > 0s { summary.add(" Dead air: {seconds(@dead_air)}.") }
   summary
 }

@@ -1,6 +1,7 @@
 const launch = Moment.epoch()
 
 const song = Item { name: "song", length: 10s }
+const bed = Item { name: "bed", length: 10s, role: :filler }
 const probe = Item { name: "(silence)", length: 10s, role: :probe }
 
 fn confirmed(command: Command, item: Item) -> Event {
@@ -60,4 +61,10 @@ test "the summary's dead air is the sum of the lines" {
   }
 
   expect airtime(events).ends_with("4.000s Dead air: 12.000s.")
+}
+
+test "filler counts from its start to its end, once, whatever happens to the clock" {
+  end = each(ended(bed), faded(bed), cut(bed))
+  expect airtime([(1s, started(bed)), (1h, :clock_set(59m)), (61m, end), (62m, faded(bed))])
+    == " Filler: 119.000s."
 }

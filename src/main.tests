@@ -86,6 +86,28 @@ test "the silence before the news is logged just before its start, and isn't a f
   })
 }
 
+test "the summary leaves filler out of its counts, and ends with the filler and the dead air" {
+  (song, bed, totals) = each(
+    ("20s", "2m", "Filler: 58.310s."),
+    ("73s", "2m", "Dead air: 6.700s."),
+    ("20s", "30s", "Filler: 55.000s. Dead air: 4.100s."),
+  )
+
+  with_schedule(short_hour.replace("20s", song) + "bed-a 25s filler\nbed-b {bed} filler", () => {
+    night = run_command("rehearse night --jitter 0")
+    expect night.exit_code == 0
+    expect night.stdout.lines().last()
+      == "3 started, 0 shortened, 0 dropped, 0 faults. Least punctual fixed start: +0.000s. {totals}"
+  })
+}
+
+test "without filler, the spare time before a lead-in is dead air" {
+  with_schedule(short_hour.replace("news", "ident 8s leads-in\nnews"), () => {
+    night = run_command("rehearse night --jitter 0")
+    expect night.exit_code == 0 and night.stdout.contains("dead air  before ident     51.210s")
+  })
+}
+
 test "a schedule that can't be read exits with 2" {
   with_schedule("# Tonight\nnews\n", () => {
     expect run_command("rehearse night")
