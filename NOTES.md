@@ -1,7 +1,7 @@
 # Notes
 
 ## Open questions
-- **Should filler go by its 5s, or by the 10s of dead air, before any fade has been measured?** It goes by the 5s, since the guessed fade needs more room than a measured one. That's the known exception to rule 15. With `top 10s at +3s`, `news 10s at +24s window 1s` and `bed 1m filler`, there's no time for a probe, no filler starts, and there are 11s of dead air.
+- **Should filler go by its 5s, or by the 10s of dead air, before any fade has been measured?** It goes by the 5s, since the guessed fade needs more room than a measured one. That's the known exception to rule 15. With `top 10s at +3s`, `news 10s at +24s window 1s` and `bed 1m filler`, there's no time for a probe, no filler starts, and there are 10.95s of dead air.
 - **Should a signal let filler finish, as it does an item?** It's faded at once, since filler plays only while a fixed event or lead-in is next, and the signal abandons those.
 - **Should lead-ins wait if a later one of them is too long to play at all?** They don't, since no moment is left at which all could play whole. With `ident 8s leads-in` and then `promo 5m leads-in` a minute before the news, the ident plays at once, the promo is skipped, and any filler comes after the ident.
 

@@ -190,7 +190,7 @@ fn Studio.await_reply(self, sent: Sent, now: Moment) -> Move {
 fn Studio.clear_the_air(self, playing: OnAir, start: Command?, now: Moment) -> Move {
   proved require @on_air == playing
 
-  replan = max(playing.expected_end(), now) + overrun_check
+  replan = @next_check(playing, now)
   due = @fade_enter(playing, now) else return @wait(start, replan)
   fade = Command.fade(playing.item.name)
   if now < due {
@@ -205,6 +205,14 @@ fn Studio.clear_the_air(self, playing: OnAir, start: Command?, now: Moment) -> M
     planned: now + @delays.fade.typical,
     makes_room_for: @fitting_after_fade(playing, now),
   })
+}
+
+// Before a lead-in, the checks keep in step with the expected end. Otherwise a load in place of a
+// filler would shift them, and so could put off the lead-in's skip and the fixed event's load.
+fn Studio.next_check(self, playing: OnAir, now: Moment) -> Moment {
+  end = playing.expected_end()
+  if now <= end or @waiting.first()?.leads_in != true { return max(end, now) + overrun_check }
+  now + (overrun_check - 1us * ((now - end).micros() % overrun_check.micros()))
 }
 
 // The optional items that fit if this item is faded now. A probe or a filler gives up nothing for

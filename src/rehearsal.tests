@@ -885,3 +885,179 @@ test "filler is faded at once for the item after a fixed event that won't load" 
   expect timeline(filled_hour + "; talk 1m", refused: "load news")
     .contains("started bed-b 115.9, REFUSED load 115.9, faded bed-b 118.3, started talk 118.6")
 }
+
+test "filler doesn't put off the skip of a lead-in, which the news's load has to wait for" {
+  habits = Habits { ..steady, load: 910ms, overrun: 15s }
+  text = with_lead_ins(short_hour.replace("20s", "53.2s"), "pip 200ms leads-in")
+  expect timeline(text, habits).contains("SKIPPED pip 153.1, ended song 153.5, started news 154.31")
+  expect timeline(text + "; bed 1m filler", habits) == timeline(text, habits)
+}
+
+// A fixed event and what comes before it. It's due from 2s before to 4s after it could follow them,
+// whole or at their shortest, and then sooner or later by `shift`.
+data Gap { junction: Junction, lead_ins: List<Track>, is_whole: Bool, shift: Shift }
+type Shift = sooner(Tenths) | later(Tenths) | neither
+
+fn gapped_night(gaps: [Gap], habits: Habits) -> List<Item> {
+  var at = launch + 2m
+  var items: List<Item> = [news_at(at)]
+  for Gap { junction, lead_ins, is_whole, shift } in gaps {
+    last = items.size - 1
+    for track in junction.tracks.first_items(3) { items.push(track.item(items.size)) }
+    for track in lead_ins.first_items(3) {
+      items.push(Item { ..track.item(items.size), role: :required, leads_in: true })
+    }
+
+    counted =
+      items[last..].map(item => if is_whole { Item { ..item, shorten_to: none } } else { item })
+    moved = match shift {
+      :sooner(tenths) => -100ms * tenths
+      :later(tenths) => 100ms * tenths
+      :neither => 0s
+    }
+
+    at = max(
+      at + 1ms,
+      speed_of(habits).start_after(counted, at) - 2s + 10ms * junction.slack + moved,
+    )
+    role = schedule.Role.fixed(Window { at, closes: at + 10ms * junction.window })
+    items.push(Item { ..junction.event.item(items.size), role })
+  }
+
+  schedule.with_probes(items, 3, launch)
+}
+
+data Beds { first: Tenths, others: List<Tenths> }
+
+fn Beds.items(self) -> List<Item> {
+  ([@first] + @others).map(tenths => {
+    Item { name: "bed{tenths}", length: 9.9s + 100ms * tenths, role: :filler, shorten_to: 0s }
+  })
+}
+
+// A load may take over 5s. Each slow delay is a whole number of milliseconds, which is how closely
+// a missed window is timed.
+fn Player.leisurely_habits(self) -> Habits {
+  Habits { ..@habits(), load: 12ms * @load, start: 4ms * @start, fade: 12ms * @fade }
+}
+
+data Airing { item: Item, since: Moment, lasted: Duration = 0s, was_faded: Bool = false }
+
+// The scheduled items that were played.
+fn airings(log: [Entry]) -> List<Airing> {
+  var played = List<Airing>()
+  for entry in log {
+    if entry.event is :confirmed(sent) and sent.command is :start(_) {
+      played.push(Airing { item: sent.item, since: entry.time })
+    }
+
+    was_faded = entry.event is :confirmed(sent) and sent.command is :fade(_)
+    if was_faded or entry.event is :ended(_) {
+      edit last = played[played.size - 1]
+      last.lasted = entry.time - last.since
+      last.was_faded = was_faded
+    }
+  }
+
+  played.filter(airing => airing.item.role is not :probe | :filler)
+}
+
+test "with a steady player, filler changes nothing else, even when everything runs over" (
+  gaps: List<Gap>,
+  beds: Beds,
+  player: Player,
+  overrun: Tenths?,
+) {
+  habits = Habits { ..player.leisurely_habits(), overrun: 37ms * (overrun else 0) }
+
+  // The first probe measures a fade only if it's still playing by then.
+  measured = Habits { ..habits, fade: min(habits.fade, 9s - habits.load) }
+  items = gapped_night(gaps, measured)
+  expect airings(run(Operator.new(items + beds.items()), measured, launch))
+    == airings(run(Operator.new(items), measured, launch))
+}
+
+test "with a steady player, leading in costs no item its place or its length, and delays no event" (
+  gaps: List<Gap>,
+  player: Player,
+) {
+  habits = player.habits()
+  items = gapped_night(gaps, habits)
+  log = run(Operator.new(items), habits, launch)
+  check_rules(items, log)
+
+  tied = airings(log)
+  loose =
+    airings(run(Operator.new(items.map(item => Item { ..item, leads_in: false })), habits, launch))
+  expect tied.map(airing => airing.item.name) == loose.map(airing => airing.item.name)
+  for index, airing in tied {
+    expect airing.lasted == loose[index].lasted
+    if airing.item.role is :fixed(_) { expect airing.since == loose[index].since }
+  }
+}
+
+fn longest_dead_air(log: [Entry]) -> Duration {
+  var longest = 0s, silent_since: Moment? = none
+  for entry in log {
+    match entry.event {
+      :ended(played) if played.item.role is not :probe => silent_since = entry.time
+      :confirmed(sent) if sent.item.role is not :probe => {
+        if sent.command is :fade(_) { silent_since = entry.time }
+        if sent.command is :start(_) and silent_since is some(since) {
+          longest = max(longest, entry.time - since)
+        }
+      }
+      else => {}
+    }
+  }
+
+  longest
+}
+
+test "with the default delays, a schedule with filler has no dead air of 10s" (
+  gaps: List<Gap>,
+  beds: Beds,
+) {
+  items = gapped_night(gaps, steady) + beds.items()
+  expect longest_dead_air(run(Operator.new(items), steady, launch)) < 10s
+}
+
+// NOTES.md asks the owner about this.
+test "until a fade has been measured, a gap of over 10s can be too short for filler" {
+  text = "top 10s at +3s; news 10s at +24s window 1s; bed 1m filler"
+  expect longest_dead_air(run(Operator.new(probed(text)), steady, launch)) == 10.95s
+}
+
+test "however uneven the player, fillers take turns in spare time, and the other rules hold" (
+  gaps: List<Gap>,
+  beds: Beds,
+  player: Player,
+  overrun: Tenths?,
+) {
+  habits = Habits { ..player.habits(), jitter: 100, overrun: 20ms * (overrun else 0) }
+  items = gapped_night(gaps, habits)
+  fillers = beds.items()
+  log = run(Operator.new(items + fillers), habits, launch)
+
+  var waiting = copy items, turn = 0
+  for entry in log {
+    match entry.event {
+      :confirmed(sent) if sent.command is :start(_) and sent.item.role is :filler => {
+        expect sent.item == fillers[turn % fillers.size] and not waiting.has(items[3])
+        expect waiting[0].leads_in
+          or waiting[0].role is :fixed(window) and sent.entered + 5s < window.at
+        turn += 1
+      }
+      :confirmed(sent) if sent.command is :start(_) => {
+        expect as_scheduled(sent.item) == waiting.remove(0)
+      }
+      :dropped(item) | :skipped(item) => {
+        waiting.remove(waiting.find(as_scheduled(item)) else panic("it isn't waiting"))
+      }
+      :confirmed(_) => {}  // A start may be late.
+      else => expect not entry.is_fault()
+    }
+  }
+
+  expect waiting.is_empty()
+}
