@@ -97,6 +97,23 @@ pub spec fn OnAir.needs_fade(self, enter: Int, ahead: Forecast) -> Bool {
     > max(ahead.clear_by(), enter + delay(ahead.delays.fade, :typical))
 }
 
+// Whether any spare time goes before the next item.
+pub spec fn Studio.awaits_its_time(self) -> Bool {
+  @waiting.first() is some(next) and (next.role is :fixed(_) or next.leads_in)
+}
+
+// Whether a filler has its turn, once it's loaded and the item on the air has played whole.
+pub spec fn Studio.is_filler_next(self, now: Moment, ahead: Forecast) -> Bool {
+  filler = @fillers.first() else return false
+  is_loaded = @cued == :load(filler.name, filler.length)
+  var enter = now.micros() + if is_loaded { 0 } else { delay(@delays.load, :typical) }
+  if @on_air is some(playing) {
+    enter = max(enter, playing.since.micros() + playing.item.length.micros())
+  }
+
+  @waiting.size <= @after_first and @awaits_its_time() and ahead.has_time_for_filler(enter)
+}
+
 // The next item has to be loaded, and the one on the air has to end or be faded.
 spec fn Studio.soonest_enter(self, now: Moment) -> Int {
   is_loaded = @waiting.first() is some(next) and @cued == :load(next.name, next.length)
@@ -157,20 +174,30 @@ fn Studio.play(self, item: Item, now: Moment) -> Move {
 
 // When the next item is due to have its Enter. It's none for one that just follows the last.
 fn Studio.first_enter(self, next: Item) -> Moment? {
-  if next.role is :fixed(window) { return window.at - @delays.start.typical }
-  if next.leads_in { plan.next_block(@waiting, @delays)?.spare_until() } else { none }
+  match next.role {
+    :fixed(window) => window.at - @delays.start.typical
+    :required if next.leads_in => plan.next_block(@waiting, @delays)?.spare_until()
+    else => none
+  }
 }
 
 // The filler whose turn it is, if there's time for it after the item on the air. The player holds
 // only one loaded item, so if that one runs over, this gives up while the next can still be loaded.
 fn Studio.filler_to_play(self, now: Moment) -> Item? {
+  claim if result is some(filler) { @fillers.first() == filler and @awaits_its_time() }
+  claim if result is not none and @waiting[0].role is :fixed(window) {
+    now < window.at - @delays.start.typical
+  }
+
+  claim if @forecast(now) is some(ahead) { (result is not none) == @is_filler_next(now, ahead) }
+
   filler = try @fillers.first()
   if @waiting.size > @after_first { return none }
 
   loaded = if @cued == :load(filler.name, filler.length) { now } else { now + @delays.load.typical }
   enter = max(loaded, @on_air?.expected_end() else loaded)
   turn = max(@delays.start.typical + shortest_turn, @delays.start.slow + @delays.load.slow)
-  if enter + turn <= (try @filler_fade_enter()) { filler } else { none }
+  if (try @filler_fade_enter()) - enter >= turn { filler } else { none }
 }
 
 // When any filler has to have its fade entered. It's none if the next item leaves no spare time.

@@ -168,8 +168,33 @@ pub spec fn Forecast.lineup(self) -> [Bool] {
 
 // When the air has to be clear, for a slow player to get through that and start the event on time.
 pub spec fn Forecast.clear_by(self) -> Int {
-  lead = max(delay(@delays.start, :slow), delay(@delays.start, :typical) - @leeway())
-  @at - lead - @time_for(@lineup(), @items.size, :slow)
+  @at - @lead() - @time_for(@lineup(), @items.size, :slow)
+}
+
+// How long before the event's time the last item has to be over.
+spec fn Forecast.lead(self) -> Int {
+  max(delay(@delays.start, :slow), delay(@delays.start, :typical) - @leeway())
+}
+
+// The last Enter from which a slow player could play every item whole, and start the event on time.
+pub spec fn Forecast.spare_until(self) -> Int { @at - @lead() - slow_time_whole(@items, @delays) }
+
+pub spec fn slow_time_whole(items: [Item], delays: Delays) -> Int {
+  claim result >= 0
+
+  items.sum(
+    item => delay(delays.start, :slow) + max(item.length.micros(), delay(delays.load, :slow))
+  )
+}
+
+// The Enter of a filler's fade that, even if it's slow, is over by then.
+pub spec fn Forecast.filler_fade(self) -> Int { @spare_until() - delay(@delays.fade, :slow) }
+
+// Whether a filler that's entered then typically gets 5 s before that, and a slow player can load
+// what follows.
+pub spec fn Forecast.has_time_for_filler(self, enter: Int) -> Bool {
+  enter + delay(@delays.start, :typical) + 5_000_000 <= @filler_fade()
+    and enter + delay(@delays.start, :slow) + delay(@delays.load, :slow) <= @filler_fade()
 }
 
 // Otherwise an item could lose its allowance, by being dropped ahead of one that has none.
@@ -190,6 +215,17 @@ pub spec fn Forecast.is_covered(self) -> Bool {
 pub spec fn Forecast.can_be_over(self, item: Item, start: Moment) -> Bool {
   over = (start + min(item.length, item.shorten_to else item.length)).micros()
   over <= @closes and (item.role is :required or over <= @at + 2_000_000)
+}
+
+// This leaves out the margins and `spare_until`, so that it holds even if those are wrong.
+pub spec fn Forecast.is_on_time_after_filler(self, enter: Moment) -> Bool {
+  start = delay(@delays.start, :typical)
+  faded = enter.micros() + start + delay(@delays.load, :typical) + delay(@delays.fade, :typical)
+  faded + typical_time_whole(@items, @delays) + start <= @at
+}
+
+spec fn typical_time_whole(items: [Item], delays: Delays) -> Int {
+  items.sum(item => needs(Item { ..item, shorten_to: none }, delays, :typical))
 }
 
 // The fixed events that a typical player starts inside their windows, if nothing can start before
@@ -269,4 +305,15 @@ pub proof fn survives_a_slip(ahead: Forecast, index: Int, slip: Int) {
     slipped.time_owed(count) == ahead.time_owed(count)
       and ahead.time_owed(count) <= slipped.time_for(lineup, count, :typical)
   }
+}
+
+// Spare time costs nothing. Until it's over, the first item is inside its window, and no lineup
+// would make the event late, even with a slow player.
+pub proof fn spare_time_is_harmless(ahead: Forecast, lineup: [Bool], enter: Int) {
+  require enter <= ahead.spare_until()
+  claim if ahead.items.first() is some(next) { ahead.is_in_window(next, enter) }
+  claim enter + ahead.time_for(lineup, ahead.items.size, :slow) + delay(ahead.delays.start, :slow)
+    <= ahead.at
+
+  whole_takes_longest(ahead, lineup, ahead.items.size)
 }

@@ -10,6 +10,9 @@ import ./protocol { Command, Name, Reply, Verb }
 import ./schedule { Item }
 
 pub type Operator { studio: Studio, keys: Keyboard = Keyboard.new() }
+  // Filler is never in the running order, so it can't be dropped, skipped or abandoned.
+  claim every item in @studio.waiting { item.role is not :filler }
+  claim every item in @studio.fillers { item.role is :filler }
   // Only optional items before the next fixed event have the allowance, and they're dropped last.
   claim plan.has_allowance_in_place(@studio.waiting)
   // The same goes for the items that a fade is for.
@@ -53,7 +56,8 @@ pub fn Operator.step(edit self, now: Moment) -> Step {
 
   // Nothing is started over an item, or outside its window.
   claim if sent_now is some(:start(name)) {
-    is_silent(found) and is_next_and_in_window(found, name, now)
+    is_silent(found)
+      and (is_for_filler(sent_now, @studio) or is_next_and_in_window(found, name, now))
   }
 
   // A fixed event that's loaded gets its Enter as soon as it's due and the air is clear.
@@ -62,7 +66,65 @@ pub fn Operator.step(edit self, now: Moment) -> Step {
       and found.cued == :load(next.name, next.length)
       and is_silent(found)
       and is_next_and_in_window(found, next.name, now) {
-    sent_now == :start(next.name)
+    sent_now == :start(next.name) and starts_item(sent_now, @studio)
+  }
+
+  // A lead-in isn't started while there's time to spare.
+  claim if starts_item(sent_now, @studio)
+      and found.waiting[0].role is :required
+      and found.waiting[0].leads_in
+      and found.forecast(now) is some(ahead) {
+    now.micros() >= ahead.spare_until()
+  }
+
+  // A filler is loaded or started only in its turn, and only before a fixed event or a lead-in.
+  claim if is_for_filler(sent_now, @studio) and sent_now is not some(:fade(_)) {
+    found.awaits_its_time() and found.fillers.first() == @studio.unanswered?.item
+  }
+
+  // It's the filler that's loaded or started if and only if there's time for it.
+  claim if sent_now is some(:load(_, _) | :start(_)) and found.forecast(now) is some(ahead) {
+    is_for_filler(sent_now, @studio) == found.is_filler_next(now, ahead)
+  }
+
+  // Whatever counts as spare time, a filler is started only if a typical player could then load
+  // what follows, fade the filler, play the lead-ins whole and still start the event on time.
+  claim if sent_now is some(:start(_))
+      and is_for_filler(sent_now, @studio)
+      and found.forecast(now) is some(ahead) {
+    ahead.is_on_time_after_filler(now)
+  } by {
+    if found.forecast(now) is some(ahead) { forecast.filler_leaves_time(ahead, now) }
+  }
+
+  // A turn is used by being started.
+  claim @studio.fillers
+    == if is_for_filler(sent_now, @studio) and sent_now is some(:start(_)) {
+      found.fillers[1..]
+    } else {
+      found.fillers
+    }
+
+  // While there's something to wait for, a filler is faded no sooner than a slow player would need.
+  claim if sent_now is some(:fade(_))
+      and found.on_air?.item.role == :filler
+      and found.awaits_its_time()
+      and found.forecast(now) is some(ahead) {
+    now.micros() >= ahead.filler_fade()
+  }
+
+  // With the player idle, it's never left on the air after that, or with nothing to wait for,
+  // whenever it should end by itself.
+  claim if result.next is :wait(until)
+      and found.unanswered is none
+      and found.on_air is some(playing)
+      and playing.item.role is :filler
+      and playing.item.shorten_to == 0s
+      and now >= playing.since {
+    found.awaits_its_time()
+      and if found.forecast(now) is some(ahead) {
+        until is some(alarm) and now < alarm and alarm.micros() <= ahead.filler_fade()
+      }
   }
 
   // A protected item is never faded, and any other has had the time that it was promised.
@@ -77,7 +139,7 @@ pub fn Operator.step(edit self, now: Moment) -> Step {
   // or the item has run over.
   claim if sent_now is some(:fade(_))
       and found.on_air is some(playing)
-      and playing.item.role is not :probe {
+      and playing.item.role is not :probe | :filler {
     found.waiting.any(item => item.role is :fixed(_))
       and if found.forecast_after_fade(now) is some(after) {
         playing.item.shorten_to is some(promised)
@@ -90,7 +152,7 @@ pub fn Operator.step(edit self, now: Moment) -> Step {
   // typically outlast the item never outlasts the event's window too.
   claim if sent_now is some(:fade(_))
       and found.on_air is some(playing)
-      and playing.item.role is not :probe
+      and playing.item.role is not :probe | :filler
       and found.forecast_after_fade(now) is some(after) {
     after.is_event_open() or after.ready < (playing.since + playing.item.length).micros()
   }
@@ -99,6 +161,7 @@ pub fn Operator.step(edit self, now: Moment) -> Step {
   claim if result.next is :wait(until)
       and found.unanswered is none
       and found.on_air is some(playing)
+      and playing.item.role is not :filler
       and playing.item.shorten_to is some(promised)
       and found.forecast(now) is some(ahead)
       and playing.needs_fade(max(now.micros(), playing.fade_time(promised, ahead)), ahead) {
@@ -109,6 +172,7 @@ pub fn Operator.step(edit self, now: Moment) -> Step {
   claim if result.next is :wait(until)
       and found.unanswered is none
       and found.on_air is some(playing)
+      and playing.item.role is not :filler
       and playing.item.shorten_to is some(promised)
       and now >= playing.since + playing.item.length + 100ms
       and found.forecast_after_fade(now) is some(after)
@@ -116,10 +180,12 @@ pub fn Operator.step(edit self, now: Moment) -> Step {
     until is some(alarm) and now < alarm and alarm.micros() <= playing.fade_time(promised, after)
   }
 
-  // A fade is for just the optional items that will fit after it, and a probe's is for none.
+  // A fade is for just the optional items that will fit after it, and a probe's or a filler's is
+  // for none.
   claim if sent_now is some(:fade(_)) and found.forecast_after_fade(now) is some(after) {
     @studio.unanswered is some(sent) and every index in 0..found.waiting.size {
-      sent.makes_room_for.has(index) == (after.fits(index) and found.on_air?.item.role != :probe)
+      sent.makes_room_for.has(index)
+        == (after.fits(index) and found.on_air?.item.role is not some(:probe | :filler))
     }
   }
 
@@ -170,7 +236,7 @@ pub fn Operator.step(edit self, now: Moment) -> Step {
   }
 
   // Starting an optional item costs no other its window, and the event no more than the allowance.
-  claim if sent_now is some(:start(_))
+  claim if starts_item(sent_now, @studio)
       and found.waiting[0].role is :optional(_)
       and found.forecast(now) is some(ahead) {
     ahead.keeps_windows(ahead.lineup_with(0))
@@ -180,14 +246,14 @@ pub fn Operator.step(edit self, now: Moment) -> Step {
 
   // Whatever the forecast says, nothing without a fixed time is started that has to stay on the air
   // past the next fixed event's window, and nothing optional that has to stay 2 s past its time.
-  claim if sent_now is some(:start(_))
+  claim if starts_item(sent_now, @studio)
       and found.waiting[0].role is not :fixed(_)
       and found.forecast(now) is some(ahead) {
     ahead.can_be_over(found.waiting[0], now)
   }
 
   // Starting such an item typically costs no fixed event its window, however far ahead that is.
-  claim if sent_now is some(:start(_))
+  claim if starts_item(sent_now, @studio)
       and found.waiting[0].role is not :fixed(_)
       and found.forecast(now) is not none {
     start = now.micros() + forecast.delay(found.delays.start, :typical)
@@ -205,17 +271,35 @@ pub fn Operator.step(edit self, now: Moment) -> Step {
       and not result.keys.enters
   }
 
-  // The operator never leaves the player idle while the next item needs loading. It waits in
-  // silence only for a fixed event that isn't due, and asks to be woken for that Enter.
-  claim if result.next is :wait(until)
+  // The operator never leaves the player idle while the next item or filler needs loading.
+  claim if result.next is :wait(_)
       and found.unanswered is none
       and found.waiting.first() is some(next) {
-    found.cued == :load(next.name, next.length)
-      and if is_silent(found) {
-        next.role is :fixed(window)
-          and until is some(alarm)
-          and now < alarm
-          and alarm == window.at - found.delays.start.typical
+    is_loaded = found.cued == :load(next.name, next.length)
+    is_filler_loaded =
+      found.fillers.first() is some(filler) and found.cued == :load(filler.name, filler.length)
+    match found.forecast(now) {
+      some(ahead) => if found.is_filler_next(now, ahead) { is_filler_loaded } else { is_loaded }
+      none => is_loaded or (is_filler_loaded and found.awaits_its_time())
+    }
+  }
+
+  // It waits in silence only for a fixed event or a lead-in that isn't due, and only if there's no
+  // time for a filler. It asks to be woken for that Enter.
+  claim if result.next is :wait(until)
+      and is_silent(found)
+      and found.waiting.first() is some(next) {
+    until is some(alarm)
+      and now < alarm
+      and found.cued == :load(next.name, next.length)
+      and (if next.role is :fixed(window) {
+        alarm == window.at - found.delays.start.typical
+      } else {
+        next.leads_in
+      })
+      and if found.forecast(now) is some(ahead) {
+        not found.is_filler_next(now, ahead)
+          and (next.role is :fixed(_) or alarm.micros() == ahead.spare_until())
       }
   }
 
@@ -232,7 +316,7 @@ pub fn Operator.step(edit self, now: Moment) -> Step {
       and is_silent(@studio)
       and @studio.waiting.is_empty()
     else => result.events.all(event => event is :held(_) | :erased(_))
-      and if sent_now is some(:start(_)) {
+      and if starts_item(sent_now, @studio) {
         @studio.waiting == found.waiting[1..]
       } else {
         @studio.waiting == found.waiting
@@ -245,19 +329,23 @@ pub fn Operator.step(edit self, now: Moment) -> Step {
       some(command) => @studio.unanswered is some(sent)
         and sent.command == command
         and sent.entered == now
-        and (command is :fade(_) or sent.item == found.waiting[0])
+        and (command is :fade(_)
+          or is_for_filler(sent_now, @studio)
+          or sent.item == found.waiting[0])
       none => @studio.unanswered == found.unanswered
     }
   }
 
-  // The next item is loaded once, and is started only after that.
+  // Nothing is loaded while it's the one that's cued, or started unless it is.
   claim match sent_now {
-    some(:load(name, length)) => found.waiting.first() is some(next)
-      and (name, length) == (next.name, next.length)
+    some(:load(name, length)) => @studio.unanswered is some(sent)
+      and (name, length) == (sent.item.name, sent.item.length)
       and found.cued != sent_now
       and @studio.cued is none
-    some(:start(name)) =>
-      found.cued == :load(name, found.waiting[0].length) and @studio.cued is none
+    some(:start(name)) => @studio.unanswered is some(sent)
+      and name == sent.item.name
+      and found.cued == :load(name, sent.item.length)
+      and @studio.cued is none
     else => @studio.cued == found.cued
   }
 
@@ -266,7 +354,7 @@ pub fn Operator.step(edit self, now: Moment) -> Step {
     result.keys.enters or result.events is [:dropped(_) | :skipped(_) | :player_lost, ..]
   }
 
-  claim @studio.delays == found.delays
+  claim @studio.delays == found.delays and @studio.after_first == found.after_first
   claim if result.keys.enters { found.unanswered is none }
   claim if result.next is :finished { is_silent(found) and found.waiting.is_empty() }
 
@@ -281,6 +369,16 @@ pub fn Operator.step(edit self, now: Moment) -> Step {
 }
 
 spec fn is_silent(studio: Studio) -> Bool { studio.on_air is none and studio.unanswered is none }
+
+// `after` is the studio as the step that sent this command left it.
+spec fn is_for_filler(command: Command?, after: Studio) -> Bool {
+  command is not none and after.unanswered?.item.role == :filler
+}
+
+// Whether the command starts the next item of the running order.
+spec fn starts_item(command: Command?, after: Studio) -> Bool {
+  command is some(:start(_)) and not is_for_filler(command, after)
+}
 
 // With the typical delay, a fixed event that's entered now starts neither early nor too late.
 spec fn is_next_and_in_window(studio: Studio, name: Name, now: Moment) -> Bool {
@@ -384,6 +482,18 @@ pub fn Operator.hear(edit self, reply: Reply, now: Moment) -> Event? {
     some(:refused(sent)) if sent.command is :fade(_) and sent.item.role is :probe =>
       protects_probes(found.waiting, @studio.waiting)
     else => @studio.waiting == found.waiting
+  }
+
+  // A filler that has started goes to the back. One that won't load or start is left out, and so
+  // are all of them once the player won't fade what's playing.
+  claim match result {
+    some(:confirmed(sent)) if sent.command is :start(_) and sent.item.role is :filler =>
+      @studio.fillers == found.fillers + [sent.item]
+    some(:refused(sent)) if sent.command is :load(_, _) and found.fillers.first() == sent.item =>
+      @studio.fillers == found.fillers[1..]
+    some(:refused(sent)) if sent.command is :fade(_) and found.on_air is not none =>
+      @studio.fillers.is_empty()
+    else => @studio.fillers == found.fillers
   }
 
   // Each confirmed command is timed from its Enter, and nothing else changes the learned delays.

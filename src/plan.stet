@@ -312,8 +312,16 @@ pub fn Block.clear_by(self, ready: Moment) -> Moment {
 
 // The same, if every item is to be played whole. Any time before that is spare.
 pub fn Block.spare_until(self) -> Moment {
+  spec ahead = @forecast(@event.at)
+  claim result <= @event.at
+  claim if ahead.is_in_calendar() { result.micros() == clamped(ahead.spare_until()) }
+
   var deadline = @clear_for_event()
-  for item in @items {
+  spec last = deadline.micros()
+  for index, item in @items {
+    invariant deadline.micros()
+      == clamped(last - forecast.slow_time_whole(@items[..index], @delays))
+
     deadline -= @delays.start.slow + max(item.length, @delays.load.slow)
   }
 
