@@ -314,6 +314,4 @@ pub proof fn spare_time_is_harmless(ahead: Forecast, lineup: [Bool], enter: Int)
   claim if ahead.items.first() is some(next) { ahead.is_in_window(next, enter) }
   claim enter + ahead.time_for(lineup, ahead.items.size, :slow) + delay(ahead.delays.start, :slow)
     <= ahead.at
-
-  whole_takes_longest(ahead, lineup, ahead.items.size)
 }

@@ -45,15 +45,6 @@ pub proof fn as_if_on_time(items: [Item], count: Int, at: Int, start: Int, delay
   }
 }
 
-proof fn whole_takes_longest(ahead: Forecast, lineup: [Bool], count: Int) {
-  require 0 <= count <= ahead.items.size
-  claim ahead.time_for(lineup, count, :slow) <= slow_time_whole(ahead.items[..count], ahead.delays)
-
-  if count > 0 { whole_takes_longest(ahead, lineup, count - 1) }
-}
-
 pub proof fn filler_leaves_time(ahead: Forecast, enter: Moment) {
   claim if ahead.has_time_for_filler(enter.micros()) { ahead.is_on_time_after_filler(enter) }
-
-  prove typical_time_whole(ahead.items, ahead.delays) <= slow_time_whole(ahead.items, ahead.delays)
 }
