@@ -272,6 +272,7 @@ fn Witness.accept(edit self, command: Command) {
   match command {
     :load(_, _) => {}
     :start(_) => expect @playing is none
+    :fade("hum") => expect @playing?.0 == "hum"
     :fade(name) => expect name is "bed" | "drone"
       and @playing is some((on_air, since))
       and on_air == name
@@ -305,10 +306,13 @@ fn Witness.take_turn(edit self, turn: Turn) {
 test "the rules hold through refusals, clock changes, winding down and the loss of the player" (
   before: List<Turn>,
   winding_down: List<Turn>?,
+  has_filler: Bool,
 ) {
   text = "bed 5m shorten-to 15s; song 9s optional 2; plug 9s optional 1; pips 1s at +70s;"
     + "drone 5m shorten-to 15s optional 1; talk 9s; news 9s at +130s"
-  var witness = Witness { desk: Desk.new(text) }
+  filled =
+    text.replace("bed 5m", "bed 16s").replace("talk 9s", "talk 9s leads-in") + ";hum 20s filler"
+  var witness = Witness { desk: Desk.new(if has_filler { filled } else { text }) }
   for turn in before { witness.take_turn(turn) }
 
   var events = List<Event>()
@@ -325,6 +329,8 @@ test "the rules hold through refusals, clock changes, winding down and the loss 
   for name in ["bed", "song", "plug", "pips", "drone", "talk", "news"] {
     expect lines.any(line => settled_by(line) == name)
   }
+
+  expect lines.count(line => settled_by(line) == "hum" and line.contains("REFUSED")) <= 1
 }
 
 // The item whose fate this line of the log gives.

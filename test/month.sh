@@ -14,3 +14,13 @@ awk 'BEGIN {
 tail -n 1 log
 test "$(grep -c 'started   news' log)" = 720
 grep -Eq ' 0 faults\. Least punctual fixed start: [+-]0\.[012]' log
+
+# The same month with too little music, the briefest filler and the ident as a lead-in.
+{ grep -Ev '^(bed|song1)' month | sed 's/^ident 6s$/& leads-in/'; echo 'hum 10s filler'; } > sparse
+
+"$PROGRAM" rehearse sparse > log
+tail -n 1 log
+test "$(grep -c 'started   news' log)" = 720
+test "$(grep -c 'started   ident' log)" = 720
+grep -Eq ' 0 faults\. Least punctual fixed start: [+-]0\.[012].* Filler: ' log
+awk '$2 == "dead" && $6 + 0 >= 10 { print; exit 1 }' log
