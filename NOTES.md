@@ -1,7 +1,8 @@
 # Notes
 
 ## Open questions
-- **Should filler go by its 5s, or by the 10s of dead air, before any fade has been measured?** It goes by the 5s, since the guessed fade needs more room than a measured one. That's the known exception to rule 15. With `top 10s at +3s`, `news 10s at +24s window 1s` and `bed 1m filler`, there's no time for a probe, no filler starts, and there are 10.95s of dead air.
+- **Should filler go by its 5s, or by the 10s of dead air, before any fade has been measured?** It goes by the 5s, since the guessed fade needs more room than a measured one. That's one of two known exceptions to rule 15. With `top 10s at +3s`, `news 10s at +24s window 1s` and `bed 1m filler`, there's no time for a probe, no filler starts, and there are 10.95s of dead air.
+- **Should filler cover a run of fixed events that are all lost?** It doesn't, since each is due while it's being loaded. That's the other exception to rule 15. It takes about a dozen different events in a row, each of whose windows closes within one load of the last one's, such as one every 500ms with `window 200ms`.
 - **Should a signal let filler finish, as it does an item?** It's faded at once, since filler plays only while a fixed event or lead-in is next, and the signal abandons those.
 - **Should lead-ins wait if a later one of them is too long to play at all?** They don't, since no moment is left at which all could play whole. With `ident 8s leads-in` and then `promo 5m leads-in` a minute before the news, the ident plays at once, the promo is skipped, and any filler comes after the ident.
 
@@ -18,7 +19,7 @@
 10. With a steady, measured player and no overruns, no item that could have been faded, dropped or skipped costs a later fixed event its window, unless an earlier fixed event would have cost it that anyway, or loading a lost one does.
 11. A window isn't narrowed if every fixed event can use its whole window without harm to a later one, even with a slow player.
 12. A line such as `*** refused connection` changes nothing, whenever it's printed.
-13. With a steady, measured player, filler changes nothing else, even when items or fillers run over. The same items play, for as long, and no fixed event is later.
+13. With a steady, measured player, filler changes nothing else, even when items or fillers run over. The same items play, for as long, and no fixed event is later. That's to the millisecond, which is how closely the skip of a fixed event is timed.
 14. With a steady, measured player and no overruns, `leads-in` never gets an item dropped, skipped or shortened, or makes a fixed event later.
 15. With the stand-in's default delays, no jitter and no overruns, a schedule with filler has no dead air of 10s or more.
 

@@ -1,6 +1,6 @@
 # Keys That Land on Time
 
-`ontime` operates a radio station's console player against the clock, on Linux. It runs the player on a pseudo-terminal and measures how long loading, starting and fading take. Then it works backward from each fixed event, types each start or fade in advance, and holds the Enter until the learned delay will land it on time. When the schedule slips, it shortens the items that permit it and drops optional ones.
+`ontime` operates a radio station's console player against the clock, on Linux. It runs the player on a pseudo-terminal and measures how long loading, starting and fading take. Then it works backward from each fixed event, types each start or fade in advance, and holds the Enter until the learned delay will land it on time. When the schedule slips, it shortens the items that permit it and drops optional ones. Spare time goes to filler, if the schedule names any.
 
 ## Running it
 
@@ -38,7 +38,7 @@ Each line has a one-word name, a length such as `3m20s`, and any of these. `#` b
 
 | Words | Meaning |
 |-|-|
-| `at 02:00` | A fixed event, at a local time. `at +90s` counts from launch, and `at 2027-01-09T02:00:00Z` is exact. Every other item follows the one before it. |
+| `at 02:00` | A fixed event, at a local time. `at +90s` counts from launch, and `at 2027-01-09T02:00:00Z` is exact. Every other item follows the one before it, unless it leads in. |
 | `window 2s` | How late a fixed event may start. The default is 5s. |
 | `optional 1` | May be dropped to make room for the next fixed event. Lower numbers go first, and on a tie the earlier line. |
 | `shorten-to 1m` | May be faded once it has played this long. |
@@ -46,7 +46,7 @@ Each line has a one-word name, a length such as `3m20s`, and any of these. `#` b
 | `leads-in` | Is held back, to end just before the fixed event after it. It can't be `optional` or have `at`. |
 | `filler` | Music for spare time. The line may stand anywhere, and isn't part of the running order. It takes no other words, and is at least 10s long. |
 
-Optional items are dropped if they would make the next fixed event late, with one exception. Once an item has been faded to make room for them, they may make that event late by up to **2 seconds**, going by the typical delays. They're dropped only if it would be later than that, or if they would cost it its window, as that's judged for a required item. This allowance ends at that event. It doesn't cover an item that already didn't fit when the fade was sent, counting the time that the fade takes, and a probe's fade doesn't give it. Fades still aim to put the event exactly on time.
+Optional items are dropped if they would make the next fixed event late, with one exception. Once an item has been faded to make room for them, they may make that event late by up to **2 seconds**, going by the typical delays. They're dropped only if it would be later than that, or if they would cost it its window, as that's judged for a required item. This allowance ends at that event. It doesn't cover an item that already didn't fit when the fade was sent, counting the time that the fade takes, and the fade of a probe or a filler doesn't give it. Fades still aim to put the event exactly on time.
 
 When fixed events are close together, such as an ident and the news, the items before the first one act as if its window had been written just narrow enough for the later ones to keep theirs. That goes for every fade, drop and skip, the allowance and the probes. It reckons with a slow player and all permitted shortening, along any number of fixed events, and doesn't count the other items between them. A window is never widened, or narrowed below 0s. Nothing gives way for a later event that would typically be lost even if the first started on time.
 
@@ -77,7 +77,7 @@ A refusal doesn't name its item, so that rule can be wrong both ways. A warning 
 | `start NAME` | `* started NAME` and later `* ended NAME`, or `* refused`. If that stops another item, `* cut OTHER` comes first. |
 | `fade NAME` | `* faded NAME` once it's silent, or `* refused` |
 
-The player has to fade within about 9s. The probes at launch can't measure a slower fade and don't allow for one, so the first probe, or the night's first real fade, can then cost a fixed event its window.
+The player has to fade within about 9s. The probes at launch can't measure a slower fade and don't allow for one, so the first probe, or the night's first real fade, which may be a filler's, can then cost a fixed event its window.
 
 ## What's proved
 
@@ -89,7 +89,7 @@ These hold for every step that the operator takes, going by what it has heard fr
 - It erases a held command before it types another, and leaves none behind.
 
 **Fixed events**
-- It presses a fixed event's Enter only if the typical delay would land it between its time and the end of its window. It does so at the first such step when the event is next and loaded, and the player is silent and idle. If all is ready sooner, it asks to be woken for that Enter.
+- It presses a fixed event's Enter only if the typical delay would land it between its time and the end of its window. It does so at the first such step when the event is next and loaded, and the player is silent and idle. If all is ready sooner, and there's no time for filler, it asks to be woken for that Enter.
 - If the next item is a fixed event whose window has closed, it skips it and reports that. It never skips one that the typical delay would still land inside its window.
 
 **What gives way**
@@ -97,12 +97,18 @@ These hold for every step that the operator takes, going by what it has heard fr
 - Starting an item that has no fixed time typically costs no fixed event its window, however far ahead that is. This supposes that everything is shortened as far as it may be, that only fixed events follow, and that one that's lost takes none of the player's time. NOTES.md has a case in which it does.
 - It drops only optional items, and only the first in the stated order of those that are waiting before the next fixed event. With no command unanswered, it drops one if and only if the next item is optional and doesn't fit, even with all the shortening that's permitted.
 - With no command unanswered, it skips the next item, if that's required, just when a slow player couldn't play it and still start the fixed event inside its window, even if that event is lost anyway. It leaves out a probe just when a required item or the event needs the time.
-- Apart from probes, it fades an item only for a fixed event, and no sooner than a slow player would need. Either the item would end too late, and typically ends sooner with the fade, or it has run over, and a typical fade still leaves the event its window. With no command unanswered, it doesn't ask to sleep past the time of such a fade. That counts an item as having run over after 100ms.
+- Apart from probes and filler, it fades an item only for a fixed event, and no sooner than a slow player would need. Either the item would end too late, and typically ends sooner with the fade, or it has run over, and a typical fade still leaves the event its window. With no command unanswered, it doesn't ask to sleep past the time of such a fade. That counts an item as having run over after 100ms.
 
 **The allowance**
-- It's given when a fade is confirmed, to just the optional items before the next fixed event that, when the fade was sent, would typically fit after it. A probe's fade gives none, and a waiting item never loses it.
+- It's given when a fade is confirmed, to just the optional items before the next fixed event that, when the fade was sent, would typically fit after it. The fade of a probe or a filler gives none, and a waiting item never loses it.
 - An item that has it is dropped only if the event would typically be over 2 seconds late, or an item would miss its window. So one that fitted on time still fits after a slip of up to 2 seconds that the window can take, if the learned delays stay the same.
 - An optional item is started only if, with the items that can't be dropped before it, the event would typically be on time, or at most 2 seconds late with the allowance. A required item that would miss its window anyway isn't counted.
+
+**Spare time**
+- A lead-in isn't started before the last moment at which a slow player could play everything before its event whole. If all is ready sooner, and there's no time for filler, it asks to be woken at that moment, when the lead-in is still inside its window. It waits in silence for nothing but a lead-in or a fixed event.
+- A filler is loaded or started only while a fixed event or lead-in is next, and then just when it would typically get 5s before its fade, with time for a slow load of what follows. So a typical player can always fade it, play the lead-ins whole and start the event on time. That filler is held back for the schedule's first item, and no longer, is only tested.
+- While such an item is next, a filler is faded no sooner than a slow player would need. With no command unanswered, the operator doesn't ask to sleep past that time, however soon the filler should end, or at all if no such item is next. This supposes that the filler may be faded, as it may until the player refuses.
+- Fillers are started in turn. One whose load or start is refused leaves the rotation, and all do once a fade is refused while something is playing. None is reported as dropped, skipped or abandoned.
 
 **The log**
 - An item leaves the waiting list only by being started, or reported as dropped, skipped, refused or abandoned. A start stays unanswered until it's reported as confirmed, refused or lost with the player.
@@ -110,7 +116,7 @@ These hold for every step that the operator takes, going by what it has heard fr
 
 ## What's only tested
 
-The proofs stop at the operator's keys, events and requests to be woken. The rest is tested: reading the schedule and its times, turning measurements into typical and slow delays, turning keys into bytes and output into replies, waking on time, printing each event in the log, signals, and noticing that the clock has changed. It isn't proved that the program never panics, or that a night comes to an end. Giving up on a hung player, or a second signal, ends the player along with whatever it's playing.
+The proofs stop at the operator's keys, events and requests to be woken. The rest is tested: reading the schedule and its times, turning measurements into typical and slow delays, turning keys into bytes and output into replies, waking on time, printing each event in the log, finding dead air, the summary, signals, and noticing that the clock has changed. It isn't proved that the program never panics, or that a night comes to an end. Giving up on a hung player, or a second signal, ends the player along with whatever it's playing.
 
 How a whole night turns out depends on the player, so that's tested too, on generated nights:
 - With a steady player and enough room, the news is exactly on time. In hours that only just fit, or just don't, the drops are those of a plain model, and no fade comes early.
@@ -118,6 +124,8 @@ How a whole night turns out depends on the player, so that's tested too, on gene
 - With any of the stand-in's delays, the log accounts for every item, and nothing gives way that had time even at the slowest that the player has been.
 - After a fade and a slip, optional items play whenever required ones would leave the news at most 2 seconds late, unless an item that runs over has to be faded for the rest.
 - With a steady player, the news or the optional item that an overrunning item is faded for isn't lost during that fade. However slowly such a player fades, no probe after the first makes anything late.
+- With a steady, measured player, the same items play at the same times with filler as without, even when everything runs over. With no overruns, `leads-in` changes neither what plays, nor for how long, nor when a fixed event starts.
+- With the default delays, no jitter and no overruns, a schedule with filler has no dead air of 10s. NOTES.md has two exceptions.
 - A player that refuses, ends and cuts items while the clock is being set checks the keys that it gets, and that each item has a line in the log.
 
-The scripts in test/ rehearse a month and use a real pseudo-terminal, once with an independently written player. They also try a log that's stalled or on a full disk.
+The scripts in test/ rehearse a month, with and without filler, and use a real pseudo-terminal, once with an independently written player. They also try a log that's stalled or on a full disk.

@@ -1028,6 +1028,14 @@ test "until a fade has been measured, a gap of over 10s can be too short for fil
   expect longest_dead_air(run(Operator.new(probed(text)), steady, launch)) == 10.95s
 }
 
+// It asks about this too.
+test "filler doesn't cover a run of fixed events that are each lost while they're loaded" {
+  pips =
+    List.filled_by(24, index => "pip{index} 1s at +{61_000 + 500 * index}ms window 200ms").join(";")
+  text = "top 1s at +60s; {pips}; news 1s at +90s; bed 1m filler"
+  expect longest_dead_air(run(Operator.new(probed(text)), steady, launch)) == 12.801s
+}
+
 test "however uneven the player, fillers take turns in spare time, and the other rules hold" (
   gaps: List<Gap>,
   beds: Beds,
