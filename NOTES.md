@@ -1,10 +1,7 @@
 # Notes
 
 ## Open questions
-- **Should filler go by its 5s, or by the 10s of dead air, before any fade has been measured?** It goes by the 5s, since the guessed fade needs more room than a measured one. That's one of two known exceptions to rule 15. With `top 10s at +3s`, `news 10s at +24s window 1s` and `bed 1m filler`, there's no time for a probe, no filler starts, and there are 10.95s of dead air.
-- **Should filler cover a run of fixed events that are all lost?** It doesn't, since each is due while it's being loaded. That's the other exception to rule 15. It takes about a dozen different events in a row, each of whose windows closes within one load of the last one's, such as one every 500ms with `window 200ms`.
-- **Should a signal let filler finish, as it does an item?** It's faded at once, since filler plays only while a fixed event or lead-in is next, and the signal abandons those.
-- **Should lead-ins wait if a later one of them is too long to play at all?** They don't, since no moment is left at which all could play whole. With `ident 8s leads-in` and then `promo 5m leads-in` a minute before the news, the ident plays at once, the promo is skipped, and any filler comes after the ident.
+- **Should the first signal also fade a protected item, or one that hasn't had its `shorten-to` time?** It doesn't. The ticket asks for what's on the air to be faded straight away, but doesn't lift rules 1 and 2, and SPEC.md says that a protected item is never cut short. So `symphony 47m`, which has no `shorten-to`, still plays to its end, and `ambient 9m shorten-to 1m` is faded once it has played for a minute. A presenter who can't wait has only the second signal, which cuts it.
 
 ## Rules that must always hold
 1. A protected item is never cut short, by a fade or by another start. Every item is protected unless it has `shorten-to`.
@@ -15,13 +12,15 @@
 6. The news starts on time when the player takes as long as it usually does, as far as that has been measured.
 7. No item leaves the schedule without a line in the log.
 8. An optional item for which another was shortened isn't lost to a slip of 2 seconds or less that the next fixed event's window can take.
-9. Nothing is dropped, skipped or shortened without need, going by the learned delays.
+9. Nothing is dropped, skipped or shortened without need, going by the learned delays. Getting off the air after a signal is such a need.
 10. With a steady, measured player and no overruns, no item that could have been faded, dropped or skipped costs a later fixed event its window, unless an earlier fixed event would have cost it that anyway, or loading a lost one does.
 11. A window isn't narrowed if every fixed event can use its whole window without harm to a later one, even with a slow player.
 12. A line such as `*** refused connection` changes nothing, whenever it's printed.
 13. With a steady, measured player, filler changes nothing else, even when items or fillers run over. The same items play, for as long, and no fixed event is later. That's to the millisecond, which is how closely the skip of a fixed event is timed.
 14. With a steady, measured player and no overruns, `leads-in` never gets an item dropped, skipped or shortened, or makes a fixed event later.
-15. With the stand-in's default delays, no jitter and no overruns, a schedule with filler has no dead air of 10s or more.
+15. With the stand-in's default delays, no jitter and no overruns, a schedule with filler has no dead air of 10s or more, except before any fade has been measured, or during a run of lost fixed events.
+16. After the first signal, nothing more is loaded or started.
+17. Until a signal comes, nothing is faded to end the night. Its last item plays whole.
 
 ## Other rules
 - A window is judged when Enter is pressed, by the delay that has been learned. A start that's confirmed after its window plays, is reported as `LATE`, and makes the run exit with 1.
@@ -38,9 +37,12 @@
 - The allowance leaves no extra room for a required item that follows, since that would lose more songs than it saved idents. So a slow start can get that item skipped and reported.
 - A start waits for the player to say that the last item is over, so items are separated by about one start delay. Spare time that no filler takes is silent.
 - A filler's 5s are counted from a typical start, and what follows it has to be loaded in time even by a slow player. They aren't a promise, so a slow start doesn't put off the fade.
+- Filler needs its 5s even before any fade has been measured, when the guessed fade takes more room. With `top 10s at +3s`, `news 10s at +24s window 1s` and `bed 1m filler`, there's no time for a probe, no filler starts, and there are 10.95s of dead air.
+- Filler doesn't cover a run of fixed events that are all lost, since each is due while it's being loaded. About a dozen in a row, such as one every 500ms with `window 200ms`, give 10s of dead air.
 - Nothing is faded to make room for filler, and a filler's fade gives no allowance. If a refused load or a change of the clock leaves no fixed event or lead-in to wait for, the filler on the air is faded as soon as the next item is loaded.
 - The schedule's first item stops holding back filler once it's started, dropped, skipped or refused. So a launch partway through the night may begin with filler. A schedule of nothing but filler is refused as having no items.
 - Each lead-in of a row waits for its own last moment, so what a slow player would have needed is spread between them. If the row isn't followed by a fixed event, its last line is the one that's refused.
+- Lead-ins don't wait if a later one of them is too long to play at all. With `ident 8s leads-in` and then `promo 5m leads-in` a minute before the news, the ident plays at once, the promo is skipped, and any filler comes after the ident.
 - The probes count as silence, and the silence before the night's first sound or after its last isn't dead air. An item that's cut has ended. Each stretch is rounded to a millisecond, so that the summary is the sum of the lines.
 - A window only limits lateness. A player that's quicker than usual starts a fixed event early, by less than its typical start delay.
 - A run begins with three probes named `(silence)`, which time the player. Each lasts at most 10s, so a fade that can't finish in that isn't measured by it, and the probes needn't allow for one. Once a probe's fade is refused, the others play for their whole 10s. A probe may cost an optional item its place, but is left out if a required item or a fixed event needs the time. Until they're measured, a load is taken to need 1s, a start 250ms and a fade 2s.
@@ -50,6 +52,8 @@
 - A schedule that begins with times of day starts on the earliest of yesterday, today and tomorrow for which it isn't over. It counts as over after those first times, unless an exact time follows them within 12 hours. A launch partway through reports the hours that it missed as dropped or skipped, and plays the current hour from its top.
 - A time of day has to come within 12 hours after the time before it. One that the clocks skip is refused, and one that they repeat means the first after the time before it, whenever the program is launched.
 - A name has at most 255 bytes, and no `*`, space or control character.
-- A command that the player refuses isn't tried again for that item. An item whose fade is refused plays on. A refused load or start is a fault, even for a probe.
+- A command that the player refuses isn't tried again for that item. An item whose fade is refused plays on, even if a signal comes later. A refused load or start is a fault, even for a probe.
+- The first signal fades filler at once, and any other item as soon as rules 1 and 2 allow. That's so even if it should be about to end, since it may run over. If it does end during the fade, the run still waits for the player's answer.
+- A start that had its Enter before the first signal can't be taken back. Its item goes on the air, and is then faded or left to finish like any other.
 - The run ends if the player exits, or leaves a command unanswered for a minute and the item on the air is a minute past its end. The player isn't restarted, and it dies if `ontime` is killed. Any process that it started is killed when it ends. With no command unanswered, an item that never ends is waited for until a second signal.
 - A log reader that stalls never holds up the player, and is waited for once the night is over. A signal then, or the second signal that ends a night, gives it one more second, and the run exits with 3.
