@@ -30,7 +30,9 @@ Dead air runs from the confirmed end or fade of one item or filler to the confir
 
     00:59:59.993  dead air  before news      59.700s
 
-Ctrl-C, SIGTERM or SIGHUP erases the held command and lets the item on the air finish, though filler is faded. A second Ctrl-C or SIGTERM, 200ms or more after the first signal, stops at once. The exit code is 0 for a night without a fault, 1 for one with a fault, 2 if it couldn't begin, and 3 if the log couldn't be written.
+The first Ctrl-C, SIGTERM or SIGHUP abandons the waiting items and fades what's on the air, straight away or once the player has answered the command that it has. The run ends when the player confirms the fade, or if it refuses, when the item ends. The fade isn't a fault, and counts as shortened unless it's a filler's. The schedule's terms still hold, so an item first gets its `shorten-to` time, and **one without `shorten-to` is protected, and plays to its end.**
+
+A second Ctrl-C or SIGTERM, 200ms or more after the first signal, stops at once. The exit code is 0 for a night without a fault, 1 for one with a fault, 2 if it couldn't begin, and 3 if the log couldn't be written.
 
 ## The schedule
 

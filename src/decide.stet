@@ -40,6 +40,8 @@ pub data Studio {
   cued: Command? = none,
   // Only one command is out at a time, so that each reply measures one delay.
   unanswered: Sent? = none,
+  // The night has been called off, so the air is to be cleared as soon as that's permitted.
+  is_stopping: Bool = false,
 }
 
 // It's none if no fixed event is waiting, or the times are outside the calendar.
@@ -263,7 +265,7 @@ fn Studio.fitting_after_fade(self, playing: OnAir, now: Moment) -> List<Int> {
 // help. Each item plays for as long as it can, so the ones nearest the event are shortened first.
 fn Studio.fade_enter(self, playing: OnAir, now: Moment) -> Moment? {
   earliest = playing.since + (try playing.item.shorten_to)
-  if playing.item.role is :probe { return earliest }
+  if @is_stopping or playing.item.role is :probe { return earliest }
 
   // Filler is faded even if it should be about to end, since it may run over.
   if playing.item.role is :filler { return max(earliest, @filler_fade_enter() else earliest) }

@@ -328,7 +328,7 @@ test "a live run logs dead air, and leaves out a change of the clock" {
   })
 }
 
-test "a signal erases the held command, and lets the item on the air finish" {
+test "a signal erases the held command, and lets a protected item finish" {
   with_player(scripted_player(10s), process => {
     wait(5s)
     process.signal(each(:int, :term, :hup))

@@ -135,9 +135,10 @@ pub fn Operator.step(edit self, now: Moment) -> Step {
       and now >= playing.since + promised
   }
 
-  // An item is faded only for a fixed event, no sooner than that needs, and only if the fade helps
-  // or the item has run over.
+  // Until the operator winds down, an item is faded only for a fixed event, no sooner than that
+  // needs, and only if the fade helps or the item has run over.
   claim if sent_now is some(:fade(_))
+      and not found.is_stopping
       and found.on_air is some(playing)
       and playing.item.role is not :probe | :filler {
     found.waiting.any(item => item.role is :fixed(_))
@@ -613,14 +614,16 @@ fn protect_probes(edit waiting: [Item]) {
   }
 }
 
-// Starts nothing more. The item that's on the air still plays to its end.
+// Starts nothing more. The item on the air is faded once it has had the time that it was promised,
+// and a protected one plays to its end.
 pub fn Operator.wind_down(edit self) -> List<Event> {
   // Each waiting item is reported, once and in order, and nothing else is forgotten.
   claim result == abandoned(old @studio.waiting)
-  claim @studio == Studio { ..old @studio, waiting: [] } and @keys == old @keys
+  claim @studio == Studio { ..old @studio, waiting: [], is_stopping: true } and @keys == old @keys
 
   events = @studio.waiting.map(item => Event.abandoned(item))
   @studio.waiting.clear()
+  @studio.is_stopping = true
   events
 }
 

@@ -136,13 +136,63 @@ test "a hung player is given up only after its item should have ended" {
     """
 }
 
-test "winding down erases the held command, and waits for the item on the air" {
+test "winding down erases the held command, and waits for a protected item" {
   var desk = before_the_news("a 10s")
   expect desk.operator.wind_down() is [:abandoned(_), :abandoned(_)]
   expect desk.at(4s) == "^"
   expect desk.operator.step(launch + 5s).next is :wait(_)
   _ = desk.at(12s, "* ended a")
   expect desk.operator.step(launch + 12s).next is :finished
+}
+
+test "winding down fades an item as soon as it has had the time that it was promised" {
+  var desk = before_the_news("a 1m shorten-to 5s")
+  _ = desk.operator.wind_down()
+  expect desk.at(4s) == ""
+  expect desk.operator.step(launch + 4s).next == :wait(launch + 7s)
+  expect desk.at(6.999s) == ""
+  expect desk.at(7s) == "\r"
+  expect desk.at(9s, "* faded a") == ""
+  expect desk.log.last()
+    == "00:00:09.000  faded     a                planned 00:00:09.000 (+0.000s), took 2.000s"
+  expect desk.operator.step(launch + 9s).next is :finished
+}
+
+test "winding down fades an item that should be about to end, and waits for the answer" {
+  var desk = before_the_news("a 10s shorten-to 1s")
+  _ = desk.operator.wind_down()
+  expect desk.at(11.5s) == "^fade a\r"
+  _ = desk.at(12s, "* ended a")
+  expect desk.operator.step(launch + 12s).next is :wait(_)
+  _ = desk.at(13s, "* refused")
+  expect desk.operator.step(launch + 13s).next is :finished
+}
+
+test "an item whose start is unanswered at winding down is faded after its promised time" {
+  var desk = Desk.new("a 1m shorten-to 2s; b 1s")
+  _ = desk.at(0s)
+  expect desk.at(1s, "* loaded a") == "start a\r"
+  expect desk.operator.wind_down() is [:abandoned(_)]
+  expect desk.at(1.5s) == ""
+  expect desk.at(2s, "* started a") == "fade a"
+  expect desk.at(3.999s) == ""
+  expect desk.at(4s) == "\r"
+}
+
+test "winding down doesn't try again a fade that was refused" {
+  var desk = before_the_news("a 1m shorten-to 1s")
+  _ = desk.at(15s)
+  _ = desk.at(16s, "* refused")
+  _ = desk.operator.wind_down()
+  expect desk.at(17s) == "^"
+}
+
+test "without winding down, the night's last item isn't faded" {
+  var desk = Desk.new("a 1m shorten-to 1s")
+  _ = desk.at(0s)
+  _ = desk.at(1s, "* loaded a")
+  expect desk.at(2s, "* started a") == ""
+  expect desk.at(each(3s, 61s, 5m)) == ""
 }
 
 // The fade of the bed is unanswered. The song needs its Enter by 48 s for the news to be on time.
@@ -255,6 +305,9 @@ type Witness {
   line: Text = "",
   job: Command? = none,
   playing: (Name, Duration)? = none,
+  is_signaled: Bool = false,
+  // The item whose fade it last got, until another starts.
+  asked_to_fade: Name? = none,
 }
 
 fn Witness.say(edit self, reply: Reply) {
@@ -265,10 +318,20 @@ fn Witness.say(edit self, reply: Reply) {
 
     if key is '\r' | '^' { @line.clear() } else { @line.push_char(key) }
   }
+
+  // After a signal, it's never left idle with something on the air that may be faded.
+  if @is_signaled and @job is none and @playing is some((name, since)) {
+    may_fade = name == "hum" or (name is "bed" | "drone" and @elapsed - since >= 15s)
+    expect not may_fade or @asked_to_fade == name
+  }
 }
 
 fn Witness.accept(edit self, command: Command) {
   expect @job is none
+  if @is_signaled { expect command is :fade(name) and @asked_to_fade != name }
+  if command is :start(_) { @asked_to_fade = none }
+  if command is :fade(name) { @asked_to_fade = name }
+
   match command {
     :load(_, _) => {}
     :start(_) => expect @playing is none
@@ -318,7 +381,9 @@ test "the rules hold through refusals, clock changes, winding down and the loss 
   var events = List<Event>()
   if winding_down is some(turns) {
     events += witness.desk.operator.wind_down()
+    witness.is_signaled = true
     for turn in turns { witness.take_turn(turn) }
+    witness.is_signaled = false  // A lost player can't fade anything.
   }
 
   events += witness.desk.operator.lose_player()

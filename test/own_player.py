@@ -65,7 +65,7 @@ def a_missed_start_is_erased_and_the_next_is_on_time():
     assert abs(heard()[-1][1] - due) < 0.3, log
 
 
-def a_signal_lets_the_item_finish():
+def a_signal_lets_a_protected_item_finish():
     run = drive("talk 1s\npips 1s at +6s\n")
     for line in run.stdout:
         if "holding   start pips" in line:
@@ -86,6 +86,6 @@ def a_player_with_no_line_editor_is_refused():
 
 
 a_missed_start_is_erased_and_the_next_is_on_time()
-a_signal_lets_the_item_finish()
+a_signal_lets_a_protected_item_finish()
 a_crash_is_noticed_though_a_helper_keeps_the_terminal_open()
 a_player_with_no_line_editor_is_refused()
