@@ -1,7 +1,9 @@
 // These tests run the real main on a simulated machine.
 import exec { Script, ScriptStep }
 import sim
-import server/scenarios { CommandResult, move_clock, run_command, start_command, wait }
+import tasks
+import server/scenarios { CommandResult, HostProcess, move_clock, run_command, start_command, wait }
+import ./stand_in { StandIn }
 
 with scenarios
 
@@ -158,7 +160,7 @@ fn scripted_player(talk_lasts: Duration) -> List<ScriptStep> {
   steps
 }
 
-fn with_player(steps: [ScriptStep], scene: fn(scenarios.HostProcess)) {
+fn with_player(steps: [ScriptStep], scene: fn(HostProcess)) {
   with_schedule(tight_night, () => {
     Exec.register("player", Script { steps: copy steps })
     scene(start_command("drive night --player player"))
@@ -213,18 +215,23 @@ test "two replies that arrive together are both heard at once" {
   })
 }
 
-// Runs a protected talk and a song, for a player that takes these steps once the talk is loaded.
-fn drive_talk_and_song(rest: [ScriptStep], check: fn(CommandResult)) {
+// Answers the probes, and then the load of the first item.
+fn probes_before(first: Str, first_length: Duration) -> List<ScriptStep> {
   var steps: List<ScriptStep> = [:stdout("* ready\r\n")]
   steps += answer("load (silence) 10s", 1s, "loaded (silence)")
-  for (next, length) in [("(silence)", 10s), ("(silence)", 10s), ("talk", 6s)] {
+  for (next, length) in [("(silence)", 10s), ("(silence)", 10s), (first, first_length)] {
     steps += answer("start (silence)", 1s, "started (silence)")
     steps += answer("load {next} {length}", 1s, "loaded {next}")
     steps += answer("fade (silence)", 1s, "faded (silence)")
   }
 
+  steps
+}
+
+// Runs a protected talk and a song, for a player that takes these steps once the talk is loaded.
+fn drive_talk_and_song(rest: [ScriptStep], check: fn(CommandResult)) {
   with_schedule("talk 6s protected\nsong 2s\n", () => {
-    Exec.register("player", Script { steps: steps + rest })
+    Exec.register("player", Script { steps: probes_before("talk", 6s) + rest })
     check(run_command("drive night --player player"))
   })
 }
@@ -371,5 +378,164 @@ test "any two signals that come together are one request, and a later one still 
 
     process.signal(each(:int, :term))
     expect process.wait_for_exit(1s) == 1 and process.stdout().contains("CUT       talk")
+  })
+}
+
+const ambient = "ambient 9m shorten-to 2s\n"
+
+// A simulated terminal has no line editor, so this stand-in does that job too.
+fn steady_stand_in() -> u8 {
+  var player = StandIn.new(Habits { jitter: 0 }), line = List<u8>()
+  Console.print("* ready")
+  loop {
+    while player.next_reply(Clock.monotonic()) is some(reply) { Console.print(reply.line()) }
+
+    limit = player.next_event().map(due => due - Clock.monotonic()) else forever
+    match tasks.limit_waits(limit, () => Stdin.read(4096)) {
+      :ok(keys) => for key in keys {
+        if key == '\r' { player.enter(line.utf8_lossy(), Clock.monotonic()) }
+        if key is '\r' | 0x15 { line.clear() } else { line.push(key) }
+      }
+      :timed_out => {}
+      else => return 0
+    }
+  }
+}
+
+// Runs a night against that stand-in. Its first item starts at 9.3 s.
+fn with_stand_in(text: Str, scene: fn(HostProcess)) {
+  scenarios.run(
+    main,
+    autostart: false,
+    files: [("night", text)],
+    other_programs: _ => steady_stand_in(),
+    () => {
+      sim.set_max_delay(0ms)
+      scene(start_command("run night --jitter 0"))
+    },
+  )
+}
+
+// Returns the exit code of a run that ends after this long, give or take 50 ms.
+fn exit_after(process: HostProcess, time: Duration) -> Int? {
+  expect process.wait_for_exit(time - 50ms) is none
+  process.wait_for_exit(100ms)
+}
+
+// What the log says from the signal on, without the times.
+fn handover(process: HostProcess) -> Text {
+  lines = process.stdout().lines()
+  signal = lines.find_where(line => line.contains("stopping")) else panic("there was no signal")
+  lines[signal + 1..lines.size - 1]
+    .map(line => line.cut_text("planned").0.words().list()[1..].join(" "))
+    .join("; ")
+}
+
+test "the first signal fades the item on the air, which counts as shortened and isn't a fault" {
+  with_stand_in(ambient, process => {
+    wait(15s)
+    process.signal(each(:int, :term, :hup))
+    expect exit_after(process, 1.5s) == 0
+    expect process.stdout().lines().last_items(3).join("\n") == """
+      09:00:15.001  stopping  after this item  a second signal cuts it off
+      09:00:16.501  faded     ambient          planned 09:00:16.501 (+0.000s), took 1.500s
+      1 started, 1 shortened, 0 dropped, 0 faults.
+      """
+  })
+}
+
+test "the song that's loaded when a signal comes is abandoned, and never starts" {
+  with_stand_in(ambient + "song 3m", process => {
+    wait(15s)
+    process.signal(:term)
+    expect exit_after(process, 1.5s) == 1
+    expect handover(process) == "ABANDONED song; erased start song; faded ambient"
+    expect process.stdout().lines().last() == "1 started, 1 shortened, 0 dropped, 1 fault."
+  })
+}
+
+test "a fade that's held when a signal comes gets its Enter" {
+  with_stand_in(ambient + "news 3m at +5m", process => {
+    wait(15s)
+    process.signal(:term)
+    expect exit_after(process, 1.5s) == 1
+    expect handover(process) == "ABANDONED news; faded ambient"
+    expect Exec.stdin_of(0).ends_with("load news 3m0s\rfade ambient\r")
+  })
+}
+
+test "a fade that was entered before the signal isn't sent again" {
+  with_stand_in(ambient + "news 3m at +20s", process => {
+    wait(18.5s)
+    process.signal(:term)
+    expect exit_after(process, 710ms) == 1
+    expect handover(process) == "ABANDONED news; erased start news; faded ambient"
+    expect Exec.stdin_of(0).count("fade ambient") == 1
+  })
+}
+
+test "after a signal, the fade follows the answer to a load" {
+  with_stand_in("ambient 9m shorten-to 100ms\nsong 3m", process => {
+    wait(9.8s)
+    process.signal(:term)
+    expect exit_after(process, 1.9s) == 1
+    expect handover(process) == "ABANDONED song; loaded song; faded ambient"
+    expect process.stdout().contains("09:00:10.201  loaded    song")
+  })
+}
+
+test "a second signal cuts an item that's being faded" {
+  with_stand_in(ambient, process => {
+    wait(15s)
+    process.signal(:term)
+    wait(700ms)
+    process.signal(:term)
+    expect process.wait_for_exit(50ms) == 1
+    expect handover(process)
+      == "LOST the player it has ended, hung or been stopped; CUT ambient; NO REPLY fade ambient"
+  })
+}
+
+test "if the fade after a signal is refused, that's logged once and the item plays to its end" {
+  var steps = probes_before("ambient", 20s) + answer("start ambient", 1s, "started ambient")
+  steps += answer("fade ambient", 1s, "refused")
+  steps.extend([:sleep(14s), :stdout("* ended ambient\r\n"), :read_to_end])
+  with_schedule("ambient 20s shorten-to 2s", () => {
+    Exec.register("player", Script { steps })
+    process = start_command("drive night --player player")
+    wait(16s)  // The ambient has been on the air since 11 s.
+    process.signal(:term)
+    expect exit_after(process, 15s) == 0
+    expect handover(process) == "refused fade ambient; ended ambient"
+    expect Exec.stdin_of(0).ends_with("start ambient\rfade ambient\r")
+  })
+}
+
+test "a signal keeps the schedule's terms, and a filler's fade doesn't count as shortened" {
+  (text, lasts, lines, summary) = each(
+    ("talk 20s", 14.3s, "ended talk", "1 started, 0 shortened"),
+    ("bed 9m shorten-to 1m", 55.8s, "holding fade bed; faded bed", "1 started, 1 shortened"),
+    (
+      "a 1s\nnews 1m at +5m\nbed 9m filler",
+      1.5s,
+      "ABANDONED news; faded bed",
+      "1 started, 0 shortened",
+    ),
+  )
+
+  with_stand_in(text, process => {
+    wait(15s)
+    process.signal(:term)
+    expect exit_after(process, lasts) == if text.contains("news") { 1 } else { 0 }
+    expect handover(process) == lines and process.stdout().contains("\n{summary}")
+  })
+}
+
+test "a signal with nothing on the air ends the run at once" {
+  with_stand_in("a 1s\nnews 1m at +5m", process => {
+    wait(15s)
+    process.signal(:term)
+    expect process.wait_for_exit(50ms) == 1
+    expect handover(process) == "ABANDONED news; erased start news"
   })
 }
