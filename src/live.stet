@@ -55,6 +55,11 @@ fn Shift.work(edit self, signals: SignalQueue, record: fn(take Entry)) {
   claim any Operator.step(_, _) returned step { step.next is :finished }
 
   loop {
+    // A signal that came outside a wait, or just as one ended, still has to forestall this step.
+    if @first_signal is none and signals.next(wait: 0s) is not none {
+      for event in @wind_down() { record(Entry { time: @clock.now(), event }) }
+    }
+
     jumped = @clock.follow_jump()
     time = @clock.now()
     if jumped is some(jump) { record(Entry { time, event: @operating.follow_clock(jump) }) }
@@ -84,15 +89,18 @@ fn Shift.wait(edit self, until: Moment?, signals: SignalQueue) -> List<Event> {
   if not is_alive { return @operating.lose_player() }
   if signal is none { return [] }
 
-  first = @first_signal else {
-    @first_signal = Clock.monotonic()
-    return [Event.stopping] + @operating.wind_down()
-  }
+  first = @first_signal else return @wind_down()
 
   // A closed terminal may send its signal twice, and nobody meant that to cut an item off.
   if signal is some(:hup) or Clock.monotonic() - first < same_request { return [] }
   @is_cut_off = true
   @operating.lose_player()
+}
+
+// Answers the first signal.
+fn Shift.wind_down(edit self) -> List<Event> {
+  @first_signal = Clock.monotonic()
+  [Event.stopping] + @operating.wind_down()
 }
 
 // Returning gives up on the rest of the log. These waits are canceled once it has all been printed.

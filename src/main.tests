@@ -263,6 +263,7 @@ test "a refusal behind a prompt is reported, and the next item plays" {
 
 // The long ones reach the limit on an unfinished line, at each of their stars.
 test "a warning changes nothing, whenever it's printed and however long it is" {
+  sim.set_max_delay(0ms)  // Otherwise each step's look for a signal takes 2 ms.
   steps = scripted_player(10s)
   at = each(1..steps.size - 1)
 
