@@ -99,7 +99,7 @@ These hold for every step that the operator takes, going by what it has heard fr
 - Starting an item that has no fixed time typically costs no fixed event its window, however far ahead that is. This supposes that everything is shortened as far as it may be, that only fixed events follow, and that one that's lost takes none of the player's time. NOTES.md has a case in which it does.
 - It drops only optional items, and only the first in the stated order of those that are waiting before the next fixed event. With no command unanswered, it drops one if and only if the next item is optional and doesn't fit, even with all the shortening that's permitted.
 - With no command unanswered, it skips the next item, if that's required, just when a slow player couldn't play it and still start the fixed event inside its window, even if that event is lost anyway. It leaves out a probe just when a required item or the event needs the time.
-- Apart from probes and filler, it fades an item only for a fixed event, and no sooner than a slow player would need. Either the item would end too late, and typically ends sooner with the fade, or it has run over, and a typical fade still leaves the event its window. With no command unanswered, it doesn't ask to sleep past the time of such a fade. That counts an item as having run over after 100ms.
+- Apart from probes, filler and winding down, it fades an item only for a fixed event, and no sooner than a slow player would need. Either the item would end too late, and typically ends sooner with the fade, or it has run over, and a typical fade still leaves the event its window. With no command unanswered, it doesn't ask to sleep past the time of such a fade. That counts an item as having run over after 100ms.
 
 **The allowance**
 - It's given when a fade is confirmed, to just the optional items before the next fixed event that, when the fade was sent, would typically fit after it. The fade of a probe or a filler gives none, and a waiting item never loses it.
@@ -111,6 +111,10 @@ These hold for every step that the operator takes, going by what it has heard fr
 - A filler is loaded or started only while a fixed event or lead-in is next, and then just when it would typically get 5s before its fade, with time for a slow load of what follows. So a typical player can always fade it, play the lead-ins whole and start the event on time. That filler is held back for the schedule's first item, and no longer, is only tested.
 - While such an item is next, a filler is faded no sooner than a slow player would need. With no command unanswered, the operator doesn't ask to sleep past that time, however soon the filler should end, or at all if no such item is next. This supposes that the filler may be faded, as it may until the player refuses.
 - Fillers are started in turn. One whose load or start is refused leaves the rotation, and all do once a fade is refused while something is playing. None is reported as dropped, skipped or abandoned.
+
+**Winding down**
+- Once it has been told to wind down, it never loads or starts anything again. Nothing else makes it wind down, except losing the player. That the first signal tells it to, before its next step, is only tested.
+- With no command unanswered, it then fades an item that has had its `shorten-to` time, and doesn't ask to sleep past that time for one that hasn't. It finishes at the first step at which nothing is playing or unanswered.
 
 **The log**
 - An item leaves the waiting list only by being started, or reported as dropped, skipped, refused or abandoned. A start stays unanswered until it's reported as confirmed, refused or lost with the player.
@@ -127,7 +131,7 @@ How a whole night turns out depends on the player, so that's tested too, on gene
 - After a fade and a slip, optional items play whenever required ones would leave the news at most 2 seconds late, unless an item that runs over has to be faded for the rest.
 - With a steady player, the news or the optional item that an overrunning item is faded for isn't lost during that fade. However slowly such a player fades, no probe after the first makes anything late.
 - With a steady, measured player, the same items play at the same times with filler as without, even when everything runs over. With no overruns, `leads-in` changes neither what plays, nor for how long, nor when a fixed event starts.
-- With the default delays, no jitter and no overruns, a schedule with filler has no dead air of 10s. NOTES.md has two exceptions.
-- A player that refuses, ends and cuts items while the clock is being set checks the keys that it gets, and that each item has a line in the log.
+- With the default delays, no jitter and no overruns, a schedule with filler has no dead air of 10s. Rule 15 in NOTES.md has two exceptions.
+- A player that refuses, ends and cuts items while the clock is being set checks the keys that it gets, also after winding down, and that each item has a line in the log.
 
-The scripts in test/ rehearse a month, with and without filler, and use a real pseudo-terminal, once with an independently written player. They also try a log that's stalled or on a full disk.
+The scripts in test/ rehearse a month, with and without filler, and use a real pseudo-terminal, once with an independently written player. They also try Ctrl-C at a terminal, a signal to a suspended run, and a log that's stalled or on a full disk.

@@ -28,9 +28,15 @@ pub type Operator { studio: Studio, keys: Keyboard = Keyboard.new() }
         and (@studio.waiting == (old @studio).waiting or @studio.waiting.is_empty())
     }
   }
+  // Winding down leaves nothing waiting, and is never undone.
+  claim if @studio.is_stopping { @studio.waiting.is_empty() }
+  claim every method {
+    if (old @studio).is_stopping { @studio.is_stopping }
+  }
 
 pub fn Operator.new(items: [Item]) -> Operator {
   require items.all(item => not item.has_allowance)
+  claim not result.studio.is_stopping
 
   waiting = items.filter(item => item.role is not :filler)
   fillers = items.filter(item => item.role is :filler)
@@ -180,6 +186,28 @@ pub fn Operator.step(edit self, now: Moment) -> Step {
       and after.is_event_open() {
     until is some(alarm) and now < alarm and alarm.micros() <= playing.fade_time(promised, after)
   }
+
+  // Once the operator has wound down, nothing more is loaded or started.
+  claim if found.is_stopping { sent_now is none | some(:fade(_)) }
+
+  // With the player idle, it then fades what's on the air as soon as that has had its promised
+  // time.
+  claim if found.is_stopping
+      and found.unanswered is none
+      and found.on_air is some(playing)
+      and playing.item.shorten_to is some(promised) {
+    if now >= playing.since + promised {
+      sent_now == :fade(playing.item.name)
+    } else {
+      result.next is :wait(some(alarm)) and alarm <= playing.since + promised
+    }
+  }
+
+  // It finishes as soon as the player is silent and idle.
+  claim if found.is_stopping and is_silent(found) { result.next is :finished }
+
+  // A step winds down only by losing the player.
+  claim @studio.is_stopping == (found.is_stopping or result.events is [:player_lost, ..])
 
   // A fade is for just the optional items that will fit after it, and a probe's or a filler's is
   // for none.
@@ -457,7 +485,7 @@ pub fn Operator.hear(edit self, reply: Reply, now: Moment) -> Event? {
   // changes nothing.
   claim result == meaning(reply, found)
   claim if result is none { @studio == found }
-  claim @keys == old @keys
+  claim @keys == old @keys and @studio.is_stopping == found.is_stopping
   claim @studio.unanswered
     == if result is some(:confirmed(_) | :refused(_)) { none } else { found.unanswered }
 
