@@ -83,42 +83,56 @@ The player has to fade within about 9s. The probes at launch can't measure a slo
 
 ## What's proved
 
-These hold for every step that the operator takes, going by what it has heard from the player and the delays that it has learned, which are guesses until they're measured. The claims are in src/operator.stet, and src/forecast.stet defines what fits. Those about what fits cover times within about 9,000 years of 1970.
+The *operator* is the part of `ontime` that chooses what to type. These rules hold for every choice that it makes, going by what it has heard from the player and the delays that it has learned. So a misread reply, or a delay that's still only a guess, can spoil a night without breaking them. The claims are in src/operator.stet, and src/forecast.stet defines what fits, for times within about 9,000 years of 1970.
+
+- A *probe* is one of three silent items that time the player at launch.
+- A *required* item is one in the running order that's neither optional nor a fixed event.
+- A *typical* player takes the median of its recent delays, and a *slow* one a little more than their 90th percentile.
+- The player is *idle* when it has answered every command.
 
 **What's on the air**
-- It never fades a protected item, and never starts an item while another is playing or a command is unanswered. Any other item has had its `shorten-to` time before it's faded.
-- No reply changes an item's terms, except that a refused fade protects its item (for a probe, all the probes), and a confirmed one gives the allowance. A change of the clock, once it's noticed, doesn't count as time played.
+- The operator never fades a protected item, and fades any other only after its `shorten-to` time. It starts an item only when the player is silent and idle.
+- No reply changes an item's terms, with two exceptions. A refused fade protects its item (for a probe, all the probes), and a confirmed one gives the 2-second allowance.
+- A change of the clock, once it's noticed, doesn't count as time played.
 - It erases a held command before it types another, and leaves none behind.
 
 **Fixed events**
-- It presses a fixed event's Enter only if the typical delay would land it between its time and the end of its window. It does so at the first such step when the event is next and loaded, and the player is silent and idle. If all is ready sooner, and there's no time for filler, it asks to be woken for that Enter.
-- If the next item is a fixed event whose window has closed, it skips it and reports that. It never skips one that the typical delay would still land inside its window.
+- It presses a fixed event's Enter only if a typical start would land between the event's time and the end of its window. It does so at the first chance, once the event is next and loaded, and the player is silent and idle. If all is ready sooner, and there's no time for filler, it asks to be woken for that Enter.
+- If the next item is a fixed event whose window has closed, it skips it and reports that. It never skips one that would typically still start inside its window.
 
 **What gives way**
-- Here and under the allowance, the next fixed event's window is the narrowed one. That's the written one if every waiting fixed event can use its whole window without harm to a later one, even with a slow player.
-- Starting an item that has no fixed time typically costs no fixed event its window, however far ahead that is. This supposes that everything is shortened as far as it may be, that only fixed events follow, and that one that's lost takes none of the player's time. NOTES.md has a case in which it does.
-- It drops only optional items, and only the first in the stated order of those that are waiting before the next fixed event. With no command unanswered, it drops one if and only if the next item is optional and doesn't fit, even with all the shortening that's permitted.
-- With no command unanswered, it skips the next item, if that's required, just when a slow player couldn't play it and still start the fixed event inside its window, even if that event is lost anyway. It leaves out a probe just when a required item or the event needs the time.
-- Apart from probes, filler and winding down, it fades an item only for a fixed event, and no sooner than a slow player would need. Either the item would end too late, and typically ends sooner with the fade, or it has run over, and a typical fade still leaves the event its window. With no command unanswered, it doesn't ask to sleep past the time of such a fade. That counts an item as having run over after 100ms.
 
-**The allowance**
-- It's given when a fade is confirmed, to just the optional items before the next fixed event that, when the fade was sent, would typically fit after it. The fade of a probe or a filler gives none, and a waiting item never loses it.
-- An item that has it is dropped only if the event would typically be over 2 seconds late, or an item would miss its window. So one that fitted on time still fits after a slip of up to 2 seconds that the window can take, if the learned delays stay the same.
-- An optional item is started only if, with the items that can't be dropped before it, the event would typically be on time, or at most 2 seconds late with the allowance. A required item that would miss its window anyway isn't counted.
+Here and under the allowance, a window is the narrowed one that's described under "The schedule". It's the same as the written one if every waiting fixed event can use its whole window without harm to a later one, even with a slow player.
+- With a typical player, starting a required item, an optional one or a probe costs no fixed event its window, however far ahead that is. This supposes that everything is shortened as far as it may be, and that only fixed events follow. It doesn't count the time spent loading an event that's lost anyway, and NOTES.md has a case in which that loses the news.
+- It drops only optional items, in the stated order of those that are waiting before the next fixed event. With the player idle, it drops one exactly when the next item is optional and doesn't fit, even with all the shortening that's permitted.
+- With the player idle, it skips a required item exactly when that's next, and a slow player couldn't play it, shortened if it may be, and still start the fixed event inside its window. It does so even if that event is lost anyway.
+- It leaves out a probe exactly when a slow player couldn't play the probe and every required item before the next fixed event, and start that on time. **That counts required items that will be skipped anyway,** so a late launch can leave the player unmeasured with time to spare (see REVIEWS.md).
+- Apart from probes, filler and winding down, it fades an item only for a fixed event, and no sooner than a slow player would need. There are two reasons for such a fade:
+  - The item would end too late, and a typical fade ends it sooner.
+  - The item has run over, and a typical fade still leaves the event its window.
+- With the player idle, it doesn't ask to sleep past the time of such a fade. For this, an item has run over once it's 100ms past its length.
+
+**The 2-second allowance**
+- It's given when a fade is confirmed. It goes to just the optional items before the next fixed event that would typically fit after the fade, as things stood when that was sent. The fade of a probe or a filler gives none, and a waiting item never loses it.
+- An item that has it is dropped only if keeping it would typically make the event over 2 seconds late, or would put the event's window at risk with a slow player. So one that fitted on time still fits after a slip of up to 2 seconds, if the window can take that and the learned delays stay the same.
+- An optional item is started only if the event would typically still be on time, or at most 2 seconds late with the allowance. That counts the optional items that are to be dropped after it, and the required ones that wouldn't be skipped anyway.
 
 **Spare time**
-- A lead-in isn't started before the last moment at which a slow player could play everything before its event whole. If all is ready sooner, and there's no time for filler, it asks to be woken at that moment, when the lead-in is still inside its window. It waits in silence for nothing but a lead-in or a fixed event.
-- A filler is loaded or started only while a fixed event or lead-in is next, and then just when it would typically get 5s before its fade, with time for a slow load of what follows. So a typical player can always fade it, play the lead-ins whole and start the event on time. That filler is held back for the schedule's first item, and no longer, is only tested.
-- While such an item is next, a filler is faded no sooner than a slow player would need. With no command unanswered, the operator doesn't ask to sleep past that time, however soon the filler should end, or at all if no such item is next. This supposes that the filler may be faded, as it may until the player refuses.
+- A lead-in isn't started before the last moment at which a slow player could play all the lead-ins whole and start the event on time. If all is ready sooner, and there's no time for filler, the operator asks to be woken at that moment, which is never too late for the lead-in to play.
+- With the player silent and idle, it waits for nothing but a lead-in or a fixed event.
+- A filler is loaded or started only while a fixed event or lead-in is next. It then plays exactly when it would typically get 5s before its fade, with time for a slow load of what follows. So a typical player can always fade it, play the lead-ins whole and start the event on time. That filler is held back for the schedule's first item, and no longer, is only tested.
+- While a fixed event or lead-in is next, a filler is faded no sooner than a slow player would need. With the player idle, the operator doesn't ask to sleep past that time, even if the filler should be about to end. If no such item is next, it doesn't put off the fade. None of this covers a filler whose fade was refused.
 - Fillers are started in turn. One whose load or start is refused leaves the rotation, and all do once a fade is refused while something is playing. None is reported as dropped, skipped or abandoned.
 
 **Winding down**
-- Once it has been told to wind down, it never loads or starts anything again. Nothing else makes it wind down, except losing the player. That the first signal tells it to, before its next step, is only tested.
-- With no command unanswered, it then fades an item that has had its `shorten-to` time, and doesn't ask to sleep past that time for one that hasn't. It finishes at the first step at which nothing is playing or unanswered.
+- Once the operator has been told to wind down, it sends no more loads or starts. A start that already had its Enter still goes on the air. That the first signal tells it to, before it types anything more, is only tested.
+- With the player idle, it then fades what's on the air as soon as that has had its `shorten-to` time. It doesn't fade a protected item, or one whose fade was refused. It finishes as soon as the player is silent and idle.
+- It never winds down by itself, unless it has lost the player.
 
 **The log**
-- An item leaves the waiting list only by being started, or reported as dropped, skipped, refused or abandoned. A start stays unanswered until it's reported as confirmed, refused or lost with the player.
-- Winding down and losing the player report every waiting item. A live run that isn't killed, and doesn't panic, ends only once nothing is waiting, playing or unanswered.
+- An item leaves the waiting list only by being started, or reported as dropped, skipped, refused or abandoned. Each start is reported as confirmed, refused or lost with the player.
+- Winding down and losing the player report every waiting item.
+- Unless it's killed or panics, a live run ends only once every item has ended or been reported. That includes being reported as cut, after a second signal or when the player is lost.
 
 ## What's only tested
 
