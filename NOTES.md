@@ -1,7 +1,7 @@
 # Notes
 
 ## Open questions
-- **Should the first signal also fade a protected item, or one that hasn't had its `shorten-to` time?** It doesn't. The ticket asks for what's on the air to be faded straight away, but doesn't lift rules 1 and 2, and SPEC.md says that a protected item is never cut short. So `symphony 47m`, which has no `shorten-to`, still plays to its end, and `ambient 9m shorten-to 1m` is faded once it has played for a minute. A presenter who can't wait has only the second signal, which cuts it.
+None.
 
 ## Rules that must always hold
 1. A protected item is never cut short, by a fade or by another start. Every item is protected unless it has `shorten-to`.
@@ -21,6 +21,7 @@
 15. With the stand-in's default delays, no jitter and no overruns, a schedule with filler has no dead air of 10s or more, except before any fade has been measured, or during a run of lost fixed events.
 16. After the first signal, nothing more is loaded or started.
 17. Until a signal comes, nothing is faded to end the night. Its last item plays whole.
+18. A signal never fades a protected item, and any other first gets its `shorten-to` time.
 
 ## Other rules
 - A window is judged when Enter is pressed, by the delay that has been learned. A start that's confirmed after its window plays, is reported as `LATE`, and makes the run exit with 1.
@@ -53,7 +54,7 @@
 - A time of day has to come within 12 hours after the time before it. One that the clocks skip is refused, and one that they repeat means the first after the time before it, whenever the program is launched.
 - A name has at most 255 bytes, and no `*`, space or control character.
 - A command that the player refuses isn't tried again for that item. An item whose fade is refused plays on, even if a signal comes later. A refused load or start is a fault, even for a probe.
-- The first signal fades filler at once, and any other item as soon as rules 1 and 2 allow. That's so even if it should be about to end, since it may run over. If it does end during the fade, the run still waits for the player's answer.
+- The first signal fades filler at once, and any other item as soon as rule 18 allows. That's so even if it should be about to end, since it may run over. If it does end during the fade, the run still waits for the player's answer.
 - A start that had its Enter before the first signal can't be taken back. Its item goes on the air, and is then faded or left to finish like any other.
 - The run ends if the player exits, or leaves a command unanswered for a minute and the item on the air is a minute past its end. The player isn't restarted, and it dies if `ontime` is killed. Any process that it started is killed when it ends. With no command unanswered, an item that never ends is waited for until a second signal.
 - A log reader that stalls never holds up the player, and is waited for once the night is over. A signal then, or the second signal that ends a night, gives it one more second, and the run exits with 3.
