@@ -540,3 +540,67 @@ test "a signal with nothing on the air ends the run at once" {
     expect handover(process) == "ABANDONED news; erased start news"
   })
 }
+
+const overnight: [u8] = embed "../examples/overnight.txt"
+
+// Runs the command in London, at this time in UTC. On 2027-03-28, 01:00 GMT becomes 02:00 BST.
+fn in_london(launch: Str, text: [u8], command: Str = "rehearse night --jitter 0") -> CommandResult {
+  var night = CommandResult {}
+  scenarios.run(
+    main,
+    autostart: false,
+    settings: ["TZ=GMT0BST,M3.5.0/1,M10.5.0"],
+    files: [("night", text)],
+    other_programs: _ => steady_stand_in(),
+    () => {
+      sim.set_max_delay(0ms)
+      move_clock((time.parse("{launch}Z") else panic("a valid launch")) - Clock.now())
+      night = run_command(command)
+    },
+  )
+
+  night
+}
+
+const before_the_change = "2027-03-27T22:55:00"
+
+test "the overnight example plays on the night that the clocks go forward" {
+  night = in_london(before_the_change, overnight)
+  expect night.exit_code == 0 and night.stdout.starts_with("Log of 2027-03-27, from 22:55:00 GMT")
+  expect night.stdout.contains("02:00:00.000  started   news")
+  expect night.stdout.contains("\n13 started, 2 shortened, 0 dropped, 0 faults.")
+  expect night == in_london(before_the_change, overnight.replace("at 01:00", "at 02:00"))
+}
+
+test "an hour that the clocks leave no time for is reported, and the rest plays" {
+  text = """
+    news0 3m at 00:00
+    show0 56m
+    news1 3m at {each("01:00", "01:30")}
+    show1 50m
+    song  4m optional 1
+    news2 3m at 02:00
+    show2 56m
+    """
+  night = in_london(before_the_change, text)
+  expect night.exit_code == 1
+  for line in [
+    "SKIPPED   news1",
+    "SKIPPED   show1",
+    "dropped   song",
+    "ended     show0",
+    "02:00:00.000  started   news2",
+    "\n4 started, 0 shortened, 1 dropped, 2 faults.",
+  ] {
+    expect night.stdout.contains(line)
+  }
+}
+
+test "a live run reports a lost hour too, with its optional items in their stated order" {
+  text = "lost 1s at 01:00\nb 1s optional 2\na 1s optional 1\nnews 1s at 02:00"
+  night = in_london("2027-03-28T00:59:40", text, "run night")
+  expect night.exit_code == 1
+    and night.stdout.contains("\n1 started, 0 shortened, 2 dropped, 1 fault.")
+  expect night.stdout.lines()[1..4].map(line => line.words().list()[1..3].join(" "))
+    == ["SKIPPED lost", "dropped a", "dropped b"]
+}
