@@ -543,18 +543,28 @@ test "a signal with nothing on the air ends the run at once" {
 
 const overnight: [u8] = embed "../examples/overnight.txt"
 
-// Runs the command in London, at this time in UTC. On 2027-03-28, 01:00 GMT becomes 02:00 BST.
-fn in_london(launch: Str, text: [u8], command: Str = "rehearse night --jitter 0") -> CommandResult {
+// On 2027-03-28, 01:00 GMT becomes 02:00 BST.
+const london = "GMT0BST,M3.5.0/1,M10.5.0"
+
+fn utc(written: Str) -> Moment { time.parse("{written}Z") else panic("a valid time") }
+
+// Runs the command at this time in UTC, in the zone that has this rule.
+fn launched_at(
+  launch: Str,
+  text: [u8],
+  command: Str = "rehearse night --jitter 0",
+  rule: Str = london,
+) -> CommandResult {
   var night = CommandResult {}
   scenarios.run(
     main,
     autostart: false,
-    settings: ["TZ=GMT0BST,M3.5.0/1,M10.5.0"],
+    settings: ["TZ={rule}"],
     files: [("night", text)],
     other_programs: _ => steady_stand_in(),
     () => {
       sim.set_max_delay(0ms)
-      move_clock((time.parse("{launch}Z") else panic("a valid launch")) - Clock.now())
+      move_clock(utc(launch) - Clock.now() + 1ms)  // It rounds down to a millisecond.
       night = run_command(command)
     },
   )
@@ -565,11 +575,11 @@ fn in_london(launch: Str, text: [u8], command: Str = "rehearse night --jitter 0"
 const before_the_change = "2027-03-27T22:55:00"
 
 test "the overnight example plays on the night that the clocks go forward" {
-  night = in_london(before_the_change, overnight)
+  night = launched_at(before_the_change, overnight)
   expect night.exit_code == 0 and night.stdout.starts_with("Log of 2027-03-27, from 22:55:00 GMT")
   expect night.stdout.contains("02:00:00.000  started   news")
   expect night.stdout.contains("\n13 started, 2 shortened, 0 dropped, 0 faults.")
-  expect night == in_london(before_the_change, overnight.replace("at 01:00", "at 02:00"))
+  expect night == launched_at(before_the_change, overnight.replace("at 01:00", "at 02:00"))
 }
 
 test "an hour that the clocks leave no time for is reported, and the rest plays" {
@@ -582,7 +592,7 @@ test "an hour that the clocks leave no time for is reported, and the rest plays"
     news2 3m at 02:00
     show2 56m
     """
-  night = in_london(before_the_change, text)
+  night = launched_at(before_the_change, text)
   expect night.exit_code == 1
   for line in [
     "SKIPPED   news1",
@@ -598,9 +608,90 @@ test "an hour that the clocks leave no time for is reported, and the rest plays"
 
 test "a live run reports a lost hour too, with its optional items in their stated order" {
   text = "lost 1s at 01:00\nb 1s optional 2\na 1s optional 1\nnews 1s at 02:00"
-  night = in_london("2027-03-28T00:59:40", text, "run night")
+  night = launched_at("2027-03-28T00:59:40", text, "run night")
   expect night.exit_code == 1
     and night.stdout.contains("\n1 started, 0 shortened, 2 dropped, 1 fault.")
-  expect night.stdout.lines()[1..4].map(line => line.words().list()[1..3].join(" "))
-    == ["SKIPPED lost", "dropped a", "dropped b"]
+  expect entries_of(night)[..3].map(what_and_name) == ["SKIPPED lost", "dropped a", "dropped b"]
 }
+
+const ten_at_night = "2027-03-27T22:00:00"
+
+// A night that's launched then. The clocks go forward `change` hours later.
+data ShortNight { change: Hours, is_half_hour: Bool, first: Slot, others: List<Slot> }
+type Hours = Int where 1 <= it <= 3
+
+// A fixed event, which on any other night is this many quarters of an hour after launch.
+data Slot { quarters: Quarters, counts_from_launch: Bool }
+type Quarters = Int where 1 <= it <= 20
+
+fn Slot.written(self) -> Text {
+  minutes = 15 * @quarters
+  if @counts_from_launch { return "+{minutes}m" }
+  "{((22 + minutes / 60) % 24).zero_pad(2)}:{(minutes % 60).zero_pad(2)}"
+}
+
+fn Slot.lines(self, at: Str) -> Text {
+  "news{@quarters} 1m at {at}\ntalk{@quarters} 1m\nsong{@quarters} 1m optional 1\n"
+}
+
+fn ShortNight.slots(self) -> List<Slot> {
+  var slots = ([@first] + @others).sorted_by(slot => slot.quarters)
+  slots.dedup_by(slot => slot.quarters)
+  slots
+}
+
+// How many minutes after launch the event is due tonight.
+fn ShortNight.due(self, slot: Slot) -> Int {
+  jump = if @is_half_hour { 30 } else { 60 }
+  usual = 15 * slot.quarters
+  if slot.counts_from_launch or usual < 60 * @change + jump { usual } else { usual - jump }
+}
+
+fn ShortNight.rehearse(self, text: Str) -> CommandResult {
+  summer = if @is_half_hour { "-0:30" } else { "-1" }
+  launched_at(ten_at_night, text, rule: "STD0DST{summer},M3.5.0/{@change - 2},M10.5.0")
+}
+
+test "whenever the clocks go forward, what's lost is reported and the rest plays as without it" (
+  short: ShortNight,
+) {
+  slots = short.slots()
+  var text = "", rest = "", reports = List<Text>()
+  for index, slot in slots {
+    text.add(slot.lines(slot.written()))
+    if slots[index + 1..].all(later => short.due(slot) < short.due(later)) {
+      exact = time.format(utc(ten_at_night) + 1m * short.due(slot))
+      rest.add(slot.lines(if slot.counts_from_launch { slot.written() } else { exact }))
+    } else {
+      for fate in ["SKIPPED news", "SKIPPED talk", "dropped song"] {
+        reports.push("{fate}{slot.quarters}")
+      }
+    }
+  }
+
+  night = short.rehearse(text)
+  expect night.exit_code == if reports.is_empty() { 0 } else { 1 }
+
+  log = entries_of(night)
+  expect log[..reports.size].map(what_and_name) == reports
+  expect log[reports.size..] == entries_of(short.rehearse(rest))
+}
+
+test "times that are out of order are refused, though the clocks go forward" (
+  short: ShortNight,
+  one: u8,
+  other: u8,
+) {
+  var slots = short.slots()
+  slots.swap(Int(one) % slots.size, Int(other) % slots.size)
+  night = short.rehearse(slots.map(slot => slot.lines(slot.written())).join(""))
+  expect (night.exit_code == 2) == (slots != short.slots())
+}
+
+// The log, without its heading and its summary.
+fn entries_of(night: CommandResult) -> List<Text> {
+  lines = night.stdout.lines()
+  lines[1..lines.size - 1].map(line => copy line)
+}
+
+fn what_and_name(line: Str) -> Text { line.words().list()[1..3].join(" ") }
