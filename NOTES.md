@@ -1,7 +1,7 @@
 # Notes
 
 ## Open questions
-None.
+- **What becomes of a time such as `+3h` when the clocks going forward bring a later time of day up to it?** Its event is lost, like one whose time they skip. Launched in London at 22:55, `+3h` and then `02:30` are in order on any other night, so rule 19 forbids refusing them. Exact times mean the same on every night, so one that's out of order is still refused.
 
 ## Rules that must always hold
 1. A protected item is never cut short, by a fade or by another start. Every item is protected unless it has `shorten-to`.
@@ -22,6 +22,7 @@ None.
 16. After the first signal, nothing more is loaded or started.
 17. Until a signal comes, nothing is faded to end the night. Its last item plays whole.
 18. A signal never fades a protected item, and any other first gets its `shorten-to` time.
+19. A schedule that runs on other nights isn't refused because the clocks go forward, and each of its items still has a line in the log.
 
 ## Other rules
 - A window is judged when Enter is pressed, by the delay that has been learned. A start that's confirmed after its window plays, is reported as `LATE`, and makes the run exit with 1.
@@ -51,7 +52,8 @@ None.
 - A time such as `+90s` is turned into a time on the wall clock at launch, so it follows that clock if it's set.
 - Items before the first fixed event, other than its lead-ins, begin at launch, however far off that event is.
 - A schedule that begins with times of day starts on the earliest of yesterday, today and tomorrow for which it isn't over. It counts as over after those first times, unless an exact time follows them within 12 hours. A launch partway through reports the hours that it missed as dropped or skipped, and plays the current hour from its top.
-- A time of day has to come within 12 hours after the time before it. One that the clocks skip is refused, and one that they repeat means the first after the time before it, whenever the program is launched.
+- A time of day has to come within 12 hours after the time before it. One that the clocks repeat means the first after the time before it, whenever the program is launched.
+- When the clocks go forward, order is judged as the times are written, so London's `02:00` and then `01:30` are refused. Of the items that are lost with an event, the optional ones are logged last, in their stated order. A lead-in to a lost event leads in to the next.
 - A name has at most 255 bytes, and no `*`, space or control character.
 - A command that the player refuses isn't tried again for that item. An item whose fade is refused plays on, even if a signal comes later. A refused load or start is a fault, even for a probe.
 - The first signal fades filler at once, and any other item as soon as rule 18 allows. That's so even if it should be about to end, since it may run over. If it does end during the fade, the run still waits for the player's answer.

@@ -54,6 +54,10 @@ When fixed events are close together, such as an ident and the news, the items b
 
 The event itself is still started, skipped or called `LATE` by its written window. So when nothing could prevent its lateness, **the earlier event wins**, even if that loses the news. To make it give way, write it a narrow window.
 
+### When the clocks go forward
+
+A time that the clocks skip is read as if they hadn't changed yet, so London's 01:00 means 02:00 BST. That isn't a fault. But if it then isn't before the next fixed event whose time does exist, **the event is lost,** along with the items between it and the following fixed event. So is one with a time such as `+3h`, if the change brings a later time of day up to it. Each lost item is logged at launch as skipped, which is a fault, or as dropped if it's optional. The rest plays as if those lines weren't there. A schedule whose times are out of order is still refused.
+
 ### Filler
 
 Filler plays only while the next item is a fixed event or lead-in that isn't due, and never while the schedule's first item is still waiting. Fillers take turns in the order of their lines, round and round, from one gap to the next. One is started only if it would get 5s on the air before its fade has to be entered, with what follows loaded by then. That fade is timed as a shortenable item's is, but is sent even if the filler should be about to end by itself.
@@ -146,6 +150,7 @@ How a whole night turns out depends on the player, so that's tested too, on gene
 - With a steady player, the news or the optional item that an overrunning item is faded for isn't lost during that fade. However slowly such a player fades, no probe after the first makes anything late.
 - With a steady, measured player, the same items play at the same times with filler as without, even when everything runs over. With no overruns, `leads-in` changes neither what plays, nor for how long, nor when a fixed event starts.
 - With the default delays, no jitter and no overruns, a schedule with filler has no dead air of 10s. Rule 15 in NOTES.md has two exceptions.
+- When the clocks go forward, a schedule is refused only if its times are out of order. Its lost items are reported, and the rest of the log is what it would be without them.
 - A player that refuses, ends and cuts items while the clock is being set checks the keys that it gets, also after winding down, and that each item has a line in the log.
 
 The scripts in test/ rehearse a month, with and without filler, and use a real pseudo-terminal, once with an independently written player. They also try Ctrl-C at a terminal, a signal to a suspended run, and a log that's stalled or on a full disk.

@@ -3,7 +3,7 @@ fn in_london(launch: Str, words: Str) -> Text {
   london = zone.parse_posix("GMT0BST,M3.5.0/1,M10.5.0") else panic("a valid rule")
   times = words.words().map(word => parse(word) else panic("a valid time"))
   moments = resolve(times, 5m, time.parse("{launch}:00Z") else panic("a valid launch"), london)
-  moments.map(moment => zone.format("%d/%R", moment)).join(" ")
+  moments.map(due => due.map(moment => zone.format("%d/%R", moment)) else "lost").join(" ")
 }
 
 test in_london {
@@ -25,10 +25,36 @@ test in_london {
   "2027-01-08T09:00", ""                                     => ""
 }
 
+test "a time that the clocks skip is read by the old clock, and lost if the next is no later" {
+  (words, moments) = each(
+    ("00:00 01:00", "28/00:00 28/01:00"),
+    ("00:00 01:00 02:00", "28/00:00 lost 28/01:00"),
+    ("01:00 01:15 01:30 02:15", "28/01:00 lost lost 28/01:15"),
+    ("01:30 2027-03-28T01:15:00Z", "lost 28/01:15"),
+    ("2027-03-28T01:10:00Z 01:20 01:30", "28/01:10 28/01:20 28/01:30"),
+    ("+3h45m 02:30", "lost 28/01:30"),
+  )
+
+  expect in_london("2027-03-27T22:00", words) == moments
+}
+
+test "a time that the clocks skipped late yesterday isn't taken for today's" {
+  nuuk = zone.parse_posix("<-02>2<-01>,M3.5.0/-1,M10.5.0/0") else panic("a valid rule")
+  launch = time.parse("2027-03-28T22:00:00-01:00") else panic("a valid launch")
+  expect resolve([parse("23:30") else panic("a valid time")], 5m, launch, nuuk)
+    == [some(launch + 90m)]
+}
+
 test "times that can't be meant are refused" {
-  expect in_london("2027-03-27T22:00", "00:00 01:00 02:00") fails BadTime {
+  across_the_change = each("02:00 01:30", "01:30 2027-03-28T00:45:00Z", "+4h +3h30m")
+  expect in_london("2027-03-27T22:00", across_the_change) fails BadTime {
     index: 1,
-    problem: :skipped,
+    problem: :out_of_order,
+  }
+
+  expect in_london("2027-03-27T22:00", "2027-03-28T01:10:00Z 01:30 02:05") fails BadTime {
+    index: 2,
+    problem: :too_far_on,
   }
 
   expect in_london("2027-01-08T22:00", each("03:00 02:00", "02:00 02:00")) fails BadTime {
@@ -69,5 +95,5 @@ test "a night's times are the same whenever it's launched, however each is writt
   }
 
   launch = moments[moments.size - 1] - 1m * before_last
-  expect resolve(times, 5m, launch, Zone.new_utc()) == moments
+  expect resolve(times, 5m, launch, Zone.new_utc()) == moments.map(moment => some(moment))
 }

@@ -5,7 +5,10 @@ const launch = Moment.epoch()
 // The first item went on the air at launch, and the second is loaded. The player typically takes 2
 // s to load, 1 s to start and 4 s to fade. The slow delays are 2.52, 1.27 and 5.02 s.
 fn playing(text: Str) -> Studio {
-  var studio = Studio { waiting: schedule.parse(text.replace(";", "\n"), launch, Zone.new_utc()) }
+  var studio = Studio {
+    waiting: schedule.parse(text.replace(";", "\n"), launch, Zone.new_utc()).items,
+  }
+
   studio.delays.learn(:load, 2s)
   studio.delays.learn(:start, 1s)
   studio.delays.learn(:fade, 4s)

@@ -16,6 +16,7 @@ pub type Event =
   | cut(OnAir)
   | dropped(Item)
   | skipped(Item)
+  | lost_to_clocks(Item)
   | player_lost
   | unanswered(Sent)
   | stopping
@@ -34,6 +35,7 @@ pub fn Entry.is_fault(self) -> Bool {
     :refused(sent) => sent.command is not :fade(_)  // The item may have ended during its fade.
     :cut(_) | :player_lost | :unanswered(_) => true
     :skipped(item) | :abandoned(item) => item.role is not :probe
+    :lost_to_clocks(item) => item.role is not :optional(_)
   }
 }
 
@@ -65,6 +67,10 @@ fn Entry.columns(self, local: Zone) -> (Text, Text, Text) {
     :cut(played) => ("cut", played.item.name, @against(played.expected_end(), local))
     :dropped(item) => ("dropped", item.name, why_left_out(item, local))
     :skipped(item) => ("skipped", item.name, why_left_out(item, local))
+    :lost_to_clocks(item) => {
+      what = if item.role is :optional(_) { "dropped" } else { "skipped" }
+      (what, item.name, "no time for it, as the clocks go forward")
+    }
     :player_lost => ("lost", "the player", "it has ended, hung or been stopped")
     :unanswered(sent) => ("no reply", sent.command.line(), "planned {clock(sent.planned, local)}")
     :stopping => ("stopping", "after this item", "a second signal cuts it off")
@@ -158,6 +164,7 @@ fn Tally.fall_silent(edit self, item: Item, time: Moment) {
 fn Tally.count(edit self, entry: Entry) {
   if entry.is_fault() { @faults += 1 }
   if entry.event is :dropped(_) { @dropped += 1 }
+  if entry.event is :lost_to_clocks(item) and item.role is :optional(_) { @dropped += 1 }
   :confirmed(sent) = entry.event else return
   if sent.item.role is :probe | :filler { return }
   match sent.command.verb() {

@@ -31,12 +31,18 @@ type Shift {
 }
 
 // Prints the log from a task of its own, so that a reader who stalls or leaves can't hold up a key.
-pub fn run(take operating: Operator, take player: PlayerTerminal, local: Zone) -> Tally {
+pub fn run(
+  take operating: Operator,
+  take player: PlayerTerminal,
+  opening: [Entry],
+  local: Zone,
+) -> Tally {
   var shift = Shift { operating, player, clock: StationClock.new() }
   (_, (tally, lost)) = sockets.receive_signals([:int, :term, :hup], signals => {
     queue.Queue<Entry>.new(system.no_limit).with_handle(
       entries => tasks.race(
         () => {
+          for entry in opening { _ = queue.put(entries, entry) }
           shift.work(signals, entry => { _ = queue.put(entries, entry) })
           queue.close(entries)
           shift.wait_for_log(signals)

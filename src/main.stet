@@ -4,12 +4,12 @@ import io
 import system
 import time
 import zone { Zone }
-import ./journal { Tally }
+import ./journal { Entry, Tally }
 import ./live
 import ./operator { Operator }
 import ./player_terminal { PlayerTerminal }
 import ./rehearsal
-import ./schedule
+import ./schedule { Schedule }
 import ./stand_in { Habits }
 import ./stand_in_console
 
@@ -32,13 +32,14 @@ Drive is cli.Cli { player as "--player PROGRAM" }
 
 type Failure = cannot_begin(Text) | broke_off(Text)
 
-data Night { launch: Moment, local: Zone, operating: Operator }
+// The log begins with `opening`.
+data Night { launch: Moment, local: Zone, operating: Operator, opening: List<Entry> }
 
 fn prepare(file: cli.File) -> Night {
   launch = Clock.now()
   local = zone.local(system.time_zone()) catch e { fail Failure.cannot_begin("{e}") }
   text = io.read_text(file.path()) catch e { fail Failure.cannot_begin("{e}") }
-  items = schedule.parse(text, launch, local) catch e {
+  Schedule { items, lost } = schedule.parse(text, launch, local) catch e {
     fail Failure.cannot_begin("{file.text()}:{e.number}: {e.problem}")
   }
 
@@ -46,7 +47,12 @@ fn prepare(file: cli.File) -> Night {
     fail Failure.cannot_begin("{file.text()} has no items")
   }
 
-  Night { launch, local, operating: Operator.new(schedule.with_probes(items, probes, launch)) }
+  Night {
+    launch,
+    local,
+    operating: Operator.new(schedule.with_probes(items, probes, launch)),
+    opening: lost.map(item => Entry { time: launch, event: :lost_to_clocks(item) }),
+  }
 }
 
 fn stand_in_command(habits: Habits) -> Command {
@@ -65,12 +71,14 @@ fn run(take night: Night, command: Command) -> Tally {
     fail Failure.cannot_begin("can't operate the player: {e.reason}")
   }
 
-  live.run(take night.operating, player, night.local) catch e { fail lost_log(e.cause) }
+  live.run(take night.operating, player, night.opening, night.local) catch e {
+    fail lost_log(e.cause)
+  }
 }
 
 fn rehearse(take night: Night, habits: Habits) -> Tally {
   var tally = Tally.new(), log = "{journal.heading(night.launch, night.local)}\n"
-  for entry in rehearsal.run(take night.operating, habits, night.launch) {
+  for entry in night.opening + rehearsal.run(take night.operating, habits, night.launch) {
     log.add(tally.record(entry, night.local))
   }
 

@@ -685,7 +685,17 @@ test "times that are out of order are refused, though the clocks go forward" (
   var slots = short.slots()
   slots.swap(Int(one) % slots.size, Int(other) % slots.size)
   night = short.rehearse(slots.map(slot => slot.lines(slot.written())).join(""))
-  expect (night.exit_code == 2) == (slots != short.slots())
+  var is_in_order = true
+  for index, slot in slots {
+    if not slots[..index].all(earlier => short.is_in_order(earlier, slot)) { is_in_order = false }
+  }
+
+  expect (night.exit_code == 2) == not is_in_order
+}
+
+// The change can also bring a time of day ahead of one that counts from launch.
+fn ShortNight.is_in_order(self, first: Slot, second: Slot) -> Bool {
+  first.quarters < second.quarters or (second.counts_from_launch and @due(first) <= @due(second))
 }
 
 // The log, without its heading and its summary.

@@ -7,7 +7,9 @@ const launch = Moment.epoch()
 type Desk { operator: Operator, log: List<Text> = [] }
 
 fn Desk.new(text: Str) -> Desk {
-  Desk { operator: Operator.new(schedule.parse(text.replace(";", "\n"), launch, Zone.new_utc())) }
+  Desk {
+    operator: Operator.new(schedule.parse(text.replace(";", "\n"), launch, Zone.new_utc()).items),
+  }
 }
 
 // Has the player say `line`, and returns the keys that follow. A ^ erases the line.

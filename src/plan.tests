@@ -12,7 +12,7 @@ fn learned() -> Delays {
 }
 
 fn items(text: Str) -> List<Item> {
-  schedule.parse(text.replace(";", "\n"), launch, Zone.new_utc())
+  schedule.parse(text.replace(";", "\n"), launch, Zone.new_utc()).items
 }
 
 fn kept_names(text: Str) -> Text {

@@ -330,7 +330,7 @@ fn run_with_slip(items: [Item], habits: Habits, slow_line: Str, slip: Duration) 
 }
 
 fn outcome(text: Str, habits: Habits, probes: Size = 0) -> Text {
-  items = schedule.parse(text.replace(";", "\n"), launch, Zone.new_utc())
+  items = schedule.parse(text.replace(";", "\n"), launch, Zone.new_utc()).items
   operating = Operator.new(schedule.with_probes(items, probes, launch))
   outcomes = run(operating, habits, launch).filter_map(entry => {
     line = entry.line(Zone.new_utc())
@@ -386,7 +386,11 @@ const steady = Habits { jitter: 0 }
 const spare = 585ms
 
 fn probed(text: Str) -> List<Item> {
-  schedule.with_probes(schedule.parse(text.replace(";", "\n"), launch, Zone.new_utc()), 3, launch)
+  schedule.with_probes(
+    schedule.parse(text.replace(";", "\n"), launch, Zone.new_utc()).items,
+    3,
+    launch,
+  )
 }
 
 // What gave way, and how late the news was, if the fade of the bed took `slip` longer than usual.

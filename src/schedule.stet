@@ -42,9 +42,15 @@ pub fn with_probes(items: [Item], count: Size, launch: Moment) -> List<Item> {
 
 pub data BadLine { number: Int, problem: Text }
 
+pub data Schedule {
+  // The running order, and then the fillers.
+  items: List<Item>,
+  // What there's no time for tonight, because the clocks go forward.
+  lost: List<Item>,
+}
+
 // Reads lines such as "news 3m at 02:00 window 2s" and "song 3m20s optional 1 shorten-to 1m".
-// The fillers come after the running order.
-pub fn parse(text: Str, launch: Moment, local: Zone) -> List<Item> {
+pub fn parse(text: Str, launch: Moment, local: Zone) -> Schedule {
   var lines = List<Line>(), fillers = List<Line>()
   for index, line in text.trim_prefix("\u{feff}").lines() {
     words = line.words().list()
@@ -55,10 +61,10 @@ pub fn parse(text: Str, launch: Moment, local: Zone) -> List<Item> {
   }
 
   check_lead_ins(lines)
-  fix_times(edit lines, launch, local)
+  lost = fix_times(edit lines, launch, local)
   check_end(lines, launch)
   for filler in fillers { check_end([filler], launch) }
-  (lines + fillers).map(line => line.item)
+  Schedule { items: (lines + fillers).map(line => line.item), lost }
 }
 
 // A fixed event's item gets its role once all the times have been read.
@@ -144,8 +150,10 @@ fn check_lead_ins(lines: [Line]) {
   }
 }
 
-fn fix_times(edit lines: [Line], launch: Moment, local: Zone) {
-  last = lines.find_last_where(line => line.at is not none) else return
+// Takes out each event that's lost to the clocks, with the items up to the next event, and returns
+// them.
+fn fix_times(edit lines: List<Line>, launch: Moment, local: Zone) -> List<Item> {
+  last = lines.find_last_where(line => line.at is not none) else return []
   var tail = lines[last].window
   for line in lines[last..] { tail += line.item.length }
 
@@ -154,12 +162,28 @@ fn fix_times(edit lines: [Line], launch: Moment, local: Zone) {
     fail BadLine { number, problem: e.problem.message }
   }
 
-  var next = 0
+  var kept = List<Line>(), lost_hours = List<List<Item>>(), next = 0, is_lost = false
   for edit line in lines {
-    if line.at is none { continue }
-    line.item.role = :fixed(Window { at: moments[next], closes: moments[next] + line.window })
-    next += 1
+    if line.at is not none {
+      match moments[next] {
+        some(at) => line.item.role = :fixed(Window { at, closes: at + line.window })
+        none => lost_hours.push([])
+      }
+
+      is_lost = moments[next] is none
+      next += 1
+    }
+
+    if is_lost { lost_hours[lost_hours.size - 1].push(line.item) } else { kept.push(line) }
   }
+
+  lines = kept
+  lost_hours.flat_map(with_drops_last)
+}
+
+// Puts the optional items after the others, in the order in which they're dropped.
+fn with_drops_last(items: [Item]) -> List<Item> {
+  items.sorted_by(item => if item.role is :optional(order) { (true, order) } else { (false, 0) })
 }
 
 // Sums of times are clamped, so an item that ended beyond the calendar would never be over.

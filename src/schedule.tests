@@ -1,6 +1,6 @@
 const midnight = Moment.epoch()
 
-fn read_items(text: Str) -> List<Item> { parse(text, midnight, Zone.new_utc()) }
+fn read_items(text: Str) -> List<Item> { parse(text, midnight, Zone.new_utc()).items }
 
 fn problem_with(text: Str) -> Text {
   _ = read_items(text) catch e { return "{e.number}: {e.problem}" }
