@@ -3,6 +3,7 @@ import exec { Script, ScriptStep }
 import sim
 import tasks
 import server/scenarios { CommandResult, HostProcess, move_clock, run_command, start_command, wait }
+import ./protocol { Reply }
 import ./stand_in { StandIn }
 
 with scenarios
@@ -384,16 +385,38 @@ test "any two signals that come together are one request, and a later one still 
 
 const ambient = "ambient 9m shorten-to 2s\n"
 
+// How a player differs from the stand-in.
+data Quirks {
+  // It refuses this command, the first `refusals` times that it gets it.
+  refuses: Text = "",
+  refusals: Int = 1,
+  // It prints this after each refusal, and `prompt` before each reply.
+  reason: List<u8> = [],
+  prompt: List<u8> = [],
+}
+
+fn Quirks.say(self, reply: Reply) {
+  end = if reply is :refused { concat([" ", @reason, "\n"]) } else { concat(["\n"]) }
+  io.write_stdout(concat([@prompt, reply.line(), end])) catch _ {
+    panic("the operator is listening")
+  }
+}
+
 // A simulated terminal has no line editor, so this stand-in does that job too.
-fn steady_stand_in() -> u8 {
-  var player = StandIn.new(Habits { jitter: 0 }), line = List<u8>()
-  Console.print("* ready")
+fn steady_stand_in(quirks: Quirks = Quirks {}) -> u8 {
+  var player = StandIn.new(Habits { jitter: 0 }), line = List<u8>(), refusals = quirks.refusals
+  quirks.say(:ready)
   loop {
-    while player.next_reply(Clock.monotonic()) is some(reply) { Console.print(reply.line()) }
+    while player.next_reply(Clock.monotonic()) is some(reply) { quirks.say(reply) }
 
     limit = player.next_event().map(due => due - Clock.monotonic()) else forever
     match tasks.limit_waits(limit, () => Stdin.read(4096)) {
       :ok(keys) => for key in keys {
+        if key == '\r' and line == quirks.refuses.bytes and refusals > 0 {
+          refusals -= 1
+          line.clear()
+        }
+
         if key == '\r' { player.enter(line.utf8_lossy(), Clock.monotonic()) }
         if key is '\r' | 0x15 { line.clear() } else { line.push(key) }
       }
@@ -705,3 +728,34 @@ fn entries_of(night: CommandResult) -> List<Text> {
 }
 
 fn what_and_name(line: Str) -> Text { line.words().list()[1..3].join(" ") }
+
+// Runs a whole night against a steady player.
+fn drive_with(quirks: Quirks, text: Str) -> CommandResult {
+  var night = CommandResult {}
+  scenarios.run(
+    main,
+    autostart: false,
+    files: [("night", text)],
+    other_programs: _ => steady_stand_in(quirks),
+    () => {
+      sim.set_max_delay(0ms)
+      process = start_command("drive night --player player")
+      exit_code = process.wait_for_exit(5m) else panic("the night is shorter")
+      night = CommandResult { exit_code, stdout: process.stdout() }
+    },
+  )
+
+  night
+}
+
+const refused_song = "talk 2s\nsong 2s\nnews 2s at +20s"
+
+test "a refusal is heard though its reason isn't UTF-8, or is very long" {
+  e_acute: List<u8> = [0xe9]
+  reason = each(concat(["cannot open caf", e_acute, ".mp3"]), "x".repeat(9000).into_bytes())
+  night = drive_with(Quirks { refuses: "load song 2s", reason }, refused_song)
+  expect night.exit_code == 1 and night.stdout.contains("REFUSED   load song 2s")
+  expect night.stdout.contains(
+    "\n2 started, 0 shortened, 0 dropped, 1 fault. Least punctual fixed start: +0.000s."
+  )
+}
