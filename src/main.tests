@@ -759,3 +759,24 @@ test "a refusal is heard though its reason isn't UTF-8, or is very long" {
     "\n2 started, 0 shortened, 0 dropped, 1 fault. Least punctual fixed start: +0.000s."
   )
 }
+
+data Noise { bytes: List<u8>, repeats: Repeats }
+type Repeats = Int where 1 <= it <= 5000
+
+// It has any bytes but those that would begin a reply or end its line.
+fn noise_of(parts: [Noise]) -> List<u8> {
+  parts
+    .flat_map(part => List.filled(part.repeats, part.bytes).flat_map(bytes => bytes))
+    .filter(byte => byte is not '*' | '\n')
+}
+
+test "a night is the same whatever bytes follow a refusal, or come before a reply on its line" (
+  reason: [Noise; 2],
+  before: [Noise; 2],
+  has_star: Bool,
+) {
+  plain = Quirks { refuses: "load song 2s" }
+  prompt = concat([if has_star { "* refused " } else { "" }, noise_of(before)])
+  expect drive_with(Quirks { ..plain, reason: noise_of(reason), prompt }, refused_song)
+    == drive_with(plain, refused_song)
+}
