@@ -72,7 +72,7 @@ Several lead-ins may come in a row, and the next line of the running order has t
 
 ## Another player
 
-`tmp/main drive SCHEDULE --player PROGRAM` operates any program that leaves its terminal in line mode and answers as `tmp/main stand-in` does. A reply runs from the last `*` on a line to the line's end, so it may follow a prompt, and `* refused` may be followed by a space and a reason. `refused` isn't a reply when its `*` directly follows another `*`, as in `*** refused connection`. Other lines are ignored, but the player mustn't print one that ends like a reply.
+`tmp/main drive SCHEDULE --player PROGRAM` operates any program that leaves its terminal in line mode and answers as `tmp/main stand-in` does. A reply runs from the last `*` on a line to the line's end, so it may follow a prompt, and `* refused` may be followed by a space and a reason, of any length and in any encoding. `refused` isn't a reply when its `*` directly follows another `*`, as in `*** refused connection`. Other lines are ignored, but the player mustn't print one that ends like a reply.
 
 A refusal doesn't name its item, so that rule can be wrong both ways. A warning such as `net: * refused connection` is taken for a refusal, and during a start that can cut a protected item. A real refusal straight after a prompt or a meter that ends in `*` is missed, and the player is then given up as hung.
 
@@ -151,6 +151,7 @@ How a whole night turns out depends on the player, so that's tested too, on gene
 - With a steady, measured player, the same items play at the same times with filler as without, even when everything runs over. With no overruns, `leads-in` changes neither what plays, nor for how long, nor when a fixed event starts.
 - With the default delays, no jitter and no overruns, a schedule with filler has no dead air of 10s. Rule 15 in NOTES.md has two exceptions.
 - When the clocks go forward, a schedule is refused only if its times are out of order. Its lost items are reported, and the rest of the log is what it would be without them.
+- The log is the same whatever a refusal's reason is, and whatever comes before a reply on its line, apart from stars.
 - A player that refuses, ends and cuts items while the clock is being set checks the keys that it gets, also after winding down, and that each item has a line in the log.
 
 The scripts in test/ rehearse a month, with and without filler, and use a real pseudo-terminal, once with an independently written player. They also try Ctrl-C at a terminal, a signal to a suspended run, and a log that's stalled or on a full disk.

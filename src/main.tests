@@ -760,7 +760,9 @@ test "a refusal is heard though its reason isn't UTF-8, or is very long" {
   )
 }
 
-data Noise { bytes: List<u8>, repeats: Repeats }
+// Megabytes would take long enough to print to show in the log. test/own_player.py tries those.
+data Noise { bytes: Motif, repeats: Repeats }
+type Motif = List<u8> where it.size <= 4
 type Repeats = Int where 1 <= it <= 5000
 
 // It has any bytes but those that would begin a reply or end its line.

@@ -89,16 +89,8 @@ pub fn PlayerTerminal.next_reply(edit self) -> Reply? {
     if reply is not none { return reply }
   }
 
-  // A meter that's redrawn in place never ends its line, and only the end of a line can be a reply.
-  // A row of stars isn't cut down to one, which could turn a warning into a refusal.
-  excess = @unread.size - chunk_bytes
-  if excess > 0 {
-    @unread.remove_range(
-      0,
-      if @unread[excess - 1..].starts_with("**") { excess - 1 } else { excess },
-    )
-  }
-
+  // A meter that's redrawn in place never ends its line.
+  if @unread.size > chunk_bytes { @unread = protocol.abridge(@unread) }
   none
 }
 

@@ -69,14 +69,33 @@ pub fn Reply.line(self) -> Text {
 // Returns none for anything else that a player prints.
 pub fn parse_reply(line: [u8]) -> Reply? {
   star = try line.find_last('*')
-  text = try line[star + 1..].utf8()
-  match text.words().list() {
-    ["ready"] => :ready
+  match deciding_words(line[star + 1..]).map(word => word.utf8()) {
+    [some("ready")] => :ready
     // A refusal names no item, so only its single star tells it from "*** refused connection".
-    ["refused", ..] => if line[..star].ends_with("*") { none } else { :refused }
-    ["ended", name] => :ended(try Name.of(name))
-    ["cut", name] => :cut(try Name.of(name))
-    [past, name] => :done(try Verb.all.first_where(verb => verb.past == past), try Name.of(name))
+    [some("refused"), ..] => if line[..star].ends_with("*") { none } else { :refused }
+    [some("ended"), some(name)] => :ended(try Name.of(name))
+    [some("cut"), some(name)] => :cut(try Name.of(name))
+    [some(past), some(name)] =>
+      :done(try Verb.all.first_where(verb => verb.past == past), try Name.of(name))
     else => none
   }
+}
+
+// Returns a short line that gives the same reply as this unfinished one, however it goes on.
+pub fn abridge(line: [u8]) -> List<u8> {
+  star = line.find_last('*') else return []
+  var short = copy line[max(star - 1, 0)..=star]
+  for word in deciding_words(line[star + 1..]) {
+    short.push(' ')
+    short.extend(word)
+  }
+
+  if line[line.size - 1].is_space() { short.push(' ') }
+  short
+}
+
+// Enough of the text after a star to tell if it has a third word, or one that's too long for a
+// name.
+fn deciding_words(text: [u8]) -> List<[u8]> {
+  text.words().list().first_items(3).map(word => word.first_items(max_name_bytes + 1))
 }

@@ -13,6 +13,33 @@ test "a row of stars begins any reply but a refusal" (reply: Reply, before: Text
   expect parse_reply("{row} {reply.line()}") == reply
 }
 
+type Piece = reply(Reply) | bytes(List<u8>) | row(u8, Length) | blanks(Length) | star | ended
+type Length = Int where 0 <= it <= 2000
+
+fn Piece.printed(self) -> List<u8> {
+  match self {
+    :reply(reply) => reply.line().into_bytes()
+    :bytes(bytes) => bytes
+    :row(byte, length) => List.filled(length, byte)
+    :blanks(length) => " ".repeat(length).into_bytes()
+    :star => concat(["*"])
+    :ended => concat(["* ended "])
+  }
+}
+
+test "a line gives the same reply wherever it's abridged" (pieces: List<Piece>, rest: Length) {
+  line = pieces.flat_map(piece => piece.printed())
+  split = max(line.size - rest, 0)
+  short = abridge(line[..split])
+  expect short.size < 1000 and parse_reply(concat([short, line[split..]])) == parse_reply(line)
+}
+
+test "abridging keeps the longest name, and doesn't make a name of a longer word" {
+  name = "x".repeat(255)
+  expect parse_reply(abridge("* ended {name}"))?.line() == "* ended {name}"
+  expect parse_reply(abridge("* ended {name}{each("x", " x")}")) is none
+}
+
 test "no command holds a key that a terminal would act on" (command: Command) {
   expect command.line().bytes.all(byte => byte >= ' ' and byte != 127)
 }

@@ -30,6 +30,10 @@ for line in sys.stdin:
     time.sleep(0.8 if verb == "start" else 0.05)
     with open("heard", "a") as heard:
         print(json.dumps([line.strip(), time.time()]), file=heard)
+    if name == "missing":
+        sys.stdout.buffer.write(b"* refused " + b"cannot open caf\xe9.mp3 " * 250_000 + b"\n")
+        sys.stdout.flush()
+        continue
     say({"load": "loaded", "start": "started", "fade": "faded"}[verb] + " " + name)
     if name == "crash":
         subprocess.Popen(["sleep", "30"], start_new_session=True)
@@ -81,6 +85,12 @@ def a_crash_is_noticed_though_a_helper_keeps_the_terminal_open():
     assert run.returncode == 1 and "loaded    crash" in log and "LOST      the player" in log, log
 
 
+def a_refusal_is_heard_with_megabytes_of_latin_1_for_its_reason():
+    run = drive("missing 1s\nsong 1s\n")
+    log = run.communicate(timeout=50)[0]
+    assert "REFUSED   load missing" in log and "\n1 started, 0 shortened, 0 dropped, 1 fault." in log, log
+
+
 def a_player_with_no_line_editor_is_refused():
     assert drive("talk 1s\n", RAW="1").wait(timeout=60) == 2 and heard() == []
 
@@ -88,4 +98,5 @@ def a_player_with_no_line_editor_is_refused():
 a_missed_start_is_erased_and_the_next_is_on_time()
 a_signal_lets_a_protected_item_finish()
 a_crash_is_noticed_though_a_helper_keeps_the_terminal_open()
+a_refusal_is_heard_with_megabytes_of_latin_1_for_its_reason()
 a_player_with_no_line_editor_is_refused()
