@@ -782,3 +782,33 @@ test "a night is the same whatever bytes follow a refusal, or come before a repl
   expect drive_with(Quirks { ..plain, reason: noise_of(reason), prompt }, refused_song)
     == drive_with(plain, refused_song)
 }
+
+// The answers to the news's loads, and what went on and off the air, with their times after 09:00.
+fn course_of(night: CommandResult) -> Text {
+  parts = entries_of(night).filter_map(line => {
+    [time, what, name, ..] = line.words().list() else panic("each line has a subject")
+    matters =
+      what is "refused" | "REFUSED" | "started" | "faded" or (what, name) == ("loaded", "news")
+    if matters and name != "(silence)" { "{what} {name} {time[4..10]}" } else { none }
+  })
+
+  parts.join(", ")
+}
+
+test "a bulletin that isn't ready keeps its place, and is loaded again a minute before its time" {
+  night =
+    drive_with(Quirks { refuses: "load news 3s" }, "bed 9m shorten-to 2s\nnews 3s at +90s\nshow 3s")
+  expect course_of(night)
+    == "started bed 0:09.3, refused load 0:09.3, loaded news 0:30.9, faded bed 1:29.2, "
+      + "started news 1:30.0, started show 1:33.3"
+  expect night.exit_code == 0
+    and night.stdout.contains("\n3 started, 1 shortened, 0 dropped, 0 faults.")
+}
+
+test "a bulletin that's refused again a minute before its time is lost, and the show follows" {
+  night = drive_with(Quirks { refuses: "load news 3s", refusals: 99 }, "news 3s at +90s\nshow 3s")
+  expect course_of(night).starts_with("refused load 0:0") and course_of(night).count(",") == 2
+  expect course_of(night).ends_with("REFUSED load 0:30.0, started show 0:31.2")
+  expect night.exit_code == 1
+    and night.stdout.contains("\n1 started, 0 shortened, 0 dropped, 1 fault.")
+}
