@@ -513,6 +513,13 @@ pub fn Operator.hear(edit self, reply: Reply, now: Moment) -> Event? {
     else => @studio.waiting == found.waiting
   }
 
+  // No reply lets what follows a fixed event move up more than a minute before that event's time.
+  claim every index, item in found.waiting {
+    if item.role is :fixed(window) and now < window.at - 1m {
+      @studio.waiting.size >= found.waiting.size - index
+    }
+  }
+
   // A filler that has started goes to the back. One that won't load or start is left out, and so
   // are all of them once the player won't fade what's playing.
   claim match result {

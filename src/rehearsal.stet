@@ -6,7 +6,7 @@ import ./stand_in { Habits, StandIn }
 const erase_key: u8 = 0x15
 
 pub fn run(take operating: Operator, habits: Habits, launch: Moment) -> List<Entry> {
-  run_with_mishaps(operating, habits, launch, _ => :stall(0s))
+  run_with_mishaps(operating, habits, launch, (_, _) => :stall(0s))
 }
 
 // The player takes longer than usual over a line, or refuses it.
@@ -16,7 +16,7 @@ fn run_with_mishaps(
   take operating: Operator,
   habits: Habits,
   launch: Moment,
-  mishap: fn(Str) -> Mishap,
+  mishap: fn(Str, Moment) -> Mishap,
 ) -> List<Entry> {
   origin = MonotonicTime.distant_past()
   var player = StandIn.new(habits), line = List<u8>(), log = List<Entry>(), elapsed = 0s
@@ -33,7 +33,7 @@ fn run_with_mishaps(
     for key in step.keys.bytes(erase_key) {
       if key == '\r' {
         command = line.utf8_lossy()
-        match mishap(command) {
+        match mishap(command, time) {
           :stall(extra) => player.enter(command, origin + elapsed + extra)
           :refusal => player.enter("", origin + elapsed)
         }

@@ -324,7 +324,7 @@ test "after a slow fade, no optional item plays at the cost of a fault or of mor
 
 // The player takes `slip` longer than usual over the command whose verb and name are `slow_line`.
 fn run_with_slip(items: [Item], habits: Habits, slow_line: Str, slip: Duration) -> List<Entry> {
-  run_with_mishaps(Operator.new(items), habits, launch, line => {
+  run_with_mishaps(Operator.new(items), habits, launch, (line, _) => {
     :stall(if line.words().list().first_items(2).join(" ") == slow_line { slip } else { 0s })
   })
 }
@@ -745,7 +745,7 @@ fn with_lead_ins(text: Str, lead_ins: Str) -> Text { text.replace("; news", "; {
 // What was heard after the top of the hour, and what gave way, in seconds after launch.
 // The player refuses any line that begins with `refused`.
 fn timeline(text: Str, habits: Habits = steady, refused: Str? = none) -> Text {
-  log = run_with_mishaps(Operator.new(probed(text)), habits, launch, line => {
+  log = run_with_mishaps(Operator.new(probed(text)), habits, launch, (line, _) => {
     if refused is some(prefix) and line.starts_with(prefix) { :refusal } else { :stall(0s) }
   })
 
@@ -1072,4 +1072,55 @@ test "however uneven the player, fillers take turns in spare time, and the other
   }
 
   expect waiting.is_empty()
+}
+
+// The player refuses to load an item whenever `is_missing` says so.
+fn run_without(items: [Item], habits: Habits, is_missing: fn(Item, Moment) -> Bool) -> List<Entry> {
+  run_with_mishaps(Operator.new(items), habits, launch, (line, now) => {
+    wanted = items.first_where(item => line.starts_with("load {item.name} "))
+    if wanted is some(item) and is_missing(item, now) { :refusal } else { :stall(0s) }
+  })
+}
+
+test "fixed events that are only ready a minute before their times change nothing that's played" (
+  gaps: List<Gap>,
+  beds: Beds?,
+  player: Player,
+  overrun: Tenths?,
+) {
+  habits = Habits { ..player.habits(), overrun: 37ms * (overrun else 0) }
+  items = gapped_night(gaps, habits) + (beds?.items() else [])
+  log = run_without(
+    items,
+    habits,
+    (item, now) => item.role is :fixed(window) and now < window.at - 1m,
+  )
+  usual = run(Operator.new(items), habits, launch)
+  expect starts(log) == starts(usual) and airings(log) == airings(usual)
+  expect log.count(entry => entry.is_fault()) == usual.count(entry => entry.is_fault())
+  for item in items {
+    expect log.count(
+      entry => entry.event is :refused(sent) and sent.command == :load(item.name, item.length)
+    ) <= 1
+  }
+}
+
+test "whichever loads are refused, nothing after a fixed event starts over a minute before its time" (
+  gaps: List<Gap>,
+  beds: Beds?,
+  player: Player,
+  missing: u8,
+) {
+  habits = Habits { ..player.habits(), jitter: 100 }
+  items = gapped_night(gaps, habits)
+  var loads = 0
+  log = run_without(items + (beds?.items() else []), habits, (_, _) => {
+    loads += 1
+    (missing >> (loads % 8)) % 2 == 1
+  })
+
+  for (item, time) in starts(log) {
+    before = items[..items.find(as_scheduled(item)) else 0]
+    expect before.filter_map(each => each.window()).all(window => time >= window.at - 1m)
+  }
 }
