@@ -23,6 +23,7 @@
 17. Until a signal comes, nothing is faded to end the night. Its last item plays whole.
 18. A signal never fades a protected item, and any other first gets its `shorten-to` time.
 19. A schedule that runs on other nights isn't refused because the clocks go forward, and each of its items still has a line in the log.
+20. A refused load never puts what follows a fixed event on the air more than a minute before that event's time.
 
 ## Other rules
 - A window is judged when Enter is pressed, by the delay that has been learned. A start that's confirmed after its window plays, is reported as `LATE`, and makes the run exit with 1.
@@ -42,7 +43,7 @@
 - Filler needs its 5s even before any fade has been measured, when the guessed fade takes more room. With `top 10s at +3s`, `news 10s at +24s window 1s` and `bed 1m filler`, there's no time for a probe, no filler starts, and there are 10.95s of dead air.
 - Filler doesn't cover a run of fixed events that are all lost, since each is due while it's being loaded. About a dozen in a row, such as one every 500ms with `window 200ms`, give 10s of dead air.
 - Nothing is faded to make room for filler, and a filler's fade gives no allowance. If a refused load or a change of the clock leaves no fixed event or lead-in to wait for, the filler on the air is faded as soon as the next item is loaded.
-- The schedule's first item stops holding back filler once it's started, dropped, skipped or refused. So a launch partway through the night may begin with filler. A schedule of nothing but filler is refused as having no items.
+- The schedule's first item stops holding back filler once it's started, dropped, skipped or refused for good. So a launch partway through the night may begin with filler. A schedule of nothing but filler is refused as having no items.
 - Each lead-in of a row waits for its own last moment, so what a slow player would have needed is spread between them. If the row isn't followed by a fixed event, its last line is the one that's refused.
 - Lead-ins don't wait if a later one of them is too long to play at all. With `ident 8s leads-in` and then `promo 5m leads-in` a minute before the news, the ident plays at once, the promo is skipped, and any filler comes after the ident.
 - The probes count as silence, and the silence before the night's first sound or after its last isn't dead air. An item that's cut has ended. Each stretch is rounded to a millisecond, so that the summary is the sum of the lines.
@@ -55,7 +56,8 @@
 - A time of day has to come within 12 hours after the time before it. One that the clocks repeat means the first after the time before it, whenever the program is launched.
 - When the clocks go forward, order is judged as the times are written, so London's `02:00` and then `01:30` are refused. Of the items that are lost with an event, the optional ones are logged last, in their stated order. A lead-in to a lost event leads in to the next.
 - A name has at most 255 bytes, and no `*`, space or control character.
-- A command that the player refuses isn't tried again for that item. An item whose fade is refused plays on, even if a signal comes later. A refused load or start is a fault, even for a probe.
+- Apart from a fixed event's early load, a command that the player refuses isn't tried again for that item, and a refused load or start is a fault, even for a probe. An item whose fade is refused plays on, even if a signal comes later.
+- A fixed event's refusal is judged by when it's heard, and one at exactly a minute before its time is final. A fade for the event waits for the second load, so a player that needs over a minute for the two makes it late.
 - The first signal fades filler at once, and any other item as soon as rule 18 allows. That's so even if it should be about to end, since it may run over. If it does end during the fade, the run still waits for the player's answer.
 - A start that had its Enter before the first signal can't be taken back. Its item goes on the air, and is then faded or left to finish like any other.
 - The run ends if the player exits, or leaves a command unanswered for a minute and the item on the air is a minute past its end. The player isn't restarted, and it dies if `ontime` is killed. Any process that it started is killed when it ends. With no command unanswered, an item that never ends is waited for until a second signal.

@@ -54,6 +54,10 @@ When fixed events are close together, such as an ident and the news, the items b
 
 The event itself is still started, skipped or called `LATE` by its written window. So when nothing could prevent its lateness, **the earlier event wins**, even if that loses the news. To make it give way, write it a narrow window.
 
+### A bulletin that isn't ready
+
+A fixed event is loaded as soon as it's next, which may be hours early. If the player refuses that more than a minute before the event's time, the event keeps its place. The refusal is logged in lower case, and isn't a fault. Everything before the event, filler included, plays and gives way as usual. The event isn't loaded again until **a minute before its time,** and if that works, it starts as usual. A refusal from then on is final and a fault, and what follows the event moves up.
+
 ### When the clocks go forward
 
 A time that the clocks skip is read as if they hadn't changed yet, so London's 01:00 means 02:00 BST. That isn't a fault. But if it then isn't before the next fixed event whose time does exist, **the event is lost,** along with the items between it and the following fixed event. So is one with a time such as `+3h`, if the change brings a later time of day up to it. Each lost item is logged at launch as skipped, which is a fault, or as dropped if it's optional. The rest plays as if those lines weren't there. A schedule whose times are out of order is still refused.
@@ -103,6 +107,7 @@ The *operator* is the part of `ontime` that chooses what to type. These rules ho
 **Fixed events**
 - It presses a fixed event's Enter only if a typical start would land between the event's time and the end of its window. It does so at the first chance, once the event is next and loaded, and the player is silent and idle. If all is ready sooner, and there's no time for filler, it asks to be woken for that Enter.
 - If the next item is a fixed event whose window has closed, it skips it and reports that. It never skips one that would typically still start inside its window.
+- No reply takes a fixed event off the waiting list more than a minute before its time, so what follows can't move up sooner. One whose load is refused before that minute isn't loaded again until then, and the operator asks to be woken for it, unless there's time for another filler first. That such a refusal isn't a fault is only tested.
 
 **What gives way**
 
@@ -152,6 +157,7 @@ How a whole night turns out depends on the player, so that's tested too, on gene
 - With the default delays, no jitter and no overruns, a schedule with filler has no dead air of 10s. Rule 15 in NOTES.md has two exceptions.
 - When the clocks go forward, a schedule is refused only if its times are out of order. Its lost items are reported, and the rest of the log is what it would be without them.
 - The log is the same whatever a refusal's reason is, and whatever comes before a reply on its line, apart from stars.
+- With a steady player, fixed events that can't be loaded until a minute before their times change nothing that's played.
 - A player that refuses, ends and cuts items while the clock is being set checks the keys that it gets, also after winding down, and that each item has a line in the log.
 
 The scripts in test/ rehearse a month, with and without filler, and use a real pseudo-terminal, once with an independently written player. They also try Ctrl-C at a terminal, a signal to a suspended run, and a log that's stalled or on a full disk.

@@ -14,6 +14,9 @@ const shortest_turn = 5s
 // A player that leaves a command unanswered for this long has hung.
 pub const patience = 1m
 
+// A fixed event that the player won't load sooner is loaded again this long before its time.
+const reload_lead = 1m
+
 pub data OnAir { item: Item, since: Moment }
 
 pub fn OnAir.expected_end(self) -> Moment { @since + @item.length }
@@ -28,6 +31,11 @@ pub data Sent {
   makes_room_for: List<Int> = [],
 }
 
+// Whether the command is sent again, if it's refused at this time.
+pub fn Sent.gets_another_try(self, refused: Moment) -> Bool {
+  @command is :load(_, _) and @item.role is :fixed(window) and refused < window.at - reload_lead
+}
+
 pub data Studio {
   waiting: List<Item>,
   // The fillers that may still be played, in the order of their turns.
@@ -38,6 +46,8 @@ pub data Studio {
   on_air: OnAir? = none,
   // The latest load that the player confirmed, until that item is started.
   cued: Command? = none,
+  // The latest fixed event whose load was refused in time for another try.
+  unready: Item? = none,
   // Only one command is out at a time, so that each reply measures one delay.
   unanswered: Sent? = none,
   // The night has been called off, so the air is to be cleared as soon as that's permitted.
@@ -104,6 +114,14 @@ pub spec fn Studio.awaits_its_time(self) -> Bool {
   @waiting.first() is some(next) and (next.role is :fixed(_) or next.leads_in)
 }
 
+// Whether the next item's load was refused, and it's too soon to try again.
+pub spec fn Studio.awaits_reload(self, now: Moment) -> Bool {
+  @waiting.first() is some(next)
+    and @unready == next
+    and next.role is :fixed(window)
+    and now < window.at - 1m
+}
+
 // Whether a filler has its turn, once it's loaded and the item on the air has played whole.
 pub spec fn Studio.is_filler_next(self, now: Moment, ahead: Forecast) -> Bool {
   filler = @fillers.first() else return false
@@ -157,6 +175,10 @@ pub fn Studio.next_move(self, now: Moment) -> Move {
 fn Studio.play(self, item: Item, now: Moment) -> Move {
   load = Command.load(item.name, item.length)
   if @cued != load {
+    if @unready == item and item.role is :fixed(window) and now < window.at - reload_lead {
+      return @await_reload(window.at - reload_lead, now)
+    }
+
     return :send(Sent { command: load, item, entered: now, planned: now + @delays.load.typical })
   }
 
@@ -172,6 +194,13 @@ fn Studio.play(self, item: Item, now: Moment) -> Move {
     entered: now,
     planned: item.window()?.at else (now + @delays.start.typical),
   })
+}
+
+// Meanwhile, the item on the air gives way as usual.
+fn Studio.await_reload(self, due: Moment, now: Moment) -> Move {
+  playing = @on_air else return @wait(none, due)
+  move = @clear_the_air(playing, none, now)
+  if move is :wait(holding, some(until)) { :wait(holding, min(until, due)) } else { move }
 }
 
 // When the next item is due to have its Enter. It's none for one that just follows the last.

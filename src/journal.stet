@@ -32,7 +32,8 @@ pub fn Entry.is_fault(self) -> Bool {
     :held(_) | :erased(_) | :ended(_) | :dropped(_) | :stopping | :clock_set(_) => false
     :dead_air(_, _) => false
     :confirmed(sent) => is_late(sent, @time)
-    :refused(sent) => sent.command is not :fade(_)  // The item may have ended during its fade.
+    :refused(sent) if sent.command is :fade(_) => false  // The item may have ended during its fade.
+    :refused(sent) => not sent.gets_another_try(@time)
     :cut(_) | :player_lost | :unanswered(_) => true
     :skipped(item) | :abandoned(item) => item.role is not :probe
     :lost_to_clocks(item) => item.role is not :optional(_)

@@ -300,28 +300,46 @@ pub fn Operator.step(edit self, now: Moment) -> Step {
       and not result.keys.enters
   }
 
-  // The operator never leaves the player idle while the next item or filler needs loading.
+  // An unready event isn't loaded until a minute before its time.
+  claim if found.awaits_reload(now) and sent_now is some(:load(_, _)) {
+    is_for_filler(sent_now, @studio)
+  }
+
+  // The operator doesn't wait past that moment, unless there's time for another filler first.
+  claim if result.next is :wait(until)
+      and found.unanswered is none
+      and found.awaits_reload(now)
+      and found.waiting.first() is some(next)
+      and found.cued != :load(next.name, next.length)
+      and found.forecast(now) is some(ahead)
+      and not found.is_filler_next(now, ahead) {
+    until is some(alarm) and alarm.micros() <= ahead.at - 60_000_000
+  }
+
+  // Otherwise the operator never leaves the player idle while the next item or filler needs
+  // loading.
   claim if result.next is :wait(_)
       and found.unanswered is none
       and found.waiting.first() is some(next) {
-    is_loaded = found.cued == :load(next.name, next.length)
+    needs_no_load = found.cued == :load(next.name, next.length) or found.awaits_reload(now)
     is_filler_loaded =
       found.fillers.first() is some(filler) and found.cued == :load(filler.name, filler.length)
     match found.forecast(now) {
-      some(ahead) => if found.is_filler_next(now, ahead) { is_filler_loaded } else { is_loaded }
-      none => is_loaded or (is_filler_loaded and found.awaits_its_time())
+      some(ahead) => if found.is_filler_next(now, ahead) { is_filler_loaded } else { needs_no_load }
+      none => needs_no_load or (is_filler_loaded and found.awaits_its_time())
     }
   }
 
   // It waits in silence only for a fixed event or a lead-in that isn't due, and only if there's no
-  // time for a filler. It asks to be woken for that Enter.
+  // time for a filler. It asks to be woken for that Enter, or for the load of an unready event.
   claim if result.next is :wait(until)
       and is_silent(found)
       and found.waiting.first() is some(next) {
     until is some(alarm)
       and now < alarm
-      and found.cued == :load(next.name, next.length)
-      and (if next.role is :fixed(window) {
+      and (if found.cued != :load(next.name, next.length) {
+        found.awaits_reload(now) and next.role is :fixed(window) and alarm <= window.at - 1m
+      } else if next.role is :fixed(window) {
         alarm == window.at - found.delays.start.typical
       } else {
         next.leads_in
@@ -384,6 +402,7 @@ pub fn Operator.step(edit self, now: Moment) -> Step {
   }
 
   claim @studio.delays == found.delays and @studio.after_first == found.after_first
+  claim @studio.unready == found.unready
   claim if result.keys.enters { found.unanswered is none }
   claim if result.next is :finished { is_silent(found) and found.waiting.is_empty() }
 
@@ -501,9 +520,17 @@ pub fn Operator.hear(edit self, reply: Reply, now: Moment) -> Event? {
     else => @studio.on_air == found.on_air
   }
 
-  // The waiting items keep their order and their terms. Only one whose load is refused leaves,
-  // only a confirmed fade gives the allowance, and only a probe's refused fade protects the probes.
+  // A fixed event is noted as unready just when its load is refused over a minute before its time.
   claim match result {
+    some(:refused(sent)) if is_early_load(sent, now) => @studio.unready == sent.item
+    else => @studio.unready == found.unready
+  }
+
+  // The waiting items keep their order and their terms. Only one whose load is refused for good
+  // leaves, only a confirmed fade gives the allowance, and only a probe's refused fade protects the
+  // probes.
+  claim match result {
+    some(:refused(sent)) if is_early_load(sent, now) => @studio.waiting == found.waiting
     some(:refused(sent)) if sent.command is :load(_, _) and found.waiting.first() == sent.item =>
       @studio.waiting == found.waiting[1..]
     some(:confirmed(sent)) if sent.command is :fade(_) =>
@@ -569,7 +596,7 @@ pub fn Operator.hear(edit self, reply: Reply, now: Moment) -> Event? {
     }
     :refused => {
       sent = try @studio.unanswered.take()
-      @accept_refusal(sent)
+      @accept_refusal(sent, now)
       :refused(sent)
     }
     :ready | :ended(_) | :cut(_) => none
@@ -593,6 +620,10 @@ spec fn meaning(reply: Reply, studio: Studio) -> Event? {
   if is_done { :confirmed(sent) } else { none }
 }
 
+spec fn is_early_load(sent: Sent, now: Moment) -> Bool {
+  sent.command is :load(_, _) and sent.item.role is :fixed(window) and now < window.at - 1m
+}
+
 // A claim can't call a method that edits.
 fn after_learning(take known: Delays, verb: Verb, took: Elapsed) -> Delays {
   known.learn(verb, took)
@@ -613,11 +644,12 @@ fn grant_allowance(edit waiting: [Item], positions: [Int]) {
   for index in positions { waiting[index].has_allowance = true }
 }
 
-// A command that was refused isn't tried again.
-fn Operator.accept_refusal(edit self, sent: Sent) {
+// A command that was refused isn't tried again, unless it's an early load of a fixed event.
+fn Operator.accept_refusal(edit self, sent: Sent, now: Moment) {
   proved require @studio.unanswered is none
 
   match sent.command.verb() {
+    :load if sent.gets_another_try(now) => @studio.unready = sent.item
     :load => {
       if @studio.waiting.first() == sent.item { @studio.waiting.remove(0) }
       if @studio.fillers.first() == sent.item { @studio.fillers.remove(0) }

@@ -121,6 +121,26 @@ test "an item that won't load or start is reported and passed over" {
     == ["00:00:01.000  REFUSED   load a 1s", "00:00:03.000  REFUSED   start b"]
 }
 
+test "a fixed event's refusal is final from a minute before its time, whenever the load was sent" {
+  var early = Desk.new("news 3s at +90s; show 3s")
+  _ = early.at(0s)
+  var late = copy early
+
+  expect early.at(29.999s, "* refused") == "" and early.at(30s) == "load news 3s\r"
+  expect early.log == ["00:00:29.999  refused   load news 3s"]
+  expect late.at(30s, "* refused") == "load show 3s\r"
+  expect late.log == ["00:00:30.000  REFUSED   load news 3s"]
+}
+
+test "an unready event keeps its place again if the clock is set back during its second load" {
+  var desk = Desk.new("news 3s at +90s; show 3s")
+  _ = desk.at(0s)
+  _ = desk.at(1s, "* refused")
+  _ = desk.at(30s)
+  _ = desk.operator.follow_clock(-20s)
+  expect desk.at(11s, "* refused") == "" and desk.at(30s) == "load news 3s\r"
+}
+
 test "a hung player is given up only after its item should have ended" {
   var desk = Desk.new("talk 10m; b 1s")
   _ = desk.at(0s)
