@@ -812,3 +812,22 @@ test "a bulletin that's refused again a minute before its time is lost, and the 
   expect night.exit_code == 1
     and night.stdout.contains("\n1 started, 0 shortened, 0 dropped, 1 fault.")
 }
+
+// The log of a rehearsal with a steady stand-in.
+fn rehearsed(text: Str, delays: Str = "") -> Text {
+  launched_at("2027-01-08T23:40:00", text, "rehearse night --jitter 0 {delays}").stdout
+}
+
+const punctual = "Least punctual fixed start: +0.000s."
+
+test "a player that's slow to load has its fade measured, and the news is on time" {
+  delays = "--load {each("2s", "3s", "12s")} --fade 8s"
+  log = rehearsed("bed 9m shorten-to 2s\nnews 3m at +5m window 1s", delays)
+  expect log.contains("\n2 started, 1 shortened, 0 dropped, 0 faults. {punctual}")
+}
+
+test "a player that's slow to load doesn't cost the symphony its place" {
+  text = "bed 20m shorten-to 1m\nsymphony 47m\nnews 3m at +1h window 1s"
+  log = rehearsed(text, "--load 3s --fade 8s")
+  expect log.contains("ended     symphony") and log.contains("0 faults. {punctual}")
+}
