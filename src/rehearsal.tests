@@ -537,19 +537,40 @@ test "a probe that couldn't be faded isn't followed by one that costs the news i
 }
 
 // Only the first probe has to go by guesses.
-test "however slowly a steady player fades, no later probe makes anything late" (
+test "however slowly a steady player loads and fades, no later probe makes anything late" (
   talk: Tenths?,
   lead: Tenths,
   fade: Tenths,
+  slow_load: Tenths?,
   player: Player,
 ) {
   var items = List<Item>()
   if talk is some(tenths) { items.push(Item { name: "talk", length: 100ms * tenths }) }
-  items.push(news_at(launch + 100ms * (lead + (talk else 0))))
+  extra = 30ms * (slow_load else 0)
+  items.push(news_at(launch + 100ms * (lead + (talk else 0)) + extra * 2))
 
-  habits = Habits { ..player.habits(), fade: 50ms * fade }
+  habits = Habits { ..player.habits(), load: player.habits().load + extra, fade: 50ms * fade }
   log = run(Operator.new(schedule.with_probes(items, 3, launch)), habits, launch)
   if starts(log).count(((item, _)) => item.role is :probe) > 1 { check_punctual(log) }
+}
+
+// A load of a minute would count as a hang.
+test "any steady player that fades within 9s is measured, and then starts the news on time" (
+  player: Player,
+  window: Tenths,
+) {
+  habits = Habits {
+    load: 99ms * player.load,
+    start: 10ms * player.start,
+    fade: 15ms * player.fade,
+    jitter: 0,
+  }
+
+  items = probed("bed 1h shorten-to 1s; news 1m at +10m window {10 * window}ms")
+  log = run(Operator.new(items), habits, launch)
+  expect log.count(entry => entry.event is :confirmed(sent) and sent.command == :fade("(silence)"))
+    == 3
+  check_punctual(log)
 }
 
 const ident_before_news = "top 10s at +60s; talk 23s; ident 9s at +90s; news 1m at +100s window 1s"
@@ -973,12 +994,9 @@ test "with a steady player, filler changes nothing else, even when everything ru
   overrun: Tenths?,
 ) {
   habits = Habits { ..player.leisurely_habits(), overrun: 37ms * (overrun else 0) }
-
-  // The first probe measures a fade only if it's still playing by then.
-  measured = Habits { ..habits, fade: min(habits.fade, 9s - habits.load) }
-  items = gapped_night(gaps, measured)
-  expect airings(run(Operator.new(items + beds.items()), measured, launch))
-    == airings(run(Operator.new(items), measured, launch))
+  items = gapped_night(gaps, habits)
+  expect airings(run(Operator.new(items + beds.items()), habits, launch))
+    == airings(run(Operator.new(items), habits, launch))
 }
 
 test "with a steady player, leading in costs no item its place or its length, and delays no event" (
