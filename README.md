@@ -87,7 +87,7 @@ A refusal doesn't name its item, so that rule can be wrong both ways. A warning 
 | `start NAME` | `* started NAME` and later `* ended NAME`, or `* refused`. If that stops another item, `* cut OTHER` comes first. |
 | `fade NAME` | `* faded NAME` once it's silent, or `* refused` |
 
-The player has to fade within about 9s. The probes at launch can't measure a slower fade and don't allow for one, so the first probe, or the night's first real fade, which may be a filler's, can then cost a fixed event its window.
+The player has to fade within about 9s, however long it takes to load. The probes at launch can't measure a slower fade and don't allow for one, so the first probe, or the night's first real fade, which may be a filler's, can then cost a fixed event its window.
 
 ## What's proved
 
@@ -112,6 +112,7 @@ The *operator* is the part of `ontime` that chooses what to type. These rules ho
 **What gives way**
 
 Here and under the allowance, a window is the narrowed one that's described under "The schedule". It's the same as the written one if every waiting fixed event can use its whole window without harm to a later one, even with a slow player.
+- A probe that may be faded gets its fade as soon as the player is idle. Every load waits for that, and so do the drops and skips below.
 - With a typical player, starting a required item, an optional one or a probe costs no fixed event its window, however far ahead that is. This supposes that everything is shortened as far as it may be, and that only fixed events follow. It doesn't count the time spent loading an event that's lost anyway, and NOTES.md has a case in which that loses the news.
 - It drops only optional items, in the stated order of those that are waiting before the next fixed event. With the player idle, it drops one exactly when the next item is optional and doesn't fit, even with all the shortening that's permitted.
 - With the player idle, it skips a required item exactly when that's next, and a slow player couldn't play it, shortened if it may be, and still start the fixed event inside its window. It does so even if that event is lost anyway.
@@ -152,7 +153,8 @@ How a whole night turns out depends on the player, so that's tested too, on gene
 - With a steady player and crowded fixed events, the same ones start as if nothing else were scheduled, until loading a lost one makes a difference. The lead-up to an event is the same as if its window had been written narrow.
 - With any of the stand-in's delays, the log accounts for every item, and nothing gives way that had time even at the slowest that the player has been.
 - After a fade and a slip, optional items play whenever required ones would leave the news at most 2 seconds late, unless an item that runs over has to be faded for the rest.
-- With a steady player, the news or the optional item that an overrunning item is faded for isn't lost during that fade. However slowly such a player fades, no probe after the first makes anything late.
+- With a steady player, the news or the optional item that an overrunning item is faded for isn't lost during that fade. However slowly such a player loads and fades, no probe after the first makes anything late.
+- With time for the probes, a steady player that fades within 9s is measured however slowly it loads, and then starts the news on time.
 - With a steady, measured player, the same items play at the same times with filler as without, even when everything runs over. With no overruns, `leads-in` changes neither what plays, nor for how long, nor when a fixed event starts.
 - With the default delays, no jitter and no overruns, a schedule with filler has no dead air of 10s. Rule 15 in NOTES.md has two exceptions.
 - When the clocks go forward, a schedule is refused only if its times are out of order. Its lost items are reported, and the rest of the log is what it would be without them.

@@ -109,6 +109,14 @@ pub spec fn OnAir.needs_fade(self, enter: Int, ahead: Forecast) -> Bool {
     > max(ahead.clear_by(), enter + delay(ahead.delays.fade, :typical))
 }
 
+// Whether a probe is on the air, and may be faded.
+pub spec fn Studio.can_time_a_fade(self, now: Moment) -> Bool {
+  @on_air is some(playing)
+    and playing.item.role is :probe
+    and playing.item.shorten_to is some(promised)
+    and now >= playing.since + promised
+}
+
 // Whether any spare time goes before the next item.
 pub spec fn Studio.awaits_its_time(self) -> Bool {
   @waiting.first() is some(next) and (next.role is :fixed(_) or next.leads_in)
@@ -161,8 +169,16 @@ pub fn Studio.next_move(self, now: Moment) -> Move {
 
   if @last_fixed_enter() is some(last) and now > last { return :skip }
   if @unanswered is some(sent) { return @await_reply(sent, now) }
-  next = @waiting.first() else return @clear_the_air(@on_air else return :finish, none, now)
 
+  // A probe's fade goes first, since a slow load would leave too little of the probe to fade.
+  if @on_air is some(playing)
+      and playing.item.role is :probe
+      and playing.item.shorten_to is some(promised)
+      and now >= playing.since + promised {
+    return @clear_the_air(playing, none, now)
+  }
+
+  next = @waiting.first() else return @clear_the_air(@on_air else return :finish, none, now)
   if not @has_room_for(next, now) {
     if next.role is not :optional(_) { return :skip }
     return :drop(plan.first_to_drop(@waiting) else panic("the next item is optional"))

@@ -20,17 +20,22 @@ pub spec fn delay(estimate: Estimate, pace: Pace) -> Int {
 }
 
 // The time from this item's Enter to the next one's, if it's shortened as far as it may be. The
-// next is loaded while it plays, and a fade has to wait for that.
+// next is loaded while it plays, and a fade has to wait for that. Only a probe is faded first.
 pub spec fn needs(item: Item, delays: Delays, pace: Pace) -> Int {
   claim result >= 0
 
   load = delay(delays.load, pace)
-  var on_air = max(item.length.micros(), load)
+  var busy = max(item.length.micros(), load)
   if item.shorten_to is some(promised) {
-    on_air = min(on_air, max(promised.micros(), load) + delay(delays.fade, pace))
+    fade = delay(delays.fade, pace)
+    busy = if item.role is :probe {
+      max(promised.micros(), 0) + fade + load
+    } else {
+      min(busy, max(promised.micros(), load) + fade)
+    }
   }
 
-  delay(delays.start, pace) + on_air
+  delay(delays.start, pace) + busy
 }
 
 // How late the first fixed event may start, for a slow player to start each later one inside its

@@ -17,6 +17,7 @@ pub fn Speed.with_margin(self) -> Speed {
 fn Speed.next_start(self, playing: OnAir?, now: Moment) -> Moment {
   loaded = now + @load
   some(OnAir { item, since }) = playing else return loaded + @start
+  if item.role is :probe and item.shorten_to is not none { return loaded + @fade + @start }
   ended = max(loaded, since + item.length)
   faded = item.shorten_to.map(promised => max(loaded, since + promised) + @fade)
   min(ended, faded else ended) + @start

@@ -54,10 +54,11 @@ test "a song that the music was faded for plays, though the fade was slow" {
     song  4m   optional 1
     news  3m   at +3660s
     """
+  (seed, lateness) = each((183, "+0.009s"), (736, "+0.252s"))
   with_schedule(text, () => {
-    night = run_command("rehearse night --seed 183")
+    night = run_command("rehearse night --seed {seed}")
     expect night.stdout.lines().last()
-      == "5 started, 1 shortened, 0 dropped, 0 faults. Least punctual fixed start: +0.164s."
+      == "5 started, 1 shortened, 0 dropped, 0 faults. Least punctual fixed start: {lateness}."
     expect night.stdout.contains("faded     bed") and night.stdout.contains("ended     song")
     expect night.exit_code == 0
   })
@@ -222,8 +223,8 @@ fn probes_before(first: Str, first_length: Duration) -> List<ScriptStep> {
   steps += answer("load (silence) 10s", 1s, "loaded (silence)")
   for (next, length) in [("(silence)", 10s), ("(silence)", 10s), (first, first_length)] {
     steps += answer("start (silence)", 1s, "started (silence)")
-    steps += answer("load {next} {length}", 1s, "loaded {next}")
     steps += answer("fade (silence)", 1s, "faded (silence)")
+    steps += answer("load {next} {length}", 1s, "loaded {next}")
   }
 
   steps

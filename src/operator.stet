@@ -54,6 +54,7 @@ pub fn Operator.step(edit self, now: Moment) -> Step {
   spec found = old @studio
   spec line = old @keys.held
   spec sent_now = keyboard.submitted(line, result.keys)
+  spec is_free = found.unanswered is none and not found.can_time_a_fade(now)
 
   // A command typed in advance is erased before any other is sent, and none is left at the end.
   claim not keyboard.garbles(line, result.keys)
@@ -230,10 +231,15 @@ pub fn Operator.step(edit self, now: Moment) -> Step {
     now > window.closes - found.delays.start.typical
   }
 
+  // A probe's fade is sent as soon as the player is idle. Nothing is loaded or judged before it.
+  claim if found.can_time_a_fade(now) and found.unanswered is none {
+    sent_now is some(:fade(_)) or (result.events is [:skipped(item)] and item.role is :fixed(_))
+  }
+
   // A required item is skipped if and only if it would cost the next fixed event its window.
   claim if found.waiting.first() is some(next)
       and next.role is :required
-      and found.unanswered is none
+      and is_free
       and found.forecast(now) is some(ahead) {
     (result.events == [:skipped(next)]) == not ahead.is_in_window(next, ahead.ready)
   }
@@ -241,13 +247,13 @@ pub fn Operator.step(edit self, now: Moment) -> Step {
   // A probe is left out if and only if a required item or the fixed event needs the time.
   claim if found.waiting.first() is some(next)
       and next.role is :probe
-      and found.unanswered is none
+      and is_free
       and found.forecast(now) is some(ahead) {
     (result.events == [:skipped(next)]) == not ahead.has_time_for(next)
   }
 
   // An item is dropped if and only if the next one is optional and doesn't fit.
-  claim if found.unanswered is none and found.forecast(now) is some(ahead) {
+  claim if is_free and found.forecast(now) is some(ahead) {
     (result.events is [:dropped(_)])
       == (found.waiting[0].role is :optional(_) and not ahead.fits(0))
   }

@@ -96,6 +96,11 @@ fn least_time(item: Item, delays: Delays, pace: Pace) -> Duration {
   claim result.micros() == min(needs(item, delays, pace), 1 << 60)
 
   load = delays.load.at(pace)
+  if item.role is :probe and item.shorten_to is some(shortest) {
+    // It's faded first.
+    return delays.start.at(pace) + max(shortest, 0s) + delays.fade.at(pace) + load
+  }
+
   whole = max(item.length, load)
   shortened = item.shorten_to.map(shortest => max(shortest, load) + delays.fade.at(pace))
   delays.start.at(pace) + min(whole, shortened else whole)

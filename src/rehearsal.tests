@@ -725,7 +725,7 @@ test "the allowance stops where the news behind an ident would be lost" {
 }
 
 test "a probe is left out as it would be if an ident's window had been written narrow" {
-  expect cost("ident 9s at +9s") == "skipped (silence), skipped (silence)"
+  expect cost("ident 9s at +9s") == "skipped (silence)"
   expect cost("ident 9s at +9s; news 1m at +19s window 1s")
     == "skipped (silence), skipped (silence), skipped (silence), 0s late"
 }
