@@ -832,3 +832,31 @@ test "a player that's slow to load doesn't cost the symphony its place" {
   log = rehearsed(text, "--load 3s --fade 8s")
   expect log.contains("ended     symphony") and log.contains("0 faults. {punctual}")
 }
+
+test "the probes aren't left out for a symphony that can't play anyway" {
+  log = rehearsed("symphony 47m\nambient 40m shorten-to 1m\nnews 3m at +30m window 1s", "--fade 7s")
+  expect log.count("faded     (silence)") == 3 and log.contains("SKIPPED   symphony")
+  expect log.contains("\n2 started, 1 shortened, 0 dropped, 1 fault. {punctual}")
+}
+
+test "the overnight example starts its midnight news on time, though it's launched late" {
+  night = launched_at("2027-01-08T23:40:00", overnight, "rehearse night --jitter 0 --fade 8s")
+  expect night.stdout.contains("00:00:00.000  started   news")
+}
+
+test "the probes still give way to a talk that can play" {
+  log = rehearsed("symphony 47m\ntalk 57s\nnews 3m at +1m window 1s")
+  expect log.count("no time to measure the player") == 3 and log.contains("SKIPPED   symphony")
+  expect log.contains("ended     talk") and log.contains("1 fault. {punctual}")
+}
+
+test "the probes aren't left out for news that has only just been missed" {
+  (launch, load) = each(("23:00:04.5", "900ms"), ("22:59:50", "12s"))
+  night = launched_at(
+    "2027-01-08T{launch}",
+    overnight,
+    "rehearse night --jitter 0 --load {load} --fade 8s",
+  )
+  expect night.stdout.count("faded     (silence)") == 3
+    and night.stdout.contains("1 fault. {punctual}")
+}
