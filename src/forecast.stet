@@ -153,18 +153,13 @@ pub spec fn Forecast.fits(self, index: Int) -> Bool {
   @is_on_time(lineup) or (@items[index].has_allowance and @is_within_allowance(lineup))
 }
 
-// Whether a slow player could get through the probe and every required item, with the event on
-// time.
+// Whether a slow player could get through the probe and the required items that would play without it, with the event on time.
 pub spec fn Forecast.has_time_for(self, probe: Item) -> Bool {
-  busy = needs(probe, @delays, :slow) + slow_time_required(@items, @delays)
+  busy = needs(probe, @delays, :slow) + @time_for(@owed(), @items.size, :slow)
   @ready + busy + delay(@delays.start, :typical) <= @at + min(0, @leeway())
 }
 
-pub spec fn slow_time_required(items: [Item], delays: Delays) -> Int {
-  claim result >= 0
-
-  items.sum(item => if item.role is :required { needs(item, delays, :slow) } else { 0 })
-}
+pub spec fn Forecast.owed(self) -> [Bool] { range_list(0, @items.size).map(index => @is_owed(index)) }
 
 // All that's due to be played.
 pub spec fn Forecast.lineup(self) -> [Bool] {

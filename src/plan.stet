@@ -282,7 +282,7 @@ pub fn Block.has_room_to_probe(self, probe: Item, ready: Moment) -> Bool {
   spec probed = ahead.ready + needs(probe, @delays, :slow)
   for index, item in @items {
     invariant clear.micros()
-      == min(probed + forecast.slow_time_required(@items[..index], @delays), 1 << 59)
+      == min(probed + ahead.time_for(ahead.owed(), index, :slow), 1 << 59)
 
     if item.role is :required { clear += least_time(item, @delays, :slow) }
   }

@@ -573,6 +573,40 @@ test "any steady player that fades within 9s is measured, and then starts the ne
   check_punctual(log)
 }
 
+fn probes_played(items: [Item], habits: Habits) -> Int {
+  log = run(Operator.new(items), habits, launch)
+  starts(log).count(((item, _)) => item.role is :probe)
+}
+
+test "a required item that can't end before the news costs no probe its place" (
+  hour: Hour,
+  position: u8,
+  excess: Track,
+  player: Player,
+) {
+  items = night([hour], false)
+  time_left = (items[items.size - 1].window() else panic("the news is last")).closes - launch
+  track = excess.item(items.size)
+  var overfull = copy items
+  overfull.insert(3 + Int(position) % (hour.tracks.size + 1), Item {
+    name: "epic",
+    length: time_left + track.length,
+    shorten_to: track.shorten_to.map(kept => time_left + kept),
+  })
+
+  habits = player.leisurely_habits()
+  expect probes_played(overfull, habits) == probes_played(items, habits)
+}
+
+test "a fixed event that's too soon after launch to start costs no probe its place" (
+  soon: Tenths,
+  player: Player,
+) {
+  habits = Habits { ..player.leisurely_habits(), load: 1.2s + 20ms * player.load }
+  text = "talk 1s; pips 1s at +{soon}ms window {soon}ms; bed 1h shorten-to 1s; news 1m at +5m"
+  expect probes_played(probed(text), habits) == 3
+}
+
 const ident_before_news = "top 10s at +60s; talk 23s; ident 9s at +90s; news 1m at +100s window 1s"
 
 // What became of each item after the top of the hour, with the lateness of each fixed event.
