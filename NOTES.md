@@ -24,6 +24,7 @@
 18. A signal never fades a protected item, and any other first gets its `shorten-to` time.
 19. A schedule that runs on other nights isn't refused because the clocks go forward, and each of its items still has a line in the log.
 20. A refused load never puts what follows a fixed event on the air more than a minute before that event's time.
+21. No probe is left out for the sake of an item that can't play anyway, going by the learned delays.
 
 ## Other rules
 - A window is judged when Enter is pressed, by the delay that has been learned. A start that's confirmed after its window plays, is reported as `LATE`, and makes the run exit with 1.
@@ -48,7 +49,8 @@
 - Lead-ins don't wait if a later one of them is too long to play at all. With `ident 8s leads-in` and then `promo 5m leads-in` a minute before the news, the ident plays at once, the promo is skipped, and any filler comes after the ident.
 - The probes count as silence, and the silence before the night's first sound or after its last isn't dead air. An item that's cut has ended. Each stretch is rounded to a millisecond, so that the summary is the sum of the lines.
 - A window only limits lateness. A player that's quicker than usual starts a fixed event early, by less than its typical start delay.
-- A run begins with three probes named `(silence)`, which time the player. Each is faded before anything else is loaded. It lasts at most 10s, so a fade that can't finish in that isn't measured by it, and the probes needn't allow for one. Once a probe's fade is refused, the others play for their whole 10s. A probe may cost an optional item its place, but is left out if a required item or a fixed event needs the time. Until they're measured, a load is taken to need 1s, a start 250ms and a fade 2s.
+- A run begins with three probes named `(silence)`, which time the player. Each is faded before anything else is loaded. It lasts at most 10s, so a fade that can't finish in that isn't measured by it, and the probes needn't allow for one. Once a probe's fade is refused, the others play for their whole 10s. A probe may cost an optional item its place, but is left out if a required item or a fixed event needs the time and would play without it. Until they're measured, a load is taken to need 1s, a start 250ms and a fade 2s.
+- If it's typically too late to load and start the next fixed event, the probes wait until after it. The event is still tried, and if a quick player does start it, it isn't faded for them.
 - The typical delay is the median of the last 15. Fades and windows leave room for a slow one, which is their 90th percentile plus a quarter and 20ms. Both ranks round down, so the slowest of two or more never counts.
 - A time such as `+90s` is turned into a time on the wall clock at launch, so it follows that clock if it's set.
 - Items before the first fixed event, other than its lead-ins, begin at launch, however far off that event is.

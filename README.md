@@ -116,7 +116,7 @@ Here and under the allowance, a window is the narrowed one that's described unde
 - With a typical player, starting a required item, an optional one or a probe costs no fixed event its window, however far ahead that is. This supposes that everything is shortened as far as it may be, and that only fixed events follow. It doesn't count the time spent loading an event that's lost anyway, and NOTES.md has a case in which that loses the news.
 - It drops only optional items, in the stated order of those that are waiting before the next fixed event. With the player idle, it drops one exactly when the next item is optional and doesn't fit, even with all the shortening that's permitted.
 - With the player idle, it skips a required item exactly when that's next, and a slow player couldn't play it, shortened if it may be, and still start the fixed event inside its window. It does so even if that event is lost anyway.
-- It leaves out a probe exactly when a slow player couldn't play the probe and every required item before the next fixed event, and start that on time. **That counts required items that will be skipped anyway,** so a late launch can leave the player unmeasured with time to spare (see REVIEWS.md).
+- It leaves out a probe exactly when a slow player couldn't play the probe and the required items before the next fixed event, and start that on time. That doesn't count items that would be skipped even without the probes. And if the event would typically miss its written window anyway, the probe isn't left out.
 - Apart from probes, filler and winding down, it fades an item only for a fixed event, and no sooner than a slow player would need. There are two reasons for such a fade:
   - The item would end too late, and a typical fade ends it sooner.
   - The item has run over, and a typical fade still leaves the event its window.
@@ -154,7 +154,7 @@ How a whole night turns out depends on the player, so that's tested too, on gene
 - With any of the stand-in's delays, the log accounts for every item, and nothing gives way that had time even at the slowest that the player has been.
 - After a fade and a slip, optional items play whenever required ones would leave the news at most 2 seconds late, unless an item that runs over has to be faded for the rest.
 - With a steady player, the news or the optional item that an overrunning item is faded for isn't lost during that fade. However slowly such a player loads and fades, no probe after the first makes anything late.
-- With time for the probes, a steady player that fades within 9s is measured however slowly it loads, and then starts the news on time.
+- With time for the probes, a steady player that fades within 9s is measured however slowly it loads, and then starts the news on time. A required item that's too long to play, or a fixed event that's too soon to start, costs no probe its place.
 - With a steady, measured player, the same items play at the same times with filler as without, even when everything runs over. With no overruns, `leads-in` changes neither what plays, nor for how long, nor when a fixed event starts.
 - With the default delays, no jitter and no overruns, a schedule with filler has no dead air of 10s. Rule 15 in NOTES.md has two exceptions.
 - When the clocks go forward, a schedule is refused only if its times are out of order. Its lost items are reported, and the rest of the log is what it would be without them.

@@ -65,7 +65,7 @@ pub spec fn Studio.forecast(self, now: Moment) -> Forecast? {
     at,
     closes,
     delays: @delays,
-    ready: @soonest_enter(now),
+    ready: @soonest_enter(now, @cued == :load(@waiting[0].name, @waiting[0].length)),
   }
 
   if ahead.is_in_calendar() { ahead } else { none }
@@ -77,6 +77,18 @@ pub spec fn Studio.forecast_after_fade(self, now: Moment) -> Forecast? {
   enter = max(now, playing.since + (try playing.item.shorten_to))
   after = Forecast { ..try @forecast(now), ready: enter.micros() + delay(@delays.fade, :typical) }
   if after.is_in_calendar() { after } else { none }
+}
+
+// The same, if the probes are left out, so that whatever follows them has still to be loaded.
+pub spec fn Studio.forecast_without_probes(self, now: Moment) -> Forecast? {
+  Studio { ..self, cued: none }.forecast(now)
+}
+
+// Whether the next fixed event would typically miss even its written window, with nothing before
+// it.
+pub spec fn Studio.misses_event(self, ahead: Forecast) -> Bool {
+  @waiting.get(ahead.items.size)?.role is some(:fixed(window))
+    and ahead.ready + delay(@delays.start, :typical) > window.closes.micros()
 }
 
 // An item that's inside its window leaves every fixed event the window that it would have had.
@@ -133,18 +145,21 @@ pub spec fn Studio.awaits_reload(self, now: Moment) -> Bool {
 // Whether a filler has its turn, once it's loaded and the item on the air has played whole.
 pub spec fn Studio.is_filler_next(self, now: Moment, ahead: Forecast) -> Bool {
   filler = @fillers.first() else return false
-  is_loaded = @cued == :load(filler.name, filler.length)
-  var enter = now.micros() + if is_loaded { 0 } else { delay(@delays.load, :typical) }
-  if @on_air is some(playing) {
-    enter = max(enter, playing.since.micros() + playing.item.length.micros())
-  }
+  @waiting.size <= @after_first
+    and @awaits_its_time()
+    and ahead.has_time_for_filler(@unhurried_enter(filler, now))
+}
 
-  @waiting.size <= @after_first and @awaits_its_time() and ahead.has_time_for_filler(enter)
+// When this item is loaded, and the one on the air has played whole.
+pub spec fn Studio.unhurried_enter(self, item: Item, now: Moment) -> Int {
+  is_loaded = @cued == :load(item.name, item.length)
+  loaded = now.micros() + if is_loaded { 0 } else { delay(@delays.load, :typical) }
+  playing = @on_air else return loaded
+  max(loaded, playing.since.micros() + playing.item.length.micros())
 }
 
 // The next item has to be loaded, and the one on the air has to end or be faded.
-spec fn Studio.soonest_enter(self, now: Moment) -> Int {
-  is_loaded = @waiting.first() is some(next) and @cued == :load(next.name, next.length)
+spec fn Studio.soonest_enter(self, now: Moment, is_loaded: Bool) -> Int {
   loaded = now.micros() + if is_loaded { 0 } else { delay(@delays.load, :typical) }
   playing = @on_air else return loaded
   ended = max(loaded, playing.since.micros() + playing.item.length.micros())
@@ -155,12 +170,14 @@ spec fn Studio.soonest_enter(self, now: Moment) -> Int {
   )
 }
 
-// A wait also ends when the player says something. `skip` is about the first waiting item.
+// A wait also ends when the player says something. `skip` and `put_off` are about the first waiting
+// item.
 pub type Move =
   | wait(holding: Command?, until: Moment?)
   | send(Sent)
   | drop(index: Int)
   | skip
+  | put_off(behind: Int)
   | give_up
   | finish
 
@@ -180,6 +197,7 @@ pub fn Studio.next_move(self, now: Moment) -> Move {
 
   next = @waiting.first() else return @clear_the_air(@on_air else return :finish, none, now)
   if not @has_room_for(next, now) {
+    if next.role is :probe and @missed_event(now) is some(index) { return :put_off(index) }
     if next.role is not :optional(_) { return :skip }
     return :drop(plan.first_to_drop(@waiting) else panic("the next item is optional"))
   }
@@ -241,10 +259,15 @@ fn Studio.filler_to_play(self, now: Moment) -> Item? {
   filler = try @fillers.first()
   if @waiting.size > @after_first { return none }
 
-  loaded = if @cued == :load(filler.name, filler.length) { now } else { now + @delays.load.typical }
-  enter = max(loaded, @on_air?.expected_end() else loaded)
+  enter = @enter_without_fade(filler, now)
   turn = max(@delays.start.typical + shortest_turn, @delays.start.slow + @delays.load.slow)
   if (try @filler_fade_enter()) - enter >= turn { filler } else { none }
+}
+
+// Nothing is faded to make room for a filler or a probe.
+fn Studio.enter_without_fade(self, item: Item, now: Moment) -> Moment {
+  loaded = if @cued == :load(item.name, item.length) { now } else { now + @delays.load.typical }
+  max(loaded, @on_air?.expected_end() else loaded)
 }
 
 // When any filler has to have its fade entered. It's none if the next item leaves no spare time.
@@ -336,8 +359,10 @@ fn Studio.fade_enter(self, playing: OnAir, now: Moment) -> Moment? {
 // A fixed event is only given up when its window has really gone, and not on a forecast.
 fn Studio.has_room_for(self, next: Item, now: Moment) -> Bool {
   proved require @waiting.first() == next and plan.has_allowance_in_place(@waiting)
-  claim if next.role is :probe and @forecast(now) is some(ahead) {
-    result == ahead.has_time_for(next)
+  claim if next.role is :probe
+      and @forecast(now) is not none
+      and @forecast_without_probes(now) is some(ahead) {
+    result == ahead.has_time_for(next, @unhurried_enter(next, now))
   }
 
   claim if next.role is :optional(_) and @forecast(now) is some(ahead) { result == ahead.fits(0) }
@@ -353,16 +378,43 @@ fn Studio.has_room_for(self, next: Item, now: Moment) -> Bool {
 
   if next.role is :fixed(_) { return true }
   block = plan.next_block(@waiting, @delays) else return true
-  ready = @ready_at(now)
-  if next.role is :probe { return block.has_room_to_probe(next, ready) }
+  if next.role is :probe {
+    return block.has_room_to_probe(
+      next,
+      @enter_without_fade(next, now),
+      @ready_at(now, is_loaded: false),
+    )
+  }
+
+  ready = @ready_at(now, is_loaded: @cued_start() is not none)
   ready <= block.last_enter(next) and block.kept(ready)[0]
 }
 
-// The soonest that the next item could have its Enter.
-fn Studio.ready_at(self, now: Moment) -> Moment {
-  claim result.micros() == min(@soonest_enter(now), 1 << 59)
+// The position of the next fixed event, if it's typically too late to load and start it.
+fn Studio.missed_event(self, now: Moment) -> Int? {
+  claim if result is some(index) { @waiting.find_where(item => item.role is :fixed(_)) == index }
+  claim if @forecast_without_probes(now) is some(ahead) {
+    (result is not none) == @misses_event(ahead)
+  }
 
-  loaded = if @cued_start() is none { now + @delays.load.typical } else { now }
+  index = try @waiting.find_where(item => item.role is :fixed(_))
+  :fixed(window) = @waiting[index].role else return none
+  prove if @forecast_without_probes(now) is some(ahead) {
+    ahead.items.size == index and ahead.ready == @soonest_enter(now, false)
+  }
+
+  if window.closes - @ready_at(now, is_loaded: false) < @delays.start.typical {
+    index
+  } else {
+    none
+  }
+}
+
+// The soonest that another item could have its Enter.
+fn Studio.ready_at(self, now: Moment, is_loaded: Bool) -> Moment {
+  claim result.micros() == min(@soonest_enter(now, is_loaded), 1 << 59)
+
+  loaded = if is_loaded { now } else { now + @delays.load.typical }
   playing = @on_air else return loaded
   ended = max(loaded, playing.expected_end())
   shortest = playing.item.shorten_to else return ended

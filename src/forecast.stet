@@ -153,13 +153,16 @@ pub spec fn Forecast.fits(self, index: Int) -> Bool {
   @is_on_time(lineup) or (@items[index].has_allowance and @is_within_allowance(lineup))
 }
 
-// Whether a slow player could get through the probe and the required items that would play without it, with the event on time.
-pub spec fn Forecast.has_time_for(self, probe: Item) -> Bool {
+// Whether a slow player could get through a probe that's entered then, and the required items that
+// would play without it, with the event on time.
+pub spec fn Forecast.has_time_for(self, probe: Item, enter: Int) -> Bool {
   busy = needs(probe, @delays, :slow) + @time_for(@owed(), @items.size, :slow)
-  @ready + busy + delay(@delays.start, :typical) <= @at + min(0, @leeway())
+  enter + busy + delay(@delays.start, :typical) <= @at + min(0, @leeway())
 }
 
-pub spec fn Forecast.owed(self) -> [Bool] { range_list(0, @items.size).map(index => @is_owed(index)) }
+pub spec fn Forecast.owed(self) -> [Bool] {
+  range_list(0, @items.size).map(index => @is_owed(index))
+}
 
 // All that's due to be played.
 pub spec fn Forecast.lineup(self) -> [Bool] {
@@ -308,10 +311,16 @@ pub proof fn survives_a_slip(ahead: Forecast, index: Int, slip: Int) {
 }
 
 // Spare time costs nothing. Until it's over, the first item is inside its window, and no lineup
-// would make the event late, even with a slow player.
+// would make the event late, even with a slow player. Probes never wait for spare time, and their
+// fades may outlast them.
 pub proof fn spare_time_is_harmless(ahead: Forecast, lineup: [Bool], enter: Int) {
   require enter <= ahead.spare_until()
-  claim if ahead.items.first() is some(next) { ahead.is_in_window(next, enter) }
-  claim enter + ahead.time_for(lineup, ahead.items.size, :slow) + delay(ahead.delays.start, :slow)
-    <= ahead.at
+  claim if ahead.items.first() is some(next) and next.role is not :probe {
+    ahead.is_in_window(next, enter)
+  }
+
+  claim if ahead.items.all(item => item.role is not :probe) {
+    enter + ahead.time_for(lineup, ahead.items.size, :slow) + delay(ahead.delays.start, :slow)
+      <= ahead.at
+  }
 }

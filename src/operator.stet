@@ -244,12 +244,16 @@ pub fn Operator.step(edit self, now: Moment) -> Step {
     (result.events == [:skipped(next)]) == not ahead.is_in_window(next, ahead.ready)
   }
 
-  // A probe is left out if and only if a required item or the fixed event needs the time.
+  // A probe is left out if and only if a required item or a fixed event needs the time, and would
+  // play without it.
   claim if found.waiting.first() is some(next)
       and next.role is :probe
       and is_free
-      and found.forecast(now) is some(ahead) {
-    (result.events == [:skipped(next)]) == not ahead.has_time_for(next)
+      and found.forecast(now) is not none
+      and found.forecast_without_probes(now) is some(ahead) {
+    (result.events == [:skipped(next)])
+      == not (ahead.has_time_for(next, found.unhurried_enter(next, now))
+        or found.misses_event(ahead))
   }
 
   // An item is dropped if and only if the next one is optional and doesn't fit.
@@ -356,7 +360,8 @@ pub fn Operator.step(edit self, now: Moment) -> Step {
       }
   }
 
-  // An item leaves the list only by being started, skipped, or dropped in its stated order.
+  // An item leaves the list only by being started, skipped, or dropped in its stated order. Only a
+  // probe changes its place.
   claim match result.events {
     [:dropped(item)] => any index in 0..found.waiting.size {
       plan.is_first_to_drop(found.waiting, index)
@@ -371,6 +376,8 @@ pub fn Operator.step(edit self, now: Moment) -> Step {
     else => result.events.all(event => event is :held(_) | :erased(_))
       and if starts_item(sent_now, @studio) {
         @studio.waiting == found.waiting[1..]
+      } else if result.next is :at_once and not result.keys.enters {
+        puts_off_probe(found.waiting, @studio.waiting)
       } else {
         @studio.waiting == found.waiting
       }
@@ -404,7 +411,9 @@ pub fn Operator.step(edit self, now: Moment) -> Step {
 
   // A step that asks for another at once has done something, so the operator can't spin.
   claim if result.next is :at_once {
-    result.keys.enters or result.events is [:dropped(_) | :skipped(_) | :player_lost, ..]
+    result.keys.enters
+      or result.events is [:dropped(_) | :skipped(_) | :player_lost, ..]
+      or puts_off_probe(found.waiting, @studio.waiting)
   }
 
   claim @studio.delays == found.delays and @studio.after_first == found.after_first
@@ -417,12 +426,24 @@ pub fn Operator.step(edit self, now: Moment) -> Step {
     :send(sent) => @send(sent)
     :drop(index) => report([:dropped(@studio.waiting.remove(index))])
     :skip => report([:skipped(@studio.waiting.remove(0))])
+    :put_off(behind) => {
+      probe = @studio.waiting.remove(0)
+      @studio.waiting.insert(behind, probe)
+      report([])
+    }
     :give_up => report(@lose_player())
     :finish => @hold(none, :finished)
   }
 }
 
 spec fn is_silent(studio: Studio) -> Bool { studio.on_air is none and studio.unanswered is none }
+
+// Whether the first item is a probe, and has moved to just behind the next fixed event.
+spec fn puts_off_probe(before: [Item], after: [Item]) -> Bool {
+  before.find_where(item => item.role is :fixed(_)) is some(event)
+    and before[0].role is :probe
+    and after == before[1..event + 1] + [before[0]] + before[event + 1..]
+}
 
 // `after` is the studio as the step that sent this command left it.
 spec fn is_for_filler(command: Command?, after: Studio) -> Bool {

@@ -273,20 +273,29 @@ pub fn Block.kept_optional(self, ready: Moment) -> List<Int> {
   positions
 }
 
-// A probe may cost an optional item its place, but nothing else.
-pub fn Block.has_room_to_probe(self, probe: Item, ready: Moment) -> Bool {
+// A probe that's entered then may cost an optional item its place, but nothing else. Without the
+// probes, the first item could have its Enter at `ready`.
+pub fn Block.has_room_to_probe(self, probe: Item, enter: Moment, ready: Moment) -> Bool {
   spec ahead = @forecast(ready)
-  claim if ahead.is_in_calendar() { result == ahead.has_time_for(probe) }
-
-  var clear = ready + least_time(probe, @delays, :slow)
-  spec probed = ahead.ready + needs(probe, @delays, :slow)
-  for index, item in @items {
-    invariant clear.micros()
-      == min(probed + ahead.time_for(ahead.owed(), index, :slow), 1 << 59)
-
-    if item.role is :required { clear += least_time(item, @delays, :slow) }
+  claim if ahead.is_in_calendar() and enter.micros() >= -(1 << 58) {
+    result == ahead.has_time_for(probe, enter.micros())
   }
 
+  claim if result and enter.micros() >= -(1 << 58) and ahead.closes <= 1 << 58 {
+    ahead.is_in_window(probe, enter.micros())
+      and enter.micros() + needs(probe, @delays, :slow) <= ahead.at
+  }
+
+  (is_owed, _) = @kept_required(ready)
+  var clear = enter + least_time(probe, @delays, :slow)
+  spec probed = enter.micros() + needs(probe, @delays, :slow)
+  for index, item in @items {
+    invariant clear.micros() == min(probed + ahead.time_for(is_owed, index, :slow), 1 << 59)
+
+    if is_owed[index] { clear += least_time(item, @delays, :slow) }
+  }
+
+  prove if ahead.is_in_calendar() { is_owed == ahead.owed() }
   clear <= @optional_deadline()
 }
 

@@ -551,7 +551,17 @@ test "however slowly a steady player loads and fades, no later probe makes anyth
 
   habits = Habits { ..player.habits(), load: player.habits().load + extra, fade: 50ms * fade }
   log = run(Operator.new(schedule.with_probes(items, 3, launch)), habits, launch)
-  if starts(log).count(((item, _)) => item.role is :probe) > 1 { check_punctual(log) }
+
+  // The first may cost the talk or the news its place, and the others don't give way to that.
+  once = run(Operator.new(schedule.with_probes(items, 1, launch)), habits, launch)
+  expect faults(log) == faults(once)
+  if faults(once).is_empty() and starts(log).count(((item, _)) => item.role is :probe) > 1 {
+    check_punctual(log)
+  }
+}
+
+fn faults(log: [Entry]) -> List<journal.Event> {
+  log.filter(entry => entry.is_fault()).map(entry => entry.event)
 }
 
 // A load of a minute would count as a hang.
@@ -605,6 +615,18 @@ test "a fixed event that's too soon after launch to start costs no probe its pla
   habits = Habits { ..player.leisurely_habits(), load: 1.2s + 20ms * player.load }
   text = "talk 1s; pips 1s at +{soon}ms window {soon}ms; bed 1h shorten-to 1s; news 1m at +5m"
   expect probes_played(probed(text), habits) == 3
+}
+
+test "a probe that's loaded isn't left out for a talk that there's no longer time to load" {
+  text = "talk 50s; bed 9m shorten-to 1s optional 1; news 1m at +70s window 1s"
+  expect cost(text, Habits { ..steady, load: 12s }).starts_with("skipped talk")
+}
+
+test "an event that seemed missed still starts if the player is quick, and isn't faded for probes" {
+  quick = Habits { load: 10ms, start: 10ms, jitter: 0 }
+  text = "top 9m at +500ms window 500ms shorten-to 1s; news 1m at +1m window 1s"
+  expect cost(text, quick) == "skipped (silence), ".repeat(3) + "faded top, 0s late"
+  expect cost(text.replace("9m", "9s"), quick) == "0s late"
 }
 
 const ident_before_news = "top 10s at +60s; talk 23s; ident 9s at +90s; news 1m at +100s window 1s"
