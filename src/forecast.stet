@@ -185,9 +185,10 @@ pub spec fn Forecast.spare_until(self) -> Int { @at - @lead() - slow_time_whole(
 pub spec fn slow_time_whole(items: [Item], delays: Delays) -> Int {
   claim result >= 0
 
-  items.sum(
-    item => delay(delays.start, :slow) + max(item.length.micros(), delay(delays.load, :slow))
-  )
+  items.sum(item => {
+    whole = delay(delays.start, :slow) + max(item.length.micros(), delay(delays.load, :slow))
+    if item.role is :probe { max(whole, needs(item, delays, :slow)) } else { whole }
+  })
 }
 
 // The Enter of a filler's fade that, even if it's slow, is over by then.
@@ -311,16 +312,10 @@ pub proof fn survives_a_slip(ahead: Forecast, index: Int, slip: Int) {
 }
 
 // Spare time costs nothing. Until it's over, the first item is inside its window, and no lineup
-// would make the event late, even with a slow player. Probes never wait for spare time, and their
-// fades may outlast them.
+// would make the event late, even with a slow player.
 pub proof fn spare_time_is_harmless(ahead: Forecast, lineup: [Bool], enter: Int) {
   require enter <= ahead.spare_until()
-  claim if ahead.items.first() is some(next) and next.role is not :probe {
-    ahead.is_in_window(next, enter)
-  }
-
-  claim if ahead.items.all(item => item.role is not :probe) {
-    enter + ahead.time_for(lineup, ahead.items.size, :slow) + delay(ahead.delays.start, :slow)
-      <= ahead.at
-  }
+  claim if ahead.items.first() is some(next) { ahead.is_in_window(next, enter) }
+  claim enter + ahead.time_for(lineup, ahead.items.size, :slow) + delay(ahead.delays.start, :slow)
+    <= ahead.at
 }

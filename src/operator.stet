@@ -165,15 +165,20 @@ pub fn Operator.step(edit self, now: Moment) -> Step {
     after.is_event_open() or after.ready < (playing.since + playing.item.length).micros()
   }
 
-  // With the player idle, the operator doesn't wait past the time of a fade that's needed.
+  // With the player idle, the operator doesn't wait past the time of a fade that's needed. With a
+  // load to come, the forecast doesn't show that `now` is in the calendar.
   claim if result.next is :wait(until)
       and found.unanswered is none
       and found.on_air is some(playing)
       and playing.item.role is not :filler
       and playing.item.shorten_to is some(promised)
       and found.forecast(now) is some(ahead)
+      and (not found.awaits_reload(now) or now.micros() >= -(1 << 58))
       and playing.needs_fade(max(now.micros(), playing.fade_time(promised, ahead)), ahead) {
     until is some(alarm) and now < alarm and alarm.micros() <= playing.fade_time(promised, ahead)
+  } by {
+    cases found.awaits_reload(now)
+    cases found.forecast(now) is some(ahead) and found.is_filler_next(now, ahead)
   }
 
   // Nor does it for an item that has run 100ms over, while a fade can still save the event.
@@ -186,6 +191,8 @@ pub fn Operator.step(edit self, now: Moment) -> Step {
       and found.forecast_after_fade(now) is some(after)
       and after.is_event_open() {
     until is some(alarm) and now < alarm and alarm.micros() <= playing.fade_time(promised, after)
+  } by {
+    cases found.awaits_reload(now)
   }
 
   // Once the operator has wound down, nothing more is loaded or started.
@@ -256,6 +263,14 @@ pub fn Operator.step(edit self, now: Moment) -> Step {
         or found.misses_event(ahead))
   }
 
+  // It's put off only behind an event that's typically missed.
+  claim if result.next is :at_once
+      and not result.keys.enters
+      and result.events.is_empty()
+      and found.forecast_without_probes(now) is some(ahead) {
+    found.misses_event(ahead)
+  }
+
   // An item is dropped if and only if the next one is optional and doesn't fit.
   claim if is_free and found.forecast(now) is some(ahead) {
     (result.events is [:dropped(_)])
@@ -272,6 +287,8 @@ pub fn Operator.step(edit self, now: Moment) -> Step {
           and not (item.has_allowance and ahead.is_within_allowance(ahead.lineup_with(index)))
       }
     }
+  } by {
+    if found.forecast(now) is some(ahead) { plan.first_to_drop_does_not_fit(found.waiting, ahead) }
   }
 
   // Starting an optional item costs no other its window, and the event no more than the allowance.
@@ -727,6 +744,7 @@ spec fn abandoned(items: [Item]) -> [Event] { items.map(item => Event.abandoned(
 pub fn Operator.lose_player(edit self) -> List<Event> {
   claim reports_loss(result, old @studio)
   claim is_silent(@studio) and @studio.waiting.is_empty() and @keys == old @keys
+  claim @studio.is_stopping
 
   var events: List<Event> = [:player_lost]
   if @studio.on_air.take() is some(playing) { events.push(:cut(playing)) }

@@ -336,7 +336,10 @@ pub fn Block.spare_until(self) -> Moment {
     invariant deadline.micros()
       == clamped(last - forecast.slow_time_whole(@items[..index], @delays))
 
-    deadline -= @delays.start.slow + max(item.length, @delays.load.slow)
+    whole = @delays.start.slow + max(item.length, @delays.load.slow)
+
+    // A probe may take longer if it's faded.
+    deadline -= max(whole, least_time(item, @delays, :slow))
   }
 
   deadline
@@ -357,6 +360,20 @@ pub spec fn is_first_to_drop(waiting: [Item], index: Int) -> Bool {
         order < other_order or (order == other_order and index <= other)
       }
     }
+}
+
+// If the next item is optional and doesn't fit, nor does the one that's dropped first.
+pub proof fn first_to_drop_does_not_fit(waiting: [Item], ahead: Forecast) {
+  require has_allowance_in_place(waiting)
+  require waiting.find_where(item => item.role is :fixed(_)) is some(count)
+    and ahead.items == waiting[..count]
+  claim if waiting[0].role is :optional(_) and not ahead.fits(0) {
+    every index in 0..waiting.size {
+      if is_first_to_drop(waiting, index) { index < ahead.items.size and not ahead.fits(index) }
+    }
+  }
+
+  prove forecast.is_allowance_in_order(ahead.items)
 }
 
 pub spec fn has_allowance_in_place(waiting: [Item]) -> Bool {

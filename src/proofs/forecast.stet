@@ -48,3 +48,10 @@ pub proof fn as_if_on_time(items: [Item], count: Int, at: Int, start: Int, delay
 pub proof fn filler_leaves_time(ahead: Forecast, enter: Moment) {
   claim if ahead.has_time_for_filler(enter.micros()) { ahead.is_on_time_after_filler(enter) }
 }
+
+// Spare time is over before the air has to be clear, and just then if the event is next.
+pub proof fn spare_time_ends_first(ahead: Forecast) {
+  about ahead.clear_by()
+  claim ahead.spare_until() <= ahead.clear_by()
+  claim if ahead.items.is_empty() { ahead.spare_until() == ahead.clear_by() }
+}
