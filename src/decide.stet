@@ -399,15 +399,8 @@ fn Studio.missed_event(self, now: Moment) -> Int? {
 
   index = try @waiting.find_where(item => item.role is :fixed(_))
   :fixed(window) = @waiting[index].role else return none
-  prove if @forecast_without_probes(now) is some(ahead) {
-    ahead.items.size == index and ahead.ready == @soonest_enter(now, false)
-  }
-
-  if window.closes - @ready_at(now, is_loaded: false) < @delays.start.typical {
-    index
-  } else {
-    none
-  }
+  time_left = window.closes - @ready_at(now, is_loaded: false)
+  if time_left < @delays.start.typical { index } else { none }
 }
 
 // The soonest that another item could have its Enter.

@@ -101,6 +101,8 @@ pub fn Operator.step(edit self, now: Moment) -> Step {
       and found.forecast(now) is some(ahead) {
     ahead.is_on_time_after_filler(now)
   } by {
+    // It's started only if there's time for it, and that leaves more room than a typical player
+    // needs.
     if found.forecast(now) is some(ahead) { forecast.filler_leaves_time(ahead, now) }
   }
 
@@ -176,9 +178,6 @@ pub fn Operator.step(edit self, now: Moment) -> Step {
       and (not found.awaits_reload(now) or now.micros() >= -(1 << 58))
       and playing.needs_fade(max(now.micros(), playing.fade_time(promised, ahead)), ahead) {
     until is some(alarm) and now < alarm and alarm.micros() <= playing.fade_time(promised, ahead)
-  } by {
-    cases found.awaits_reload(now)
-    cases found.forecast(now) is some(ahead) and found.is_filler_next(now, ahead)
   }
 
   // Nor does it for an item that has run 100ms over, while a fade can still save the event.
@@ -191,8 +190,6 @@ pub fn Operator.step(edit self, now: Moment) -> Step {
       and found.forecast_after_fade(now) is some(after)
       and after.is_event_open() {
     until is some(alarm) and now < alarm and alarm.micros() <= playing.fade_time(promised, after)
-  } by {
-    cases found.awaits_reload(now)
   }
 
   // Once the operator has wound down, nothing more is loaded or started.

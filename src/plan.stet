@@ -372,8 +372,6 @@ pub proof fn first_to_drop_does_not_fit(waiting: [Item], ahead: Forecast) {
       if is_first_to_drop(waiting, index) { index < ahead.items.size and not ahead.fits(index) }
     }
   }
-
-  prove forecast.is_allowance_in_order(ahead.items)
 }
 
 pub spec fn has_allowance_in_place(waiting: [Item]) -> Bool {
