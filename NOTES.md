@@ -2,6 +2,7 @@
 
 ## Open questions
 - **What becomes of a time such as `+3h` when the clocks going forward bring a later time of day up to it?** Its event is lost, like one whose time they skip. Launched in London at 22:55, `+3h` and then `02:30` are in order on any other night, so rule 19 forbids refusing them. Exact times mean the same on every night, so one that's out of order is still refused.
+- **When it's too close to call whether a required item can play, should it or the probes win?** The guessed delays decide, since nothing has been measured yet, and they can be wrong either way. With the steady stand-in and `a 20.6s`, `b 32.3s` and `news 3s at +53.9s window 1s`, the probes play and `b` is skipped, though it would just have fitted without them. With a player that loads more slowly than the guess, the probes can be left out for an item that's then skipped.
 
 ## Rules that must always hold
 1. A protected item is never cut short, by a fade or by another start. Every item is protected unless it has `shorten-to`.
@@ -49,7 +50,7 @@
 - Lead-ins don't wait if a later one of them is too long to play at all. With `ident 8s leads-in` and then `promo 5m leads-in` a minute before the news, the ident plays at once, the promo is skipped, and any filler comes after the ident.
 - The probes count as silence, and the silence before the night's first sound or after its last isn't dead air. An item that's cut has ended. Each stretch is rounded to a millisecond, so that the summary is the sum of the lines.
 - A window only limits lateness. A player that's quicker than usual starts a fixed event early, by less than its typical start delay.
-- A run begins with three probes named `(silence)`, which time the player. Each is faded before anything else is loaded. It lasts at most 10s, so a fade that can't finish in that isn't measured by it, and the probes needn't allow for one. Once a probe's fade is refused, the others play for their whole 10s. A probe may cost an optional item its place, but is left out if a required item or a fixed event needs the time and would play without it. Until they're measured, a load is taken to need 1s, a start 250ms and a fade 2s.
+- A run begins with three probes named `(silence)`, which time the player. Each is faded before anything else is loaded. It lasts at most 10s, so a fade that can't finish in that isn't measured by it, and the probes needn't allow for one. Once a probe's fade is refused, the others play for their whole 10s. A probe may cost an optional item its place, but is left out if a required item or a fixed event needs the time and would play without it. Until they're measured, a load is taken to need 1s, a start 250ms and a fade 2s, so with a much slower player the first probe can cost an item its place.
 - If it's typically too late to load and start the next fixed event, the probes wait until after it. The event is still tried, and if a quick player does start it, it isn't faded for them.
 - The typical delay is the median of the last 15. Fades and windows leave room for a slow one, which is their 90th percentile plus a quarter and 20ms. Both ranks round down, so the slowest of two or more never counts.
 - A time such as `+90s` is turned into a time on the wall clock at launch, so it follows that clock if it's set.

@@ -142,7 +142,7 @@ Here and under the allowance, a window is the narrowed one that's described unde
 **The log**
 - An item leaves the waiting list only by being started, or reported as dropped, skipped, refused or abandoned. Each start is reported as confirmed, refused or lost with the player.
 - Winding down and losing the player report every waiting item.
-- Unless it's killed or panics, a live run ends only once every item has ended or been reported. That includes being reported as cut, after a second signal or when the player is lost.
+- Unless it's killed or panics, a live run ends only once every item has ended or been reported. That includes being reported as cut, after a second signal or when the player is lost. Items that are lost when the clocks go forward never reach the operator, so their lines are only tested.
 
 ## What's only tested
 
@@ -157,7 +157,7 @@ How a whole night turns out depends on the player, so that's tested too, on gene
 - With time for the probes, a steady player that fades within 9s is measured however slowly it loads, and then starts the news on time. A required item that's too long to play, or a fixed event that's too soon to start, costs no probe its place.
 - With a steady, measured player, the same items play at the same times with filler as without, even when everything runs over. With no overruns, `leads-in` changes neither what plays, nor for how long, nor when a fixed event starts.
 - With the default delays, no jitter and no overruns, a schedule with filler has no dead air of 10s. Rule 15 in NOTES.md has two exceptions.
-- When the clocks go forward, a schedule is refused only if its times are out of order. Its lost items are reported, and the rest of the log is what it would be without them.
+- When the clocks go forward, a schedule that runs on other nights isn't refused, and one that's out of order is. Lost items are reported, and the rest of the log is what it would be without them.
 - The log is the same whatever a refusal's reason is, and whatever comes before a reply on its line, apart from stars.
 - With a steady player, fixed events that can't be loaded until a minute before their times change nothing that's played.
 - A player that refuses, ends and cuts items while the clock is being set checks the keys that it gets, also after winding down, and that each item has a line in the log.
