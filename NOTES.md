@@ -1,31 +1,22 @@
 # Notes
 
-## Open questions
-- **What becomes of a time such as `+3h` when the clocks going forward bring a later time of day up to it?** Its event is lost, like one whose time they skip. Launched in London at 22:55, `+3h` and then `02:30` are in order on any other night, so rule 19 forbids refusing them. Exact times mean the same on every night, so one that's out of order is still refused.
-- **When it's too close to call whether a required item can play, should it or the probes win?** The guessed delays decide, since nothing has been measured yet, and they can be wrong either way. With the steady stand-in and `a 20.6s`, `b 32.3s` and `news 3s at +53.9s window 1s`, the probes play and `b` is skipped, though it would just have fitted without them. With a player that loads more slowly than the guess, the probes can be left out for an item that's then skipped.
-
 ## Rules that must always hold
-1. A protected item is never cut short, by a fade or by another start. Every item is protected unless it has `shorten-to`.
-2. An item that may be shortened still gets the time that it was promised.
-3. Optional items are dropped in their stated order, and nothing else is dropped.
-4. A command typed in advance is erased before any other is sent.
-5. A start that has missed its allowed window is skipped and reported.
-6. The news starts on time when the player takes as long as it usually does, as far as that has been measured.
-7. No item leaves the schedule without a line in the log.
+1. A protected item is never cut short, by a fade or by another start, and any other item first gets its `shorten-to` time. That holds after a signal too. Every item is protected unless it has `shorten-to`.
+2. Optional items are dropped in their stated order, and nothing else is dropped.
+3. A command typed in advance is erased before any other is sent.
+4. A start that has missed its allowed window is skipped and reported.
+5. The news starts on time when the player takes as long as it usually does, as far as that has been measured.
+6. No item leaves the schedule without a line in the log, even on the night that the clocks go forward.
+7. Nothing is dropped, skipped or shortened without need, going by the learned delays. So no probe is left out for an item that can't play anyway. Getting off the air is a need only after a signal, and otherwise the night's last item plays whole.
 8. An optional item for which another was shortened isn't lost to a slip of 2 seconds or less that the next fixed event's window can take.
-9. Nothing is dropped, skipped or shortened without need, going by the learned delays. Getting off the air after a signal is such a need.
-10. With a steady, measured player and no overruns, no item that could have been faded, dropped or skipped costs a later fixed event its window, unless an earlier fixed event would have cost it that anyway, or loading a lost one does.
-11. A window isn't narrowed if every fixed event can use its whole window without harm to a later one, even with a slow player.
-12. A line such as `*** refused connection` changes nothing, whenever it's printed.
-13. With a steady, measured player, filler changes nothing else, even when items or fillers run over. The same items play, for as long, and no fixed event is later. That's to the millisecond, which is how closely the skip of a fixed event is timed.
-14. With a steady, measured player and no overruns, `leads-in` never gets an item dropped, skipped or shortened, or makes a fixed event later.
-15. With the stand-in's default delays, no jitter and no overruns, a schedule with filler has no dead air of 10s or more, except before any fade has been measured, or during a run of lost fixed events.
-16. After the first signal, nothing more is loaded or started.
-17. Until a signal comes, nothing is faded to end the night. Its last item plays whole.
-18. A signal never fades a protected item, and any other first gets its `shorten-to` time.
-19. A schedule that runs on other nights isn't refused because the clocks go forward, and each of its items still has a line in the log.
-20. A refused load never puts what follows a fixed event on the air more than a minute before that event's time.
-21. No probe is left out for the sake of an item that can't play anyway, going by the learned delays.
+9. With a steady, measured player and no overruns, no item that could have been faded, dropped or skipped costs a later fixed event its window, unless an earlier fixed event would have cost it that anyway, or loading a lost one does.
+10. A window isn't narrowed if every fixed event can use its whole window without harm to a later one, even with a slow player.
+11. With a steady, measured player, using spare time costs nothing. With filler, the same items play, for as long, and no fixed event is later, even when items or fillers run over. That's to the millisecond, which is how closely the skip of a fixed event is timed. If nothing runs over, `leads-in` never gets an item dropped, skipped or shortened, or makes a fixed event later.
+12. With the stand-in's default delays, no jitter and no overruns, a schedule with filler has no dead air of 10s or more, except before any fade has been measured, or during a run of lost fixed events.
+13. After the first signal, nothing more is loaded or started.
+14. A line such as `*** refused connection` changes nothing, whenever it's printed.
+15. A refused load never puts what follows a fixed event on the air more than a minute before that event's time.
+16. A schedule that runs on other nights isn't refused because the clocks go forward.
 
 ## Other rules
 - A window is judged when Enter is pressed, by the delay that has been learned. A start that's confirmed after its window plays, is reported as `LATE`, and makes the run exit with 1.
@@ -51,6 +42,7 @@
 - The probes count as silence, and the silence before the night's first sound or after its last isn't dead air. An item that's cut has ended. Each stretch is rounded to a millisecond, so that the summary is the sum of the lines.
 - A window only limits lateness. A player that's quicker than usual starts a fixed event early, by less than its typical start delay.
 - A run begins with three probes named `(silence)`, which time the player. Each is faded before anything else is loaded. It lasts at most 10s, so a fade that can't finish in that isn't measured by it, and the probes needn't allow for one. Once a probe's fade is refused, the others play for their whole 10s. A probe may cost an optional item its place, but is left out if a required item or a fixed event needs the time and would play without it. Until they're measured, a load is taken to need 1s, a start 250ms and a fade 2s, so with a much slower player the first probe can cost an item its place.
+- When it's too close to call whether a required item can play, the guessed delays decide between it and the probes, and they can be wrong either way. With the steady stand-in and `a 20.6s`, `b 32.3s` and `news 3s at +53.9s window 1s`, the probes play and `b` is skipped, though it would just have fitted without them. With a player that loads more slowly than the guess, the probes can be left out for an item that's then skipped.
 - If it's typically too late to load and start the next fixed event, the probes wait until after it. The event is still tried, and if a quick player does start it, it isn't faded for them.
 - The typical delay is the median of the last 15. Fades and windows leave room for a slow one, which is their 90th percentile plus a quarter and 20ms. Both ranks round down, so the slowest of two or more never counts.
 - A time such as `+90s` is turned into a time on the wall clock at launch, so it follows that clock if it's set.
@@ -58,10 +50,11 @@
 - A schedule that begins with times of day starts on the earliest of yesterday, today and tomorrow for which it isn't over. It counts as over after those first times, unless an exact time follows them within 12 hours. A launch partway through reports the hours that it missed as dropped or skipped, and plays the current hour from its top.
 - A time of day has to come within 12 hours after the time before it. One that the clocks repeat means the first after the time before it, whenever the program is launched.
 - When the clocks go forward, order is judged as the times are written, so London's `02:00` and then `01:30` are refused. Of the items that are lost with an event, the optional ones are logged last, in their stated order. A lead-in to a lost event leads in to the next.
+- If the clocks going forward bring a later time of day up to a time such as `+3h`, its event is lost, like one whose time they skip. Launched in London at 22:55, `+3h` and then `02:30` are in order on any other night, so rule 16 forbids refusing them. Exact times mean the same on every night, so one that's out of order is still refused.
 - A name has at most 255 bytes, and no `*`, space or control character.
 - Apart from a fixed event's early load, a command that the player refuses isn't tried again for that item, and a refused load or start is a fault, even for a probe. An item whose fade is refused plays on, even if a signal comes later.
 - A fixed event's refusal is judged by when it's heard, and one at exactly a minute before its time is final. A fade for the event waits for the second load, so a player that needs over a minute for the two makes it late.
-- The first signal fades filler at once, and any other item as soon as rule 18 allows. That's so even if it should be about to end, since it may run over. If it does end during the fade, the run still waits for the player's answer.
+- The first signal fades filler at once, and any other item as soon as rule 1 allows. That's so even if it should be about to end, since it may run over. If it does end during the fade, the run still waits for the player's answer.
 - A start that had its Enter before the first signal can't be taken back. Its item goes on the air, and is then faded or left to finish like any other.
 - The run ends if the player exits, or leaves a command unanswered for a minute and the item on the air is a minute past its end. The player isn't restarted, and it dies if `ontime` is killed. Any process that it started is killed when it ends. With no command unanswered, an item that never ends is waited for until a second signal.
 - A log reader that stalls never holds up the player, and is waited for once the night is over. A signal then, or the second signal that ends a night, gives it one more second, and the run exits with 3.

@@ -156,7 +156,7 @@ How a whole night turns out depends on the player, so that's tested too, on gene
 - With a steady player, the news or the optional item that an overrunning item is faded for isn't lost during that fade. However slowly such a player loads and fades, no probe after the first makes anything late.
 - With time for the probes, a steady player that fades within 9s is measured however slowly it loads, and then starts the news on time. A required item that's too long to play, or a fixed event that's too soon to start, costs no probe its place.
 - With a steady, measured player, the same items play at the same times with filler as without, even when everything runs over. With no overruns, `leads-in` changes neither what plays, nor for how long, nor when a fixed event starts.
-- With the default delays, no jitter and no overruns, a schedule with filler has no dead air of 10s. Rule 15 in NOTES.md has two exceptions.
+- With the default delays, no jitter and no overruns, a schedule with filler has no dead air of 10s. Rule 12 in NOTES.md has two exceptions.
 - When the clocks go forward, a schedule that runs on other nights isn't refused, and one that's out of order is. Lost items are reported, and the rest of the log is what it would be without them.
 - The log is the same whatever a refusal's reason is, and whatever comes before a reply on its line, apart from stars.
 - With a steady player, fixed events that can't be loaded until a minute before their times change nothing that's played.

@@ -1100,13 +1100,11 @@ test "with the default delays, a schedule with filler has no dead air of 10s" (
   expect longest_dead_air(run(Operator.new(items), steady, launch)) < 10s
 }
 
-// NOTES.md asks the owner about this.
 test "until a fade has been measured, a gap of over 10s can be too short for filler" {
   text = "top 10s at +3s; news 10s at +24s window 1s; bed 1m filler"
   expect longest_dead_air(run(Operator.new(probed(text)), steady, launch)) == 10.95s
 }
 
-// It asks about this too.
 test "filler doesn't cover a run of fixed events that are each lost while they're loaded" {
   pips =
     List.filled_by(24, index => "pip{index} 1s at +{61_000 + 500 * index}ms window 200ms").join(";")
