@@ -1,14 +1,9 @@
-import zone { Zone }
-
-const launch = Moment.epoch()
+import ./schedule { launch, read_items }
 
 // The first item went on the air at launch, and the second is loaded. The player typically takes 2
 // s to load, 1 s to start and 4 s to fade. The slow delays are 2.52, 1.27 and 5.02 s.
 fn playing(text: Str) -> Studio {
-  var studio = Studio {
-    waiting: schedule.parse(text.replace(";", "\n"), launch, Zone.new_utc()).items,
-  }
-
+  var studio = Studio { waiting: read_items(text) }
   studio.delays.learn(:load, 2s)
   studio.delays.learn(:start, 1s)
   studio.delays.learn(:fade, 4s)

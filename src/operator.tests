@@ -1,16 +1,11 @@
 import zone { Zone }
 import ./journal { Entry }
-
-const launch = Moment.epoch()
+import ./schedule { launch, read_items }
 
 // An operator whose player is played by the test.
 type Desk { operator: Operator, log: List<Text> = [] }
 
-fn Desk.new(text: Str) -> Desk {
-  Desk {
-    operator: Operator.new(schedule.parse(text.replace(";", "\n"), launch, Zone.new_utc()).items),
-  }
-}
+fn Desk.new(text: Str) -> Desk { Desk { operator: Operator.new(read_items(text)) } }
 
 // Has the player say `line`, and returns the keys that follow. A ^ erases the line.
 fn Desk.at(edit self, elapsed: Duration, line: Str = "") -> Text {

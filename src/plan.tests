@@ -1,6 +1,4 @@
-import zone { Zone }
-
-const launch = Moment.epoch()
+import ./schedule { launch, read_items }
 
 // Typically 2 s to load, 1 s to start and 4 s to fade. The slow delays are 2.52, 1.27 and 5.02 s.
 fn learned() -> Delays {
@@ -11,12 +9,8 @@ fn learned() -> Delays {
   known
 }
 
-fn items(text: Str) -> List<Item> {
-  schedule.parse(text.replace(";", "\n"), launch, Zone.new_utc()).items
-}
-
 fn kept_names(text: Str) -> Text {
-  waiting = items(text)
+  waiting = read_items(text)
   known = learned()
   block = next_block(waiting, known) else return "no fixed event"
   var names = ""
@@ -56,13 +50,13 @@ test kept_names {
 }
 
 test "deadlines leave room for a slow player, and none for what will be dropped" {
-  waiting = items("a 10s; b 1h optional 1; news 1m at +100s window 2s")
+  waiting = read_items("a 10s; b 1h optional 1; news 1m at +100s window 2s")
   known = learned()
   block = next_block(waiting, known) else panic("the news is fixed")
   expect block.clear_by(launch) - launch == 100s - 1270ms - 10s - 1270ms
   expect block.last_enter(waiting[0]) - launch == 102s - 1270ms - 10s - 1270ms
 }
 
-expect first_to_drop(items("a 1s optional 5; b 1s optional -3; c 1s optional -3")) == 1
-expect first_to_drop(items("a 1s; b 1s optional 5; news 1s at +1m; c 1s optional 1")) == 1
-expect first_to_drop(items(each("", "a 1s; news 1s at +1m; c 1s optional 1"))) is none
+expect first_to_drop(read_items("a 1s optional 5; b 1s optional -3; c 1s optional -3")) == 1
+expect first_to_drop(read_items("a 1s; b 1s optional 5; news 1s at +1m; c 1s optional 1")) == 1
+expect first_to_drop(read_items(each("", "a 1s; news 1s at +1m; c 1s optional 1"))) is none

@@ -3,22 +3,22 @@ import zone { Zone }
 import ./decide { Sent }
 import ./hindsight { Speed }
 import ./protocol { Verb }
-import ./schedule { Item, Window }
+import ./schedule { Item, Window, launch, read_items }
 
-const launch = Moment.epoch()
+// A drawn number with no unit. Each use multiplies it by a time that suits what it stands for.
+type Amount = Int where 1 <= it <= 600
 
-type Tenths = Int where 1 <= it <= 600
 type Order = Int where 0 <= it <= 3
-data Track { length: Tenths, order: Order?, keeps: Tenths? }
-data Hour { tracks: List<Track>, room: Tenths, window: Tenths, news: Track }
-data Player { load: Tenths, start: Tenths, fade: Tenths, seed: u32 }
+data Track { length: Amount, order: Order?, keeps: Amount? }
+data Hour { tracks: List<Track>, room: Amount, window: Amount, news: Track }
+data Player { load: Amount, start: Amount, fade: Amount, seed: u32 }
 
 fn Track.item(self, number: Int) -> Item {
   Item {
     name: "item{number}",
     length: 100ms * (@length + (@keeps else 0)),
     role: if @order is some(order) { :optional(order) } else { :required },
-    shorten_to: @keeps.map(tenths => 100ms * tenths),
+    shorten_to: @keeps.map(amount => 100ms * amount),
   }
 }
 
@@ -95,7 +95,7 @@ fn check_rules(items: [Item], log: [Entry]) {
 test "the rules hold on any night, however uneven the player" (
   hours: List<Hour>,
   player: Player,
-  overrun: Tenths?,
+  overrun: Amount?,
   is_roomy: Bool,
 ) {
   items = night(hours, is_roomy)
@@ -125,7 +125,7 @@ fn check_punctual(log: [Entry]) {
 // The hour is as long as its tracks need, less the first `drops` of the optional ones, and with
 // the rest whole or at their shortest.
 data TightHour { tracks: List<Track>, drops: Order, is_whole: Bool, fit: Fit }
-type Fit = exact | barely_short | spare(Tenths)
+type Fit = exact | barely_short | spare(Amount)
 
 // The hour's items, beginning with the fixed event at `top`, and the time at which it ends.
 fn TightHour.items(self, top: Moment, first_number: Int, speed: Speed) -> (List<Item>, Moment) {
@@ -137,7 +137,7 @@ fn TightHour.items(self, top: Moment, first_number: Int, speed: Speed) -> (List<
   extra = match @fit {
     :barely_short if fitted.any(item => item.role is :optional(_)) => -1us
     :exact | :barely_short => 0s
-    :spare(tenths) => 10ms * tenths
+    :spare(amount) => 10ms * amount
   }
 
   (items, speed.start_after(fitted, top) + extra)
@@ -198,7 +198,7 @@ fn check_fades(log: [Entry], slow: Speed) {
 
 // An hour whose tracks all fit, but only once the music before them has been faded. At least the
 // song is optional.
-data FadedHour { before: List<Track>, song: Track, after: List<Track>, window: Tenths }
+data FadedHour { before: List<Track>, song: Track, after: List<Track>, window: Amount }
 
 fn FadedHour.items(self) -> List<Item> {
   var items: List<Item> = [Item { name: "bed", length: 24h, shorten_to: 1s }], at = launch + 1m
@@ -238,8 +238,8 @@ test "what a fade made room for survives any slip of up to 2s that required item
   hour: FadedHour,
   player: Player,
   slow_verb: Verb,
-  slip: Tenths,
-  overrun: Tenths?,
+  slip: Amount,
+  overrun: Amount?,
 ) {
   items = hour.items()
   habits = Habits { ..player.habits(), overrun: 2ms * (overrun else 0) }
@@ -303,7 +303,7 @@ test "a fade that a required item needs isn't put off for a brief optional one" 
 test "after a slow fade, no optional item plays at the cost of a fault or of more than 2s" (
   hour: FadedHour,
   player: Player,
-  slip: Tenths,
+  slip: Amount,
 ) {
   items = hour.items()
   habits = player.habits()
@@ -330,7 +330,7 @@ fn run_with_slip(items: [Item], habits: Habits, slow_line: Str, slip: Duration) 
 }
 
 fn outcome(text: Str, habits: Habits, probes: Size = 0) -> Text {
-  items = schedule.parse(text.replace(";", "\n"), launch, Zone.new_utc()).items
+  items = read_items(text)
   operating = Operator.new(schedule.with_probes(items, probes, launch))
   outcomes = run(operating, habits, launch).filter_map(entry => {
     line = entry.line(Zone.new_utc())
@@ -385,13 +385,7 @@ const steady = Habits { jitter: 0 }
 // A steady player's fade is sent 585ms sooner than it needs to be, in case the player is slow.
 const spare = 585ms
 
-fn probed(text: Str) -> List<Item> {
-  schedule.with_probes(
-    schedule.parse(text.replace(";", "\n"), launch, Zone.new_utc()).items,
-    3,
-    launch,
-  )
-}
+fn probed(text: Str) -> List<Item> { schedule.with_probes(read_items(text), 3, launch) }
 
 // What gave way, and how late the news was, if the fade of the bed took `slip` longer than usual.
 fn cost(text: Str, habits: Habits = steady, slip: Duration = 0s) -> Text {
@@ -504,9 +498,9 @@ test "an item that runs over isn't faded for a song that the fade would leave no
 
 test "whatever an item that runs over is faded for can still start after the fade" (
   next: Track?,
-  slack: Tenths,
-  window: Tenths,
-  overrun: Tenths,
+  slack: Amount,
+  window: Amount,
+  overrun: Amount,
   player: Player,
 ) {
   habits = Habits { ..player.habits(), overrun: 100ms + 5ms * overrun }
@@ -538,14 +532,14 @@ test "a probe that couldn't be faded isn't followed by one that costs the news i
 
 // Only the first probe has to go by guesses.
 test "however slowly a steady player loads and fades, no later probe makes anything late" (
-  talk: Tenths?,
-  lead: Tenths,
-  fade: Tenths,
-  slow_load: Tenths?,
+  talk: Amount?,
+  lead: Amount,
+  fade: Amount,
+  slow_load: Amount?,
   player: Player,
 ) {
   var items = List<Item>()
-  if talk is some(tenths) { items.push(Item { name: "talk", length: 100ms * tenths }) }
+  if talk is some(amount) { items.push(Item { name: "talk", length: 100ms * amount }) }
   extra = 30ms * (slow_load else 0)
   items.push(news_at(launch + 100ms * (lead + (talk else 0)) + extra * 2))
 
@@ -567,7 +561,7 @@ fn faults(log: [Entry]) -> List<journal.Event> {
 // A load of a minute would count as a hang.
 test "any steady player that fades within 9s is measured, and then starts the news on time" (
   player: Player,
-  window: Tenths,
+  window: Amount,
 ) {
   habits = Habits {
     load: 99ms * player.load,
@@ -609,7 +603,7 @@ test "a required item that can't end before the news costs no probe its place" (
 }
 
 test "a fixed event that's too soon after launch to start costs no probe its place" (
-  soon: Tenths,
+  soon: Amount,
   player: Player,
 ) {
   habits = Habits { ..player.leisurely_habits(), load: 1.2s + 20ms * player.load }
@@ -681,7 +675,7 @@ test "an ident whose lateness nothing could prevent goes by its written window" 
 
 // A fixed event that's due from 2s before to 4s after it could follow the one before it. That
 // counts the tracks between them only if `has_room`.
-data Junction { tracks: List<Track>, has_room: Bool, slack: Tenths, window: Tenths, event: Track }
+data Junction { tracks: List<Track>, has_room: Bool, slack: Amount, window: Amount, event: Track }
 
 fn crowded_night(junctions: [Junction], habits: Habits) -> List<Item> {
   speed = speed_of(habits)
@@ -796,7 +790,7 @@ test "until a fixed event's narrowed window closes, the night is as if it had be
   first: Junction,
   later: List<Junction>,
   player: Player,
-  overrun: Tenths?,
+  overrun: Amount?,
 ) {
   habits = Habits { ..player.habits(), overrun: 5ms * (overrun else 0) }
   speed = speed_of(habits)
@@ -977,7 +971,7 @@ test "filler doesn't put off the skip of a lead-in, which the news's load has to
 // A fixed event and what comes before it. It's due from 2s before to 4s after it could follow them,
 // whole or at their shortest, and then sooner or later by `shift`.
 data Gap { junction: Junction, lead_ins: List<Track>, is_whole: Bool, shift: Shift }
-type Shift = sooner(Tenths) | later(Tenths) | neither
+type Shift = sooner(Amount) | later(Amount) | neither
 
 fn gapped_night(gaps: [Gap], habits: Habits) -> List<Item> {
   var at = launch + 2m
@@ -992,8 +986,8 @@ fn gapped_night(gaps: [Gap], habits: Habits) -> List<Item> {
     counted =
       items[last..].map(item => if is_whole { Item { ..item, shorten_to: none } } else { item })
     moved = match shift {
-      :sooner(tenths) => -100ms * tenths
-      :later(tenths) => 100ms * tenths
+      :sooner(amount) => -100ms * amount
+      :later(amount) => 100ms * amount
       :neither => 0s
     }
 
@@ -1008,11 +1002,11 @@ fn gapped_night(gaps: [Gap], habits: Habits) -> List<Item> {
   schedule.with_probes(items, 3, launch)
 }
 
-data Beds { first: Tenths, others: List<Tenths> }
+data Beds { first: Amount, others: List<Amount> }
 
 fn Beds.items(self) -> List<Item> {
-  ([@first] + @others).map(tenths => {
-    Item { name: "bed{tenths}", length: 9.9s + 100ms * tenths, role: :filler, shorten_to: 0s }
+  ([@first] + @others).map(amount => {
+    Item { name: "bed{amount}", length: 9.9s + 100ms * amount, role: :filler, shorten_to: 0s }
   })
 }
 
@@ -1047,7 +1041,7 @@ test "with a steady player, filler changes nothing else, even when everything ru
   gaps: List<Gap>,
   beds: Beds,
   player: Player,
-  overrun: Tenths?,
+  overrun: Amount?,
 ) {
   habits = Habits { ..player.leisurely_habits(), overrun: 37ms * (overrun else 0) }
   items = gapped_night(gaps, habits)
@@ -1116,7 +1110,7 @@ test "however uneven the player, fillers take turns in spare time, and the other
   gaps: List<Gap>,
   beds: Beds,
   player: Player,
-  overrun: Tenths?,
+  overrun: Amount?,
 ) {
   habits = Habits { ..player.habits(), jitter: 100, overrun: 20ms * (overrun else 0) }
   items = gapped_night(gaps, habits)
@@ -1158,7 +1152,7 @@ test "fixed events that are only ready a minute before their times change nothin
   gaps: List<Gap>,
   beds: Beds?,
   player: Player,
-  overrun: Tenths?,
+  overrun: Amount?,
 ) {
   habits = Habits { ..player.habits(), overrun: 37ms * (overrun else 0) }
   items = gapped_night(gaps, habits) + (beds?.items() else [])

@@ -1,6 +1,10 @@
-const midnight = Moment.epoch()
+// When a test's night begins, unless it says otherwise. That's midnight in UTC.
+pub const launch = Moment.epoch()
 
-fn read_items(text: Str) -> List<Item> { parse(text, midnight, Zone.new_utc()).items }
+// A test may write a schedule on one line, with a semicolon between its items.
+pub fn read_items(text: Str) -> List<Item> {
+  parse(text.replace(";", "\n"), launch, Zone.new_utc()).items
+}
 
 fn problem_with(text: Str) -> Text {
   _ = read_items(text) catch e { return "{e.number}: {e.problem}" }
@@ -17,8 +21,8 @@ test "every kind of line is read" {
     news    3m    at 02:00
     show    1h    window 1m shorten-to 30m at +3h
     """
-  two = midnight + 2h
-  three = midnight + 3h
+  two = launch + 2h
+  three = launch + 3h
   expect read_items(text) == [
     Item { name: "feature", length: 9m },
     Item { name: "song#1", length: 200s, role: :optional(2), shorten_to: 1m },
