@@ -3,6 +3,7 @@ import exec { Script, ScriptStep }
 import sim
 import tasks
 import server/scenarios { CommandResult, HostProcess, move_clock, run_command, start_command, wait }
+import ./nights/logs { entries_of, printed_lines, sum_up }
 import ./protocol { Reply }
 import ./stand_in { StandIn }
 
@@ -447,13 +448,11 @@ fn exit_after(process: HostProcess, time: Duration) -> Int? {
   process.wait_for_exit(100ms)
 }
 
-// What the log says from the signal on, without the times.
+// What the log says from the signal on.
 fn handover(process: HostProcess) -> Text {
-  lines = process.stdout().lines()
-  signal = lines.find_where(line => line.contains("stopping")) else panic("there was no signal")
-  lines[signal + 1..lines.size - 1]
-    .map(line => line.cut_text("planned").0.words().list()[1..].join(" "))
-    .join("; ")
+  lines = printed_lines(process.stdout())
+  signal = lines.find_where(line => line.what == "stopping") else panic("there was no signal")
+  sum_up(lines[signal + 1..])
 }
 
 test "the first signal fades the item on the air, which counts as shortened and isn't a fault" {
@@ -474,7 +473,7 @@ test "the song that's loaded when a signal comes is abandoned, and never starts"
     wait(15s)
     process.signal(:term)
     expect exit_after(process, 1.5s) == 1
-    expect handover(process) == "ABANDONED song; erased start song; faded ambient"
+    expect handover(process) == "ABANDONED song, erased start song, faded ambient"
     expect process.stdout().lines().last() == "1 started, 1 shortened, 0 dropped, 1 fault."
   })
 }
@@ -484,7 +483,7 @@ test "a fade that's held when a signal comes gets its Enter" {
     wait(15s)
     process.signal(:term)
     expect exit_after(process, 1.5s) == 1
-    expect handover(process) == "ABANDONED news; faded ambient"
+    expect handover(process) == "ABANDONED news, faded ambient"
     expect Exec.stdin_of(0).ends_with("load news 3m0s\rfade ambient\r")
   })
 }
@@ -494,7 +493,7 @@ test "a fade that was entered before the signal isn't sent again" {
     wait(18.5s)
     process.signal(:term)
     expect exit_after(process, 710ms) == 1
-    expect handover(process) == "ABANDONED news; erased start news; faded ambient"
+    expect handover(process) == "ABANDONED news, erased start news, faded ambient"
     expect Exec.stdin_of(0).count("fade ambient") == 1
   })
 }
@@ -504,7 +503,7 @@ test "after a signal, the fade follows the answer to a load" {
     wait(9.8s)
     process.signal(:term)
     expect exit_after(process, 1.9s) == 1
-    expect handover(process) == "ABANDONED song; loaded song; faded ambient"
+    expect handover(process) == "ABANDONED song, loaded song, faded ambient"
     expect process.stdout().contains("09:00:10.201  loaded    song")
   })
 }
@@ -516,8 +515,8 @@ test "a second signal cuts an item that's being faded" {
     wait(700ms)
     process.signal(:term)
     expect process.wait_for_exit(50ms) == 1
-    expect handover(process)
-      == "LOST the player it has ended, hung or been stopped; CUT ambient; NO REPLY fade ambient"
+    expect handover(process) == "LOST the player, CUT ambient, NO REPLY fade ambient"
+    expect process.stdout().contains("the player       it has ended, hung or been stopped\n")
   })
 }
 
@@ -531,7 +530,7 @@ test "if the fade after a signal is refused, that's logged once and the item pla
     wait(16s)  // The ambient has been on the air since 11 s.
     process.signal(:term)
     expect exit_after(process, 15s) == 0
-    expect handover(process) == "refused fade ambient; ended ambient"
+    expect handover(process) == "refused fade ambient, ended ambient"
     expect Exec.stdin_of(0).ends_with("start ambient\rfade ambient\r")
   })
 }
@@ -539,11 +538,11 @@ test "if the fade after a signal is refused, that's logged once and the item pla
 test "a signal keeps the schedule's terms, and a filler's fade doesn't count as shortened" {
   (text, lasts, lines, summary) = each(
     ("talk 20s", 14.3s, "ended talk", "1 started, 0 shortened"),
-    ("bed 9m shorten-to 1m", 55.8s, "holding fade bed; faded bed", "1 started, 1 shortened"),
+    ("bed 9m shorten-to 1m", 55.8s, "holding fade bed, faded bed", "1 started, 1 shortened"),
     (
       "a 1s\nnews 1m at +5m\nbed 9m filler",
       1.5s,
-      "ABANDONED news; faded bed",
+      "ABANDONED news, faded bed",
       "1 started, 0 shortened",
     ),
   )
@@ -561,7 +560,7 @@ test "a signal with nothing on the air ends the run at once" {
     wait(15s)
     process.signal(:term)
     expect process.wait_for_exit(50ms) == 1
-    expect handover(process) == "ABANDONED news; erased start news"
+    expect handover(process) == "ABANDONED news, erased start news"
   })
 }
 
@@ -635,7 +634,7 @@ test "a live run reports a lost hour too, with its optional items in their state
   night = launched_at("2027-03-28T00:59:40", text, "run night")
   expect night.exit_code == 1
     and night.stdout.contains("\n1 started, 0 shortened, 2 dropped, 1 fault.")
-  expect entries_of(night)[..3].map(what_and_name) == ["SKIPPED lost", "dropped a", "dropped b"]
+  expect sum_up(printed_lines(night.stdout)[..3]) == "SKIPPED lost, dropped a, dropped b"
 }
 
 const ten_at_night = "2027-03-27T22:00:00"
@@ -696,9 +695,8 @@ test "whenever the clocks go forward, what's lost is reported and the rest plays
   night = short.rehearse(text)
   expect night.exit_code == if reports.is_empty() { 0 } else { 1 }
 
-  log = entries_of(night)
-  expect log[..reports.size].map(what_and_name) == reports
-  expect log[reports.size..] == entries_of(short.rehearse(rest))
+  expect sum_up(printed_lines(night.stdout)[..reports.size]) == reports.join(", ")
+  expect entries_of(night.stdout)[reports.size..] == entries_of(short.rehearse(rest).stdout)
 }
 
 test "times that are out of order are refused, though the clocks go forward" (
@@ -721,14 +719,6 @@ test "times that are out of order are refused, though the clocks go forward" (
 fn ShortNight.is_in_order(self, first: Slot, second: Slot) -> Bool {
   first.quarters < second.quarters or (second.counts_from_launch and @due(first) <= @due(second))
 }
-
-// The log, without its heading and its summary.
-fn entries_of(night: CommandResult) -> List<Text> {
-  lines = night.stdout.lines()
-  lines[1..lines.size - 1].map(line => copy line)
-}
-
-fn what_and_name(line: Str) -> Text { line.words().list()[1..3].join(" ") }
 
 // Runs a whole night against a steady player.
 fn drive_with(quirks: Quirks, text: Str) -> CommandResult {
@@ -784,32 +774,28 @@ test "a night is the same whatever bytes follow a refusal, or come before a repl
     == drive_with(plain, refused_song)
 }
 
-// The answers to the news's loads, and what went on and off the air, with their times after 09:00.
-fn course_of(night: CommandResult) -> Text {
-  parts = entries_of(night).filter_map(line => {
-    [time, what, name, ..] = line.words().list() else panic("each line has a subject")
-    matters =
-      what is "refused" | "REFUSED" | "started" | "faded" or (what, name) == ("loaded", "news")
-    if matters and name != "(silence)" { "{what} {name} {time[4..10]}" } else { none }
-  })
-
-  parts.join(", ")
+// The answers to the player's commands, after the probes.
+fn answers(night: CommandResult) -> Text {
+  omitted: List<Text> = ["holding", "erased", "ended", "dead air", "(silence)"]
+  sum_up(printed_lines(night.stdout), omitted, with_times: true)
 }
 
 test "a bulletin that isn't ready keeps its place, and is loaded again a minute before its time" {
   night =
     drive_with(Quirks { refuses: "load news 3s" }, "bed 9m shorten-to 2s\nnews 3s at +90s\nshow 3s")
-  expect course_of(night)
-    == "started bed 0:09.3, refused load 0:09.3, loaded news 0:30.9, faded bed 1:29.2, "
-      + "started news 1:30.0, started show 1:33.3"
+  expect answers(night)
+    == "loaded bed 09:00:09.001, started bed 09:00:09.301, refused load news 3s 09:00:09.301, "
+      + "loaded news 09:00:30.901, faded bed 09:01:29.211, started news 09:01:30.001, "
+      + "loaded show 09:01:30.901, started show 09:01:33.301"
   expect night.exit_code == 0
     and night.stdout.contains("\n3 started, 1 shortened, 0 dropped, 0 faults.")
 }
 
 test "a bulletin that's refused again a minute before its time is lost, and the show follows" {
   night = drive_with(Quirks { refuses: "load news 3s", refusals: 99 }, "news 3s at +90s\nshow 3s")
-  expect course_of(night).starts_with("refused load 0:0") and course_of(night).count(",") == 2
-  expect course_of(night).ends_with("REFUSED load 0:30.0, started show 0:31.2")
+  expect answers(night)
+    == "refused load news 3s 09:00:08.101, REFUSED load news 3s 09:00:30.001, "
+      + "loaded show 09:00:30.901, started show 09:00:31.201"
   expect night.exit_code == 1
     and night.stdout.contains("\n1 started, 0 shortened, 0 dropped, 1 fault.")
 }

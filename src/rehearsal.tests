@@ -2,6 +2,7 @@
 import zone { Zone }
 import ./decide { Sent }
 import ./hindsight { Speed }
+import ./nights/logs { lines_of, routine, sum_up }
 import ./protocol { Verb }
 import ./schedule { Item, Window, launch, read_items }
 
@@ -329,52 +330,48 @@ fn run_with_slip(items: [Item], habits: Habits, slow_line: Str, slip: Duration) 
   })
 }
 
-fn outcome(text: Str, habits: Habits, probes: Size = 0) -> Text {
-  items = read_items(text)
-  operating = Operator.new(schedule.with_probes(items, probes, launch))
-  outcomes = run(operating, habits, launch).filter_map(entry => {
-    line = entry.line(Zone.new_utc())
-    words = line.words().list()
-    if words[1] is "holding" | "erased" | "loaded" | "ended" { return none }
-    "{words[1]} {words[2]}"
-  })
-
-  outcomes.join(", ")
+// What became of each item. If one is named "top", this begins after its start.
+fn story(text: Str, habits: Habits = steady, probes: Size = 3) -> Text {
+  items = schedule.with_probes(read_items(text), probes, launch)
+  lines = lines_of(run(Operator.new(items), habits, launch))
+  top = lines.find_where(line => (line.what, line.subject) == ("started", "top")) else -1
+  sum_up(lines[top + 1..], routine + ["ended"])
 }
 
 test "the further the schedule slips, the more gives way" {
   text = "talk 1m; bed 1m shorten-to 30s; b 20s optional 2; a 20s optional 1; news 1m at +170s"
-  expect outcome(text, Habits {}) == "started talk, started bed, started b, started a, started news"
-  expect outcome(text, Habits { overrun: 40s })
+  expect story(text, Habits {}, probes: 0)
+    == "started talk, started bed, started b, started a, started news +22.5ms"
+  expect story(text, Habits { overrun: 40s }, probes: 0)
     == "started talk, started bed, faded bed, started b, dropped a, SKIPPED news"
-  expect outcome(text, Habits { overrun: 70s })
-    == "started talk, started bed, dropped a, dropped b, faded bed, started news"
+  expect story(text, Habits { overrun: 70s }, probes: 0)
+    == "started talk, started bed, dropped a, dropped b, faded bed, started news +52.2ms"
 }
 
 test "nothing is dropped if shortening is enough, even for a narrow window" {
   text = "bed 9m shorten-to 1s; a 20s optional 1; news 1m at +2m window 10ms"
-  expect outcome(text, Habits { load: 8s, fade: 4s, jitter: 0 })
-    == "started bed, faded bed, started a, started news"
+  expect story(text, Habits { load: 8s, fade: 4s, jitter: 0 }, probes: 0)
+    == "started bed, faded bed, started a, started news +0s"
 }
 
 test "a probe finds a slow fade before it matters" {
   text = "bed 9m shorten-to 1s; news 1m at +2m window 1s"
   slow = Habits { fade: 7s, jitter: 0 }
-  expect outcome(text, slow) == "started bed, SKIPPED news, faded bed"
-  expect outcome(text, slow, 1)
-    == "started (silence), faded (silence), started bed, faded bed, started news"
+  expect story(text, slow, probes: 0) == "started bed, SKIPPED news, faded bed"
+  expect story(text, slow, probes: 1)
+    == "started (silence), faded (silence), started bed, faded bed, started news +0s"
 }
 
 test "with no time for a probe, the guesses are used" {
   habits = Habits { load: 808ms, start: 447ms, jitter: 0 }
-  expect outcome("a 4.2s optional 0; news 1s at +5.9s", habits, 1)
-    == "skipped (silence), started a, started news"
+  expect story("a 4.2s optional 0; news 1s at +5.9s", habits, probes: 1)
+    == "skipped (silence), started a, started news +2ms"
 }
 
 test "a launch partway through the night reports what it missed, and then probes" {
   text = "a 1m; early 1m at 23:00; b 1m; news 1m at 01:00"
-  expect outcome(text, Habits {}, 1)
-    == "SKIPPED a, SKIPPED early, started (silence), faded (silence), started b, started news"
+  expect story(text, Habits {}, probes: 1)
+    == "SKIPPED a, SKIPPED early, started (silence), faded (silence), started b, started news +108.9ms"
 }
 
 const faded_for_song =
@@ -390,16 +387,8 @@ fn probed(text: Str) -> List<Item> { schedule.with_probes(read_items(text), 3, l
 // What gave way, and how late the news was, if the fade of the bed took `slip` longer than usual.
 fn cost(text: Str, habits: Habits = steady, slip: Duration = 0s) -> Text {
   log = run_with_slip(probed(text), habits, "fade bed", slip)
-  var parts = log.filter_map(entry => match entry.event {
-    :confirmed(sent) if sent.command is :fade(_) and sent.item.role is not :probe =>
-      "faded {sent.item.name}"
-    :dropped(item) => "dropped {item.name}"
-    :skipped(item) => "skipped {item.name}"
-    else => none
-  })
-
-  if news_lateness(log) is some(late) { parts.push("{late} late") }
-  parts.join(", ")
+  lines = lines_of(log).filter(line => line.what != "started" or line.subject == "news")
+  sum_up(lines, routine + ["ended", "faded (silence)"])
 }
 
 test "an uneven player never loses the song that the music was faded for" {
@@ -418,13 +407,13 @@ test "an uneven player never loses the song that the music was faded for" {
 }
 
 test "a fade aims at the news's time, and the song may then make it 2s late and no more" {
-  expect cost(faded_for_song, slip: each(0s, spare)) == "faded bed, 0s late"
-  expect cost(faded_for_song, slip: spare + 2s) == "faded bed, 2s late"
-  expect cost(faded_for_song, slip: spare + 2.001s) == "faded bed, dropped song, 0s late"
+  expect cost(faded_for_song, slip: each(0s, spare)) == "faded bed, started news +0s"
+  expect cost(faded_for_song, slip: spare + 2s) == "faded bed, started news +2s"
+  expect cost(faded_for_song, slip: spare + 2.001s) == "faded bed, dropped song, started news +0s"
 }
 
 test "after a long stall in the fade, the song is dropped and its held start is erased" {
-  expect cost(faded_for_song, slip: 10s) == "faded bed, dropped song, 0s late"
+  expect cost(faded_for_song, slip: 10s) == "faded bed, dropped song, started news +0s"
   log = run_with_slip(probed(faded_for_song), steady, "fade bed", 10s)
   expect log.any(entry => entry.event == :erased(:start("song")))
 }
@@ -432,9 +421,9 @@ test "after a long stall in the fade, the song is dropped and its held start is 
 test "the song may use as much of a narrow window as a required item may" {
   optional = faded_for_song + " window 1s"
   required = optional.replace(" optional 1", "")
-  expect cost(each(optional, required), slip: spare + 810ms) == "faded bed, 810ms late"
-  expect cost(optional, slip: spare + 811ms) == "faded bed, dropped song, 0s late"
-  expect cost(required, slip: spare + 811ms) == "faded bed, skipped song, 0s late"
+  expect cost(each(optional, required), slip: spare + 810ms) == "faded bed, started news +810ms"
+  expect cost(optional, slip: spare + 811ms) == "faded bed, dropped song, started news +0s"
+  expect cost(required, slip: spare + 811ms) == "faded bed, SKIPPED song, started news +0s"
 }
 
 fn with_trailer() -> Text {
@@ -442,14 +431,15 @@ fn with_trailer() -> Text {
 }
 
 test "items that share the allowance are dropped in order, until the rest are within it" {
-  expect cost(with_trailer(), slip: 2s) == "faded bed, 1.32s late"
-  expect cost(with_trailer(), slip: 3s) == "faded bed, dropped trailer, 0s late"
-  expect cost(with_trailer(), slip: 42s) == "faded bed, dropped trailer, 1.02s late"
-  expect cost(with_trailer(), slip: 43s) == "faded bed, dropped trailer, dropped song, 0s late"
+  expect cost(with_trailer(), slip: 2s) == "faded bed, started news +1.32s"
+  expect cost(with_trailer(), slip: 3s) == "faded bed, dropped trailer, started news +0s"
+  expect cost(with_trailer(), slip: 42s) == "faded bed, dropped trailer, started news +1.02s"
+  expect cost(with_trailer(), slip: 43s)
+    == "faded bed, dropped trailer, dropped song, started news +0s"
 }
 
 test "an item that didn't fit when the fade was sent has no allowance" {
-  expected = "faded bed, dropped trailer, 0s late"
+  expected = "faded bed, dropped trailer, started news +0s"
   expect cost(with_trailer(), Habits { ..steady, overrun: 20s }) == expected
   expect cost(with_trailer().replace("talk 47m", "talk 51m18s")) == expected
 
@@ -459,41 +449,42 @@ test "an item that didn't fit when the fade was sent has no allowance" {
 
 test "an item that nothing was faded for has no allowance" {
   expect cost(faded_for_song.replace("talk 47m; bed 10m shorten-to 1m", "talk 53m"))
-    == "dropped song, 0s late"
+    == "dropped song, started news +0s"
 }
 
 test "a probe's fade gives no allowance" {
   text = "talk 1m; song 1m optional 1; news 1m at +131s"
-  expect cost(text) == "0s late"
-  expect cost(text, Habits { ..steady, overrun: 2s }) == "dropped song, 0s late"
+  expect cost(text) == "started news +0s"
+  expect cost(text, Habits { ..steady, overrun: 2s }) == "dropped song, started news +0s"
 }
 
 test "the allowance ends at the fixed event, even for an item of the same name" {
   text =
     "bed 9m shorten-to 1m; song 1m optional 1; top 1m at +5m; song 1m optional 1; news 1m at +7m"
-  expect cost(text) == "faded bed, dropped song, 0s late"
+  expect cost(text) == "faded bed, dropped song, started news +0s"
 }
 
 test "a second fade makes up what time it can, and leaves the allowance in place" {
   text = faded_for_song.replace("; song", "; drone 5m shorten-to 1m; song")
-  expect cost(text, slip: 1s) == "faded bed, faded drone, 0s late"
-  expect cost(text, slip: 2s) == "faded bed, faded drone, 925ms late"
+  expect cost(text, slip: 1s) == "faded bed, faded drone, started news +0s"
+  expect cost(text, slip: 2s) == "faded bed, faded drone, started news +925ms"
 }
 
 test "a fade that no probe had time to measure gives the allowance too" {
   text = "top 1m at +3s; bed 9m shorten-to 1m; song 1m optional 1; news 1m at +5m"
-  expect cost(text, Habits { ..steady, fade: 5s }).ends_with("(silence), faded bed, 810ms late")
+  expect cost(text, Habits { ..steady, fade: 5s })
+    .ends_with("(silence), faded bed, started news +810ms")
 }
 
 test "an item that runs over isn't faded when the fade would outlast the news's window" {
   text = "show 59.5s at +60s shorten-to 30s; news 1m at +120s window 1s"
-  expect cost(text, Habits { ..steady, overrun: 150ms }) == "0s late"
+  expect cost(text, Habits { ..steady, overrun: 150ms }) == "started news +0s"
 }
 
 test "an item that runs over isn't faded for a song that the fade would leave no room for" {
   text = "bed 58.5s at +60s shorten-to 30s; song 4m optional 1; news 1m at +6m"
-  expect cost(text, Habits { ..steady, overrun: 300ms }) == "0s late"
-  expect cost(text, Habits { ..steady, overrun: 1m, fade: 4s }) == "dropped song, 0s late"
+  expect cost(text, Habits { ..steady, overrun: 300ms }) == "started news +0s"
+  expect cost(text, Habits { ..steady, overrun: 1m, fade: 4s }) == "dropped song, started news +0s"
 }
 
 test "whatever an item that runs over is faded for can still start after the fade" (
@@ -527,7 +518,7 @@ test "whatever an item that runs over is faded for can still start after the fad
 
 test "a probe that couldn't be faded isn't followed by one that costs the news its window" {
   expect cost("news 1m at +21s", Habits { ..steady, fade: 12s })
-    == "skipped (silence), skipped (silence), 0s late"
+    == "refused fade (silence), skipped (silence), skipped (silence), started news +0s"
 }
 
 // Only the first probe has to go by guesses.
@@ -613,64 +604,43 @@ test "a fixed event that's too soon after launch to start costs no probe its pla
 
 test "a probe that's loaded isn't left out for a talk that there's no longer time to load" {
   text = "talk 50s; bed 9m shorten-to 1s optional 1; news 1m at +70s window 1s"
-  expect cost(text, Habits { ..steady, load: 12s }).starts_with("skipped talk")
+  expect cost(text, Habits { ..steady, load: 12s }).starts_with("SKIPPED talk")
 }
 
 test "an event that seemed missed still starts if the player is quick, and isn't faded for probes" {
   quick = Habits { load: 10ms, start: 10ms, jitter: 0 }
   text = "top 9m at +500ms window 500ms shorten-to 1s; news 1m at +1m window 1s"
-  expect cost(text, quick) == "skipped (silence), ".repeat(3) + "faded top, 0s late"
-  expect cost(text.replace("9m", "9s"), quick) == "0s late"
+  expect cost(text, quick) == "skipped (silence), ".repeat(3) + "faded top, started news +0s"
+  expect cost(text.replace("9m", "9s"), quick) == "started news +0s"
 }
 
 const ident_before_news = "top 10s at +60s; talk 23s; ident 9s at +90s; news 1m at +100s window 1s"
 
-// What became of each item after the top of the hour, with the lateness of each fixed event.
-fn fates(text: Str, habits: Habits = steady) -> Text {
-  parts = run(Operator.new(probed(text)), habits, launch).filter_map(entry => {
-    line = entry.line(Zone.new_utc())
-    [_, what, name, ..] = line.words().list() else panic("each line has a subject")
-    if what is "holding" | "erased" | "loaded" | "ended" or name is "top" | "(silence)" {
-      return none
-    }
-
-    if entry.event is :confirmed(sent)
-        and sent.command is :start(_)
-        and sent.item.role is :fixed(window) {
-      return "{what} {name} +{entry.time - window.at}"
-    }
-
-    "{what} {name}"
-  })
-
-  parts.join(", ")
-}
-
 test "a talk is skipped if it would make an ident so late that the news was lost" {
-  expect fates(ident_before_news) == "SKIPPED talk, started ident +0s, started news +0s"
+  expect story(ident_before_news) == "SKIPPED talk, started ident +0s, started news +0s"
 }
 
 test "it's skipped however many fixed events lead up to the news" {
-  expect fates(ident_before_news.replace("news 1m at +100s", "pips 4s at +100s; news 1m at +105s"))
+  expect story(ident_before_news.replace("news 1m at +100s", "pips 4s at +100s; news 1m at +105s"))
     == "SKIPPED talk, started ident +0s, started pips +0s, started news +0s"
 }
 
 test "a talk may make an ident as late as the news can take" {
-  expect fates(ident_before_news.replace("23s", "20.4s"))
+  expect story(ident_before_news.replace("23s", "20.4s"))
     == "started talk, started ident +1s, started news +300ms"
-  expect fates(ident_before_news.replace("+90s", "+90s shorten-to 3s"))
+  expect story(ident_before_news.replace("+90s", "+90s shorten-to 3s"))
     == "started talk, started ident +3.6s, faded ident, started news +0s"
 }
 
 test "nothing gives way for news that an ident would cost its window anyway" {
-  expect fates(ident_before_news.replace("ident 9s", "ident 30s"))
+  expect story(ident_before_news.replace("ident 9s", "ident 30s"))
     == "started talk, started ident +3.6s, SKIPPED news"
 }
 
 test "an ident whose lateness nothing could prevent goes by its written window" {
   text = ident_before_news.replace("10s at +60s; talk 23s", "33s at +60s")
-  expect fates(text) == "started ident +3.3s, SKIPPED news"
-  expect fates(text.replace("+90s", "+90s window 1s")) == "SKIPPED ident, started news +0s"
+  expect story(text) == "started ident +3.3s, SKIPPED news"
+  expect story(text.replace("+90s", "+90s window 1s")) == "SKIPPED ident, started news +0s"
 }
 
 // A fixed event that's due from 2s before to 4s after it could follow the one before it. That
@@ -732,9 +702,9 @@ fn check_lost_to_a_wasted_load(event: Item, log: [Entry], habits: Habits) {
 test "no room is left for loading a fixed event that's lost anyway" {
   text = "top 10s at +60s; talk 19.8s; sting 1s at +90s; pips 1s at +90.5s window 0.7s;"
     + "news 1m at +91.2s window 1s"
-  expect fates(text.replace("talk 19.8s;", ""))
+  expect story(text.replace("talk 19.8s;", ""))
     == "started sting +0s, SKIPPED pips, started news +901ms"
-  expect fates(text) == "started talk, started sting +400ms, SKIPPED pips, SKIPPED news"
+  expect story(text) == "started talk, started sting +400ms, SKIPPED pips, SKIPPED news"
 
   items = probed(text)
   check_lost_to_a_wasted_load(
@@ -746,23 +716,23 @@ test "no room is left for loading a fixed event that's lost anyway" {
 
 test "a fixed event that's lost anyway takes no time from the ones after it" {
   text = ident_before_news.replace("; news", "; pips 30s at +92s window 1s; news")
-  expect fates(text.replace("23s", "20.815s"))
+  expect story(text.replace("23s", "20.815s"))
     == "started talk, started ident +1.415s, SKIPPED pips, started news +715ms"
-  expect fates(text.replace("23s", "20.816s"))
+  expect story(text.replace("23s", "20.816s"))
     == "SKIPPED talk, started ident +0s, SKIPPED pips, started news +0s"
 }
 
 test "the items between two fixed events give way in their turn" {
-  expect fates(ident_before_news.replace("news 1m at +100s", "plug 4s; news 1m at +104s"))
+  expect story(ident_before_news.replace("news 1m at +100s", "plug 4s; news 1m at +104s"))
     == "started talk, started ident +3.6s, SKIPPED plug, started news +0s"
 }
 
 test "news that only a typical player can save narrows the window before it to 0s, and no more" {
   text = ident_before_news.replace("ident 9s", "ident 10.7s")
-  expect fates(text.replace("23s", "19.21s")) == "started talk, started ident +0s, started news +1s"
-  expect fates(text.replace("23s", "19.211s"))
+  expect story(text.replace("23s", "19.21s")) == "started talk, started ident +0s, started news +1s"
+  expect story(text.replace("23s", "19.211s"))
     == "SKIPPED talk, started ident +0s, started news +1s"
-  expect fates(text.replace("10.7s", "10.701s"))
+  expect story(text.replace("10.7s", "10.701s"))
     == "started talk, started ident +3.6s, SKIPPED news"
 }
 
@@ -770,20 +740,21 @@ test "the allowance stops where the news behind an ident would be lost" {
   text = faded_for_song.replace("news 3m", "ident 9s") + "; news 3m at +3669s window 1s"
 
   // The ident's window is as if 605ms, which brings the fade 130ms forward and can take 415ms.
-  expect cost(text, slip: spare + 130ms + 415ms) == "faded bed, 715ms late"
-  expect cost(text, slip: spare + 130ms + 416ms) == "faded bed, dropped song, 300ms late"
+  expect cost(text, slip: spare + 130ms + 415ms) == "faded bed, started news +715ms"
+  expect cost(text, slip: spare + 130ms + 416ms) == "faded bed, dropped song, started news +300ms"
 }
 
 test "a probe is left out as it would be if an ident's window had been written narrow" {
   expect cost("ident 9s at +9s") == "skipped (silence)"
   expect cost("ident 9s at +9s; news 1m at +19s window 1s")
-    == "skipped (silence), skipped (silence), skipped (silence), 0s late"
+    == "skipped (silence), skipped (silence), skipped (silence), started news +0s"
 }
 
 test "an item that runs over isn't faded for an ident that would then cost the news its window" {
   text = "show 29.4s at +60s shorten-to 9s; ident 9s at +90s; news 1m at +99.5s window 500ms"
-  expect cost(text, Habits { ..steady, overrun: 150ms }) == "0s late"
-  expect cost(text, Habits { ..steady, overrun: 20s }) == "skipped ident, faded show, 0s late"
+  expect cost(text, Habits { ..steady, overrun: 150ms }) == "started news +0s"
+  expect cost(text, Habits { ..steady, overrun: 20s })
+    == "SKIPPED ident, faded show, started news +0s"
 }
 
 test "until a fixed event's narrowed window closes, the night is as if it had been written so" (
@@ -820,14 +791,7 @@ fn timeline(text: Str, habits: Habits = steady, refused: Str? = none) -> Text {
     if refused is some(prefix) and line.starts_with(prefix) { :refusal } else { :stall(0s) }
   })
 
-  parts = log.filter_map(entry => {
-    line = entry.line(Zone.new_utc())
-    [_, what, name, ..] = line.words().list() else panic("each line has a subject")
-    if what is "holding" | "erased" | "loaded" or name is "top" | "(silence)" { return none }
-    "{what} {name} {(entry.time - launch).float_seconds().to_fixed(3).to_float() else 0}"
-  })
-
-  parts.join(", ")
+  sum_up(lines_of(log), routine + ["top", "(silence)"], with_times: true)
 }
 
 test "a lead-in waits until it will end just before the news, and plays whole" {
@@ -930,7 +894,7 @@ test "filler is faded even if it should be about to end" {
 
 test "filler that ends during its fade doesn't stop the next from playing" {
   expect timeline(filled_hour.replace("2m", "33s") + "; close 1s at +200s").contains(
-    "ended bed-b 148.9, refused fade 149.21, started news 150, ended news 160, started bed-a 160.3"
+    "ended bed-b 148.9, refused fade bed-b 149.21, started news 150, ended news 160, started bed-a 160.3"
   )
 }
 
@@ -944,7 +908,8 @@ test "no filler plays while the first item waits, even if that's a lead-in" {
 test "a filler that won't load or start is reported once, and the others fill the gap" {
   verb = each("load", "start")
   night = timeline(filled_hour + "; close 10s at +400s", refused: "{verb} bed-a")
-  expect night.count("REFUSED {verb}") == 1 and not night.contains("bed-a")
+  expect night.count("REFUSED {verb}") == 1 and night.count("bed-a") == 1
+  expect night.contains("REFUSED {verb} bed-a")
   expect night.contains("faded bed-b 149.21, started news 150")
     and night.contains("faded bed-b 399.21, started close 400")
 }
@@ -957,8 +922,9 @@ test "no filler starts once the player has refused to fade something that's play
 }
 
 test "filler is faded at once for the item after a fixed event that won't load" {
-  expect timeline(filled_hour + "; talk 1m", refused: "load news")
-    .contains("started bed-b 115.9, REFUSED load 115.9, faded bed-b 118.3, started talk 118.6")
+  expect timeline(filled_hour + "; talk 1m", refused: "load news").contains(
+    "started bed-b 115.9, REFUSED load news 10s 115.9, faded bed-b 118.3, started talk 118.6"
+  )
 }
 
 test "filler doesn't put off the skip of a lead-in, which the news's load has to wait for" {
