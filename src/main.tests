@@ -405,7 +405,7 @@ fn Quirks.say(self, reply: Reply) {
 }
 
 // A simulated terminal has no line editor, so this stand-in does that job too.
-fn steady_stand_in(quirks: Quirks = Quirks {}) -> u8 {
+fn steady_stand_in(quirks: Quirks) -> u8 {
   var player = StandIn.new(Habits { jitter: 0 }), line = List<u8>(), refusals = quirks.refusals
   quirks.say(:ready)
   loop {
@@ -428,18 +428,60 @@ fn steady_stand_in(quirks: Quirks = Quirks {}) -> u8 {
   }
 }
 
-// Runs a night against that stand-in. Its first item starts at 9.3 s.
-fn with_stand_in(text: Str, scene: fn(HostProcess)) {
+// On 2027-03-28, 01:00 GMT becomes 02:00 BST, and on 2027-10-31, 02:00 BST becomes 01:00 GMT.
+const london = "GMT0BST,M3.5.0/1,M10.5.0"
+
+fn utc(written: Str) -> Moment { time.parse("{written}Z") else panic("a valid time") }
+
+// A machine that's never late to wake a program, and on which any player is the steady stand-in.
+data Machine {
+  // In UTC. Without one, it's just after 09:00 on 2027-03-01.
+  launch: Text? = none,
+  zone: Text = london,
+  player: Quirks = Quirks {},
+}
+
+// The schedule is in the file "night".
+fn with_machine(text: [u8], machine: Machine, scene: fn()) {
   scenarios.run(
     main,
     autostart: false,
+    settings: ["TZ={machine.zone}"],
     files: [("night", text)],
-    other_programs: _ => steady_stand_in(),
+    other_programs: _ => steady_stand_in(machine.player),
     () => {
       sim.set_max_delay(0ms)
-      scene(start_command("run night --jitter 0"))
+
+      // The move is rounded down to a millisecond.
+      if machine.launch is some(launch) { move_clock(utc(launch) - Clock.now() + 1ms) }
+      scene()
     },
   )
+}
+
+// Runs a command to its end.
+fn night_of(
+  text: [u8],
+  machine: Machine,
+  command: Str = "rehearse night --jitter 0",
+) -> CommandResult {
+  var night = CommandResult {}
+  with_machine(text, machine, () => {
+    began = Clock.monotonic()
+    night = run_command(command)
+    expect Clock.monotonic() - began <= 5m
+  })
+
+  night
+}
+
+fn drive_with(player: Quirks, text: Str) -> CommandResult {
+  night_of(text, Machine { player }, "drive night --player player")
+}
+
+// Begins a live run, whose first item starts at 9.3s.
+fn with_stand_in(text: Str, scene: fn(HostProcess)) {
+  with_machine(text, Machine {}, () => scene(start_command("run night --jitter 0")))
 }
 
 // Returns the exit code of a run that ends after this long, give or take 50 ms.
@@ -566,43 +608,14 @@ test "a signal with nothing on the air ends the run at once" {
 
 const overnight: [u8] = embed "../examples/overnight.txt"
 
-// On 2027-03-28, 01:00 GMT becomes 02:00 BST.
-const london = "GMT0BST,M3.5.0/1,M10.5.0"
-
-fn utc(written: Str) -> Moment { time.parse("{written}Z") else panic("a valid time") }
-
-// Runs the command at this time in UTC, in the zone that has this rule.
-fn launched_at(
-  launch: Str,
-  text: [u8],
-  command: Str = "rehearse night --jitter 0",
-  rule: Str = london,
-) -> CommandResult {
-  var night = CommandResult {}
-  scenarios.run(
-    main,
-    autostart: false,
-    settings: ["TZ={rule}"],
-    files: [("night", text)],
-    other_programs: _ => steady_stand_in(),
-    () => {
-      sim.set_max_delay(0ms)
-      move_clock(utc(launch) - Clock.now() + 1ms)  // It rounds down to a millisecond.
-      night = run_command(command)
-    },
-  )
-
-  night
-}
-
-const before_the_change = "2027-03-27T22:55:00"
+const before_the_change = Machine { launch: "2027-03-27T22:55:00" }
 
 test "the overnight example plays on the night that the clocks go forward" {
-  night = launched_at(before_the_change, overnight)
+  night = night_of(overnight, before_the_change)
   expect night.exit_code == 0 and night.stdout.starts_with("Log of 2027-03-27, from 22:55:00 GMT")
   expect night.stdout.contains("02:00:00.000  started   news")
   expect night.stdout.contains("\n13 started, 2 shortened, 0 dropped, 0 faults.")
-  expect night == launched_at(before_the_change, overnight.replace("at 01:00", "at 02:00"))
+  expect night == night_of(overnight.replace("at 01:00", "at 02:00"), before_the_change)
 }
 
 test "an hour that the clocks leave no time for is reported, and the rest plays" {
@@ -615,7 +628,7 @@ test "an hour that the clocks leave no time for is reported, and the rest plays"
     news2 3m at 02:00
     show2 56m
     """
-  night = launched_at(before_the_change, text)
+  night = night_of(text, before_the_change)
   expect night.exit_code == 1
   for line in [
     "SKIPPED   news1",
@@ -631,7 +644,7 @@ test "an hour that the clocks leave no time for is reported, and the rest plays"
 
 test "a live run reports a lost hour too, with its optional items in their stated order" {
   text = "lost 1s at 01:00\nb 1s optional 2\na 1s optional 1\nnews 1s at 02:00"
-  night = launched_at("2027-03-28T00:59:40", text, "run night")
+  night = night_of(text, Machine { launch: "2027-03-28T00:59:40" }, "run night")
   expect night.exit_code == 1
     and night.stdout.contains("\n1 started, 0 shortened, 2 dropped, 1 fault.")
   expect sum_up(printed_lines(night.stdout)[..3]) == "SKIPPED lost, dropped a, dropped b"
@@ -672,7 +685,10 @@ fn ShortNight.due(self, slot: Slot) -> Int {
 
 fn ShortNight.rehearse(self, text: Str) -> CommandResult {
   summer = if @is_half_hour { "-0:30" } else { "-1" }
-  launched_at(ten_at_night, text, rule: "STD0DST{summer},M3.5.0/{@change - 2},M10.5.0")
+  night_of(text, Machine {
+    launch: ten_at_night,
+    zone: "STD0DST{summer},M3.5.0/{@change - 2},M10.5.0",
+  })
 }
 
 test "whenever the clocks go forward, what's lost is reported and the rest plays as without it" (
@@ -718,25 +734,6 @@ test "times that are out of order are refused, though the clocks go forward" (
 // The change can also bring a time of day ahead of one that counts from launch.
 fn ShortNight.is_in_order(self, first: Slot, second: Slot) -> Bool {
   first.quarters < second.quarters or (second.counts_from_launch and @due(first) <= @due(second))
-}
-
-// Runs a whole night against a steady player.
-fn drive_with(quirks: Quirks, text: Str) -> CommandResult {
-  var night = CommandResult {}
-  scenarios.run(
-    main,
-    autostart: false,
-    files: [("night", text)],
-    other_programs: _ => steady_stand_in(quirks),
-    () => {
-      sim.set_max_delay(0ms)
-      process = start_command("drive night --player player")
-      exit_code = process.wait_for_exit(5m) else panic("the night is shorter")
-      night = CommandResult { exit_code, stdout: process.stdout() }
-    },
-  )
-
-  night
 }
 
 const refused_song = "talk 2s\nsong 2s\nnews 2s at +20s"
@@ -802,7 +799,11 @@ test "a bulletin that's refused again a minute before its time is lost, and the 
 
 // The log of a rehearsal with a steady stand-in.
 fn rehearsed(text: Str, delays: Str = "") -> Text {
-  launched_at("2027-01-08T23:40:00", text, "rehearse night --jitter 0 {delays}").stdout
+  night_of(
+    text,
+    Machine { launch: "2027-01-08T23:40:00" },
+    "rehearse night --jitter 0 {delays}",
+  ).stdout
 }
 
 const punctual = "Least punctual fixed start: +0.000s."
@@ -826,7 +827,11 @@ test "the probes aren't left out for a symphony that can't play anyway" {
 }
 
 test "the overnight example starts its midnight news on time, though it's launched late" {
-  night = launched_at("2027-01-08T23:40:00", overnight, "rehearse night --jitter 0 --fade 8s")
+  night = night_of(
+    overnight,
+    Machine { launch: "2027-01-08T23:40:00" },
+    "rehearse night --jitter 0 --fade 8s",
+  )
   expect night.stdout.contains("00:00:00.000  started   news")
 }
 
@@ -838,9 +843,9 @@ test "the probes still give way to a talk that can play" {
 
 test "the probes aren't left out for news that has only just been missed" {
   (launch, load) = each(("23:00:04.5", "900ms"), ("22:59:50", "12s"))
-  night = launched_at(
-    "2027-01-08T{launch}",
+  night = night_of(
     overnight,
+    Machine { launch: "2027-01-08T{launch}" },
     "rehearse night --jitter 0 --load {load} --fade 8s",
   )
   expect night.stdout.count("faded     (silence)") == 3
