@@ -35,8 +35,6 @@ fn Estimate.learn(edit self, took: Elapsed) {
   @slow = high + high / 4 + wake_allowance
 }
 
-pub fn Estimate.is_measured(self) -> Bool { not @samples.is_empty() }
-
 pub fn Estimate.spread(self) -> Duration { @slow - @typical }
 
 pub fn Estimate.at(self, pace: Pace) -> Duration {

@@ -10,7 +10,7 @@ test "each command is learned by itself" {
   delays.learn(:fade, 400ms)
   expect (delays.load.typical, delays.load.slow) == (3s, 3770ms)
   expect delays.fade.typical == 400ms
-  expect delays.fade.is_measured() and not delays.start.is_measured()
+  expect delays.fade.samples == [400ms] and delays.start == Delays.new().start
 }
 
 test "one stall moves neither figure" {

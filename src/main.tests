@@ -3,9 +3,10 @@ import exec { Script, ScriptStep }
 import sim
 import tasks
 import server/scenarios { CommandResult, HostProcess, move_clock, run_command, start_command, wait }
+import ./line_editor { LineEditor }
 import ./nights/logs { entries_of, printed_lines, sum_up }
 import ./protocol { Reply }
-import ./stand_in { StandIn }
+import ./stand_in { StandIn, enter_with }
 
 with scenarios
 
@@ -404,9 +405,10 @@ fn Quirks.say(self, reply: Reply) {
   }
 }
 
-// A simulated terminal has no line editor, so this stand-in does that job too.
+// A simulated terminal has no line editor, so this stand-in brings its own.
 fn steady_stand_in(quirks: Quirks) -> u8 {
-  var player = StandIn.new(Habits { jitter: 0 }), line = List<u8>(), refusals = quirks.refusals
+  var player = StandIn.new(Habits { jitter: 0 }), editor = LineEditor.new()
+  var refusals = quirks.refusals
   quirks.say(:ready)
   loop {
     while player.next_reply(Clock.monotonic()) is some(reply) { quirks.say(reply) }
@@ -414,13 +416,10 @@ fn steady_stand_in(quirks: Quirks) -> u8 {
     limit = player.next_event().map(due => due - Clock.monotonic()) else forever
     match tasks.limit_waits(limit, () => Stdin.read(4096)) {
       :ok(keys) => for key in keys {
-        if key == '\r' and line == quirks.refuses.bytes and refusals > 0 {
-          refusals -= 1
-          line.clear()
-        }
-
-        if key == '\r' { player.enter(line.utf8_lossy(), Clock.monotonic()) }
-        if key is '\r' | 0x15 { line.clear() } else { line.push(key) }
+        line = editor.press(key) else continue
+        is_refused = line == quirks.refuses and refusals > 0
+        if is_refused { refusals -= 1 }
+        enter_with(if is_refused { :refusal } else { none }, edit player, line, Clock.monotonic())
       }
       :timed_out => {}
       else => return 0

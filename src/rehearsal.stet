@@ -1,25 +1,24 @@
 // Runs the operator against the stand-in on a virtual clock, so that a night takes no time.
 import ./journal { Entry }
+import ./line_editor { LineEditor }
 import ./operator { Operator }
 import ./stand_in { Habits, StandIn }
 
-const erase_key: u8 = 0x15
+// What the stand-in's clock reads at launch.
+const origin = MonotonicTime.distant_past()
 
 pub fn run(take operating: Operator, habits: Habits, launch: Moment) -> List<Entry> {
-  run_with_mishaps(operating, habits, launch, (_, _) => :stall(0s))
+  run_through(operating, habits, launch, (edit player, line, now) => player.enter(line, now))
 }
 
-// The player takes longer than usual over a line, or refuses it.
-type Mishap = stall(Duration) | refusal
-
-fn run_with_mishaps(
+// `enter` gives the player each line. Only tests pass any other, to make it stall or refuse.
+fn run_through(
   take operating: Operator,
   habits: Habits,
   launch: Moment,
-  mishap: fn(Str, Moment) -> Mishap,
+  enter: fn(edit StandIn, Str, MonotonicTime),
 ) -> List<Entry> {
-  origin = MonotonicTime.distant_past()
-  var player = StandIn.new(habits), line = List<u8>(), log = List<Entry>(), elapsed = 0s
+  var player = StandIn.new(habits), editor = LineEditor.new(), log = List<Entry>(), elapsed = 0s
   loop {
     time = launch + elapsed
     while player.next_reply(origin + elapsed) is some(reply) {
@@ -28,18 +27,8 @@ fn run_with_mishaps(
 
     step = operating.step(time)
     for event in step.events { log.push(Entry { time, event }) }
-
-    // This does the job of the kernel's line editor.
-    for key in step.keys.bytes(erase_key) {
-      if key == '\r' {
-        command = line.utf8_lossy()
-        match mishap(command, time) {
-          :stall(extra) => player.enter(command, origin + elapsed + extra)
-          :refusal => player.enter("", origin + elapsed)
-        }
-      }
-
-      if key == '\r' or key == erase_key { line.clear() } else { line.push(key) }
+    for key in step.keys.bytes(line_editor.erase_key) {
+      if editor.press(key) is some(line) { enter(edit player, line, origin + elapsed) }
     }
 
     match step.next {

@@ -5,6 +5,7 @@ import ./hindsight { Speed }
 import ./nights/logs { lines_of, routine, sum_up }
 import ./protocol { Verb }
 import ./schedule { Item, Window, launch, read_items }
+import ./stand_in { Mishap, enter_with }
 
 // A drawn number with no unit. Each use multiplies it by a time that suits what it stands for.
 type Amount = Int where 1 <= it <= 600
@@ -323,10 +324,21 @@ test "after a slow fade, no optional item plays at the cost of a fault or of mor
   }
 }
 
+// `mishap` is asked about each line, with the time of its Enter.
+fn run_with_mishaps(
+  items: [Item],
+  habits: Habits,
+  mishap: fn(Str, Moment) -> Mishap?,
+) -> List<Entry> {
+  run_through(Operator.new(items), habits, launch, (edit player, line, now) => {
+    enter_with(mishap(line, launch + (now - origin)), edit player, line, now)
+  })
+}
+
 // The player takes `slip` longer than usual over the command whose verb and name are `slow_line`.
 fn run_with_slip(items: [Item], habits: Habits, slow_line: Str, slip: Duration) -> List<Entry> {
-  run_with_mishaps(Operator.new(items), habits, launch, (line, _) => {
-    :stall(if line.words().list().first_items(2).join(" ") == slow_line { slip } else { 0s })
+  run_with_mishaps(items, habits, (line, _) => {
+    if line.words().list().first_items(2).join(" ") == slow_line { :stall(slip) } else { none }
   })
 }
 
@@ -787,8 +799,8 @@ fn with_lead_ins(text: Str, lead_ins: Str) -> Text { text.replace("; news", "; {
 // What was heard after the top of the hour, and what gave way, in seconds after launch.
 // The player refuses any line that begins with `refused`.
 fn timeline(text: Str, habits: Habits = steady, refused: Str? = none) -> Text {
-  log = run_with_mishaps(Operator.new(probed(text)), habits, launch, (line, _) => {
-    if refused is some(prefix) and line.starts_with(prefix) { :refusal } else { :stall(0s) }
+  log = run_with_mishaps(probed(text), habits, (line, _) => {
+    if refused is some(prefix) and line.starts_with(prefix) { :refusal } else { none }
   })
 
   sum_up(lines_of(log), routine + ["top", "(silence)"], with_times: true)
@@ -1108,9 +1120,9 @@ test "however uneven the player, fillers take turns in spare time, and the other
 
 // The player refuses to load an item whenever `is_missing` says so.
 fn run_without(items: [Item], habits: Habits, is_missing: fn(Item, Moment) -> Bool) -> List<Entry> {
-  run_with_mishaps(Operator.new(items), habits, launch, (line, now) => {
+  run_with_mishaps(items, habits, (line, now) => {
     wanted = items.first_where(item => line.starts_with("load {item.name} "))
-    if wanted is some(item) and is_missing(item, now) { :refusal } else { :stall(0s) }
+    if wanted is some(item) and is_missing(item, now) { :refusal } else { none }
   })
 }
 

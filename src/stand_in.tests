@@ -1,6 +1,18 @@
 const launch = MonotonicTime.distant_past()
 const steady = Habits { load: 1s, start: 2s, fade: 3s, jitter: 0 }
 
+// The player takes longer than usual over a line, or refuses it.
+pub type Mishap = stall(Duration) | refusal
+
+pub fn enter_with(mishap: Mishap?, edit player: StandIn, line: Str, now: MonotonicTime) {
+  match mishap {
+    none => player.enter(line, now)
+    some(:stall(extra)) => player.enter(line, now + extra)
+    // The stand-in can't be told to refuse a good command, but it refuses a line that isn't one.
+    some(:refusal) => player.enter("", now)
+  }
+}
+
 // Enters all the lines at once, and returns each reply with its time.
 fn replies(habits: Habits, lines: [Str]) -> List<(Duration, Text)> {
   var player = StandIn.new(habits), heard = List<(Duration, Text)>()
