@@ -841,10 +841,10 @@ test "the probes still give way to a talk that can play" {
 }
 
 test "the probes aren't left out for news that has only just been missed" {
-  (launch, load) = each(("23:00:04.5", "900ms"), ("22:59:50", "12s"))
+  (clock, load) = each(("23:00:04.5", "900ms"), ("22:59:50", "12s"))
   night = night_of(
     overnight,
-    Machine { launch: "2027-01-08T{launch}" },
+    Machine { launch: "2027-01-08T{clock}" },
     "rehearse night --jitter 0 --load {load} --fade 8s",
   )
   expect night.stdout.count("faded     (silence)") == 3

@@ -2,97 +2,15 @@
 import zone { Zone }
 import ./decide { Sent }
 import ./hindsight { Speed }
+import ./nights/checks { airings, as_scheduled, check_punctual, check_rules, news_lateness, starts }
+import ./nights/drawn {
+  Amount, Beds, Gap, Hour, Junction, Order, Player, Track, crowded_night, gapped_night,
+  hourly_night, news_at, speed_of,
+}
 import ./nights/logs { lines_of, routine, sum_up }
 import ./protocol { Verb }
 import ./schedule { Item, Window, launch, read_items }
 import ./stand_in { Mishap, enter_with }
-
-// A drawn number with no unit. Each use multiplies it by a time that suits what it stands for.
-type Amount = Int where 1 <= it <= 600
-
-type Order = Int where 0 <= it <= 3
-data Track { length: Amount, order: Order?, keeps: Amount? }
-data Hour { tracks: List<Track>, room: Amount, window: Amount, news: Track }
-data Player { load: Amount, start: Amount, fade: Amount, seed: u32 }
-
-fn Track.item(self, number: Int) -> Item {
-  Item {
-    name: "item{number}",
-    length: 100ms * (@length + (@keeps else 0)),
-    role: if @order is some(order) { :optional(order) } else { :required },
-    shorten_to: @keeps.map(amount => 100ms * amount),
-  }
-}
-
-// If `is_roomy`, each hour has time for what can't be dropped or shortened, and its delays, and the
-// first has time for a probe.
-fn night(hours: [Hour], is_roomy: Bool) -> List<Item> {
-  var items = List<Item>(), at = launch + if is_roomy { 15s } else { 5s }, counted = 0
-  for hour in hours {
-    for track in hour.tracks { items.push(track.item(items.size)) }
-    for item in items[counted..] {
-      if is_roomy and item.role is not :optional(_) {
-        at += (item.shorten_to else item.length) + 6s
-      }
-    }
-
-    counted = items.size
-    at += 300ms * hour.room
-    role = schedule.Role.fixed(Window { at, closes: at + 10ms * hour.window })
-    items.push(Item { ..hour.news.item(items.size), role })
-  }
-
-  schedule.with_probes(items, 3, launch)
-}
-
-fn Player.habits(self) -> Habits {
-  Habits { load: 2ms * @load, start: 1ms * @start, fade: 3ms * @fade, jitter: 0, seed: @seed }
-}
-
-fn speed_of(habits: Habits) -> Speed {
-  Speed { load: habits.load, start: habits.start, fade: habits.fade }
-}
-
-fn as_scheduled(item: Item) -> Item { Item { ..item, has_allowance: false } }
-
-fn check_rules(items: [Item], log: [Entry]) {
-  var waiting = copy items, started = launch
-  for entry in log {
-    gone = match entry.event {
-      :confirmed(sent) if sent.command is :start(_) => {
-        expect as_scheduled(sent.item) == waiting[0]
-        if sent.item.role is :fixed(window) { expect sent.entered <= window.closes }
-        started = entry.time
-        sent.item
-      }
-      :confirmed(sent) if sent.command is :fade(_) => {
-        expect sent.item.shorten_to is some(promised) and sent.entered - started >= promised
-        continue
-      }
-      :dropped(item) => {
-        rivals = waiting[..waiting.find_where(each => each.role is :fixed(_)) else 0]
-        expect item.role is :optional(order)
-          and rivals.has(as_scheduled(item))
-          and not rivals.any(rival => rival.role is :optional(other) and other < order)
-        item
-      }
-      :skipped(item) => {
-        expect item.role is not :optional(_) and entry.is_fault() == (item.role is not :probe)
-        item
-      }
-      else => {
-        // The stand-in would refuse a garbled line, and say if it had cut an item.
-        expect not entry.is_fault()
-        continue
-      }
-    }
-
-    waiting.remove(waiting.find(as_scheduled(gone)) else panic("an item is accounted for twice"))
-  }
-
-  expect waiting.is_empty()
-  hindsight.check_need(items, log)
-}
 
 test "the rules hold on any night, however uneven the player" (
   hours: List<Hour>,
@@ -100,28 +18,19 @@ test "the rules hold on any night, however uneven the player" (
   overrun: Amount?,
   is_roomy: Bool,
 ) {
-  items = night(hours, is_roomy)
+  items = hourly_night(hours, is_roomy)
   habits = Habits { ..player.habits(), jitter: 100, overrun: 20ms * (overrun else 0) }
-  check_rules(items, run(Operator.new(items), habits, launch))
+  check_rules(items, rehearse(items, habits))
 }
 
 test "with a steady player and room enough, nothing is missed and the news is exactly on time" (
   hours: List<Hour>,
   player: Player,
 ) {
-  items = night(hours, true)
-  log = run(Operator.new(items), player.habits(), launch)
+  items = hourly_night(hours, true)
+  log = rehearse(items, player.habits())
   check_rules(items, log)
   check_punctual(log)
-}
-
-fn check_punctual(log: [Entry]) {
-  for entry in log {
-    expect not entry.is_fault()
-    if entry.event is :confirmed(sent) and sent.command is :start(_) {
-      if sent.item.role is :fixed(window) { expect entry.time == window.at }
-    }
-  }
 }
 
 // The hour is as long as its tracks need, less the first `drops` of the optional ones, and with
@@ -143,10 +52,6 @@ fn TightHour.items(self, top: Moment, first_number: Int, speed: Speed) -> (List<
   }
 
   (items, speed.start_after(fitted, top) + extra)
-}
-
-fn news_at(at: Moment) -> Item {
-  Item { name: "news{at.ms()}", length: 1s, role: :fixed(Window { at, closes: at + 5s }) }
 }
 
 fn drop_one(edit items: List<Item>) -> Item? {
@@ -173,7 +78,7 @@ test "a steady player drops just what doesn't fit, and fades no sooner than a sl
   }
 
   probed_night = schedule.with_probes(scheduled + [news_at(top)], 3, launch)
-  log = run(Operator.new(probed_night), habits, launch)
+  log = rehearse(probed_night, habits)
   check_rules(probed_night, log)
   check_punctual(log)
   check_fades(log, speed.with_margin())
@@ -217,19 +122,6 @@ fn FadedHour.items(self) -> List<Item> {
 
 fn as_required(item: Item) -> Item {
   if item.role is :optional(_) { Item { ..item, role: :required } } else { item }
-}
-
-fn starts(log: [Entry]) -> List<(Item, Moment)> {
-  log.filter_map(entry => {
-    :confirmed(sent) = entry.event else return none
-    if sent.command is :start(_) { (sent.item, entry.time) } else { none }
-  })
-}
-
-// Returns none if the news didn't start.
-fn news_lateness(log: [Entry]) -> Duration? {
-  (news, time) = try starts(log).first_where(((item, _)) => item.name == "news")
-  time - (try news.window()).at
 }
 
 fn is_complete(log: [Entry]) -> Bool {
@@ -296,7 +188,7 @@ test "a fade that a required item needs isn't put off for a brief optional one" 
   after: List<Track> = [Track { length: 1, order: 0, keeps: none }, brief]
   items = FadedHour { before: [brief], song: brief, after, window: 1 }.items()
   habits = Habits { load: 120ms, start: 576ms, fade: 447ms, overrun: 246ms, jitter: 0 }
-  log = run(Operator.new(items), habits, launch)
+  log = rehearse(items, habits)
   check_gives_up_for_the_rest(overrun_fades(log)[1], items, habits)
   check_punctual(log)
   expect log.count(entry => entry.event is :dropped(_)) == 1
@@ -324,6 +216,10 @@ test "after a slow fade, no optional item plays at the cost of a fault or of mor
   }
 }
 
+fn rehearse(items: [Item], habits: Habits) -> List<Entry> {
+  run(Operator.new(items), habits, launch)
+}
+
 // `mishap` is asked about each line, with the time of its Enter.
 fn run_with_mishaps(
   items: [Item],
@@ -345,7 +241,7 @@ fn run_with_slip(items: [Item], habits: Habits, slow_line: Str, slip: Duration) 
 // What became of each item. If one is named "top", this begins after its start.
 fn story(text: Str, habits: Habits = steady, probes: Size = 3) -> Text {
   items = schedule.with_probes(read_items(text), probes, launch)
-  lines = lines_of(run(Operator.new(items), habits, launch))
+  lines = lines_of(rehearse(items, habits))
   top = lines.find_where(line => (line.what, line.subject) == ("started", "top")) else -1
   sum_up(lines[top + 1..], routine + ["ended"])
 }
@@ -394,6 +290,7 @@ const steady = Habits { jitter: 0 }
 // A steady player's fade is sent 585ms sooner than it needs to be, in case the player is slow.
 const spare = 585ms
 
+// The items of a schedule, with the probes that a run begins with.
 fn probed(text: Str) -> List<Item> { schedule.with_probes(read_items(text), 3, launch) }
 
 // What gave way, and how late the news was, if the fade of the bed took `slip` longer than usual.
@@ -410,7 +307,7 @@ test "an uneven player never loses the song that the music was faded for" {
   )
 
   for seed in 1..=300 {
-    log = run(Operator.new(probed(text)), Habits { ..habits, seed: u32(seed) }, launch)
+    log = rehearse(probed(text), Habits { ..habits, seed: u32(seed) })
     var tally = journal.Tally.new()
     for entry in log { _ = tally.record(entry, Zone.new_utc()) }
     expect tally.line().starts_with("5 started, 1 shortened, 0 dropped, 0 faults.")
@@ -515,7 +412,7 @@ test "whatever an item that runs over is faded for can still start after the fad
   items[0].shorten_to = 1s
   items.push(Item { ..news_at(at), role: :fixed(Window { at, closes: at + 5ms * window }) })
 
-  log = run(Operator.new(schedule.with_probes(items, 3, launch)), habits, launch)
+  log = rehearse(schedule.with_probes(items, 3, launch), habits)
   for answer in log {
     if answer.event is :confirmed(fade) | :refused(fade)
         and fade.command == :fade("bed")
@@ -547,10 +444,10 @@ test "however slowly a steady player loads and fades, no later probe makes anyth
   items.push(news_at(launch + 100ms * (lead + (talk else 0)) + extra * 2))
 
   habits = Habits { ..player.habits(), load: player.habits().load + extra, fade: 50ms * fade }
-  log = run(Operator.new(schedule.with_probes(items, 3, launch)), habits, launch)
+  log = rehearse(schedule.with_probes(items, 3, launch), habits)
 
   // The first may cost the talk or the news its place, and the others don't give way to that.
-  once = run(Operator.new(schedule.with_probes(items, 1, launch)), habits, launch)
+  once = rehearse(schedule.with_probes(items, 1, launch), habits)
   expect faults(log) == faults(once)
   if faults(once).is_empty() and starts(log).count(((item, _)) => item.role is :probe) > 1 {
     check_punctual(log)
@@ -574,14 +471,14 @@ test "any steady player that fades within 9s is measured, and then starts the ne
   }
 
   items = probed("bed 1h shorten-to 1s; news 1m at +10m window {10 * window}ms")
-  log = run(Operator.new(items), habits, launch)
+  log = rehearse(items, habits)
   expect log.count(entry => entry.event is :confirmed(sent) and sent.command == :fade("(silence)"))
     == 3
   check_punctual(log)
 }
 
 fn probes_played(items: [Item], habits: Habits) -> Int {
-  log = run(Operator.new(items), habits, launch)
+  log = rehearse(items, habits)
   starts(log).count(((item, _)) => item.role is :probe)
 }
 
@@ -591,7 +488,7 @@ test "a required item that can't end before the news costs no probe its place" (
   excess: Track,
   player: Player,
 ) {
-  items = night([hour], false)
+  items = hourly_night([hour], false)
   time_left = (items[items.size - 1].window() else panic("the news is last")).closes - launch
   track = excess.item(items.size)
   var overfull = copy items
@@ -655,37 +552,17 @@ test "an ident whose lateness nothing could prevent goes by its written window" 
   expect story(text.replace("+90s", "+90s window 1s")) == "SKIPPED ident, started news +0s"
 }
 
-// A fixed event that's due from 2s before to 4s after it could follow the one before it. That
-// counts the tracks between them only if `has_room`.
-data Junction { tracks: List<Track>, has_room: Bool, slack: Amount, window: Amount, event: Track }
-
-fn crowded_night(junctions: [Junction], habits: Habits) -> List<Item> {
-  speed = speed_of(habits)
-  var at = launch + 1m
-  var items: List<Item> = [news_at(at)]
-  for junction in junctions {
-    last = items.size - 1
-    for track in junction.tracks { items.push(track.item(items.size)) }
-    counted = items[last..if junction.has_room { items.size } else { last + 1 }]
-    at = max(at + 1ms, speed.start_after(counted, at) - 2s + 10ms * junction.slack)
-    role = schedule.Role.fixed(Window { at, closes: at + 10ms * junction.window })
-    items.push(Item { ..junction.event.item(items.size), role })
-  }
-
-  schedule.with_probes(items, 3, launch)
-}
-
 test "a steady player starts the same fixed events as if nothing else were scheduled" (
   junctions: List<Junction>,
   player: Player,
 ) {
   habits = player.habits()
   items = crowded_night(junctions, habits)
-  log = run(Operator.new(items), habits, launch)
+  log = rehearse(items, habits)
   check_rules(items, log)
 
   events = items.filter(item => item.role is :fixed(_) | :probe)
-  bare = run(Operator.new(events), habits, launch)
+  bare = rehearse(events, habits)
   if events.first_where(event => skips(log, event) != skips(bare, event)) is some(event) {
     check_lost_to_a_wasted_load(event, if skips(log, event) { log } else { bare }, habits)
   }
@@ -719,11 +596,7 @@ test "no room is left for loading a fixed event that's lost anyway" {
   expect story(text) == "started talk, started sting +400ms, SKIPPED pips, SKIPPED news"
 
   items = probed(text)
-  check_lost_to_a_wasted_load(
-    items[items.size - 1],
-    run(Operator.new(items), steady, launch),
-    steady,
-  )
+  check_lost_to_a_wasted_load(items[items.size - 1], rehearse(items, steady), steady)
 }
 
 test "a fixed event that's lost anyway takes no time from the ones after it" {
@@ -786,7 +659,7 @@ test "until a fixed event's narrowed window closes, the night is as if it had be
 
 // The log until the second fixed event has its Enter, or would miss this window.
 fn lead_up(items: [Item], habits: Habits, window: Window) -> List<Text> {
-  log = run(Operator.new(items), habits, launch)
+  log = rehearse(items, habits)
   start = starts(log).filter(((item, _)) => item.role is :fixed(_)).get(1)?.1
   end = min(start else window.closes, window.closes) - habits.start
   log.filter(entry => entry.time < end).map(entry => entry.line(Zone.new_utc()))
@@ -946,75 +819,6 @@ test "filler doesn't put off the skip of a lead-in, which the news's load has to
   expect timeline(text + "; bed 1m filler", habits) == timeline(text, habits)
 }
 
-// A fixed event and what comes before it. It's due from 2s before to 4s after it could follow them,
-// whole or at their shortest, and then sooner or later by `shift`.
-data Gap { junction: Junction, lead_ins: List<Track>, is_whole: Bool, shift: Shift }
-type Shift = sooner(Amount) | later(Amount) | neither
-
-fn gapped_night(gaps: [Gap], habits: Habits) -> List<Item> {
-  var at = launch + 2m
-  var items: List<Item> = [news_at(at)]
-  for Gap { junction, lead_ins, is_whole, shift } in gaps {
-    last = items.size - 1
-    for track in junction.tracks.first_items(3) { items.push(track.item(items.size)) }
-    for track in lead_ins.first_items(3) {
-      items.push(Item { ..track.item(items.size), role: :required, leads_in: true })
-    }
-
-    counted =
-      items[last..].map(item => if is_whole { Item { ..item, shorten_to: none } } else { item })
-    moved = match shift {
-      :sooner(amount) => -100ms * amount
-      :later(amount) => 100ms * amount
-      :neither => 0s
-    }
-
-    at = max(
-      at + 1ms,
-      speed_of(habits).start_after(counted, at) - 2s + 10ms * junction.slack + moved,
-    )
-    role = schedule.Role.fixed(Window { at, closes: at + 10ms * junction.window })
-    items.push(Item { ..junction.event.item(items.size), role })
-  }
-
-  schedule.with_probes(items, 3, launch)
-}
-
-data Beds { first: Amount, others: List<Amount> }
-
-fn Beds.items(self) -> List<Item> {
-  ([@first] + @others).map(amount => {
-    Item { name: "bed{amount}", length: 9.9s + 100ms * amount, role: :filler, shorten_to: 0s }
-  })
-}
-
-// A load may take over 5s. Each slow delay is a whole number of milliseconds, which is how closely
-// a missed window is timed.
-fn Player.leisurely_habits(self) -> Habits {
-  Habits { ..@habits(), load: 12ms * @load, start: 4ms * @start, fade: 12ms * @fade }
-}
-
-data Airing { item: Item, since: Moment, lasted: Duration = 0s, was_faded: Bool = false }
-
-// The scheduled items that were played.
-fn airings(log: [Entry]) -> List<Airing> {
-  var played = List<Airing>()
-  for entry in log {
-    if entry.event is :confirmed(sent) and sent.command is :start(_) {
-      played.push(Airing { item: sent.item, since: entry.time })
-    }
-
-    was_faded = entry.event is :confirmed(sent) and sent.command is :fade(_)
-    if was_faded or entry.event is :ended(_) {
-      edit last = played[played.size - 1]
-      last.lasted = entry.time - last.since
-      last.was_faded = was_faded
-    }
-  }
-
-  played.filter(airing => airing.item.role is not :probe | :filler)
-}
-
 test "with a steady player, filler changes nothing else, even when everything runs over" (
   gaps: List<Gap>,
   beds: Beds,
@@ -1023,8 +827,7 @@ test "with a steady player, filler changes nothing else, even when everything ru
 ) {
   habits = Habits { ..player.leisurely_habits(), overrun: 37ms * (overrun else 0) }
   items = gapped_night(gaps, habits)
-  expect airings(run(Operator.new(items + beds.items()), habits, launch))
-    == airings(run(Operator.new(items), habits, launch))
+  expect airings(rehearse(items + beds.items(), habits)) == airings(rehearse(items, habits))
 }
 
 test "with a steady player, leading in costs no item its place or its length, and delays no event" (
@@ -1033,12 +836,11 @@ test "with a steady player, leading in costs no item its place or its length, an
 ) {
   habits = player.habits()
   items = gapped_night(gaps, habits)
-  log = run(Operator.new(items), habits, launch)
+  log = rehearse(items, habits)
   check_rules(items, log)
 
   tied = airings(log)
-  loose =
-    airings(run(Operator.new(items.map(item => Item { ..item, leads_in: false })), habits, launch))
+  loose = airings(rehearse(items.map(item => Item { ..item, leads_in: false }), habits))
   expect tied.map(airing => airing.item.name) == loose.map(airing => airing.item.name)
   for index, airing in tied {
     expect airing.lasted == loose[index].lasted
@@ -1069,19 +871,19 @@ test "with the default delays, a schedule with filler has no dead air of 10s" (
   beds: Beds,
 ) {
   items = gapped_night(gaps, steady) + beds.items()
-  expect longest_dead_air(run(Operator.new(items), steady, launch)) < 10s
+  expect longest_dead_air(rehearse(items, steady)) < 10s
 }
 
 test "until a fade has been measured, a gap of over 10s can be too short for filler" {
   text = "top 10s at +3s; news 10s at +24s window 1s; bed 1m filler"
-  expect longest_dead_air(run(Operator.new(probed(text)), steady, launch)) == 10.95s
+  expect longest_dead_air(rehearse(probed(text), steady)) == 10.95s
 }
 
 test "filler doesn't cover a run of fixed events that are each lost while they're loaded" {
   pips =
     List.filled_by(24, index => "pip{index} 1s at +{61_000 + 500 * index}ms window 200ms").join(";")
   text = "top 1s at +60s; {pips}; news 1s at +90s; bed 1m filler"
-  expect longest_dead_air(run(Operator.new(probed(text)), steady, launch)) == 12.801s
+  expect longest_dead_air(rehearse(probed(text), steady)) == 12.801s
 }
 
 test "however uneven the player, fillers take turns in spare time, and the other rules hold" (
@@ -1093,7 +895,7 @@ test "however uneven the player, fillers take turns in spare time, and the other
   habits = Habits { ..player.habits(), jitter: 100, overrun: 20ms * (overrun else 0) }
   items = gapped_night(gaps, habits)
   fillers = beds.items()
-  log = run(Operator.new(items + fillers), habits, launch)
+  log = rehearse(items + fillers, habits)
 
   var waiting = copy items, turn = 0
   for entry in log {
@@ -1139,7 +941,7 @@ test "fixed events that are only ready a minute before their times change nothin
     habits,
     (item, now) => item.role is :fixed(window) and now < window.at - 1m,
   )
-  usual = run(Operator.new(items), habits, launch)
+  usual = rehearse(items, habits)
   expect starts(log) == starts(usual) and airings(log) == airings(usual)
   expect log.count(entry => entry.is_fault()) == usual.count(entry => entry.is_fault())
   for item in items {
