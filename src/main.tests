@@ -433,7 +433,7 @@ const london = "GMT0BST,M3.5.0/1,M10.5.0"
 fn utc(written: Str) -> Moment { time.parse("{written}Z") else panic("a valid time") }
 
 // A machine that's never late to wake a program, and on which any player is the steady stand-in.
-data Machine {
+pub data Machine {
   // In UTC. Without one, it's just after 09:00 on 2027-03-01.
   launch: Text? = none,
   zone: Text = london,
@@ -459,7 +459,7 @@ fn with_machine(text: [u8], machine: Machine, scene: fn()) {
 }
 
 // Runs a command to its end.
-fn night_of(
+pub fn night_of(
   text: [u8],
   machine: Machine,
   command: Str = "rehearse night --jitter 0",
@@ -605,7 +605,7 @@ test "a signal with nothing on the air ends the run at once" {
   })
 }
 
-const overnight: [u8] = embed "../examples/overnight.txt"
+pub const overnight: [u8] = embed "../examples/overnight.txt"
 
 const before_the_change = Machine { launch: "2027-03-27T22:55:00" }
 
@@ -794,59 +794,4 @@ test "a bulletin that's refused again a minute before its time is lost, and the 
       + "loaded show 09:00:30.901, started show 09:00:31.201"
   expect night.exit_code == 1
     and night.stdout.contains("\n1 started, 0 shortened, 0 dropped, 1 fault.")
-}
-
-// The log of a rehearsal with a steady stand-in.
-fn rehearsed(text: Str, delays: Str = "") -> Text {
-  night_of(
-    text,
-    Machine { launch: "2027-01-08T23:40:00" },
-    "rehearse night --jitter 0 {delays}",
-  ).stdout
-}
-
-const punctual = "Least punctual fixed start: +0.000s."
-
-test "a player that's slow to load has its fade measured, and the news is on time" {
-  delays = "--load {each("2s", "3s", "12s")} --fade 8s"
-  log = rehearsed("bed 9m shorten-to 2s\nnews 3m at +5m window 1s", delays)
-  expect log.contains("\n2 started, 1 shortened, 0 dropped, 0 faults. {punctual}")
-}
-
-test "a player that's slow to load doesn't cost the symphony its place" {
-  text = "bed 20m shorten-to 1m\nsymphony 47m\nnews 3m at +1h window 1s"
-  log = rehearsed(text, "--load 3s --fade 8s")
-  expect log.contains("ended     symphony") and log.contains("0 faults. {punctual}")
-}
-
-test "the probes aren't left out for a symphony that can't play anyway" {
-  log = rehearsed("symphony 47m\nambient 40m shorten-to 1m\nnews 3m at +30m window 1s", "--fade 7s")
-  expect log.count("faded     (silence)") == 3 and log.contains("SKIPPED   symphony")
-  expect log.contains("\n2 started, 1 shortened, 0 dropped, 1 fault. {punctual}")
-}
-
-test "the overnight example starts its midnight news on time, though it's launched late" {
-  night = night_of(
-    overnight,
-    Machine { launch: "2027-01-08T23:40:00" },
-    "rehearse night --jitter 0 --fade 8s",
-  )
-  expect night.stdout.contains("00:00:00.000  started   news")
-}
-
-test "the probes still give way to a talk that can play" {
-  log = rehearsed("symphony 47m\ntalk 57s\nnews 3m at +1m window 1s")
-  expect log.count("no time to measure the player") == 3 and log.contains("SKIPPED   symphony")
-  expect log.contains("ended     talk") and log.contains("1 fault. {punctual}")
-}
-
-test "the probes aren't left out for news that has only just been missed" {
-  (clock, load) = each(("23:00:04.5", "900ms"), ("22:59:50", "12s"))
-  night = night_of(
-    overnight,
-    Machine { launch: "2027-01-08T{clock}" },
-    "rehearse night --jitter 0 --load {load} --fade 8s",
-  )
-  expect night.stdout.count("faded     (silence)") == 3
-    and night.stdout.contains("1 fault. {punctual}")
 }

@@ -216,7 +216,7 @@ test "after a slow fade, no optional item plays at the cost of a fault or of mor
   }
 }
 
-fn rehearse(items: [Item], habits: Habits) -> List<Entry> {
+pub fn rehearse(items: [Item], habits: Habits) -> List<Entry> {
   run(Operator.new(items), habits, launch)
 }
 
@@ -239,7 +239,7 @@ fn run_with_slip(items: [Item], habits: Habits, slow_line: Str, slip: Duration) 
 }
 
 // What became of each item. If one is named "top", this begins after its start.
-fn story(text: Str, habits: Habits = steady, probes: Size = 3) -> Text {
+pub fn story(text: Str, habits: Habits = steady, probes: Size = 3) -> Text {
   items = schedule.with_probes(read_items(text), probes, launch)
   lines = lines_of(rehearse(items, habits))
   top = lines.find_where(line => (line.what, line.subject) == ("started", "top")) else -1
@@ -262,39 +262,19 @@ test "nothing is dropped if shortening is enough, even for a narrow window" {
     == "started bed, faded bed, started a, started news +0s"
 }
 
-test "a probe finds a slow fade before it matters" {
-  text = "bed 9m shorten-to 1s; news 1m at +2m window 1s"
-  slow = Habits { fade: 7s, jitter: 0 }
-  expect story(text, slow, probes: 0) == "started bed, SKIPPED news, faded bed"
-  expect story(text, slow, probes: 1)
-    == "started (silence), faded (silence), started bed, faded bed, started news +0s"
-}
-
-test "with no time for a probe, the guesses are used" {
-  habits = Habits { load: 808ms, start: 447ms, jitter: 0 }
-  expect story("a 4.2s optional 0; news 1s at +5.9s", habits, probes: 1)
-    == "skipped (silence), started a, started news +2ms"
-}
-
-test "a launch partway through the night reports what it missed, and then probes" {
-  text = "a 1m; early 1m at 23:00; b 1m; news 1m at 01:00"
-  expect story(text, Habits {}, probes: 1)
-    == "SKIPPED a, SKIPPED early, started (silence), faded (silence), started b, started news +108.9ms"
-}
-
 const faded_for_song =
   "top 3m at +60s; talk 47m; bed 10m shorten-to 1m; song 4m optional 1; news 3m at +3660s"
 
-const steady = Habits { jitter: 0 }
+pub const steady = Habits { jitter: 0 }
 
 // A steady player's fade is sent 585ms sooner than it needs to be, in case the player is slow.
 const spare = 585ms
 
 // The items of a schedule, with the probes that a run begins with.
-fn probed(text: Str) -> List<Item> { schedule.with_probes(read_items(text), 3, launch) }
+pub fn probed(text: Str) -> List<Item> { schedule.with_probes(read_items(text), 3, launch) }
 
 // What gave way, and how late the news was, if the fade of the bed took `slip` longer than usual.
-fn cost(text: Str, habits: Habits = steady, slip: Duration = 0s) -> Text {
+pub fn cost(text: Str, habits: Habits = steady, slip: Duration = 0s) -> Text {
   log = run_with_slip(probed(text), habits, "fade bed", slip)
   lines = lines_of(log).filter(line => line.what != "started" or line.subject == "news")
   sum_up(lines, routine + ["ended", "faded (silence)"])
@@ -425,104 +405,6 @@ test "whatever an item that runs over is faded for can still start after the fad
   }
 }
 
-test "a probe that couldn't be faded isn't followed by one that costs the news its window" {
-  expect cost("news 1m at +21s", Habits { ..steady, fade: 12s })
-    == "refused fade (silence), skipped (silence), skipped (silence), started news +0s"
-}
-
-// Only the first probe has to go by guesses.
-test "however slowly a steady player loads and fades, no later probe makes anything late" (
-  talk: Amount?,
-  lead: Amount,
-  fade: Amount,
-  slow_load: Amount?,
-  player: Player,
-) {
-  var items = List<Item>()
-  if talk is some(amount) { items.push(Item { name: "talk", length: 100ms * amount }) }
-  extra = 30ms * (slow_load else 0)
-  items.push(news_at(launch + 100ms * (lead + (talk else 0)) + extra * 2))
-
-  habits = Habits { ..player.habits(), load: player.habits().load + extra, fade: 50ms * fade }
-  log = rehearse(schedule.with_probes(items, 3, launch), habits)
-
-  // The first may cost the talk or the news its place, and the others don't give way to that.
-  once = rehearse(schedule.with_probes(items, 1, launch), habits)
-  expect faults(log) == faults(once)
-  if faults(once).is_empty() and starts(log).count(((item, _)) => item.role is :probe) > 1 {
-    check_punctual(log)
-  }
-}
-
-fn faults(log: [Entry]) -> List<journal.Event> {
-  log.filter(entry => entry.is_fault()).map(entry => entry.event)
-}
-
-// A load of a minute would count as a hang.
-test "any steady player that fades within 9s is measured, and then starts the news on time" (
-  player: Player,
-  window: Amount,
-) {
-  habits = Habits {
-    load: 99ms * player.load,
-    start: 10ms * player.start,
-    fade: 15ms * player.fade,
-    jitter: 0,
-  }
-
-  items = probed("bed 1h shorten-to 1s; news 1m at +10m window {10 * window}ms")
-  log = rehearse(items, habits)
-  expect log.count(entry => entry.event is :confirmed(sent) and sent.command == :fade("(silence)"))
-    == 3
-  check_punctual(log)
-}
-
-fn probes_played(items: [Item], habits: Habits) -> Int {
-  log = rehearse(items, habits)
-  starts(log).count(((item, _)) => item.role is :probe)
-}
-
-test "a required item that can't end before the news costs no probe its place" (
-  hour: Hour,
-  position: u8,
-  excess: Track,
-  player: Player,
-) {
-  items = hourly_night([hour], false)
-  time_left = (items[items.size - 1].window() else panic("the news is last")).closes - launch
-  track = excess.item(items.size)
-  var overfull = copy items
-  overfull.insert(3 + Int(position) % (hour.tracks.size + 1), Item {
-    name: "epic",
-    length: time_left + track.length,
-    shorten_to: track.shorten_to.map(kept => time_left + kept),
-  })
-
-  habits = player.leisurely_habits()
-  expect probes_played(overfull, habits) == probes_played(items, habits)
-}
-
-test "a fixed event that's too soon after launch to start costs no probe its place" (
-  soon: Amount,
-  player: Player,
-) {
-  habits = Habits { ..player.leisurely_habits(), load: 1.2s + 20ms * player.load }
-  text = "talk 1s; pips 1s at +{soon}ms window {soon}ms; bed 1h shorten-to 1s; news 1m at +5m"
-  expect probes_played(probed(text), habits) == 3
-}
-
-test "a probe that's loaded isn't left out for a talk that there's no longer time to load" {
-  text = "talk 50s; bed 9m shorten-to 1s optional 1; news 1m at +70s window 1s"
-  expect cost(text, Habits { ..steady, load: 12s }).starts_with("SKIPPED talk")
-}
-
-test "an event that seemed missed still starts if the player is quick, and isn't faded for probes" {
-  quick = Habits { load: 10ms, start: 10ms, jitter: 0 }
-  text = "top 9m at +500ms window 500ms shorten-to 1s; news 1m at +1m window 1s"
-  expect cost(text, quick) == "skipped (silence), ".repeat(3) + "faded top, started news +0s"
-  expect cost(text.replace("9m", "9s"), quick) == "started news +0s"
-}
-
 const ident_before_news = "top 10s at +60s; talk 23s; ident 9s at +90s; news 1m at +100s window 1s"
 
 test "a talk is skipped if it would make an ident so late that the news was lost" {
@@ -627,12 +509,6 @@ test "the allowance stops where the news behind an ident would be lost" {
   // The ident's window is as if 605ms, which brings the fade 130ms forward and can take 415ms.
   expect cost(text, slip: spare + 130ms + 415ms) == "faded bed, started news +715ms"
   expect cost(text, slip: spare + 130ms + 416ms) == "faded bed, dropped song, started news +300ms"
-}
-
-test "a probe is left out as it would be if an ident's window had been written narrow" {
-  expect cost("ident 9s at +9s") == "skipped (silence)"
-  expect cost("ident 9s at +9s; news 1m at +19s window 1s")
-    == "skipped (silence), skipped (silence), skipped (silence), started news +0s"
 }
 
 test "an item that runs over isn't faded for an ident that would then cost the news its window" {
