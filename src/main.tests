@@ -10,7 +10,7 @@ import ./stand_in { StandIn, enter_with }
 
 with scenarios
 
-fn with_schedule(text: Str, scene: fn()) {
+pub fn with_schedule(text: Str, scene: fn()) {
   scenarios.run(main, autostart: false, files: [("night", text)], scene)
 }
 
@@ -45,24 +45,6 @@ test "a rehearsal sums up the night, and exits with 1 if it had a fault" {
     bad = run_command("rehearse night --jitter 0 --overrun 5m")
     expect bad.exit_code == 1
       and bad.stdout.ends_with("2 started, 1 shortened, 1 dropped, 1 fault.\n")
-  })
-}
-
-test "a song that the music was faded for plays, though the fade was slow" {
-  text = """
-    top   3m   at +60s
-    talk  47m
-    bed   10m  shorten-to 1m
-    song  4m   optional 1
-    news  3m   at +3660s
-    """
-  (seed, lateness) = each((183, "+0.009s"), (736, "+0.252s"))
-  with_schedule(text, () => {
-    night = run_command("rehearse night --seed {seed}")
-    expect night.stdout.lines().last()
-      == "5 started, 1 shortened, 0 dropped, 0 faults. Least punctual fixed start: {lateness}."
-    expect night.stdout.contains("faded     bed") and night.stdout.contains("ended     song")
-    expect night.exit_code == 0
   })
 }
 

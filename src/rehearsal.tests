@@ -1,220 +1,11 @@
 // Generated nights, judged from the log and the schedule alone.
 import zone { Zone }
-import ./decide { Sent }
-import ./hindsight { Speed }
-import ./nights/checks { airings, as_scheduled, check_punctual, check_rules, news_lateness, starts }
-import ./nights/drawn {
-  Amount, Beds, Gap, Hour, Junction, Order, Player, Track, crowded_night, gapped_night,
-  hourly_night, news_at, speed_of,
-}
+import ./hindsight
+import ./nights/checks { airings, as_scheduled, check_rules, starts }
+import ./nights/drawn { Amount, Beds, Gap, Junction, Player, crowded_night, gapped_night, speed_of }
 import ./nights/logs { lines_of, routine, sum_up }
-import ./protocol { Verb }
 import ./schedule { Item, Window, launch, read_items }
 import ./stand_in { Mishap, enter_with }
-
-test "the rules hold on any night, however uneven the player" (
-  hours: List<Hour>,
-  player: Player,
-  overrun: Amount?,
-  is_roomy: Bool,
-) {
-  items = hourly_night(hours, is_roomy)
-  habits = Habits { ..player.habits(), jitter: 100, overrun: 20ms * (overrun else 0) }
-  check_rules(items, rehearse(items, habits))
-}
-
-test "with a steady player and room enough, nothing is missed and the news is exactly on time" (
-  hours: List<Hour>,
-  player: Player,
-) {
-  items = hourly_night(hours, true)
-  log = rehearse(items, player.habits())
-  check_rules(items, log)
-  check_punctual(log)
-}
-
-// The hour is as long as its tracks need, less the first `drops` of the optional ones, and with
-// the rest whole or at their shortest.
-data TightHour { tracks: List<Track>, drops: Order, is_whole: Bool, fit: Fit }
-type Fit = exact | barely_short | spare(Amount)
-
-// The hour's items, beginning with the fixed event at `top`, and the time at which it ends.
-fn TightHour.items(self, top: Moment, first_number: Int, speed: Speed) -> (List<Item>, Moment) {
-  var items: List<Item> = [news_at(top)]
-  for number, track in @tracks { items.push(track.item(first_number + number)) }
-
-  var fitted = items.map(item => if @is_whole { Item { ..item, shorten_to: none } } else { item })
-  for _ in 0..@drops { _ = drop_one(edit fitted) }
-  extra = match @fit {
-    :barely_short if fitted.any(item => item.role is :optional(_)) => -1us
-    :exact | :barely_short => 0s
-    :spare(amount) => 10ms * amount
-  }
-
-  (items, speed.start_after(fitted, top) + extra)
-}
-
-fn drop_one(edit items: List<Item>) -> Item? {
-  orders = items.filter_map(item => if item.role is :optional(order) { order } else { none })
-  lowest = try orders.min()
-  items.remove(try items.find_where(item => item.role == :optional(lowest)))
-}
-
-test "a steady player drops just what doesn't fit, and fades no sooner than a slow one would need" (
-  hours: List<TightHour>,
-  player: Player,
-) {
-  habits = player.habits()
-  speed = speed_of(habits)
-  var scheduled = List<Item>(), too_many = List<Item>(), top = launch + 1m
-  for hour in hours {
-    var (items, end) = hour.items(top, scheduled.size, speed)
-    scheduled.extend(items)
-    while speed.start_after(items, top) > end {
-      too_many.push(drop_one(edit items) else panic("the required items fit"))
-    }
-
-    top = end
-  }
-
-  probed_night = schedule.with_probes(scheduled + [news_at(top)], 3, launch)
-  log = rehearse(probed_night, habits)
-  check_rules(probed_night, log)
-  check_punctual(log)
-  check_fades(log, speed.with_margin())
-  expect too_many
-    == log.filter_map(entry => if entry.event is :dropped(item) { item } else { none })
-}
-
-// Each fade ended its item sooner, and a later one would have had a slow player miss the news.
-fn check_fades(log: [Entry], slow: Speed) {
-  var started = launch
-  for line, entry in log {
-    :confirmed(sent) = entry.event else continue
-    if sent.command is :start(_) { started = entry.time }
-    if sent.command is not :fade(_) or sent.item.role is :probe { continue }
-    expect entry.time < started + sent.item.length
-
-    later = starts(log[line..])
-    count = later.find_where(((item, _)) => item.role is :fixed(_)) else panic("the news is last")
-    played = later[..count].map(((item, _)) => item)
-    expect slow.start_after(played, sent.entered + slow.fade + slow.start) >= later[count].1
-    expect slow.start_after(played, started + sent.item.length + slow.start) > later[count].1
-  }
-}
-
-// An hour whose tracks all fit, but only once the music before them has been faded. At least the
-// song is optional.
-data FadedHour { before: List<Track>, song: Track, after: List<Track>, window: Amount }
-
-fn FadedHour.items(self) -> List<Item> {
-  var items: List<Item> = [Item { name: "bed", length: 24h, shorten_to: 1s }], at = launch + 1m
-  for track in @before + [Track { ..@song, order: @song.order else 0 }] + @after {
-    item = track.item(items.size)
-    at += item.length + 6s
-    items.push(item)
-  }
-
-  role = schedule.Role.fixed(Window { at, closes: at + 10ms * @window })
-  items.push(Item { name: "news", length: 1m, role })
-  schedule.with_probes(items, 3, launch)
-}
-
-fn as_required(item: Item) -> Item {
-  if item.role is :optional(_) { Item { ..item, role: :required } } else { item }
-}
-
-fn is_complete(log: [Entry]) -> Bool {
-  log.all(entry => entry.event is not :dropped(_) | :skipped(_))
-}
-
-test "what a fade made room for survives any slip of up to 2s that required items would" (
-  hour: FadedHour,
-  player: Player,
-  slow_verb: Verb,
-  slip: Amount,
-  overrun: Amount?,
-) {
-  items = hour.items()
-  habits = Habits { ..player.habits(), overrun: 2ms * (overrun else 0) }
-
-  // Each of these is sent no sooner than the fade.
-  slow_line = match slow_verb {
-    :fade => "fade bed"
-    :start => "start item1"
-    :load => "load item2"
-  }
-
-  required = run_with_slip(items.map(as_required), habits, slow_line, 6ms * slip)
-  if is_complete(required) and news_lateness(required) is some(late) and late <= 2s {
-    log = run_with_slip(items, habits, slow_line, 6ms * slip)
-    if overrun_fades(log).get(overrun_fades(required).size) is some(extra) {
-      check_gives_up_for_the_rest(extra, items, habits)
-    } else {
-      expect is_complete(log) and news_lateness(log) == late
-    }
-  }
-}
-
-// The fades that were sent after their items should have ended.
-fn overrun_fades(log: [Entry]) -> List<Sent> {
-  var fades = List<Sent>(), end = launch
-  for entry in log {
-    :confirmed(sent) | :refused(sent) = entry.event else continue
-    if sent.command is :start(_) { end = entry.time + sent.item.length }
-    if sent.command is :fade(_) and sent.entered > end { fades.push(sent) }
-  }
-
-  fades
-}
-
-// Such a fade is a further slip. It may cost an optional item its place only if the others need it.
-fn check_gives_up_for_the_rest(fade: Sent, items: [Item], habits: Habits) {
-  faded = items.find(as_scheduled(fade.item)) else panic("it's in the schedule")
-  waiting = items[faded + 1..]
-  var rest = List<Item>()
-  for index, item in waiting {
-    if item.role is not :optional(_) or fade.makes_room_for.has(index) { rest.push(item) }
-  }
-
-  speed = speed_of(habits)
-  slow = speed.with_margin()
-  expect rest.size < waiting.size
-    and hindsight.is_short_of_time(rest, speed, slow, fade.entered + slow.fade + slow.start)
-}
-
-test "a fade that a required item needs isn't put off for a brief optional one" {
-  brief = Track { length: 1, order: none, keeps: 1 }
-  after: List<Track> = [Track { length: 1, order: 0, keeps: none }, brief]
-  items = FadedHour { before: [brief], song: brief, after, window: 1 }.items()
-  habits = Habits { load: 120ms, start: 576ms, fade: 447ms, overrun: 246ms, jitter: 0 }
-  log = rehearse(items, habits)
-  check_gives_up_for_the_rest(overrun_fades(log)[1], items, habits)
-  check_punctual(log)
-  expect log.count(entry => entry.event is :dropped(_)) == 1
-}
-
-test "after a slow fade, no optional item plays at the cost of a fault or of more than 2s" (
-  hour: FadedHour,
-  player: Player,
-  slip: Amount,
-) {
-  items = hour.items()
-  habits = player.habits()
-  lost = 15ms * slip
-  log = run_with_slip(items, habits, "fade bed", lost)
-  check_rules(items, log)
-
-  for (item, _) in starts(log) {
-    if item.role is not :optional(_) { continue }
-    expect news_lateness(log) is some(late) and late <= 2s
-
-    // Dropping this item would have made up the time, so it would be to blame for a fault.
-    if (item.shorten_to else item.length) >= lost + habits.load {
-      expect not log.any(entry => entry.is_fault())
-    }
-  }
-}
 
 pub fn rehearse(items: [Item], habits: Habits) -> List<Entry> {
   run(Operator.new(items), habits, launch)
@@ -232,7 +23,7 @@ fn run_with_mishaps(
 }
 
 // The player takes `slip` longer than usual over the command whose verb and name are `slow_line`.
-fn run_with_slip(items: [Item], habits: Habits, slow_line: Str, slip: Duration) -> List<Entry> {
+pub fn run_with_slip(items: [Item], habits: Habits, slow_line: Str, slip: Duration) -> List<Entry> {
   run_with_mishaps(items, habits, (line, _) => {
     if line.words().list().first_items(2).join(" ") == slow_line { :stall(slip) } else { none }
   })
@@ -246,29 +37,7 @@ pub fn story(text: Str, habits: Habits = steady, probes: Size = 3) -> Text {
   sum_up(lines[top + 1..], routine + ["ended"])
 }
 
-test "the further the schedule slips, the more gives way" {
-  text = "talk 1m; bed 1m shorten-to 30s; b 20s optional 2; a 20s optional 1; news 1m at +170s"
-  expect story(text, Habits {}, probes: 0)
-    == "started talk, started bed, started b, started a, started news +22.5ms"
-  expect story(text, Habits { overrun: 40s }, probes: 0)
-    == "started talk, started bed, faded bed, started b, dropped a, SKIPPED news"
-  expect story(text, Habits { overrun: 70s }, probes: 0)
-    == "started talk, started bed, dropped a, dropped b, faded bed, started news +52.2ms"
-}
-
-test "nothing is dropped if shortening is enough, even for a narrow window" {
-  text = "bed 9m shorten-to 1s; a 20s optional 1; news 1m at +2m window 10ms"
-  expect story(text, Habits { load: 8s, fade: 4s, jitter: 0 }, probes: 0)
-    == "started bed, faded bed, started a, started news +0s"
-}
-
-const faded_for_song =
-  "top 3m at +60s; talk 47m; bed 10m shorten-to 1m; song 4m optional 1; news 3m at +3660s"
-
 pub const steady = Habits { jitter: 0 }
-
-// A steady player's fade is sent 585ms sooner than it needs to be, in case the player is slow.
-const spare = 585ms
 
 // The items of a schedule, with the probes that a run begins with.
 pub fn probed(text: Str) -> List<Item> { schedule.with_probes(read_items(text), 3, launch) }
@@ -278,131 +47,6 @@ pub fn cost(text: Str, habits: Habits = steady, slip: Duration = 0s) -> Text {
   log = run_with_slip(probed(text), habits, "fade bed", slip)
   lines = lines_of(log).filter(line => line.what != "started" or line.subject == "news")
   sum_up(lines, routine + ["ended", "faded (silence)"])
-}
-
-test "an uneven player never loses the song that the music was faded for" {
-  (text, habits) = each(
-    (faded_for_song + " window 5s", Habits { jitter: 50 }),
-    (faded_for_song + " window 1s", Habits {}),
-  )
-
-  for seed in 1..=300 {
-    log = rehearse(probed(text), Habits { ..habits, seed: u32(seed) })
-    var tally = journal.Tally.new()
-    for entry in log { _ = tally.record(entry, Zone.new_utc()) }
-    expect tally.line().starts_with("5 started, 1 shortened, 0 dropped, 0 faults.")
-    expect news_lateness(log) is some(late) and late <= 2s
-  }
-}
-
-test "a fade aims at the news's time, and the song may then make it 2s late and no more" {
-  expect cost(faded_for_song, slip: each(0s, spare)) == "faded bed, started news +0s"
-  expect cost(faded_for_song, slip: spare + 2s) == "faded bed, started news +2s"
-  expect cost(faded_for_song, slip: spare + 2.001s) == "faded bed, dropped song, started news +0s"
-}
-
-test "after a long stall in the fade, the song is dropped and its held start is erased" {
-  expect cost(faded_for_song, slip: 10s) == "faded bed, dropped song, started news +0s"
-  log = run_with_slip(probed(faded_for_song), steady, "fade bed", 10s)
-  expect log.any(entry => entry.event == :erased(:start("song")))
-}
-
-test "the song may use as much of a narrow window as a required item may" {
-  optional = faded_for_song + " window 1s"
-  required = optional.replace(" optional 1", "")
-  expect cost(each(optional, required), slip: spare + 810ms) == "faded bed, started news +810ms"
-  expect cost(optional, slip: spare + 811ms) == "faded bed, dropped song, started news +0s"
-  expect cost(required, slip: spare + 811ms) == "faded bed, SKIPPED song, started news +0s"
-}
-
-fn with_trailer() -> Text {
-  faded_for_song.replace("optional 1", "optional 2; trailer 40s optional 1")
-}
-
-test "items that share the allowance are dropped in order, until the rest are within it" {
-  expect cost(with_trailer(), slip: 2s) == "faded bed, started news +1.32s"
-  expect cost(with_trailer(), slip: 3s) == "faded bed, dropped trailer, started news +0s"
-  expect cost(with_trailer(), slip: 42s) == "faded bed, dropped trailer, started news +1.02s"
-  expect cost(with_trailer(), slip: 43s)
-    == "faded bed, dropped trailer, dropped song, started news +0s"
-}
-
-test "an item that didn't fit when the fade was sent has no allowance" {
-  expected = "faded bed, dropped trailer, started news +0s"
-  expect cost(with_trailer(), Habits { ..steady, overrun: 20s }) == expected
-  expect cost(with_trailer().replace("talk 47m", "talk 51m18s")) == expected
-
-  // This trailer is so short that it would be within 2s even after the fade.
-  expect cost(with_trailer().replace("talk 47m", "talk 51m56.5s").replace("40s", "1s")) == expected
-}
-
-test "an item that nothing was faded for has no allowance" {
-  expect cost(faded_for_song.replace("talk 47m; bed 10m shorten-to 1m", "talk 53m"))
-    == "dropped song, started news +0s"
-}
-
-test "a probe's fade gives no allowance" {
-  text = "talk 1m; song 1m optional 1; news 1m at +131s"
-  expect cost(text) == "started news +0s"
-  expect cost(text, Habits { ..steady, overrun: 2s }) == "dropped song, started news +0s"
-}
-
-test "the allowance ends at the fixed event, even for an item of the same name" {
-  text =
-    "bed 9m shorten-to 1m; song 1m optional 1; top 1m at +5m; song 1m optional 1; news 1m at +7m"
-  expect cost(text) == "faded bed, dropped song, started news +0s"
-}
-
-test "a second fade makes up what time it can, and leaves the allowance in place" {
-  text = faded_for_song.replace("; song", "; drone 5m shorten-to 1m; song")
-  expect cost(text, slip: 1s) == "faded bed, faded drone, started news +0s"
-  expect cost(text, slip: 2s) == "faded bed, faded drone, started news +925ms"
-}
-
-test "a fade that no probe had time to measure gives the allowance too" {
-  text = "top 1m at +3s; bed 9m shorten-to 1m; song 1m optional 1; news 1m at +5m"
-  expect cost(text, Habits { ..steady, fade: 5s })
-    .ends_with("(silence), faded bed, started news +810ms")
-}
-
-test "an item that runs over isn't faded when the fade would outlast the news's window" {
-  text = "show 59.5s at +60s shorten-to 30s; news 1m at +120s window 1s"
-  expect cost(text, Habits { ..steady, overrun: 150ms }) == "started news +0s"
-}
-
-test "an item that runs over isn't faded for a song that the fade would leave no room for" {
-  text = "bed 58.5s at +60s shorten-to 30s; song 4m optional 1; news 1m at +6m"
-  expect cost(text, Habits { ..steady, overrun: 300ms }) == "started news +0s"
-  expect cost(text, Habits { ..steady, overrun: 1m, fade: 4s }) == "dropped song, started news +0s"
-}
-
-test "whatever an item that runs over is faded for can still start after the fade" (
-  next: Track?,
-  slack: Amount,
-  window: Amount,
-  overrun: Amount,
-  player: Player,
-) {
-  habits = Habits { ..player.habits(), overrun: 100ms + 5ms * overrun }
-  speed = speed_of(habits)
-  top = launch + 1m
-  var items: List<Item> = [Item { ..news_at(top), name: "bed", length: 1m }]
-  if next is some(track) { items.push(track.item(1)) }
-  at = speed.start_after(items, top) + 5ms * slack
-  items[0].shorten_to = 1s
-  items.push(Item { ..news_at(at), role: :fixed(Window { at, closes: at + 5ms * window }) })
-
-  log = rehearse(schedule.with_probes(items, 3, launch), habits)
-  for answer in log {
-    if answer.event is :confirmed(fade) | :refused(fade)
-        and fade.command == :fade("bed")
-        and fade.entered > top + 1m {
-      for entry in log.filter(entry => fade.entered < entry.time <= answer.time) {
-        expect entry.event is not :dropped(_) or fade.makes_room_for.is_empty()
-        expect not (entry.event is :skipped(item) and item.role is :fixed(_))
-      }
-    }
-  }
 }
 
 const ident_before_news = "top 10s at +60s; talk 23s; ident 9s at +90s; news 1m at +100s window 1s"
@@ -501,14 +145,6 @@ test "news that only a typical player can save narrows the window before it to 0
     == "SKIPPED talk, started ident +0s, started news +1s"
   expect story(text.replace("10.7s", "10.701s"))
     == "started talk, started ident +3.6s, SKIPPED news"
-}
-
-test "the allowance stops where the news behind an ident would be lost" {
-  text = faded_for_song.replace("news 3m", "ident 9s") + "; news 3m at +3669s window 1s"
-
-  // The ident's window is as if 605ms, which brings the fade 130ms forward and can take 415ms.
-  expect cost(text, slip: spare + 130ms + 415ms) == "faded bed, started news +715ms"
-  expect cost(text, slip: spare + 130ms + 416ms) == "faded bed, dropped song, started news +300ms"
 }
 
 test "an item that runs over isn't faded for an ident that would then cost the news its window" {
