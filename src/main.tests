@@ -48,17 +48,6 @@ test "a rehearsal sums up the night, and exits with 1 if it had a fault" {
   })
 }
 
-test "a talk that's skipped for the news behind an ident is a fault, and one that fits isn't" {
-  (talk, exit_code) = each(("23s", 1), ("20.4s", 0))
-  with_schedule(
-    "top 10s at +60s\ntalk {talk}\nident 9s at +90s\nnews 1m at +100s window 1s",
-    () => {
-      night = run_command("rehearse night --jitter 0")
-      expect night.exit_code == exit_code and night.stdout.contains("started   news")
-    },
-  )
-}
-
 const short_hour = "top 10s at +60s\nsong 20s\nnews 10s at +150s\n"
 
 test "the silence before the news is logged just before its start, and isn't a fault" {

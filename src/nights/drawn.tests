@@ -69,22 +69,6 @@ pub data Junction {
   event: Track,
 }
 
-pub fn crowded_night(junctions: [Junction], habits: Habits) -> List<Item> {
-  speed = speed_of(habits)
-  var at = launch + 1m
-  var items: List<Item> = [news_at(at)]
-  for junction in junctions {
-    last = items.size - 1
-    for track in junction.tracks { items.push(track.item(items.size)) }
-    counted = items[last..if junction.has_room { items.size } else { last + 1 }]
-    at = max(at + 1ms, speed.start_after(counted, at) - 2s + 10ms * junction.slack)
-    role = schedule.Role.fixed(Window { at, closes: at + 10ms * junction.window })
-    items.push(Item { ..junction.event.item(items.size), role })
-  }
-
-  schedule.with_probes(items, 3, launch)
-}
-
 // A fixed event and what comes before it. It's due from 2s before to 4s after it could follow them,
 // whole or at their shortest, and then sooner or later by `shift`.
 pub data Gap { junction: Junction, lead_ins: List<Track>, is_whole: Bool, shift: Shift }
