@@ -4,6 +4,7 @@ import sim
 import tasks
 import server/scenarios { CommandResult, HostProcess, move_clock, run_command, start_command, wait }
 import ./line_editor { LineEditor }
+import ./nights/lead_ins { short_hour }
 import ./nights/logs { entries_of, printed_lines, sum_up }
 import ./protocol { Reply }
 import ./stand_in { StandIn, enter_with }
@@ -48,43 +49,6 @@ test "a rehearsal sums up the night, and exits with 1 if it had a fault" {
   })
 }
 
-const short_hour = "top 10s at +60s\nsong 20s\nnews 10s at +150s\n"
-
-test "the silence before the news is logged just before its start, and isn't a fault" {
-  with_schedule(short_hour, () => {
-    night = run_command("rehearse night --jitter 0")
-    [silence, start, _, summary] = night.stdout.lines().last_items(4) else panic("it's longer")
-    expect night.exit_code == 0 and night.stdout.count("dead air") == 1
-    expect silence == "{start.first_bytes(12)}  dead air  before news      59.700s"
-    expect start.contains("started   news")
-    expect summary
-      == "3 started, 0 shortened, 0 dropped, 0 faults. Least punctual fixed start: +0.000s."
-        + " Dead air: 59.700s."
-  })
-}
-
-test "the summary leaves filler out of its counts, and ends with the filler and the dead air" {
-  (song, bed, totals) = each(
-    ("20s", "2m", "Filler: 58.310s."),
-    ("73s", "2m", "Dead air: 6.700s."),
-    ("20s", "30s", "Filler: 55.000s. Dead air: 4.100s."),
-  )
-
-  with_schedule(short_hour.replace("20s", song) + "bed-a 25s filler\nbed-b {bed} filler", () => {
-    night = run_command("rehearse night --jitter 0")
-    expect night.exit_code == 0
-    expect night.stdout.lines().last()
-      == "3 started, 0 shortened, 0 dropped, 0 faults. Least punctual fixed start: +0.000s. {totals}"
-  })
-}
-
-test "without filler, the spare time before a lead-in is dead air" {
-  with_schedule(short_hour.replace("news", "ident 8s leads-in\nnews"), () => {
-    night = run_command("rehearse night --jitter 0")
-    expect night.exit_code == 0 and night.stdout.contains("dead air  before ident     51.210s")
-  })
-}
-
 test "a schedule that can't be read exits with 2" {
   with_schedule("# Tonight\nnews\n", () => {
     expect run_command("rehearse night")
@@ -96,11 +60,11 @@ test "a schedule that can't be read exits with 2" {
 
 test "a filler or a lead-in that breaks its form is refused with its number" {
   (text, number) = each(
-    (short_hour + "bed 9s filler", 4),
-    (short_hour + "bed 1m filler optional 1", 4),
+    (short_hour + "\nbed 9s filler", 4),
+    (short_hour + "\nbed 1m filler optional 1", 4),
     (short_hour.replace("news", "ident 8s leads-in optional 1\nnews"), 3),
     (short_hour.replace("song", "ident 8s leads-in\nsong"), 2),
-    (short_hour + "ident 8s leads-in\nbed 1m filler", 4),
+    (short_hour + "\nident 8s leads-in\nbed 1m filler", 4),
   )
 
   with_schedule(text, () => {
@@ -124,7 +88,7 @@ fn answer(command: Str, delay: Duration, reply: Str) -> List<ScriptStep> {
 }
 
 // Plays tight_night, with prompts and a meter among its replies. The talk is on the air from 2 s.
-fn scripted_player(talk_lasts: Duration) -> List<ScriptStep> {
+pub fn scripted_player(talk_lasts: Duration) -> List<ScriptStep> {
   var steps: List<ScriptStep> = [:stdout("Player 1.0\r\n* ready\r\n> ")]
   steps += answer("load talk 10s", 1s, "loaded talk") + answer("start talk", 1s, "started talk")
   steps += answer("load news 5s", 1s, "loaded news")
@@ -135,7 +99,7 @@ fn scripted_player(talk_lasts: Duration) -> List<ScriptStep> {
   steps
 }
 
-fn with_player(steps: [ScriptStep], scene: fn(HostProcess)) {
+pub fn with_player(steps: [ScriptStep], scene: fn(HostProcess)) {
   with_schedule(tight_night, () => {
     Exec.register("player", Script { steps: copy steps })
     scene(start_command("drive night --player player"))
@@ -298,16 +262,6 @@ test "the news follows a clock that's set forward during the wait for it" {
     wait(100ms)
     expect Exec.stdin_of(0).ends_with("start news\r")
     expect process.wait_for_exit(10s) == 0
-  })
-}
-
-test "a live run logs dead air, and leaves out a change of the clock" {
-  sim.set_max_delay(0ms)
-  with_player(scripted_player(2s), process => {
-    wait(5s)
-    move_clock(7s)
-    expect process.wait_for_exit(20s) == 0
-    expect process.stdout().contains("dead air  before news      4.000s")
   })
 }
 
