@@ -1,11 +1,12 @@
 // These tests run the real main on a simulated machine.
-import exec { Script, ScriptStep }
+import exec { Script }
 import sim
 import tasks
 import server/scenarios { CommandResult, HostProcess, move_clock, run_command, start_command, wait }
 import ./line_editor { LineEditor }
 import ./nights/lead_ins { short_hour }
 import ./nights/logs { entries_of, printed_lines, sum_up }
+import ./nights/scripted { answer, probes_before, scripted_player, with_player }
 import ./protocol { Reply }
 import ./stand_in { StandIn, enter_with }
 
@@ -77,159 +78,6 @@ test "a schedule of nothing but filler has no items" {
   with_schedule("bed 1m filler\n", () => {
     expect run_command("rehearse night")
       == CommandResult { exit_code: 2, stderr: "ontime: night has no items\n" }
-  })
-}
-
-// A required item and then the news, with no time to spare for probes.
-const tight_night = "talk 10s\nnews 5s at +15s window 1s\n"
-
-fn answer(command: Str, delay: Duration, reply: Str) -> List<ScriptStep> {
-  [:read_until("{command}\r"), :sleep(delay), :stdout("* {reply}\r\n")]
-}
-
-// Plays tight_night, with prompts and a meter among its replies. The talk is on the air from 2 s.
-pub fn scripted_player(talk_lasts: Duration) -> List<ScriptStep> {
-  var steps: List<ScriptStep> = [:stdout("Player 1.0\r\n* ready\r\n> ")]
-  steps += answer("load talk 10s", 1s, "loaded talk") + answer("start talk", 1s, "started talk")
-  steps += answer("load news 5s", 1s, "loaded news")
-  steps.extend([:stdout("\r###".repeat(5000)), :stdout("* end"), :sleep(talk_lasts - 1s)])
-  steps.push(:stdout("ed talk\r\n"))
-  steps += answer("start news", 1s, "started news")
-  steps.extend([:sleep(5s), :stdout("* ended news\r\n"), :read_to_end])
-  steps
-}
-
-pub fn with_player(steps: [ScriptStep], scene: fn(HostProcess)) {
-  with_schedule(tight_night, () => {
-    Exec.register("player", Script { steps: copy steps })
-    scene(start_command("drive night --player player"))
-  })
-}
-
-test "the news is typed in advance, and its Enter leads by the measured delay" {
-  with_player(scripted_player(10s), process => {
-    wait(13950ms)
-    expect Exec.stdin_of(0) == "load talk 10s\rstart talk\rload news 5s\rstart news"
-    wait(100ms)
-    expect Exec.stdin_of(0).ends_with("start news\r")
-    expect process.wait_for_exit(10s) == 0
-  })
-}
-
-test "news that a protected item runs over is erased and reported" {
-  with_player(scripted_player(20s), process => {
-    expect process.wait_for_exit(30s) == 1
-    expect Exec.stdin_of(0).ends_with("start news\u{15}")
-    expect process.stdout().contains("SKIPPED   news")
-      and process.stdout().contains("ended     talk")
-  })
-}
-
-test "a player that dies is reported, with all that it didn't play" {
-  with_player(scripted_player(10s)[..10], process => {
-    expect process.wait_for_exit(4s) == 1
-    expect process.stdout()
-      .contains(each("LOST      the player", "CUT       talk", "ABANDONED news"))
-  })
-}
-
-test "whenever the player dies, each item has its line in the log" {
-  steps = scripted_player(10s)
-  with_player(steps[..each(1..steps.size - 1)], process => {
-    expect process.wait_for_exit(30s) == 1
-    log = process.stdout()
-    for name in ["talk", "news"] {
-      expect ["started  ", "NO REPLY  start", "ABANDONED"].count(
-        fate => log.contains("{fate} {name}")
-      ) == 1
-    }
-  })
-}
-
-test "two replies that arrive together are both heard at once" {
-  together = answer("load news 5s", 12200ms, "loaded news\r\n* ended talk")
-  with_player(scripted_player(10s)[..7] + together + [:read_to_end], _ => {
-    wait(14300ms)
-    expect Exec.stdin_of(0).ends_with("start news\r")
-  })
-}
-
-// Answers the probes, and then the load of the first item.
-fn probes_before(first: Str, first_length: Duration) -> List<ScriptStep> {
-  var steps: List<ScriptStep> = [:stdout("* ready\r\n")]
-  steps += answer("load (silence) 10s", 1s, "loaded (silence)")
-  for (next, length) in [("(silence)", 10s), ("(silence)", 10s), (first, first_length)] {
-    steps += answer("start (silence)", 1s, "started (silence)")
-    steps += answer("fade (silence)", 1s, "faded (silence)")
-    steps += answer("load {next} {length}", 1s, "loaded {next}")
-  }
-
-  steps
-}
-
-// Runs a protected talk and a song, for a player that takes these steps once the talk is loaded.
-fn drive_talk_and_song(rest: [ScriptStep], check: fn(CommandResult)) {
-  with_schedule("talk 6s protected\nsong 2s\n", () => {
-    Exec.register("player", Script { steps: probes_before("talk", 6s) + rest })
-    check(run_command("drive night --player player"))
-  })
-}
-
-fn play_song() -> List<ScriptStep> {
-  answer("start song", 1s, "started song") + [:sleep(2s), :stdout("* ended song\r\n"), :read_to_end]
-}
-
-test "a warning during a protected item's start isn't taken for a refusal" {
-  var steps: List<ScriptStep> = [:read_until("start talk\r"), :stdout("*** refused connection\r\n")]
-  steps.extend([:sleep(500ms), :stdout("* started talk\r\n")])
-  steps += answer("load song 2s", 1s, "loaded song") + [:sleep(5s), :stdout("* ended talk\r\n")]
-  drive_talk_and_song(steps + play_song(), night => {
-    (_, after_talk) = night.stdout.cut_text("ended     talk")
-    expect night.exit_code == 0 and after_talk is some(rest) and rest.contains("started   song")
-  })
-}
-
-test "a refusal behind a prompt is reported, and the next item plays" {
-  steps: List<ScriptStep> = [
-    :read_until("start talk\r"),
-    :stdout("player> * refused no such file\r\n"),
-  ]
-  drive_talk_and_song(steps + answer("load song 2s", 1s, "loaded song") + play_song(), night => {
-    expect night.exit_code == 1
-    expect night.stdout.contains("REFUSED   start talk") and night.stdout.contains("ended     song")
-  })
-}
-
-// The long ones reach the limit on an unfinished line, at each of their stars.
-test "a warning changes nothing, whenever it's printed and however long it is" {
-  sim.set_max_delay(0ms)  // Otherwise each step's look for a signal takes 2 ms.
-  steps = scripted_player(10s)
-  at = each(1..steps.size - 1)
-
-  // There it would be in the middle of a reply, and not a line of its own.
-  if steps[at - 1] == :stdout("* end") or steps[at] == :stdout("ed talk\r\n") { return }
-
-  warning = "*** refused connection".pad_end(each(0, 4096, 4097, 4098, 4099), '.')
-  printed: List<ScriptStep> = [:stdout(warning), :sleep(1ms), :stdout("\r\n")]
-  expect night_with(steps[..at] + printed + steps[at..])
-    == night_with(steps[..at] + [:sleep(1ms)] + steps[at..])
-}
-
-// The exit code and the log.
-fn night_with(steps: [ScriptStep]) -> Text {
-  var night = ""
-  with_player(steps, process => {
-    code = process.wait_for_exit(3m) else panic("a hung player is given up by then")
-    night = "{code}\n{process.stdout()}"
-  })
-
-  night
-}
-
-test "a player that's never ready is sent nothing" {
-  with_player([:sleep(each(1s, 1h))], process => {
-    expect process.wait_for_exit(2m) == 2 and Exec.stdin_of(0) == ""
-    expect process.stderr() == "ontime: can't operate the player: it didn't say that it was ready\n"
   })
 }
 
@@ -314,7 +162,7 @@ test "any two signals that come together are one request, and a later one still 
 const ambient = "ambient 9m shorten-to 2s\n"
 
 // How a player differs from the stand-in.
-data Quirks {
+pub data Quirks {
   // It refuses this command, the first `refusals` times that it gets it.
   refuses: Text = "",
   refusals: Int = 1,
@@ -399,7 +247,7 @@ pub fn night_of(
   night
 }
 
-fn drive_with(player: Quirks, text: Str) -> CommandResult {
+pub fn drive_with(player: Quirks, text: Str) -> CommandResult {
   night_of(text, Machine { player }, "drive night --player player")
 }
 
@@ -658,65 +506,4 @@ test "times that are out of order are refused, though the clocks go forward" (
 // The change can also bring a time of day ahead of one that counts from launch.
 fn ShortNight.is_in_order(self, first: Slot, second: Slot) -> Bool {
   first.quarters < second.quarters or (second.counts_from_launch and @due(first) <= @due(second))
-}
-
-const refused_song = "talk 2s\nsong 2s\nnews 2s at +20s"
-
-test "a refusal is heard though its reason isn't UTF-8, or is very long" {
-  e_acute: List<u8> = [0xe9]
-  reason = each(concat(["cannot open caf", e_acute, ".mp3"]), "x".repeat(9000).into_bytes())
-  night = drive_with(Quirks { refuses: "load song 2s", reason }, refused_song)
-  expect night.exit_code == 1 and night.stdout.contains("REFUSED   load song 2s")
-  expect night.stdout.contains(
-    "\n2 started, 0 shortened, 0 dropped, 1 fault. Least punctual fixed start: +0.000s."
-  )
-}
-
-// Megabytes would take long enough to print to show in the log. test/own_player.py tries those.
-data Noise { bytes: Motif, repeats: Repeats }
-type Motif = List<u8> where it.size <= 4
-type Repeats = Int where 1 <= it <= 5000
-
-// It has any bytes but those that would begin a reply or end its line.
-fn noise_of(parts: [Noise]) -> List<u8> {
-  parts
-    .flat_map(part => List.filled(part.repeats, part.bytes).flat_map(bytes => bytes))
-    .filter(byte => byte is not '*' | '\n')
-}
-
-test "a night is the same whatever bytes follow a refusal, or come before a reply on its line" (
-  reason: [Noise; 2],
-  before: [Noise; 2],
-  has_star: Bool,
-) {
-  plain = Quirks { refuses: "load song 2s" }
-  prompt = concat([if has_star { "* refused " } else { "" }, noise_of(before)])
-  expect drive_with(Quirks { ..plain, reason: noise_of(reason), prompt }, refused_song)
-    == drive_with(plain, refused_song)
-}
-
-// The answers to the player's commands, after the probes.
-fn answers(night: CommandResult) -> Text {
-  omitted: List<Text> = ["holding", "erased", "ended", "dead air", "(silence)"]
-  sum_up(printed_lines(night.stdout), omitted, with_times: true)
-}
-
-test "a bulletin that isn't ready keeps its place, and is loaded again a minute before its time" {
-  night =
-    drive_with(Quirks { refuses: "load news 3s" }, "bed 9m shorten-to 2s\nnews 3s at +90s\nshow 3s")
-  expect answers(night)
-    == "loaded bed 09:00:09.001, started bed 09:00:09.301, refused load news 3s 09:00:09.301, "
-      + "loaded news 09:00:30.901, faded bed 09:01:29.211, started news 09:01:30.001, "
-      + "loaded show 09:01:30.901, started show 09:01:33.301"
-  expect night.exit_code == 0
-    and night.stdout.contains("\n3 started, 1 shortened, 0 dropped, 0 faults.")
-}
-
-test "a bulletin that's refused again a minute before its time is lost, and the show follows" {
-  night = drive_with(Quirks { refuses: "load news 3s", refusals: 99 }, "news 3s at +90s\nshow 3s")
-  expect answers(night)
-    == "refused load news 3s 09:00:08.101, REFUSED load news 3s 09:00:30.001, "
-      + "loaded show 09:00:30.901, started show 09:00:31.201"
-  expect night.exit_code == 1
-    and night.stdout.contains("\n1 started, 0 shortened, 0 dropped, 1 fault.")
 }

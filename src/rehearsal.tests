@@ -1,6 +1,4 @@
 // Generated nights, judged from the log and the schedule alone.
-import ./nights/checks { airings, as_scheduled, starts }
-import ./nights/drawn { Amount, Beds, Gap, Player, gapped_night }
 import ./nights/logs { lines_of, routine, sum_up }
 import ./schedule { Item, launch, read_items }
 import ./stand_in { Mishap, enter_with }
@@ -10,7 +8,7 @@ pub fn rehearse(items: [Item], habits: Habits) -> List<Entry> {
 }
 
 // `mishap` is asked about each line, with the time of its Enter.
-fn run_with_mishaps(
+pub fn run_with_mishaps(
   items: [Item],
   habits: Habits,
   mishap: fn(Str, Moment) -> Mishap?,
@@ -55,55 +53,4 @@ pub fn timeline(text: Str, habits: Habits = steady, refused: Str? = none) -> Tex
   })
 
   sum_up(lines_of(log), routine + ["top", "(silence)"], with_times: true)
-}
-
-// The player refuses to load an item whenever `is_missing` says so.
-fn run_without(items: [Item], habits: Habits, is_missing: fn(Item, Moment) -> Bool) -> List<Entry> {
-  run_with_mishaps(items, habits, (line, now) => {
-    wanted = items.first_where(item => line.starts_with("load {item.name} "))
-    if wanted is some(item) and is_missing(item, now) { :refusal } else { none }
-  })
-}
-
-test "fixed events that are only ready a minute before their times change nothing that's played" (
-  gaps: List<Gap>,
-  beds: Beds?,
-  player: Player,
-  overrun: Amount?,
-) {
-  habits = Habits { ..player.habits(), overrun: 37ms * (overrun else 0) }
-  items = gapped_night(gaps, habits) + (beds?.items() else [])
-  log = run_without(
-    items,
-    habits,
-    (item, now) => item.role is :fixed(window) and now < window.at - 1m,
-  )
-  usual = rehearse(items, habits)
-  expect starts(log) == starts(usual) and airings(log) == airings(usual)
-  expect log.count(entry => entry.is_fault()) == usual.count(entry => entry.is_fault())
-  for item in items {
-    expect log.count(
-      entry => entry.event is :refused(sent) and sent.command == :load(item.name, item.length)
-    ) <= 1
-  }
-}
-
-test "whichever loads are refused, nothing after a fixed event starts over a minute before its time" (
-  gaps: List<Gap>,
-  beds: Beds?,
-  player: Player,
-  missing: u8,
-) {
-  habits = Habits { ..player.habits(), jitter: 100 }
-  items = gapped_night(gaps, habits)
-  var loads = 0
-  log = run_without(items + (beds?.items() else []), habits, (_, _) => {
-    loads += 1
-    (missing >> (loads % 8)) % 2 == 1
-  })
-
-  for (item, time) in starts(log) {
-    before = items[..items.find(as_scheduled(item)) else 0]
-    expect before.filter_map(each => each.window()).all(window => time >= window.at - 1m)
-  }
 }

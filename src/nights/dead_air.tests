@@ -2,10 +2,11 @@
 import sim
 import server/scenarios { move_clock, run_command, wait }
 import ../journal { Entry }
-import ../main { scripted_player, with_player, with_schedule }
+import ../main { with_schedule }
 import ../rehearsal { probed, rehearse, steady }
 import ./drawn { Beds, Gap, gapped_night }
 import ./lead_ins { short_hour, with_lead_ins }
+import ./scripted { scripted_player, with_player }
 
 with scenarios
 
