@@ -1,90 +1,19 @@
-// These tests run the real main on a simulated machine.
+// Runs the real main on a simulated machine. The tests here are of the command line, and those in
+// nights/ use the same helpers.
 import sim
 import tasks
 import server/scenarios { CommandResult, move_clock, run_command, start_command, wait }
 import ./line_editor { LineEditor }
-import ./nights/lead_ins { short_hour }
 import ./nights/scripted { scripted_player, with_player }
 import ./protocol { Reply }
 import ./stand_in { StandIn, enter_with }
 
 with scenarios
 
+pub const overnight: [u8] = embed "../examples/overnight.txt"
+
 pub fn with_schedule(text: Str, scene: fn()) {
   scenarios.run(main, autostart: false, files: [("night", text)], scene)
-}
-
-test "the stand-in acts on a command only after its Enter and its delay" {
-  scenarios.run(main, autostart: false, () => {
-    player = start_command("stand-in --load 1s --start 2s --jitter 0")
-    player.type_text("load news 5s\nstart news")
-    wait(1m)
-    expect player.stdout() == "* ready\n* loaded news\n"
-
-    player.type_text("\n")
-    wait(1900ms)
-    expect player.stdout().ends_with("* loaded news\n")
-    wait(200ms)
-    expect player.stdout().ends_with("* started news\n")
-    wait(5s)
-    expect player.stdout().ends_with("* ended news\n")
-
-    player.close_input()
-    expect player.wait_for_exit(1s) == 0
-  })
-}
-
-test "a rehearsal sums up the night, and exits with 1 if it had a fault" {
-  with_schedule("bed 1h shorten-to 1m\ntalk 1m\nsong 2h optional 1\nnews 3m at 10:00\n", () => {
-    good = run_command("rehearse night --jitter 0")
-    expect good.exit_code == 0 and good.stdout.starts_with("Log of 2027-03-01, from 09:00:0")
-    expect good.stdout.ends_with(
-      "3 started, 1 shortened, 1 dropped, 0 faults. Least punctual fixed start: +0.000s.\n"
-    )
-
-    bad = run_command("rehearse night --jitter 0 --overrun 5m")
-    expect bad.exit_code == 1
-      and bad.stdout.ends_with("2 started, 1 shortened, 1 dropped, 1 fault.\n")
-  })
-}
-
-test "a schedule that can't be read exits with 2" {
-  with_schedule("# Tonight\nnews\n", () => {
-    expect run_command("rehearse night")
-      == CommandResult { exit_code: 2, stderr: "ontime: night:2: expected a name and a length\n" }
-    expect run_command("rehearse day")
-      == CommandResult { exit_code: 2, stderr: "ontime: \"day\": no such file or folder\n" }
-  })
-}
-
-test "a filler or a lead-in that breaks its form is refused with its number" {
-  (text, number) = each(
-    (short_hour + "\nbed 9s filler", 4),
-    (short_hour + "\nbed 1m filler optional 1", 4),
-    (short_hour.replace("news", "ident 8s leads-in optional 1\nnews"), 3),
-    (short_hour.replace("song", "ident 8s leads-in\nsong"), 2),
-    (short_hour + "\nident 8s leads-in\nbed 1m filler", 4),
-  )
-
-  with_schedule(text, () => {
-    night = run_command("rehearse night")
-    expect night.exit_code == 2 and night.stderr.starts_with("ontime: night:{number}: ")
-  })
-}
-
-test "a schedule of nothing but filler has no items" {
-  with_schedule("bed 1m filler\n", () => {
-    expect run_command("rehearse night")
-      == CommandResult { exit_code: 2, stderr: "ontime: night has no items\n" }
-  })
-}
-
-test "the station stays on the air when the log's reader leaves" {
-  with_player(scripted_player(10s), process => {
-    process.close_output()
-    expect process.wait_for_exit(30s) == 3
-    expect Exec.stdin_of(0).ends_with("start news\r")
-  })
 }
 
 // How a player differs from the stand-in.
@@ -177,4 +106,53 @@ pub fn drive_with(player: Quirks, text: Str) -> CommandResult {
   night_of(text, Machine { player }, "drive night --player player")
 }
 
-pub const overnight: [u8] = embed "../examples/overnight.txt"
+test "the stand-in acts on a command only after its Enter and its delay" {
+  scenarios.run(main, autostart: false, () => {
+    player = start_command("stand-in --load 1s --start 2s --jitter 0")
+    player.type_text("load news 5s\nstart news")
+    wait(1m)
+    expect player.stdout() == "* ready\n* loaded news\n"
+
+    player.type_text("\n")
+    wait(1900ms)
+    expect player.stdout().ends_with("* loaded news\n")
+    wait(200ms)
+    expect player.stdout().ends_with("* started news\n")
+    wait(5s)
+    expect player.stdout().ends_with("* ended news\n")
+
+    player.close_input()
+    expect player.wait_for_exit(1s) == 0
+  })
+}
+
+test "a rehearsal sums up the night, and exits with 1 if it had a fault" {
+  with_schedule("bed 1h shorten-to 1m\ntalk 1m\nsong 2h optional 1\nnews 3m at 10:00\n", () => {
+    good = run_command("rehearse night --jitter 0")
+    expect good.exit_code == 0 and good.stdout.starts_with("Log of 2027-03-01, from 09:00:0")
+    expect good.stdout.ends_with(
+      "3 started, 1 shortened, 1 dropped, 0 faults. Least punctual fixed start: +0.000s.\n"
+    )
+
+    bad = run_command("rehearse night --jitter 0 --overrun 5m")
+    expect bad.exit_code == 1
+      and bad.stdout.ends_with("2 started, 1 shortened, 1 dropped, 1 fault.\n")
+  })
+}
+
+test "a schedule that can't be read exits with 2" {
+  with_schedule("# Tonight\nnews\n", () => {
+    expect run_command("rehearse night")
+      == CommandResult { exit_code: 2, stderr: "ontime: night:2: expected a name and a length\n" }
+    expect run_command("rehearse day")
+      == CommandResult { exit_code: 2, stderr: "ontime: \"day\": no such file or folder\n" }
+  })
+}
+
+test "the station stays on the air when the log's reader leaves" {
+  with_player(scripted_player(10s), process => {
+    process.close_output()
+    expect process.wait_for_exit(30s) == 3
+    expect Exec.stdin_of(0).ends_with("start news\r")
+  })
+}

@@ -1,7 +1,12 @@
-// Generated nights, judged from the log and the schedule alone.
+// How the tests in nights/ rehearse a night on the virtual clock, and sum up what happened.
 import ./nights/logs { lines_of, routine, sum_up }
 import ./schedule { Item, launch, read_items }
 import ./stand_in { Mishap, enter_with }
+
+pub const steady = Habits { jitter: 0 }
+
+// The items of a schedule, with the probes that a run begins with.
+pub fn probed(text: Str) -> List<Item> { schedule.with_probes(read_items(text), 3, launch) }
 
 pub fn rehearse(items: [Item], habits: Habits) -> List<Entry> {
   run(Operator.new(items), habits, launch)
@@ -32,11 +37,6 @@ pub fn story(text: Str, habits: Habits = steady, probes: Size = 3) -> Text {
   top = lines.find_where(line => (line.what, line.subject) == ("started", "top")) else -1
   sum_up(lines[top + 1..], routine + ["ended"])
 }
-
-pub const steady = Habits { jitter: 0 }
-
-// The items of a schedule, with the probes that a run begins with.
-pub fn probed(text: Str) -> List<Item> { schedule.with_probes(read_items(text), 3, launch) }
 
 // What gave way, and how late the news was, if the fade of the bed took `slip` longer than usual.
 pub fn cost(text: Str, habits: Habits = steady, slip: Duration = 0s) -> Text {

@@ -1,9 +1,13 @@
 // Filler takes spare time, and changes nothing else.
+import server/scenarios { CommandResult, run_command }
+import ../main { with_schedule }
 import ../rehearsal { rehearse, steady, timeline }
 import ../stand_in { Habits }
 import ./checks { airings, as_scheduled }
 import ./drawn { Amount, Beds, Gap, Player, gapped_night }
 import ./lead_ins { short_hour, with_lead_ins }
+
+with scenarios
 
 const filled_hour = short_hour + "; bed-a 25s filler; bed-b 2m filler"
 
@@ -147,4 +151,26 @@ test "however uneven the player, fillers take turns in spare time, and the other
   }
 
   expect waiting.is_empty()
+}
+
+test "a schedule of nothing but filler has no items" {
+  with_schedule("bed 1m filler\n", () => {
+    expect run_command("rehearse night")
+      == CommandResult { exit_code: 2, stderr: "ontime: night has no items\n" }
+  })
+}
+
+test "a filler or a lead-in that breaks its form is refused with its number" {
+  (text, number) = each(
+    (short_hour + "\nbed 9s filler", 4),
+    (short_hour + "\nbed 1m filler optional 1", 4),
+    (short_hour.replace("news", "ident 8s leads-in optional 1\nnews"), 3),
+    (short_hour.replace("song", "ident 8s leads-in\nsong"), 2),
+    (short_hour + "\nident 8s leads-in\nbed 1m filler", 4),
+  )
+
+  with_schedule(text, () => {
+    night = run_command("rehearse night")
+    expect night.exit_code == 2 and night.stderr.starts_with("ontime: night:{number}: ")
+  })
 }

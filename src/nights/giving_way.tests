@@ -4,7 +4,6 @@ import ../journal { Entry }
 import ../rehearsal { cost, rehearse, steady, story }
 import ../schedule { Item, Window, launch }
 import ../stand_in { Habits }
-import ./allowance { spare }
 import ./checks { check_punctual, check_rules, starts }
 import ./drawn { Amount, Hour, Order, Player, Track, hourly_night, news_at, speed_of }
 
