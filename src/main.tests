@@ -89,7 +89,7 @@ pub fn with_machine(text: [u8], machine: Machine, scene: fn()) {
 // Runs a command to its end.
 pub fn night_of(
   text: [u8],
-  machine: Machine,
+  machine: Machine = Machine {},
   command: Str = "rehearse night --jitter 0",
 ) -> CommandResult {
   var night = CommandResult {}

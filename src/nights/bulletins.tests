@@ -37,6 +37,18 @@ test "a bulletin that's refused again a minute before its time is lost, and the 
     and night.stdout.contains("\n1 started, 0 shortened, 0 dropped, 1 fault.")
 }
 
+test "a bulletin whose first load waits for a lead-in gets no second try" {
+  text = "top 2s\nident 4s leads-in\nnews 3s at +90s\nshow 3s\nhum 5m filler"
+  night = drive_with(Quirks { refuses: "load news 3s" }, text)
+  expect answers(night).ends_with(
+    "started ident 09:01:25.511, REFUSED load news 3s 09:01:25.511, "
+      + "loaded show 09:01:26.411, started show 09:01:29.811"
+  )
+  expect night.exit_code == 1
+    and night.stdout.contains("\n3 started, 0 shortened, 0 dropped, 1 fault.")
+  expect night.stdout.count("news") == 1
+}
+
 // The player refuses to load an item whenever `is_missing` says so.
 fn run_without(items: [Item], habits: Habits, is_missing: fn(Item, Moment) -> Bool) -> List<Entry> {
   run_with_mishaps(items, habits, (line, now) => {

@@ -65,6 +65,16 @@ test "an hour that the clocks leave no time for is reported, and the rest plays"
   }
 }
 
+test "a lead-in to an event that's lost to the clocks leads in to the next" {
+  text = "news0 3m at 00:00\nident 8s leads-in\nnews1 3m at 01:00\nnews2 3m at 02:00"
+  night = night_of(text, before_the_change)
+  expect night.stdout.count("SKIPPED") == 1 and night.stdout.contains("SKIPPED   news1")
+  expect night.stdout.contains("00:59:51.510  started   ident")
+    and night.stdout.contains("02:00:00.000  started   news2")
+  expect night.exit_code == 1
+    and night.stdout.contains("\n3 started, 0 shortened, 0 dropped, 1 fault.")
+}
+
 test "a live run reports a lost hour too, with its optional items in their stated order" {
   text = "lost 1s at 01:00\nb 1s optional 2\na 1s optional 1\nnews 1s at 02:00"
   night = night_of(text, Machine { launch: "2027-03-28T00:59:40" }, "run night")
@@ -157,4 +167,16 @@ test "times that are out of order are refused, though the clocks go forward" (
 // The change can also bring a time of day ahead of one that counts from launch.
 fn ShortNight.is_in_order(self, first: Slot, second: Slot) -> Bool {
   first.quarters < second.quarters or (second.counts_from_launch and @due(first) <= @due(second))
+}
+
+test "a time that's written twice plays twice, an hour apart, when the clocks go back" {
+  text = "a 3m at 00:00\nb 3m at 01:00\nc 3m at 01:00\nd 3m at 02:00"
+  night = night_of(text, Machine { launch: "2027-10-30T21:55:00" })
+  expect night.exit_code == 0 and night.stdout.starts_with("Log of 2027-10-30, from 22:55:00 BST")
+  expect night.stdout.contains("01:00:00.000  started   b")
+    and night.stdout.contains("01:00:00.000  started   c")
+  expect night.stdout.contains("dead air  before c         3420.000s")
+  expect night.stdout.lines().last()
+    == "4 started, 0 shortened, 0 dropped, 0 faults. Least punctual fixed start: +0.000s."
+      + " Dead air: 10260.000s."
 }

@@ -1,6 +1,8 @@
 // What is faded, dropped or skipped for the next fixed event, and when.
+import server/scenarios
 import ../hindsight { Speed }
 import ../journal { Entry }
+import ../main { night_of }
 import ../rehearsal { cost, rehearse, steady, story }
 import ../schedule { Item, Window, launch }
 import ../stand_in { Habits }
@@ -21,6 +23,16 @@ test "nothing is dropped if shortening is enough, even for a narrow window" {
   text = "bed 9m shorten-to 1s; a 20s optional 1; news 1m at +2m window 10ms"
   expect story(text, Habits { load: 8s, fade: 4s, jitter: 0 }, probes: 0)
     == "started bed, faded bed, started a, started news +0s"
+}
+
+test "an optional item that can never fit takes the lower-numbered ones with it" with scenarios {
+  text = "a 3m optional 1\nb 3m optional 2\nepic 61m optional 3\nnews 3m at +1h"
+  expect cost(text) == "dropped a, dropped b, dropped epic, started news +0s"
+
+  night = night_of(text)
+  expect night.exit_code == 0
+  expect night.stdout.lines().last()
+    == "1 started, 0 shortened, 3 dropped, 0 faults. Least punctual fixed start: +0.000s."
 }
 
 test "the rules hold on any night, however uneven the player" (

@@ -1,4 +1,6 @@
 // Lead-ins are held back, to end just before their fixed event.
+import server/scenarios
+import ../main { night_of }
 import ../rehearsal { rehearse, steady, timeline }
 import ../schedule { Item }
 import ../stand_in { Habits }
@@ -44,6 +46,19 @@ test "with no time to spare, a lead-in is played, shortened or skipped like any 
   text = with_lead_ins(short_hour.replace("20s", "75s"), lead_ins)
   expect timeline(text).contains(outcome)
   expect timeline(text) == timeline(text.replace(" leads-in", ""))
+}
+
+test "a lead-in doesn't wait if a later one is too long to play, and filler follows it"
+    with scenarios {
+  text = "ident 8s leads-in\npromo 5m leads-in\nnews 3m at +1m\nbed 1m filler"
+  expect timeline(text)
+    .starts_with("started ident 9.3, SKIPPED promo 9.3, ended ident 17.3, started bed 17.6")
+
+  night = night_of(text)
+  expect night.exit_code == 1
+  expect night.stdout.lines().last()
+    == "2 started, 0 shortened, 0 dropped, 1 fault. Least punctual fixed start: +0.000s."
+      + " Filler: 41.610s."
 }
 
 test "a lead-in that runs over can delay the news, or lose it" {

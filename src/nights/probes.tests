@@ -1,7 +1,7 @@
 // The probes that time the player at launch: what they find, and when they give way.
 import server/scenarios
 import ../journal { Entry }
-import ../main { Machine, night_of, overnight }
+import ../main { Machine, Quirks, drive_with, night_of, overnight }
 import ../rehearsal { cost, probed, rehearse, steady, story }
 import ../schedule { Item, launch }
 import ../stand_in { Habits }
@@ -60,6 +60,14 @@ test "a player that's slow to load doesn't cost the symphony its place" {
   expect log.contains("ended     symphony") and log.contains("0 faults. {punctual}")
 }
 
+test "a player that won't load the probes gets a fault for each, and the night goes on" {
+  player = Quirks { refuses: "load (silence) 10s", refusals: 99 }
+  night = drive_with(player, "talk 2s\nnews 2s at +20s")
+  expect night.stdout.count("REFUSED   load (silence) 10s") == 3
+  expect night.exit_code == 1 and night.stdout.contains("ended     talk")
+  expect night.stdout.contains("\n2 started, 0 shortened, 0 dropped, 3 faults. {punctual}")
+}
+
 test "a launch partway through the night reports what it missed, and then probes" {
   text = "a 1m; early 1m at 23:00; b 1m; news 1m at 01:00"
   expect story(text, Habits {}, probes: 1)
@@ -85,6 +93,14 @@ test "the probes still give way to a talk that can play" {
   log = rehearsed("symphony 47m\ntalk 57s\nnews 3m at +1m window 1s")
   expect log.count("no time to measure the player") == 3 and log.contains("SKIPPED   symphony")
   expect log.contains("ended     talk") and log.contains("1 fault. {punctual}")
+}
+
+test "when it's too close to call, the guesses decide between the probes and a required item" {
+  night = night_of("a 20.6s\nb 32.3s\nnews 3s at +53.9s window 1s")
+  expect night.stdout.count("started   (silence)") == 3 and night.stdout.contains("SKIPPED   b")
+  expect night.exit_code == 1
+  expect night.stdout.lines().last()
+    == "2 started, 0 shortened, 0 dropped, 1 fault. {punctual} Dead air: 24.000s."
 }
 
 test "a probe is left out as it would be if an ident's window had been written narrow" {
