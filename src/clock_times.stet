@@ -26,10 +26,20 @@ pub table Problem | message: Str {
 
 pub data BadTime { index: Int, problem: Problem }
 
-// If the schedule begins with times of day, they fall on the earliest day for which they aren't all
-// over at `launch`, or lead up to an exact time in a night that isn't. The last time is over `tail`
-// after it has come. A time is none if the clocks go forward and leave it no room before the next.
+// The last time is over `tail` after it has come. A time is none if it's lost, because the clocks
+// go forward and leave it no room before the next.
 pub fn resolve(times: [ClockTime], tail: Duration, launch: Moment, local: Zone) -> List<Moment?> {
+  placed = place_tonight(times, tail, launch, local)
+  for index, each in placed {
+    if each.problem is some(problem) { fail BadTime { index, problem } }
+  }
+
+  lose_overtaken(placed.map(each => each.moment))
+}
+
+// If the schedule begins with times of day, they fall on the earliest day for which they aren't all
+// over at `launch`, or lead up to an exact time in a night that isn't.
+fn place_tonight(times: [ClockTime], tail: Duration, launch: Moment, local: Zone) -> List<Placed> {
   today = local.to_local(launch).date
   leading = times.find_where(written => written is not :of_day(_)) else times.size
   var placed = List<Placed>()
@@ -42,31 +52,38 @@ pub fn resolve(times: [ClockTime], tail: Duration, launch: Moment, local: Zone) 
     if last.moment + tail >= launch { break }
   }
 
-  for index, each in placed {
-    if each.problem is some(problem) { fail BadTime { index, problem } }
-  }
-
-  var moments = List<Moment?>(), next: Moment? = none
-  for each in reverse placed {
-    is_lost = next is some(later) and each.moment >= later
-    if not is_lost { next = each.moment }
-    moments.push(if is_lost { none } else { next })
-  }
-
-  moments.reversed()
+  placed
 }
 
-// A problem only counts on the day that's chosen, so a time that has one gets a moment that
-// doesn't make the schedule look longer than it is.
-data Placed {
-  moment: Moment,
-  // Where the time stands among those that the clock shows. That's its moment, unless the clocks
-  // have gone forward and carried it past some of them.
-  rank: Moment,
-  problem: Problem? = none,
+// Keeps only the moments that come before all those after them.
+fn lose_overtaken(moments: [Moment]) -> List<Moment?> {
+  var kept = List<Moment?>(), next: Moment? = none
+  for moment in reverse moments {
+    is_lost = next is some(later) and moment >= later
+    if not is_lost { next = moment }
+    kept.push(if is_lost { none } else { next })
+  }
+
+  kept.reversed()
 }
+
+// An event is due at its `moment`. Whether the schedule is in order goes by `rank`, which is when
+// the station's clock gets to the time that it would show for the event on any other night. They
+// differ only once the clocks have gone forward. Here London's do so at 01:00 UTC, three hours
+// after launch:
+//
+//   written   moment   rank
+//   00:30     00:30    00:30
+//   01:30     01:30    just before 01:00, when the clock jumps over it
+//   02:00     01:00    01:00
+//   +5h       03:00    02:00, when the clock shows 03:00
+//
+// So 01:30 and then 02:00 are in order, though the first is due after the second, and is lost.
+data Placed { moment: Moment, rank: Moment, problem: Problem? = none }
 
 fn Placed.new(moment: Moment) -> Placed { Placed { moment, rank: moment } }
+
+fn Placed.is_by_old_clock(self) -> Bool { @rank < @moment }
 
 // A moment that was reckoned as if the clocks hadn't changed after `since`.
 fn Placed.by_old_clock(moment: Moment, since: Moment, local: Zone) -> Placed {
@@ -85,10 +102,7 @@ fn place_all(
   launch: Moment,
   local: Zone,
 ) -> List<Placed> {
-  var placed = List<Placed>()
-
-  // The clocks can carry a time past one of the other kind, so each kind keeps its own order too.
-  var last_of_day = Placed(distant_past), last_instant = distant_past
+  var placed = List<Placed>(), latest = Latest {}
   for written in times {
     next = match written {
       :after_launch(offset) => Placed.by_old_clock(launch + offset, launch, local)
@@ -97,26 +111,46 @@ fn place_all(
       :of_day(shown) => showings(shown, first_day, local)[0]
     }
 
-    is_of_day = written is :of_day(_)
-    is_in_order = match written {
-      :of_day(_) => next.rank >= last_of_day.rank
-      // It goes by the old clock, as a skipped time of day does.
-      _ if next.rank < next.moment => next.moment > max(last_instant, last_of_day.moment)
-      else => next.moment > max(last_instant, last_of_day.rank)
+    previous = placed.last() else next
+    problem = if written is :of_day(_) {
+      latest.add_time_of_day(next, previous)
+    } else {
+      latest.add_instant(next)
     }
 
-    previous = placed.last() else next
-    if not is_in_order {
-      placed.push(Placed { ..previous, problem: :out_of_order })
-    } else if is_of_day and next.moment - previous.moment > longest_gap {
-      placed.push(Placed { ..previous, problem: :too_far_on })
+    // A problem only counts on the day that's chosen, so a time that has one gets a moment that
+    // doesn't make the schedule look longer than it is.
+    if problem is not none {
+      placed.push(Placed { ..previous, problem })
     } else {
-      if is_of_day { last_of_day = next } else { last_instant = next.moment }
       placed.push(Placed { ..next, rank: max(next.rank, previous.rank) })
     }
   }
 
   placed
+}
+
+// The last good time of day, and the last good instant, which is exact or counts from launch. The
+// clocks can carry a time past one of the other kind, so the time just before isn't enough to go
+// by.
+data Latest { time_of_day: Placed = Placed(distant_past), instant: Moment = distant_past }
+
+// On London's short night, 01:30 may come before 02:00, and not after it.
+fn Latest.add_time_of_day(edit self, next: Placed, previous: Placed) -> Problem? {
+  if next.rank < @time_of_day.rank { return :out_of_order }
+  if next.moment - previous.moment > longest_gap { return :too_far_on }
+  @time_of_day = next
+  none
+}
+
+// On that night, 01:30 may be followed by an exact 01:15 UTC, since the clock has jumped over 01:30
+// by then. It can't be followed by +3h15m, which is the same instant, since that goes by the old
+// clock too.
+fn Latest.add_instant(edit self, next: Placed) -> Problem? {
+  time_of_day = if next.is_by_old_clock() { @time_of_day.moment } else { @time_of_day.rank }
+  if next.moment <= max(@instant, time_of_day) { return :out_of_order }
+  @instant = next.moment
+  none
 }
 
 // The first time after `before` that the station's clock shows `shown`, or would have.

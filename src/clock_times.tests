@@ -38,6 +38,15 @@ test "a time that the clocks skip is read by the old clock, and lost if the next
   expect in_london("2027-03-27T22:00", words) == moments
 }
 
+test "a time's rank differs from its moment only if it goes by the old clock" {
+  london = zone.parse_posix("GMT0BST,M3.5.0/1,M10.5.0") else panic("a valid rule")
+  change = time.parse("2027-03-28T01:00:00Z") else panic("a valid time")
+  times = ["00:30", "01:30", "02:00", "+5h"].map(word => parse(word) else panic("a valid time"))
+  placed = place_tonight(times, 5m, change - 3h, london)
+  expect placed.map(each => (each.moment - change, each.rank - change))
+    == [(-30m, -30m), (30m, -1us), (0s, 0s), (2h, 1h)]
+}
+
 test "a time that the clocks skipped late yesterday isn't taken for today's" {
   nuuk = zone.parse_posix("<-02>2<-01>,M3.5.0/-1,M10.5.0/0") else panic("a valid rule")
   launch = time.parse("2027-03-28T22:00:00-01:00") else panic("a valid launch")
@@ -46,7 +55,8 @@ test "a time that the clocks skipped late yesterday isn't taken for today's" {
 }
 
 test "times that can't be meant are refused" {
-  across_the_change = each("02:00 01:30", "01:30 2027-03-28T00:45:00Z", "+4h +3h30m")
+  across_the_change =
+    each("02:00 01:30", "01:30 2027-03-28T00:45:00Z", "+4h +3h30m", "01:30 +3h15m")
   expect in_london("2027-03-27T22:00", across_the_change) fails BadTime {
     index: 1,
     problem: :out_of_order,
