@@ -24,6 +24,11 @@ pub type Event =
   | clock_set(by: Duration)
   | dead_air(before: Name, lasted: Duration)
 
+// An optional item counts as dropped, even if it's the clocks that leave no time for it.
+fn Event.is_drop(self) -> Bool {
+  self is :dropped(_) or (self is :lost_to_clocks(item) and item.role is :optional(_))
+}
+
 pub data Entry { time: Moment, event: Event }
 
 // Dropping and shortening are within the schedule's terms, so they aren't faults.
@@ -36,7 +41,7 @@ pub fn Entry.is_fault(self) -> Bool {
     :refused(sent) => not sent.gets_another_try(@time)
     :cut(_) | :player_lost | :unanswered(_) => true
     :skipped(item) | :abandoned(item) => item.role is not :probe
-    :lost_to_clocks(item) => item.role is not :optional(_)
+    :lost_to_clocks(_) => not @event.is_drop()
   }
 }
 
@@ -69,7 +74,7 @@ fn Entry.columns(self, local: Zone) -> (Text, Text, Text) {
     :dropped(item) => ("dropped", item.name, why_left_out(item, local))
     :skipped(item) => ("skipped", item.name, why_left_out(item, local))
     :lost_to_clocks(item) => {
-      what = if item.role is :optional(_) { "dropped" } else { "skipped" }
+      what = if @event.is_drop() { "dropped" } else { "skipped" }
       (what, item.name, "no time for it, as the clocks go forward")
     }
     :player_lost => ("lost", "the player", "it has ended, hung or been stopped")
@@ -164,8 +169,7 @@ fn Tally.fall_silent(edit self, item: Item, time: Moment) {
 
 fn Tally.count(edit self, entry: Entry) {
   if entry.is_fault() { @faults += 1 }
-  if entry.event is :dropped(_) { @dropped += 1 }
-  if entry.event is :lost_to_clocks(item) and item.role is :optional(_) { @dropped += 1 }
+  if entry.event.is_drop() { @dropped += 1 }
   :confirmed(sent) = entry.event else return
   if sent.item.role is :probe | :filler { return }
   match sent.command.verb() {

@@ -61,14 +61,22 @@ pub fn parse(text: Str, launch: Moment, local: Zone) -> Schedule {
   }
 
   check_lead_ins(lines)
-  lost = fix_times(edit lines, launch, local)
+  fix_times(edit lines, launch, local)
+  lost = take_lost_hours(edit lines)
   check_end(lines, launch)
   for filler in fillers { check_end([filler], launch) }
   Schedule { items: (lines + fillers).map(line => line.item), lost }
 }
 
 // A fixed event's item gets its role once all the times have been read.
-data Line { number: Int, item: Item, at: ClockTime? = none, window: Duration = default_window }
+data Line {
+  number: Int,
+  item: Item,
+  at: ClockTime? = none,
+  window: Duration = default_window,
+  // The clocks go forward, and leave no room for this fixed event.
+  is_lost: Bool = false,
+}
 
 fn parse_line(number: Int, words: [Str]) -> Line {
   [first, second, ..] = words else fail BadLine { number, problem: "expected a name and a length" }
@@ -150,30 +158,32 @@ fn check_lead_ins(lines: [Line]) {
   }
 }
 
-// Takes out each event that's lost to the clocks, with the items up to the next event, and returns
-// them.
-fn fix_times(edit lines: List<Line>, launch: Moment, local: Zone) -> List<Item> {
-  last = lines.find_last_where(line => line.at is not none) else return []
+// Gives each fixed event its window, or marks it as lost.
+fn fix_times(edit lines: [Line], launch: Moment, local: Zone) {
+  events = List.filled_by(lines.size, index => index).filter(index => lines[index].at is not none)
+  last = events.last() else return
   var tail = lines[last].window
   for line in lines[last..] { tail += line.item.length }
 
   moments = clock_times.resolve(lines.filter_map(line => line.at), tail, launch, local) catch e {
-    number = lines.filter(line => line.at is not none)[e.index].number
-    fail BadLine { number, problem: e.problem.message }
+    fail BadLine { number: lines[events[e.index]].number, problem: e.problem.message }
   }
 
-  var kept = List<Line>(), lost_hours = List<List<Item>>(), next = 0, is_lost = false
-  for edit line in lines {
-    if line.at is not none {
-      match moments[next] {
-        some(at) => line.item.role = :fixed(Window { at, closes: at + line.window })
-        none => lost_hours.push([])
-      }
-
-      is_lost = moments[next] is none
-      next += 1
+  for index, moment in moments {
+    edit line = lines[events[index]]
+    match moment {
+      some(at) => line.item.role = :fixed(Window { at, closes: at + line.window })
+      none => line.is_lost = true
     }
+  }
+}
 
+// Takes out each lost event, with the items up to the next event, and returns them.
+fn take_lost_hours(edit lines: List<Line>) -> List<Item> {
+  var kept = List<Line>(), lost_hours = List<List<Item>>(), is_lost = false
+  for line in lines {
+    if line.at is not none { is_lost = line.is_lost }
+    if line.is_lost { lost_hours.push([]) }
     if is_lost { lost_hours[lost_hours.size - 1].push(line.item) } else { kept.push(line) }
   }
 
