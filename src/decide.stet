@@ -2,7 +2,7 @@
 import ./delays { Delays }
 import ./forecast { Forecast, delay }
 import ./plan
-import ./protocol { Command }
+import ./protocol { Command, patience }
 import ./schedule { Item }
 
 // How often the plan is made again while an item runs over its stated length.
@@ -10,9 +10,6 @@ const overrun_check = 100ms
 
 // Filler isn't started for less time on the air than this, before its fade's Enter.
 const shortest_turn = 5s
-
-// A player that leaves a command unanswered for this long has hung.
-pub const patience = 1m
 
 // A fixed event that the player won't load sooner is loaded again this long before its time.
 const reload_lead = 1m
@@ -33,15 +30,21 @@ pub data Sent {
 
 // Whether the command is sent again, if it's refused at this time.
 pub fn Sent.gets_another_try(self, refused: Moment) -> Bool {
-  @command is :load(_, _) and @item.role is :fixed(window) and refused < window.at - reload_lead
+  @command is :load(_, _) and coming_reload(@item, refused) is not none
+}
+
+// When this item gets a second load, if it's a fixed event and that time is still to come.
+fn coming_reload(item: Item, now: Moment) -> Moment? {
+  due = (try item.window()).at - reload_lead
+  if now < due { due } else { none }
 }
 
 pub data Studio {
   waiting: List<Item>,
   // The fillers that may still be played, in the order of their turns.
   fillers: List<Item> = [],
-  // How many items followed the schedule's first. No filler plays while more are waiting.
-  after_first: Int = 0,
+  // How many are waiting once the schedule's first item has gone, with any probes before it.
+  left_once_begun: Int = 0,
   delays: Delays = Delays.new(),
   on_air: OnAir? = none,
   // The latest load that the player confirmed, until that item is started.
@@ -52,6 +55,25 @@ pub data Studio {
   unanswered: Sent? = none,
   // The night has been called off, so the air is to be cleared as soon as that's permitted.
   is_stopping: Bool = false,
+}
+
+pub fn Studio.new(items: [Item]) -> Studio {
+  waiting = items.filter(item => item.role is not :filler)
+  fillers = items.filter(item => item.role is :filler)
+  first = waiting.find_where(item => item.role is not :probe) else waiting.size
+  Studio { waiting, fillers, left_once_begun: waiting.size - (first + 1) }
+}
+
+// The list only ever gets shorter, so its size tells this however the item left it.
+fn Studio.is_first_item_waiting(self) -> Bool { @waiting.size > @left_once_begun }
+
+fn Studio.is_loaded(self, item: Item) -> Bool { @cued == load_of(item) }
+
+fn load_of(item: Item) -> Command { :load(item.name, item.length) }
+
+// When this item will typically have been loaded.
+fn Studio.loaded_at(self, item: Item, now: Moment) -> Moment {
+  if @is_loaded(item) { now } else { now + @delays.load.typical }
 }
 
 // It's none if no fixed event is waiting, or the times are outside the calendar.
@@ -65,7 +87,7 @@ pub spec fn Studio.forecast(self, now: Moment) -> Forecast? {
     at,
     closes,
     delays: @delays,
-    ready: @soonest_enter(now, @cued == :load(@waiting[0].name, @waiting[0].length)),
+    ready: @soonest_enter(@load_done(@waiting[0], now)),
   }
 
   if ahead.is_in_calendar() { ahead } else { none }
@@ -145,22 +167,26 @@ pub spec fn Studio.awaits_reload(self, now: Moment) -> Bool {
 // Whether a filler has its turn, once it's loaded and the item on the air has played whole.
 pub spec fn Studio.is_filler_next(self, now: Moment, ahead: Forecast) -> Bool {
   filler = @fillers.first() else return false
-  @waiting.size <= @after_first
+  @waiting.size <= @left_once_begun
     and @awaits_its_time()
     and ahead.has_time_for_filler(@unhurried_enter(filler, now))
 }
 
+// When this item has typically been loaded.
+spec fn Studio.load_done(self, item: Item, now: Moment) -> Int {
+  is_loaded = @cued == :load(item.name, item.length)
+  now.micros() + if is_loaded { 0 } else { delay(@delays.load, :typical) }
+}
+
 // When this item is loaded, and the one on the air has played whole.
 pub spec fn Studio.unhurried_enter(self, item: Item, now: Moment) -> Int {
-  is_loaded = @cued == :load(item.name, item.length)
-  loaded = now.micros() + if is_loaded { 0 } else { delay(@delays.load, :typical) }
+  loaded = @load_done(item, now)
   playing = @on_air else return loaded
   max(loaded, playing.since.micros() + playing.item.length.micros())
 }
 
 // The next item has to be loaded, and the one on the air has to end or be faded.
-spec fn Studio.soonest_enter(self, now: Moment, is_loaded: Bool) -> Int {
-  loaded = now.micros() + if is_loaded { 0 } else { delay(@delays.load, :typical) }
+spec fn Studio.soonest_enter(self, loaded: Int) -> Int {
   playing = @on_air else return loaded
   ended = max(loaded, playing.since.micros() + playing.item.length.micros())
   promised = playing.item.shorten_to else return ended
@@ -207,13 +233,14 @@ pub fn Studio.next_move(self, now: Moment) -> Move {
 
 // Loads this item, and starts it once the air is clear and it's due.
 fn Studio.play(self, item: Item, now: Moment) -> Move {
-  load = Command.load(item.name, item.length)
-  if @cued != load {
-    if @unready == item and item.role is :fixed(window) and now < window.at - reload_lead {
-      return @await_reload(window.at - reload_lead, now)
-    }
-
-    return :send(Sent { command: load, item, entered: now, planned: now + @delays.load.typical })
+  if not @is_loaded(item) {
+    if @unready == item and coming_reload(item, now) is some(due) { return @await_reload(due, now) }
+    return :send(Sent {
+      command: load_of(item),
+      item,
+      entered: now,
+      planned: now + @delays.load.typical,
+    })
   }
 
   // However well the delay is known, the player may be quicker this time. So a start waits for the
@@ -257,7 +284,7 @@ fn Studio.filler_to_play(self, now: Moment) -> Item? {
   claim if @forecast(now) is some(ahead) { (result is not none) == @is_filler_next(now, ahead) }
 
   filler = try @fillers.first()
-  if @waiting.size > @after_first { return none }
+  if @is_first_item_waiting() { return none }
 
   enter = @enter_without_fade(filler, now)
   turn = max(@delays.start.typical + shortest_turn, @delays.start.slow + @delays.load.slow)
@@ -266,7 +293,7 @@ fn Studio.filler_to_play(self, now: Moment) -> Item? {
 
 // Nothing is faded to make room for a filler or a probe.
 fn Studio.enter_without_fade(self, item: Item, now: Moment) -> Moment {
-  loaded = if @cued == :load(item.name, item.length) { now } else { now + @delays.load.typical }
+  loaded = @loaded_at(item, now)
   max(loaded, @on_air?.expected_end() else loaded)
 }
 
@@ -382,11 +409,11 @@ fn Studio.has_room_for(self, next: Item, now: Moment) -> Bool {
     return block.has_room_to_probe(
       next,
       @enter_without_fade(next, now),
-      @ready_at(now, is_loaded: false),
+      @ready_at(now + @delays.load.typical),
     )
   }
 
-  ready = @ready_at(now, is_loaded: @cued_start() is not none)
+  ready = @ready_at(@loaded_at(next, now))
   ready <= block.last_enter(next) and block.kept(ready)[0]
 }
 
@@ -399,15 +426,14 @@ fn Studio.missed_event(self, now: Moment) -> Int? {
 
   index = try @waiting.find_where(item => item.role is :fixed(_))
   :fixed(window) = @waiting[index].role else return none
-  time_left = window.closes - @ready_at(now, is_loaded: false)
+  time_left = window.closes - @ready_at(now + @delays.load.typical)
   if time_left < @delays.start.typical { index } else { none }
 }
 
-// The soonest that another item could have its Enter.
-fn Studio.ready_at(self, now: Moment, is_loaded: Bool) -> Moment {
-  claim result.micros() == min(@soonest_enter(now, is_loaded), 1 << 59)
+// The soonest that another item could have its Enter, if it's loaded then.
+fn Studio.ready_at(self, loaded: Moment) -> Moment {
+  claim result.micros() == min(@soonest_enter(loaded.micros()), 1 << 59)
 
-  loaded = if is_loaded { now } else { now + @delays.load.typical }
   playing = @on_air else return loaded
   ended = max(loaded, playing.expected_end())
   shortest = playing.item.shorten_to else return ended
@@ -417,7 +443,7 @@ fn Studio.ready_at(self, now: Moment, is_loaded: Bool) -> Moment {
 // The command that starts the next item, once that has been loaded.
 fn Studio.cued_start(self) -> Command? {
   next = try @waiting.first()
-  if @cued == :load(next.name, next.length) { :start(next.name) } else { none }
+  if @is_loaded(next) { :start(next.name) } else { none }
 }
 
 // If the next item is a fixed event, the last Enter that would typically land inside its window.

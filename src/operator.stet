@@ -38,10 +38,7 @@ pub fn Operator.new(items: [Item]) -> Operator {
   require items.all(item => not item.has_allowance)
   claim not result.studio.is_stopping
 
-  waiting = items.filter(item => item.role is not :filler)
-  fillers = items.filter(item => item.role is :filler)
-  first = waiting.find_where(item => item.role is not :probe) else waiting.size
-  Operator { studio: Studio { waiting, fillers, after_first: waiting.size - first - 1 } }
+  Operator { studio: Studio.new(items) }
 }
 
 // When to take the next step. A wait also ends when the player says something.
@@ -430,7 +427,7 @@ pub fn Operator.step(edit self, now: Moment) -> Step {
       or puts_off_probe(found.waiting, @studio.waiting)
   }
 
-  claim @studio.delays == found.delays and @studio.after_first == found.after_first
+  claim @studio.delays == found.delays and @studio.left_once_begun == found.left_once_begun
   claim @studio.unready == found.unready
   claim if result.keys.enters { found.unanswered is none }
   claim if result.next is :finished { is_silent(found) and found.waiting.is_empty() }

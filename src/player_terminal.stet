@@ -2,9 +2,8 @@
 import exec
 import net
 import tasks
-import ./decide { patience }
 import ./keyboard { Keys }
-import ./protocol { Reply }
+import ./protocol { Reply, patience }
 
 // This is far longer than a reply.
 const chunk_bytes = 4096

@@ -4,6 +4,9 @@ import time
 // A terminal acts on control characters, and drops the end of a very long line.
 const max_name_bytes = 255
 
+// A player has hung if it takes this long to say that it's ready, to take keys or to answer them.
+pub const patience = 1m
+
 pub type Name = Text where is_name(it)
 
 fn is_name(text: Str) -> Bool {
