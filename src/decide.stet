@@ -2,6 +2,7 @@
 import ./delays { Delays }
 import ./forecast { Forecast, delay }
 import ./plan
+import ./probes
 import ./protocol { Command, patience }
 import ./schedule { Item }
 
@@ -197,13 +198,13 @@ spec fn Studio.soonest_enter(self, loaded: Int) -> Int {
 }
 
 // A wait also ends when the player says something. `skip` and `put_off` are about the first waiting
-// item.
+// item, and `put_off` moves it to just behind the fixed event that's now at `event_index`.
 pub type Move =
   | wait(holding: Command?, until: Moment?)
   | send(Sent)
   | drop(index: Int)
   | skip
-  | put_off(behind: Int)
+  | put_off(event_index: Int)
   | give_up
   | finish
 
@@ -212,18 +213,12 @@ pub fn Studio.next_move(self, now: Moment) -> Move {
 
   if @last_fixed_enter() is some(last) and now > last { return :skip }
   if @unanswered is some(sent) { return @await_reply(sent, now) }
-
-  // A probe's fade goes first, since a slow load would leave too little of the probe to fade.
-  if @on_air is some(playing)
-      and playing.item.role is :probe
-      and playing.item.shorten_to is some(promised)
-      and now >= playing.since + promised {
-    return @clear_the_air(playing, none, now)
-  }
+  if @on_air is some(playing) and probes.is_fade_due(playing, now) { return @fade(playing, now) }
 
   next = @waiting.first() else return @clear_the_air(@on_air else return :finish, none, now)
-  if not @has_room_for(next, now) {
-    if next.role is :probe and @missed_event(now) is some(index) { return :put_off(index) }
+  if next.role is :probe {
+    if probes.give_way(self, next, now) is some(move) { return move }
+  } else if not @has_room_for(next, now) {
     if next.role is not :optional(_) { return :skip }
     return :drop(plan.first_to_drop(@waiting) else panic("the next item is optional"))
   }
@@ -292,7 +287,7 @@ fn Studio.filler_to_play(self, now: Moment) -> Item? {
 }
 
 // Nothing is faded to make room for a filler or a probe.
-fn Studio.enter_without_fade(self, item: Item, now: Moment) -> Moment {
+pub fn Studio.enter_without_fade(self, item: Item, now: Moment) -> Moment {
   loaded = @loaded_at(item, now)
   max(loaded, @on_air?.expected_end() else loaded)
 }
@@ -316,14 +311,18 @@ fn Studio.clear_the_air(self, playing: OnAir, start: Command?, now: Moment) -> M
 
   replan = @next_check(playing, now)
   due = @fade_enter(playing, now) else return @wait(start, replan)
-  fade = Command.fade(playing.item.name)
-  if now < due {
-    will_end_first = playing.item.role is :filler and now <= playing.expected_end() <= due
-    return @wait(if will_end_first { start } else { fade }, min(due, replan))
-  }
+  if now >= due { return @fade(playing, now) }
+
+  will_end_first = playing.item.role is :filler and now <= playing.expected_end() <= due
+  @wait(if will_end_first { start } else { :fade(playing.item.name) }, min(due, replan))
+}
+
+fn Studio.fade(self, playing: OnAir, now: Moment) -> Move {
+  proved require @on_air == playing
+  proved require playing.item.shorten_to is some(promised) and now >= playing.since + promised
 
   :send(Sent {
-    command: fade,
+    command: :fade(playing.item.name),
     item: playing.item,
     entered: now,
     planned: now + @delays.fade.typical,
@@ -358,9 +357,10 @@ fn Studio.fitting_after_fade(self, playing: OnAir, now: Moment) -> List<Int> {
 
 // When to press Enter on a fade of this item. It's none if the item is protected, or no fade would
 // help. Each item plays for as long as it can, so the ones nearest the event are shortened first.
+// A probe has had its fade before this is asked.
 fn Studio.fade_enter(self, playing: OnAir, now: Moment) -> Moment? {
   earliest = playing.since + (try playing.item.shorten_to)
-  if @is_stopping or playing.item.role is :probe { return earliest }
+  if @is_stopping { return earliest }
 
   // Filler is faded even if it should be about to end, since it may run over.
   if playing.item.role is :filler { return max(earliest, @filler_fade_enter() else earliest) }
@@ -386,12 +386,7 @@ fn Studio.fade_enter(self, playing: OnAir, now: Moment) -> Moment? {
 // A fixed event is only given up when its window has really gone, and not on a forecast.
 fn Studio.has_room_for(self, next: Item, now: Moment) -> Bool {
   proved require @waiting.first() == next and plan.has_allowance_in_place(@waiting)
-  claim if next.role is :probe
-      and @forecast(now) is not none
-      and @forecast_without_probes(now) is some(ahead) {
-    result == ahead.has_time_for(next, @unhurried_enter(next, now))
-  }
-
+  proved require next.role is not :probe
   claim if next.role is :optional(_) and @forecast(now) is some(ahead) { result == ahead.fits(0) }
   claim if next.role is :required and @forecast(now) is some(ahead) {
     result == ahead.is_in_window(next, ahead.ready)
@@ -405,33 +400,12 @@ fn Studio.has_room_for(self, next: Item, now: Moment) -> Bool {
 
   if next.role is :fixed(_) { return true }
   block = plan.next_block(@waiting, @delays) else return true
-  if next.role is :probe {
-    return block.has_room_to_probe(
-      next,
-      @enter_without_fade(next, now),
-      @ready_at(now + @delays.load.typical),
-    )
-  }
-
   ready = @ready_at(@loaded_at(next, now))
   ready <= block.last_enter(next) and block.kept(ready)[0]
 }
 
-// The position of the next fixed event, if it's typically too late to load and start it.
-fn Studio.missed_event(self, now: Moment) -> Int? {
-  claim if result is some(index) { @waiting.find_where(item => item.role is :fixed(_)) == index }
-  claim if @forecast_without_probes(now) is some(ahead) {
-    (result is not none) == @misses_event(ahead)
-  }
-
-  index = try @waiting.find_where(item => item.role is :fixed(_))
-  :fixed(window) = @waiting[index].role else return none
-  time_left = window.closes - @ready_at(now + @delays.load.typical)
-  if time_left < @delays.start.typical { index } else { none }
-}
-
 // The soonest that another item could have its Enter, if it's loaded then.
-fn Studio.ready_at(self, loaded: Moment) -> Moment {
+pub fn Studio.ready_at(self, loaded: Moment) -> Moment {
   claim result.micros() == min(@soonest_enter(loaded.micros()), 1 << 59)
 
   playing = @on_air else return loaded

@@ -20,7 +20,7 @@ fn Studio.move_at(self, elapsed: Duration) -> Text {
     :send(sent) => "{sent.command.line()} for {sent.planned - launch}"
     :drop(index) => "drop {@waiting[index].name}"
     :skip => "skip {@waiting[0].name}"
-    :put_off(behind) => "put off {@waiting[0].name} until after {@waiting[behind].name}"
+    :put_off(event_index) => "put off {@waiting[0].name} until after {@waiting[event_index].name}"
     :give_up => "give up"
     :finish => "finish"
   }

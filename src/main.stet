@@ -8,13 +8,11 @@ import ./journal { Entry, Tally }
 import ./live
 import ./operator { Operator }
 import ./player_terminal { PlayerTerminal }
+import ./probes
 import ./rehearsal
 import ./schedule { Schedule }
 import ./stand_in { Habits }
 import ./stand_in_console
-
-// Enough for a median that one stall doesn't move.
-const probes = 3
 
 // Operates a radio station's console player against the clock.
 type Ontime =
@@ -50,7 +48,7 @@ fn prepare(file: cli.File) -> Night {
   Night {
     launch,
     local,
-    operating: Operator.new(schedule.with_probes(items, probes, launch)),
+    operating: Operator.new(probes.with_probes(items, launch)),
     opening: lost.map(item => Entry { time: launch, event: :lost_to_clocks(item) }),
   }
 }

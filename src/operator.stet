@@ -6,6 +6,7 @@ import ./forecast
 import ./journal { Event }
 import ./keyboard { Keyboard, Keys }
 import ./plan
+import ./probes
 import ./protocol { Command, Name, Reply, Verb }
 import ./schedule { Item }
 
@@ -437,9 +438,9 @@ pub fn Operator.step(edit self, now: Moment) -> Step {
     :send(sent) => @send(sent)
     :drop(index) => report([:dropped(@studio.waiting.remove(index))])
     :skip => report([:skipped(@studio.waiting.remove(0))])
-    :put_off(behind) => {
+    :put_off(event_index) => {
       probe = @studio.waiting.remove(0)
-      @studio.waiting.insert(behind, probe)
+      @studio.waiting.insert(event_index, probe)  // The event has just moved up by one.
       report([])
     }
     :give_up => report(@lose_player())
@@ -574,7 +575,7 @@ pub fn Operator.hear(edit self, reply: Reply, now: Moment) -> Event? {
     some(:confirmed(sent)) if sent.command is :fade(_) =>
       adds_allowance(found.waiting, @studio.waiting, sent.makes_room_for)
     some(:refused(sent)) if sent.command is :fade(_) and sent.item.role is :probe =>
-      protects_probes(found.waiting, @studio.waiting)
+      probes.protects_probes(found.waiting, @studio.waiting)
     else => @studio.waiting == found.waiting
   }
 
@@ -699,23 +700,8 @@ fn Operator.accept_refusal(edit self, sent: Sent, now: Moment) {
         @studio.fillers.clear()  // Filler that couldn't be faded would play over the news.
       }
 
-      if sent.item.role is :probe { protect_probes(edit @studio.waiting) }
+      if sent.item.role is :probe { probes.protect(edit @studio.waiting) }
     }
-  }
-}
-
-spec fn protects_probes(before: [Item], after: [Item]) -> Bool {
-  after.size == before.size and every index, item in before {
-    after[index] == if item.role is :probe { Item { ..item, shorten_to: none } } else { item }
-  }
-}
-
-// The probes are all alike, so if one can't be faded, the others need room to play to their end.
-fn protect_probes(edit waiting: [Item]) {
-  claim protects_probes(old waiting, waiting)
-
-  for edit item in waiting {
-    if item.role is :probe { item.shorten_to = none }
   }
 }
 

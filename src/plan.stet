@@ -97,7 +97,7 @@ fn least_time(item: Item, delays: Delays, pace: Pace) -> Duration {
 
   load = delays.load.at(pace)
   if item.role is :probe and item.shorten_to is some(shortest) {
-    // It's faded first.
+    // A probe is faded before the next item is loaded.
     return delays.start.at(pace) + max(shortest, 0s) + delays.fade.at(pace) + load
   }
 
@@ -338,7 +338,8 @@ pub fn Block.spare_until(self) -> Moment {
 
     whole = @delays.start.slow + max(item.length, @delays.load.slow)
 
-    // A probe may take longer if it's faded.
+    // This is `whole` for all but a probe, whose fade holds up the next load. No schedule puts a
+    // probe between a lead-in and its event, but the claims about spare time cover any order.
     deadline -= max(whole, least_time(item, @delays, :slow))
   }
 

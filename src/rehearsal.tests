@@ -1,12 +1,13 @@
 // How the tests in nights/ rehearse a night on the virtual clock, and sum up what happened.
 import ./nights/logs { lines_of, routine, sum_up }
+import ./probes { with_probes }
 import ./schedule { Item, launch, read_items }
 import ./stand_in { Mishap, enter_with }
 
 pub const steady = Habits { jitter: 0 }
 
 // The items of a schedule, with the probes that a run begins with.
-pub fn probed(text: Str) -> List<Item> { schedule.with_probes(read_items(text), 3, launch) }
+pub fn probed(text: Str) -> List<Item> { with_probes(read_items(text), launch) }
 
 pub fn rehearse(items: [Item], habits: Habits) -> List<Entry> {
   run(Operator.new(items), habits, launch)
@@ -32,7 +33,7 @@ pub fn run_with_slip(items: [Item], habits: Habits, slow_line: Str, slip: Durati
 
 // What became of each item. If one is named "top", this begins after its start.
 pub fn story(text: Str, habits: Habits = steady, probes: Size = 3) -> Text {
-  items = schedule.with_probes(read_items(text), probes, launch)
+  items = with_probes(read_items(text), launch, count: probes)
   lines = lines_of(rehearse(items, habits))
   top = lines.find_where(line => (line.what, line.subject) == ("started", "top")) else -1
   sum_up(lines[top + 1..], routine + ["ended"])

@@ -10,9 +10,9 @@ const shortest_filler = 10s
 // A fixed event is aimed at `at`, and may start as late as `closes`.
 pub data Window { at: Moment, closes: Moment } where at <= closes
 
-// Optional items with lower numbers are dropped first. A probe isn't in the file: it's a moment of
-// silence that's loaded, started and faded only to time the player. Filler is music for spare time,
-// and isn't part of the running order.
+// Optional items with lower numbers are dropped first. A probe isn't in the file, and is only there
+// to time the player (see probes.stet). Filler is music for spare time, and isn't part of the
+// running order.
 pub type Role = fixed(Window) | required | optional(drop_order: Int) | probe | filler
 
 pub data Item {
@@ -30,14 +30,6 @@ pub data Item {
 
 pub fn Item.window(self) -> Window? {
   if @role is :fixed(window) { window } else { none }
-}
-
-// The probes go first, apart from any hours that were already over at `launch`.
-pub fn with_probes(items: [Item], count: Size, launch: Moment) -> List<Item> {
-  last_over = items.find_last_where(item => item.role is :fixed(window) and window.closes < launch)
-  split = last_over.map(index => index + 1) else 0
-  probe = Item { name: "(silence)", length: 10s, role: :probe, shorten_to: 0s }
-  items[..split] + List.filled(count, probe) + items[split..]
 }
 
 pub data BadLine { number: Int, problem: Text }

@@ -5,6 +5,7 @@ import ../decide { Sent }
 import ../hindsight
 import ../journal { Entry }
 import ../main { with_schedule }
+import ../probes { with_probes }
 import ../protocol { Verb }
 import ../rehearsal { cost, probed, rehearse, run_with_slip, steady }
 import ../schedule { Item, Window, launch }
@@ -145,7 +146,7 @@ fn FadedHour.items(self) -> List<Item> {
 
   role = schedule.Role.fixed(Window { at, closes: at + 10ms * @window })
   items.push(Item { name: "news", length: 1m, role })
-  schedule.with_probes(items, 3, launch)
+  with_probes(items, launch)
 }
 
 fn as_required(item: Item) -> Item {

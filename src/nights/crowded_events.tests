@@ -4,6 +4,7 @@ import server/scenarios { run_command }
 import ../hindsight
 import ../journal { Entry }
 import ../main { with_schedule }
+import ../probes { with_probes }
 import ../rehearsal { cost, probed, rehearse, steady, story }
 import ../schedule { Item, Window, launch }
 import ../stand_in { Habits }
@@ -105,7 +106,7 @@ pub fn crowded_night(junctions: [Junction], habits: Habits) -> List<Item> {
     items.push(Item { ..junction.event.item(items.size), role })
   }
 
-  schedule.with_probes(items, 3, launch)
+  with_probes(items, launch)
 }
 
 test "a steady player starts the same fixed events as if nothing else were scheduled" (

@@ -1,5 +1,6 @@
 // Players and schedules for the tests that draw their inputs.
 import ../hindsight { Speed }
+import ../probes { with_probes }
 import ../schedule { Item, Window, launch }
 import ../stand_in { Habits }
 
@@ -56,7 +57,7 @@ pub fn hourly_night(hours: [Hour], is_roomy: Bool) -> List<Item> {
     items.push(Item { ..hour.news.item(items.size), role })
   }
 
-  schedule.with_probes(items, 3, launch)
+  with_probes(items, launch)
 }
 
 // A fixed event that's due from 2s before to 4s after it could follow the one before it. That
@@ -100,7 +101,7 @@ pub fn gapped_night(gaps: [Gap], habits: Habits) -> List<Item> {
     items.push(Item { ..junction.event.item(items.size), role })
   }
 
-  schedule.with_probes(items, 3, launch)
+  with_probes(items, launch)
 }
 
 pub data Beds { first: Amount, others: List<Amount> }

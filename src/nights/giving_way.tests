@@ -3,6 +3,7 @@ import server/scenarios
 import ../hindsight { Speed }
 import ../journal { Entry }
 import ../main { night_of }
+import ../probes { with_probes }
 import ../rehearsal { cost, rehearse, steady, story }
 import ../schedule { Item, Window, launch }
 import ../stand_in { Habits }
@@ -100,7 +101,7 @@ test "a steady player drops just what doesn't fit, and fades no sooner than a sl
     top = end
   }
 
-  probed_night = schedule.with_probes(scheduled + [news_at(top)], 3, launch)
+  probed_night = with_probes(scheduled + [news_at(top)], launch)
   log = rehearse(probed_night, habits)
   check_rules(probed_night, log)
   check_punctual(log)
@@ -153,7 +154,7 @@ test "whatever an item that runs over is faded for can still start after the fad
   items[0].shorten_to = 1s
   items.push(Item { ..news_at(at), role: :fixed(Window { at, closes: at + 5ms * window }) })
 
-  log = rehearse(schedule.with_probes(items, 3, launch), habits)
+  log = rehearse(with_probes(items, launch), habits)
   for answer in log {
     if answer.event is :confirmed(fade) | :refused(fade)
         and fade.command == :fade("bed")

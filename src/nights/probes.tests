@@ -2,6 +2,7 @@
 import server/scenarios
 import ../journal { Entry }
 import ../main { Machine, Quirks, drive_with, night_of, overnight }
+import ../probes { with_probes }
 import ../rehearsal { cost, probed, rehearse, steady, story }
 import ../schedule { Item, launch }
 import ../stand_in { Habits }
@@ -128,10 +129,10 @@ test "however slowly a steady player loads and fades, no later probe makes anyth
   items.push(news_at(launch + 100ms * (lead + (talk else 0)) + extra * 2))
 
   habits = Habits { ..player.habits(), load: player.habits().load + extra, fade: 50ms * fade }
-  log = rehearse(schedule.with_probes(items, 3, launch), habits)
+  log = rehearse(with_probes(items, launch), habits)
 
   // The first may cost the talk or the news its place, and the others don't give way to that.
-  once = rehearse(schedule.with_probes(items, 1, launch), habits)
+  once = rehearse(with_probes(items, launch, count: 1), habits)
   expect faults(log) == faults(once)
   if faults(once).is_empty() and starts(log).count(((item, _)) => item.role is :probe) > 1 {
     check_punctual(log)
