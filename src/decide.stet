@@ -406,7 +406,7 @@ fn Studio.has_room_for(self, next: Item, now: Moment) -> Bool {
 
 // The soonest that another item could have its Enter, if it's loaded then.
 pub fn Studio.ready_at(self, loaded: Moment) -> Moment {
-  claim result.micros() == min(@soonest_enter(loaded.micros()), 1 << 59)
+  claim result.micros() == min(@soonest_enter(loaded.micros()), forecast.moment_limit)
 
   playing = @on_air else return loaded
   ended = max(loaded, playing.expected_end())

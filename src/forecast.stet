@@ -9,10 +9,17 @@ import ./schedule { Item }
 // The event is due at `at`, and they may delay it until `closes`, which is its `latest_start`.
 pub spec data Forecast { items: List<Item>, at: Int, closes: Int, delays: Delays, ready: Int }
 
-// The program's own sums of times are clamped, so a forecast only describes it well inside their
-// range. This is about 9,000 years on each side of 1970, and so covers any schedule.
+// The program's own sums are clamped. A Moment stops this far on each side of 1970, which is about
+// 18,000 years, and a Duration at twice that.
+pub const moment_limit = 1 << 59
+pub const duration_limit = 1 << 60
+
+// So a forecast only describes the program well inside that range. This is about 9,000 years on
+// each side of 1970, and covers any schedule.
+pub const calendar_limit = 1 << 58
+
 pub spec fn Forecast.is_in_calendar(self) -> Bool {
-  -(1 << 58) <= min(@ready, @at) and max(@ready, @closes) <= 1 << 58
+  -calendar_limit <= min(@ready, @at) and max(@ready, @closes) <= calendar_limit
 }
 
 pub spec fn delay(estimate: Estimate, pace: Pace) -> Int {

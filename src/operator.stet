@@ -173,7 +173,7 @@ pub fn Operator.step(edit self, now: Moment) -> Step {
       and playing.item.role is not :filler
       and playing.item.shorten_to is some(promised)
       and found.forecast(now) is some(ahead)
-      and (not found.awaits_reload(now) or now.micros() >= -(1 << 58))
+      and (not found.awaits_reload(now) or now.micros() >= -forecast.calendar_limit)
       and playing.needs_fade(max(now.micros(), playing.fade_time(promised, ahead)), ahead) {
     until is some(alarm) and now < alarm and alarm.micros() <= playing.fade_time(promised, ahead)
   }

@@ -1,7 +1,9 @@
 // Works backward from the next fixed event, to find what still fits before it and when the air has
 // to be clear.
 import ./delays { Delays, Pace }
-import ./forecast { Forecast, latest_start, needs, outlasts }
+import ./forecast {
+  Forecast, calendar_limit, duration_limit, latest_start, moment_limit, needs, outlasts,
+}
 import ./schedule { Item, Window }
 
 // How late optional items may make a fixed event, once another item has been faded for them.
@@ -47,9 +49,9 @@ fn narrow(written: Window, items: [Item], delays: Delays) -> Window {
   spec var exact_lead = 0
   for index, item in items {
     invariant written.at <= floor <= closes and exact_lead >= 0
-    invariant soonest.micros() == min(exact_start - written.at.micros(), 1 << 60)
-    invariant lead.micros() == min(exact_lead, 1 << 60)
-    invariant if written.at.micros() >= -(1 << 58) {
+    invariant soonest.micros() == min(exact_start - written.at.micros(), duration_limit)
+    invariant lead.micros() == min(exact_lead, duration_limit)
+    invariant if written.at.micros() >= -calendar_limit {
       latest_start(items, written.at.micros(), delays)
         == match latest_start(items[index..], exact_start, delays) {
           some(limit) => min(closes.micros(), max(floor.micros(), limit - exact_lead))
@@ -74,7 +76,7 @@ fn narrow(written: Window, items: [Item], delays: Delays) -> Window {
 }
 
 spec fn is_narrowed(event: Window, items: [Item], delays: Delays) -> Bool {
-  event.at.micros() < -(1 << 58)
+  event.at.micros() < -calendar_limit
     or latest_start(items, event.at.micros(), delays) == event.closes.micros()
 }
 
@@ -89,11 +91,11 @@ pub spec fn Block.forecast(self, ready: Moment) -> Forecast {
 }
 
 // A Moment stops at each end of its range.
-spec fn clamped(micros: Int) -> Int { max(-(1 << 59), min(micros, 1 << 59)) }
+spec fn clamped(micros: Int) -> Int { max(-moment_limit, min(micros, moment_limit)) }
 
 // The least time from this item's Enter to the next one's, which is loaded while this one plays.
 fn least_time(item: Item, delays: Delays, pace: Pace) -> Duration {
-  claim result.micros() == min(needs(item, delays, pace), 1 << 60)
+  claim result.micros() == min(needs(item, delays, pace), duration_limit)
 
   load = delays.load.at(pace)
   if item.role is :probe and item.shorten_to is some(shortest) {
@@ -277,11 +279,11 @@ pub fn Block.kept_optional(self, ready: Moment) -> List<Int> {
 // probes, the first item could have its Enter at `ready`.
 pub fn Block.has_room_to_probe(self, probe: Item, enter: Moment, ready: Moment) -> Bool {
   spec ahead = @forecast(ready)
-  claim if ahead.is_in_calendar() and enter.micros() >= -(1 << 58) {
+  claim if ahead.is_in_calendar() and enter.micros() >= -calendar_limit {
     result == ahead.has_time_for(probe, enter.micros())
   }
 
-  claim if result and enter.micros() >= -(1 << 58) and ahead.closes <= 1 << 58 {
+  claim if result and enter.micros() >= -calendar_limit and ahead.closes <= calendar_limit {
     ahead.is_in_window(probe, enter.micros())
       and enter.micros() + needs(probe, @delays, :slow) <= ahead.at
   }
@@ -290,7 +292,7 @@ pub fn Block.has_room_to_probe(self, probe: Item, enter: Moment, ready: Moment) 
   var clear = enter + least_time(probe, @delays, :slow)
   spec probed = enter.micros() + needs(probe, @delays, :slow)
   for index, item in @items {
-    invariant clear.micros() == min(probed + ahead.time_for(is_owed, index, :slow), 1 << 59)
+    invariant clear.micros() == min(probed + ahead.time_for(is_owed, index, :slow), moment_limit)
 
     if is_owed[index] { clear += least_time(item, @delays, :slow) }
   }
