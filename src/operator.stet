@@ -48,22 +48,55 @@ pub type Next = at_once | wait(until: Moment?) | finished
 pub data Step { keys: Keys, events: List<Event>, next: Next }
 
 // Makes one move. Press its keys at once, and read the clock again before the next.
+//
+// The claims are under the headings of README.md's list of what's proved. Those about replies are
+// on `hear`. The player is idle when it has answered every command.
 pub fn Operator.step(edit self, now: Moment) -> Step {
   spec found = old @studio
   spec line = old @keys.held
   spec sent_now = keyboard.submitted(line, result.keys)
+
+  // The player is idle, and no probe's fade has to go first.
   spec is_free = found.unanswered is none and not found.can_time_a_fade(now)
+
+  // ---- The keys and the air ----
 
   // A command typed in advance is erased before any other is sent, and none is left at the end.
   claim not keyboard.garbles(line, result.keys)
   claim @keys.held == keyboard.left_on_line(line, result.keys)
   claim if result.next is :finished { @keys.held is none }
 
+  // Only one command is out at a time.
+  claim if result.keys.enters { found.unanswered is none }
+
+  // Nothing is loaded while it's the one that's cued, or started unless it is.
+  claim match sent_now {
+    some(:load(name, length)) => @studio.unanswered is some(sent)
+      and (name, length) == (sent.item.name, sent.item.length)
+      and found.cued != sent_now
+      and @studio.cued is none
+    some(:start(name)) => @studio.unanswered is some(sent)
+      and name == sent.item.name
+      and found.cued == :load(name, sent.item.length)
+      and @studio.cued is none
+    else => @studio.cued == found.cued
+  }
+
   // Nothing is started over an item, or outside its window.
   claim if sent_now is some(:start(name)) {
     is_silent(found)
       and (is_for_filler(sent_now, @studio) or is_next_and_in_window(found, name, now))
   }
+
+  // A protected item is never faded, and any other has had the time that it was promised.
+  claim if sent_now is some(:fade(name)) {
+    found.on_air is some(playing)
+      and playing.item.name == name
+      and playing.item.shorten_to is some(promised)
+      and now >= playing.since + promised
+  }
+
+  // ---- Fixed events ----
 
   // A fixed event that's loaded gets its Enter as soon as it's due and the air is clear.
   claim if found.waiting.first() is some(next)
@@ -73,6 +106,190 @@ pub fn Operator.step(edit self, now: Moment) -> Step {
       and is_next_and_in_window(found, next.name, now) {
     sent_now == :start(next.name) and starts_item(sent_now, @studio)
   }
+
+  // A fixed event whose window has closed is skipped and reported.
+  claim if found.waiting.first() is some(next)
+      and next.role is :fixed(window)
+      and now > window.closes {
+    result.events == [:skipped(next)] and not result.keys.enters
+  }
+
+  // It's never skipped while the typical delay would still land it inside its window.
+  claim if result.events is [:skipped(item)] and item.role is :fixed(window) {
+    now > window.closes - found.delays.start.typical
+  }
+
+  // An unready event isn't loaded until a minute before its time.
+  claim if found.awaits_reload(now) and sent_now is some(:load(_, _)) {
+    is_for_filler(sent_now, @studio)
+  }
+
+  // The operator doesn't wait past that moment, unless there's time for another filler first.
+  claim if result.next is :wait(until)
+      and found.unanswered is none
+      and found.awaits_reload(now)
+      and found.waiting.first() is some(next)
+      and found.cued != :load(next.name, next.length)
+      and found.forecast(now) is some(ahead)
+      and not found.is_filler_next(now, ahead) {
+    until is some(alarm) and alarm.micros() <= ahead.at - 60_000_000
+  }
+
+  // ---- Drops and skips ----
+
+  // Nothing gives way unless a fixed event is waiting, and only that event while a command is out.
+  claim if result.events is [:skipped(gone) | :dropped(gone)] {
+    found.waiting.any(item => item.role is :fixed(_))
+      and (found.unanswered is none or gone.role is :fixed(_))
+      and not result.keys.enters
+  }
+
+  // A required item is skipped if and only if it would cost the next fixed event its window.
+  claim if found.waiting.first() is some(next)
+      and next.role is :required
+      and is_free
+      and found.forecast(now) is some(ahead) {
+    (result.events == [:skipped(next)]) == not ahead.is_in_window(next, ahead.ready)
+  }
+
+  // An item is dropped if and only if the next one is optional and doesn't fit.
+  claim if is_free and found.forecast(now) is some(ahead) {
+    (result.events is [:dropped(_)])
+      == (found.waiting[0].role is :optional(_) and not ahead.fits(0))
+  }
+
+  // Keeping the dropped item would have made the fixed event late, or used up a narrow window's
+  // margin. If it had the allowance, the event would have been over 2 s late, or an item outside
+  // its window.
+  claim if result.events is [:dropped(item)] and found.forecast(now) is some(ahead) {
+    every index in 0..found.waiting.size {
+      if plan.is_first_to_drop(found.waiting, index) {
+        not ahead.is_on_time(ahead.lineup_with(index))
+          and not (item.has_allowance and ahead.is_within_allowance(ahead.lineup_with(index)))
+      }
+    }
+  } by {
+    if found.forecast(now) is some(ahead) { plan.first_to_drop_does_not_fit(found.waiting, ahead) }
+  }
+
+  // Whatever the forecast says, nothing without a fixed time is started that has to stay on the air
+  // past the next fixed event's window, and nothing optional that has to stay 2 s past its time.
+  claim if starts_item(sent_now, @studio)
+      and found.waiting[0].role is not :fixed(_)
+      and found.forecast(now) is some(ahead) {
+    ahead.can_be_over(found.waiting[0], now)
+  }
+
+  // Starting such an item typically costs no fixed event its window, however far ahead that is.
+  claim if starts_item(sent_now, @studio)
+      and found.waiting[0].role is not :fixed(_)
+      and found.forecast(now) is not none {
+    start = now.micros() + forecast.delay(found.delays.start, :typical)
+    next_start = start + forecast.needs(found.waiting[0], found.delays, :typical)
+    forecast.events_kept(found.waiting, next_start, found.delays)
+      == forecast.events_kept(found.waiting, start, found.delays)
+  } by {
+    decide.window_spares_events(found, now)
+  }
+
+  // ---- Fades ----
+
+  // Until the operator winds down, an item is faded only for a fixed event, no sooner than that
+  // needs, and only if the fade helps or the item has run over.
+  claim if sent_now is some(:fade(_))
+      and not found.is_stopping
+      and found.on_air is some(playing)
+      and playing.item.role is not :probe | :filler {
+    found.waiting.any(item => item.role is :fixed(_))
+      and if found.forecast_after_fade(now) is some(after) {
+        playing.item.shorten_to is some(promised)
+          and now.micros() >= playing.fade_time(promised, after)
+          and (playing.needs_fade(now.micros(), after) or now > playing.since + playing.item.length)
+      }
+  }
+
+  // The player is busy for the whole of a fade, even if the item ends first. So a fade that would
+  // typically outlast the item never outlasts the event's window too.
+  claim if sent_now is some(:fade(_))
+      and found.on_air is some(playing)
+      and playing.item.role is not :probe | :filler
+      and found.forecast_after_fade(now) is some(after) {
+    after.is_event_open() or after.ready < (playing.since + playing.item.length).micros()
+  }
+
+  // With the player idle, the operator doesn't wait past the time of a fade that's needed. With a
+  // load to come, the forecast doesn't show that `now` is in the calendar.
+  claim if result.next is :wait(until)
+      and found.unanswered is none
+      and found.on_air is some(playing)
+      and playing.item.role is not :filler
+      and playing.item.shorten_to is some(promised)
+      and found.forecast(now) is some(ahead)
+      and (not found.awaits_reload(now) or now.micros() >= -forecast.calendar_limit)
+      and playing.needs_fade(max(now.micros(), playing.fade_time(promised, ahead)), ahead) {
+    until is some(alarm) and now < alarm and alarm.micros() <= playing.fade_time(promised, ahead)
+  }
+
+  // Nor does it for an item that has run 100ms over, while a fade can still save the event.
+  claim if result.next is :wait(until)
+      and found.unanswered is none
+      and found.on_air is some(playing)
+      and playing.item.role is not :filler
+      and playing.item.shorten_to is some(promised)
+      and now >= playing.since + playing.item.length + 100ms
+      and found.forecast_after_fade(now) is some(after)
+      and after.is_event_open() {
+    until is some(alarm) and now < alarm and alarm.micros() <= playing.fade_time(promised, after)
+  }
+
+  // ---- The allowance ----
+
+  // A fade is for just the optional items that will fit after it, and a probe's or a filler's is
+  // for none.
+  claim if sent_now is some(:fade(_)) and found.forecast_after_fade(now) is some(after) {
+    @studio.unanswered is some(sent) and every index in 0..found.waiting.size {
+      sent.makes_room_for.has(index)
+        == (after.fits(index) and found.on_air?.item.role is not some(:probe | :filler))
+    }
+  }
+
+  // Starting an optional item costs no other its window, and the event no more than the allowance.
+  claim if starts_item(sent_now, @studio)
+      and found.waiting[0].role is :optional(_)
+      and found.forecast(now) is some(ahead) {
+    ahead.keeps_windows(ahead.lineup_with(0))
+      and ahead.lateness(ahead.lineup_with(0))
+        <= if found.waiting[0].has_allowance { 2_000_000 } else { 0 }
+  }
+
+  // ---- Probes ----
+
+  // A probe's fade is sent as soon as the player is idle. Nothing is loaded or judged before it.
+  claim if found.can_time_a_fade(now) and found.unanswered is none {
+    sent_now is some(:fade(_)) or (result.events is [:skipped(item)] and item.role is :fixed(_))
+  }
+
+  // A probe is left out if and only if a required item or a fixed event needs the time, and would
+  // play without it.
+  claim if found.waiting.first() is some(next)
+      and next.role is :probe
+      and is_free
+      and found.forecast(now) is not none
+      and found.forecast_without_probes(now) is some(ahead) {
+    (result.events == [:skipped(next)])
+      == not (ahead.has_time_for(next, found.unhurried_enter(next, now))
+        or found.misses_event(ahead))
+  }
+
+  // It's put off only behind an event that's typically missed.
+  claim if result.next is :at_once
+      and not result.keys.enters
+      and result.events.is_empty()
+      and found.forecast_without_probes(now) is some(ahead) {
+    found.misses_event(ahead)
+  }
+
+  // ---- Lead-ins and filler ----
 
   // A lead-in isn't started while there's time to spare.
   claim if starts_item(sent_now, @studio)
@@ -134,212 +351,10 @@ pub fn Operator.step(edit self, now: Moment) -> Step {
       }
   }
 
-  // A protected item is never faded, and any other has had the time that it was promised.
-  claim if sent_now is some(:fade(name)) {
-    found.on_air is some(playing)
-      and playing.item.name == name
-      and playing.item.shorten_to is some(promised)
-      and now >= playing.since + promised
-  }
+  // ---- Waiting ----
 
-  // Until the operator winds down, an item is faded only for a fixed event, no sooner than that
-  // needs, and only if the fade helps or the item has run over.
-  claim if sent_now is some(:fade(_))
-      and not found.is_stopping
-      and found.on_air is some(playing)
-      and playing.item.role is not :probe | :filler {
-    found.waiting.any(item => item.role is :fixed(_))
-      and if found.forecast_after_fade(now) is some(after) {
-        playing.item.shorten_to is some(promised)
-          and now.micros() >= playing.fade_time(promised, after)
-          and (playing.needs_fade(now.micros(), after) or now > playing.since + playing.item.length)
-      }
-  }
-
-  // The player is busy for the whole of a fade, even if the item ends first. So a fade that would
-  // typically outlast the item never outlasts the event's window too.
-  claim if sent_now is some(:fade(_))
-      and found.on_air is some(playing)
-      and playing.item.role is not :probe | :filler
-      and found.forecast_after_fade(now) is some(after) {
-    after.is_event_open() or after.ready < (playing.since + playing.item.length).micros()
-  }
-
-  // With the player idle, the operator doesn't wait past the time of a fade that's needed. With a
-  // load to come, the forecast doesn't show that `now` is in the calendar.
-  claim if result.next is :wait(until)
-      and found.unanswered is none
-      and found.on_air is some(playing)
-      and playing.item.role is not :filler
-      and playing.item.shorten_to is some(promised)
-      and found.forecast(now) is some(ahead)
-      and (not found.awaits_reload(now) or now.micros() >= -forecast.calendar_limit)
-      and playing.needs_fade(max(now.micros(), playing.fade_time(promised, ahead)), ahead) {
-    until is some(alarm) and now < alarm and alarm.micros() <= playing.fade_time(promised, ahead)
-  }
-
-  // Nor does it for an item that has run 100ms over, while a fade can still save the event.
-  claim if result.next is :wait(until)
-      and found.unanswered is none
-      and found.on_air is some(playing)
-      and playing.item.role is not :filler
-      and playing.item.shorten_to is some(promised)
-      and now >= playing.since + playing.item.length + 100ms
-      and found.forecast_after_fade(now) is some(after)
-      and after.is_event_open() {
-    until is some(alarm) and now < alarm and alarm.micros() <= playing.fade_time(promised, after)
-  }
-
-  // Once the operator has wound down, nothing more is loaded or started.
-  claim if found.is_stopping { sent_now is none | some(:fade(_)) }
-
-  // With the player idle, it then fades what's on the air as soon as that has had its promised
-  // time.
-  claim if found.is_stopping
-      and found.unanswered is none
-      and found.on_air is some(playing)
-      and playing.item.shorten_to is some(promised) {
-    if now >= playing.since + promised {
-      sent_now == :fade(playing.item.name)
-    } else {
-      result.next is :wait(some(alarm)) and alarm <= playing.since + promised
-    }
-  }
-
-  // It finishes as soon as the player is silent and idle.
-  claim if found.is_stopping and is_silent(found) { result.next is :finished }
-
-  // A step winds down only by losing the player.
-  claim @studio.is_stopping == (found.is_stopping or result.events is [:player_lost, ..])
-
-  // A fade is for just the optional items that will fit after it, and a probe's or a filler's is
-  // for none.
-  claim if sent_now is some(:fade(_)) and found.forecast_after_fade(now) is some(after) {
-    @studio.unanswered is some(sent) and every index in 0..found.waiting.size {
-      sent.makes_room_for.has(index)
-        == (after.fits(index) and found.on_air?.item.role is not some(:probe | :filler))
-    }
-  }
-
-  // A fixed event whose window has closed is skipped and reported.
-  claim if found.waiting.first() is some(next)
-      and next.role is :fixed(window)
-      and now > window.closes {
-    result.events == [:skipped(next)] and not result.keys.enters
-  }
-
-  // It's never skipped while the typical delay would still land it inside its window.
-  claim if result.events is [:skipped(item)] and item.role is :fixed(window) {
-    now > window.closes - found.delays.start.typical
-  }
-
-  // A probe's fade is sent as soon as the player is idle. Nothing is loaded or judged before it.
-  claim if found.can_time_a_fade(now) and found.unanswered is none {
-    sent_now is some(:fade(_)) or (result.events is [:skipped(item)] and item.role is :fixed(_))
-  }
-
-  // A required item is skipped if and only if it would cost the next fixed event its window.
-  claim if found.waiting.first() is some(next)
-      and next.role is :required
-      and is_free
-      and found.forecast(now) is some(ahead) {
-    (result.events == [:skipped(next)]) == not ahead.is_in_window(next, ahead.ready)
-  }
-
-  // A probe is left out if and only if a required item or a fixed event needs the time, and would
-  // play without it.
-  claim if found.waiting.first() is some(next)
-      and next.role is :probe
-      and is_free
-      and found.forecast(now) is not none
-      and found.forecast_without_probes(now) is some(ahead) {
-    (result.events == [:skipped(next)])
-      == not (ahead.has_time_for(next, found.unhurried_enter(next, now))
-        or found.misses_event(ahead))
-  }
-
-  // It's put off only behind an event that's typically missed.
-  claim if result.next is :at_once
-      and not result.keys.enters
-      and result.events.is_empty()
-      and found.forecast_without_probes(now) is some(ahead) {
-    found.misses_event(ahead)
-  }
-
-  // An item is dropped if and only if the next one is optional and doesn't fit.
-  claim if is_free and found.forecast(now) is some(ahead) {
-    (result.events is [:dropped(_)])
-      == (found.waiting[0].role is :optional(_) and not ahead.fits(0))
-  }
-
-  // Keeping the dropped item would have made the fixed event late, or used up a narrow window's
-  // margin. If it had the allowance, the event would have been over 2 s late, or an item outside
-  // its window.
-  claim if result.events is [:dropped(item)] and found.forecast(now) is some(ahead) {
-    every index in 0..found.waiting.size {
-      if plan.is_first_to_drop(found.waiting, index) {
-        not ahead.is_on_time(ahead.lineup_with(index))
-          and not (item.has_allowance and ahead.is_within_allowance(ahead.lineup_with(index)))
-      }
-    }
-  } by {
-    if found.forecast(now) is some(ahead) { plan.first_to_drop_does_not_fit(found.waiting, ahead) }
-  }
-
-  // Starting an optional item costs no other its window, and the event no more than the allowance.
-  claim if starts_item(sent_now, @studio)
-      and found.waiting[0].role is :optional(_)
-      and found.forecast(now) is some(ahead) {
-    ahead.keeps_windows(ahead.lineup_with(0))
-      and ahead.lateness(ahead.lineup_with(0))
-        <= if found.waiting[0].has_allowance { 2_000_000 } else { 0 }
-  }
-
-  // Whatever the forecast says, nothing without a fixed time is started that has to stay on the air
-  // past the next fixed event's window, and nothing optional that has to stay 2 s past its time.
-  claim if starts_item(sent_now, @studio)
-      and found.waiting[0].role is not :fixed(_)
-      and found.forecast(now) is some(ahead) {
-    ahead.can_be_over(found.waiting[0], now)
-  }
-
-  // Starting such an item typically costs no fixed event its window, however far ahead that is.
-  claim if starts_item(sent_now, @studio)
-      and found.waiting[0].role is not :fixed(_)
-      and found.forecast(now) is not none {
-    start = now.micros() + forecast.delay(found.delays.start, :typical)
-    next_start = start + forecast.needs(found.waiting[0], found.delays, :typical)
-    forecast.events_kept(found.waiting, next_start, found.delays)
-      == forecast.events_kept(found.waiting, start, found.delays)
-  } by {
-    decide.window_spares_events(found, now)
-  }
-
-  // Nothing gives way unless a fixed event is waiting, and only that event while a command is out.
-  claim if result.events is [:skipped(gone) | :dropped(gone)] {
-    found.waiting.any(item => item.role is :fixed(_))
-      and (found.unanswered is none or gone.role is :fixed(_))
-      and not result.keys.enters
-  }
-
-  // An unready event isn't loaded until a minute before its time.
-  claim if found.awaits_reload(now) and sent_now is some(:load(_, _)) {
-    is_for_filler(sent_now, @studio)
-  }
-
-  // The operator doesn't wait past that moment, unless there's time for another filler first.
-  claim if result.next is :wait(until)
-      and found.unanswered is none
-      and found.awaits_reload(now)
-      and found.waiting.first() is some(next)
-      and found.cued != :load(next.name, next.length)
-      and found.forecast(now) is some(ahead)
-      and not found.is_filler_next(now, ahead) {
-    until is some(alarm) and alarm.micros() <= ahead.at - 60_000_000
-  }
-
-  // Otherwise the operator never leaves the player idle while the next item or filler needs
-  // loading.
+  // The operator never leaves the player idle while the next item or filler needs loading, unless
+  // that's an unready event.
   claim if result.next is :wait(_)
       and found.unanswered is none
       and found.waiting.first() is some(next) {
@@ -372,6 +387,39 @@ pub fn Operator.step(edit self, now: Moment) -> Step {
       }
   }
 
+  // A step that asks for another at once has done something, so the operator can't spin.
+  claim if result.next is :at_once {
+    result.keys.enters
+      or result.events is [:dropped(_) | :skipped(_) | :player_lost, ..]
+      or puts_off_probe(found.waiting, @studio.waiting)
+  }
+
+  // ---- Winding down ----
+
+  // Once the operator has wound down, nothing more is loaded or started.
+  claim if found.is_stopping { sent_now is none | some(:fade(_)) }
+
+  // With the player idle, it then fades what's on the air as soon as that has had its promised
+  // time.
+  claim if found.is_stopping
+      and found.unanswered is none
+      and found.on_air is some(playing)
+      and playing.item.shorten_to is some(promised) {
+    if now >= playing.since + promised {
+      sent_now == :fade(playing.item.name)
+    } else {
+      result.next is :wait(some(alarm)) and alarm <= playing.since + promised
+    }
+  }
+
+  // It finishes as soon as the player is silent and idle.
+  claim if found.is_stopping and is_silent(found) { result.next is :finished }
+
+  // A step winds down only by losing the player.
+  claim @studio.is_stopping == (found.is_stopping or result.events is [:player_lost, ..])
+
+  // ---- Nothing is forgotten ----
+
   // An item leaves the list only by being started, skipped, or dropped in its stated order. Only a
   // probe changes its place.
   claim match result.events {
@@ -395,7 +443,7 @@ pub fn Operator.step(edit self, now: Moment) -> Step {
       }
   }
 
-  // The operator forgets neither what it has sent nor what's playing, and finishes in silence.
+  // The operator forgets neither what it has sent nor what's playing.
   claim if result.events is not [:player_lost, ..] {
     @studio.on_air == found.on_air and match sent_now {
       some(command) => @studio.unanswered is some(sent)
@@ -408,29 +456,11 @@ pub fn Operator.step(edit self, now: Moment) -> Step {
     }
   }
 
-  // Nothing is loaded while it's the one that's cued, or started unless it is.
-  claim match sent_now {
-    some(:load(name, length)) => @studio.unanswered is some(sent)
-      and (name, length) == (sent.item.name, sent.item.length)
-      and found.cued != sent_now
-      and @studio.cued is none
-    some(:start(name)) => @studio.unanswered is some(sent)
-      and name == sent.item.name
-      and found.cued == :load(name, sent.item.length)
-      and @studio.cued is none
-    else => @studio.cued == found.cued
-  }
-
-  // A step that asks for another at once has done something, so the operator can't spin.
-  claim if result.next is :at_once {
-    result.keys.enters
-      or result.events is [:dropped(_) | :skipped(_) | :player_lost, ..]
-      or puts_off_probe(found.waiting, @studio.waiting)
-  }
-
+  // A step learns nothing about the player, and doesn't change what counts as the first item.
   claim @studio.delays == found.delays and @studio.left_once_begun == found.left_once_begun
   claim @studio.unready == found.unready
-  claim if result.keys.enters { found.unanswered is none }
+
+  // The night is over only when nothing is playing, unanswered or waiting.
   claim if result.next is :finished { is_silent(found) and found.waiting.is_empty() }
 
   match @studio.next_move(now) {
