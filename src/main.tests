@@ -126,6 +126,16 @@ test "the stand-in acts on a command only after its Enter and its delay" {
   })
 }
 
+const readme: [u8] = embed "../README.md"
+const half_minute: [u8] = embed "../examples/half-minute.txt"
+
+test "README.md's example runs as it's shown" {
+  night = night_of(half_minute, Machine { launch: "2027-01-08T23:00:00" })
+  schedule_lines = half_minute.utf8_lossy().lines()[1..].join("\n    ")
+  expect readme.contains("\n\n    {schedule_lines}\n\n")
+  expect readme.contains("\n\n    {night.stdout.lines().last_items(13).join("\n    ")}\n\n")
+}
+
 test "a rehearsal sums up the night, and exits with 1 if it had a fault" {
   with_schedule("bed 1h shorten-to 1m\ntalk 1m\nsong 2h optional 1\nnews 3m at 10:00\n", () => {
     good = run_command("rehearse night --jitter 0")
